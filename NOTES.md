@@ -1,0 +1,21 @@
+# Notes
+
+## Open questions
+- **What makes a vehicle suitable?** SPEC.md doesn't say. Here a vehicle carries up to 64 kinds of
+  equipment, one bit for each, and is suitable if it has every kind that the incident needs.
+- **What can be closed?** Here it's a whole road, in both directions. To close one direction alone,
+  give the street as two one-way roads. A junction is closed by closing its roads.
+- **Can a vehicle or an incident be partway along a road?** Here both are always at a junction, and
+  turning costs nothing.
+
+## Rules that must always hold
+1. The travel time that I'm given is exactly the shortest on the map, whether the search stayed in
+   the hash table or moved to the arrays.
+2. I can drive the route that I'm given. It leads from the vehicle to the incident in the stated
+   time, uses no closed road, and never goes the wrong way along a one-way street.
+3. I'm never offered a busy or unsuitable vehicle, or the same vehicle twice.
+4. No suitable vehicle is passed over for one that's farther away, and a tie goes to the lower
+   vehicle number.
+5. An earlier search never changes my answer, even when the generation number wraps.
+6. A short search doesn't pay for the size of the map: it neither clears nor allocates anything
+   that large.
