@@ -1,0 +1,96 @@
+// What one search knows about the junctions that it has reached.
+//
+// It's kept in a small hash table with linear probing. A slot is in use only if it's stamped with
+// the current generation, so advancing the generation empties the table.
+
+import ./roads { Junction }
+
+// The most junctions that the hash table may hold. The bound lets a u32 number its slots.
+pub type HashLimit = Int where 0 <= it <= 1 << 29
+
+// The time of a junction from which no route is known yet. Every real time is less.
+pub const unreached = Int.max_value()
+
+// No search has this generation, so it marks a slot as empty for all of them.
+const never_used: u32 = 0
+
+// 2^64 divided by the golden ratio, which spreads evenly spaced junction numbers far apart.
+const hash_multiplier: u64 = 0x9e37_79b9_7f4a_7c15
+
+pub type Slot {
+  // The time of the best route found so far, from this junction to the incident.
+  pub time: Int = unreached,
+  // The first arc of that route.
+  pub arc: u32 = 0,
+  // Only meaningful while the junction is in the queue.
+  pub queue_position: u32 = 0,
+  junction: Junction = 0,
+  generation: u32 = never_used,
+}
+
+pub type ScratchTable {
+  hash_limit: HashLimit,
+  // The table has 2^(64 - hash_shift) slots.
+  hash_shift: Int where 33 <= it <= 63,
+  last_generation: u32 where it > never_used,
+  slots: List<Slot>,
+  generation: u32 = 1,
+  // How many junctions this search has reached.
+  pub readonly size: Size = 0,
+}
+
+// Tests pass a small `last_generation`, to make the number wrap soon.
+pub fn ScratchTable.new(hash_limit: HashLimit, last_generation: u32 = 0xffff_ffff) -> ScratchTable {
+  // The table stays at most half full, so probes are short and always end at an empty slot.
+  bits = u64(max(2 * hash_limit - 1, 1)).bit_width()
+  ScratchTable {
+    hash_limit,
+    hash_shift: 64 - bits,
+    last_generation,
+    slots: List.filled(1 << bits, Slot {}),
+  }
+}
+
+// Forgets every junction, in constant time unless the generation number wraps.
+pub fn ScratchTable.reset(edit self) {
+  if @generation == @last_generation {
+    // The numbers are about to be used again, which would revive the slots that have them.
+    @slots.fill(Slot {})
+    @generation = never_used
+  }
+
+  @generation += 1
+  @size = 0
+}
+
+// Whether this many more junctions are sure to fit.
+pub fn ScratchTable.has_room(self, more: Size) -> Bool { @size + more <= @hash_limit }
+
+pub fn ScratchTable.slot(self, index: u32) -> edit Slot { @slots[index] }
+
+// Returns the index of a junction's slot, if this search has reached it.
+pub fn ScratchTable.find(self, junction: Junction) -> u32? {
+  index = @locate(junction)
+  if @slots[index].generation == @generation { index } else { none }
+}
+
+// Returns the index of a junction's slot, which starts as `unreached`. Ask `has_room` first.
+pub fn ScratchTable.find_or_add(edit self, junction: Junction) -> u32 {
+  index = @locate(junction)
+  if @slots[index].generation != @generation {
+    @slots[index] = Slot { junction, generation: @generation }
+    @size += 1
+  }
+
+  index
+}
+
+// Returns the slot that has the junction, or else the empty one where it belongs.
+fn ScratchTable.locate(self, junction: Junction) -> u32 {
+  var index = Int((u64(junction) *% hash_multiplier) >> @hash_shift)
+  while @slots[index].generation == @generation and @slots[index].junction != junction {
+    index = (index + 1) & (@slots.size - 1)
+  }
+
+  u32(index)
+}
