@@ -1,7 +1,8 @@
 // What one search knows about the junctions that it has reached.
 //
-// It's kept in a small hash table with linear probing. A slot is in use only if it's stamped with
-// the current generation, so advancing the generation empties the table.
+// A search starts in a small hash table with linear probing, which stays in the processor's cache.
+// If it outgrows that, it moves to an array with a slot for every junction. In both, a slot is in
+// use only if it's stamped with the current generation, so advancing the generation empties them.
 
 import ./roads { Junction }
 
@@ -17,9 +18,13 @@ const never_used: u32 = 0
 // 2^64 divided by the golden ratio, which spreads evenly spaced junction numbers far apart.
 const hash_multiplier: u64 = 0x9e37_79b9_7f4a_7c15
 
+pub type Storage = hashed | direct
+
+// An unused slot is all zeros, so the system only has to supply the pages of a large array that
+// searches touch.
 pub type Slot {
   // The time of the best route found so far, from this junction to the incident.
-  pub time: Int = unreached,
+  pub time: Int = 0,
   // The first arc of that route.
   pub arc: u32 = 0,
   // Only meaningful while the junction is in the queue.
@@ -30,10 +35,14 @@ pub type Slot {
 
 pub type ScratchTable {
   hash_limit: HashLimit,
-  // The table has 2^(64 - hash_shift) slots.
+  // The hash table has 2^(64 - hash_shift) slots.
   hash_shift: Int where 33 <= it <= 63,
   last_generation: u32 where it > never_used,
+  pub readonly storage: Storage = :hashed,
+  // The slots of the storage that's in use, and those of the other. They're swapped on a move, so
+  // that reading a slot by its index doesn't have to ask which is which.
   slots: List<Slot>,
+  spare: List<Slot> = [],
   generation: u32 = 1,
   // How many junctions this search has reached.
   pub readonly size: Size = 0,
@@ -51,11 +60,17 @@ pub fn ScratchTable.new(hash_limit: HashLimit, last_generation: u32 = 0xffff_fff
   }
 }
 
-// Forgets every junction, in constant time unless the generation number wraps.
+// Forgets every junction and goes back to hashing, in constant time unless the generation wraps.
 pub fn ScratchTable.reset(edit self) {
+  if @storage is :direct {
+    swap(edit @slots, edit @spare)
+    @storage = :hashed
+  }
+
   if @generation == @last_generation {
     // The numbers are about to be used again, which would revive the slots that have them.
     @slots.fill(Slot {})
+    @spare = []
     @generation = never_used
   }
 
@@ -64,7 +79,23 @@ pub fn ScratchTable.reset(edit self) {
 }
 
 // Whether this many more junctions are sure to fit.
-pub fn ScratchTable.has_room(self, more: Size) -> Bool { @size + more <= @hash_limit }
+pub fn ScratchTable.has_room(self, more: Size) -> Bool {
+  @storage is :direct or @size + more <= @hash_limit
+}
+
+// Moves to the array for the rest of this search. From then on, the index of a junction's slot is
+// the junction's number, and an index from before the move means nothing.
+pub fn ScratchTable.move_to_direct(edit self, junction_count: Size) {
+  require @storage is :hashed
+
+  if @spare.size < junction_count { @spare = List.filled(junction_count, Slot {}) }
+  for slot in @slots {
+    if slot.generation == @generation { @spare[slot.junction] = slot }
+  }
+
+  swap(edit @slots, edit @spare)
+  @storage = :direct
+}
 
 pub fn ScratchTable.slot(self, index: u32) -> edit Slot { @slots[index] }
 
@@ -78,7 +109,7 @@ pub fn ScratchTable.find(self, junction: Junction) -> u32? {
 pub fn ScratchTable.find_or_add(edit self, junction: Junction) -> u32 {
   index = @locate(junction)
   if @slots[index].generation != @generation {
-    @slots[index] = Slot { junction, generation: @generation }
+    @slots[index] = Slot { time: unreached, junction, generation: @generation }
     @size += 1
   }
 
@@ -87,6 +118,8 @@ pub fn ScratchTable.find_or_add(edit self, junction: Junction) -> u32 {
 
 // Returns the slot that has the junction, or else the empty one where it belongs.
 fn ScratchTable.locate(self, junction: Junction) -> u32 {
+  if @storage is :direct { return junction }
+
   var index = Int((u64(junction) *% hash_multiplier) >> @hash_shift)
   while @slots[index].generation == @generation and @slots[index].junction != junction {
     index = (index + 1) & (@slots.size - 1)

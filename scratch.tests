@@ -32,15 +32,46 @@ test "a reset empties the table without writing to it" {
   expect scratch.find(9) is none and scratch.size == 0 and scratch.slots == before
 }
 
+test "a move to the array keeps this search's slots, and no others" {
+  var scratch = ScratchTable.new(2)
+  scratch.set_time(5, 40)
+  scratch.reset()
+  index = scratch.find_or_add(9)
+  edit slot = scratch.slot(index)
+  (slot.time, slot.arc, slot.queue_position) = (50, 6, 7)
+  before = copy slot
+
+  scratch.move_to_direct(10)
+  expect scratch.find(9) == 9 and scratch.slot(9) == before and scratch.find(5) is none
+  expect scratch.size == 1 and scratch.has_room(1000)
+}
+
+test "the array is made on the first move, and is then reused without being cleared" {
+  var scratch = ScratchTable.new(2)
+  expect scratch.spare.is_empty()
+  scratch.move_to_direct(10)
+  scratch.set_time(9, 50)
+  before = copy scratch.slots
+
+  scratch.reset()
+  expect scratch.storage is :hashed and scratch.slots.size == 4
+  scratch.move_to_direct(10)
+  expect scratch.find(9) is none and scratch.slots == before
+}
+
 // No test can wait for four billion searches, so this one skips to the last of them.
 test "a junction from the first generation doesn't come back when the number wraps" {
   var scratch = ScratchTable.new(4)
   scratch.set_time(9, 50)
+  if each(false, true) { scratch.move_to_direct(10) }
   scratch.generation = 0xffff_fffe
   scratch.reset()
   scratch.set_time(8, 60)
+  if each(false, true) { scratch.move_to_direct(10) }
+
   scratch.reset()
   expect scratch.generation == 1
+  if each(false, true) { scratch.move_to_direct(10) }
   expect scratch.find(each(0, 8, 9)) is none
 }
 
@@ -57,7 +88,8 @@ test "it agrees with a Map that's cleared" (
   var scratch = ScratchTable.new(limit, last), model = Map<Junction, Int>()
   for step in steps {
     match step {
-      :set_time(junction, time) => if scratch.has_room(1) {
+      :set_time(junction, time) => {
+        if not scratch.has_room(1) { scratch.move_to_direct(24) }
         scratch.set_time(junction, time)
         model[junction] = time
       }
