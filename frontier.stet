@@ -1,0 +1,86 @@
+// The queue of junctions whose times may still improve, as a heap with the least time first.
+//
+// Each junction's slot records its position here, so a better route moves its entry and doesn't add
+// another. An entry has its slot's index, so keeping those positions up to date needs no hashing.
+
+import ./roads { Junction }
+import ./scratch { ScratchTable }
+
+// With four children to an entry, the heap is half as deep as a binary one.
+const arity = 4
+
+// The time is a copy of the slot's, so that comparing entries reads only the heap.
+pub data Entry { time: Int, junction: Junction, slot: u32 }
+
+pub type Frontier { entries: List<Entry> = [] }
+
+pub fn Frontier.new() -> Frontier { Frontier {} }
+
+pub fn Frontier.clear(edit self) { @entries.clear() }
+
+// Adds a junction that isn't in the queue.
+pub fn Frontier.push(edit self, edit scratch: ScratchTable, entry: Entry) {
+  @entries.push(entry)
+  @sift_up(edit scratch, @entries.size - 1, entry)
+}
+
+// Gives a lower time to a junction that's in the queue.
+pub fn Frontier.lower(edit self, edit scratch: ScratchTable, entry: Entry) {
+  position = scratch.slot(entry.slot).queue_position
+  @sift_up(edit scratch, position, entry)
+}
+
+// Removes the entry with the least time.
+pub fn Frontier.pop(edit self, edit scratch: ScratchTable) -> Entry? {
+  last = try @entries.pop()
+  if @entries.is_empty() { return last }
+  first = @entries[0]
+  @sift_down(edit scratch, last)
+  first
+}
+
+// Call this when the table has moved to its array, where a slot's index is its junction.
+pub fn Frontier.follow_move(edit self) {
+  for edit entry in @entries { entry.slot = entry.junction }
+}
+
+// Fills the gap at `start` with the entry, after moving it up past any slower parents.
+fn Frontier.sift_up(edit self, edit scratch: ScratchTable, start: Size, entry: Entry) {
+  var gap = start
+  while gap > 0 {
+    parent = (gap - 1) / arity
+    if @entries[parent].time <= entry.time { break }
+    @place(edit scratch, gap, @entries[parent])
+    gap = parent
+  }
+
+  @place(edit scratch, gap, entry)
+}
+
+// Fills the gap at the top with the entry, after moving it down past any quicker children.
+fn Frontier.sift_down(edit self, edit scratch: ScratchTable, entry: Entry) {
+  var gap = 0
+  while arity * gap + 1 < @entries.size {
+    child = @quickest_from(arity * gap + 1)
+    if entry.time <= @entries[child].time { break }
+    @place(edit scratch, gap, @entries[child])
+    gap = child
+  }
+
+  @place(edit scratch, gap, entry)
+}
+
+// Returns the position of the least time among the children that begin at `first`.
+fn Frontier.quickest_from(self, first: Size) -> Size {
+  var best = first
+  for child in first + 1..min(first + arity, @entries.size) {
+    if @entries[child].time < @entries[best].time { best = child }
+  }
+
+  best
+}
+
+fn Frontier.place(edit self, edit scratch: ScratchTable, position: Size, entry: Entry) {
+  @entries[position] = entry
+  scratch.slot(entry.slot).queue_position = u32(position)
+}
