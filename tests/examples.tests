@@ -1,0 +1,137 @@
+// Small cases worked out by hand, which use only what a caller can see.
+import routescratch {
+  Fleet, Incident, Offer, Road, RoadMap, Route, SearchError, Spread, Vehicle, Workspace,
+}
+
+const stretcher = 1
+const incubator = 2
+
+fn road(from: u32, to: u32, time: u32) -> Road { Road { from, to, time } }
+
+fn one_way(from: u32, to: u32, time: u32) -> Road { Road { from, to, time, is_one_way: true } }
+
+// Junctions 0, 1, 2 and so on, with a road of this time from each to the next.
+fn line(size: Size, time: u32) -> RoadMap {
+  RoadMap.new(size, List.filled_by(size - 1, at => road(u32(at), u32(at + 1), time)))
+}
+
+// Each pair is a vehicle's number and its junction.
+fn fleet_of(map: RoadMap, places: [(Int, u32)]) -> Fleet {
+  var fleet = Fleet.new(map)
+  for (number, junction) in places { fleet.put(Vehicle { number, junction }) }
+  fleet
+}
+
+// Searches from junction 0 with the array throughout, with a move partway, and with hashing
+// throughout, and expects all three to agree.
+fn nearest(map: RoadMap, fleet: Fleet, count: Size, needs: u64 = 0) -> List<Offer> {
+  answers = [0, 3, 64].map(hash_limit => {
+    var workspace = Workspace.new(hash_limit)
+    workspace.nearest(map, fleet, Incident { junction: 0, needs }, count)
+  })
+
+  expect answers[0] == answers[1] and answers[1] == answers[2]
+  answers[0]
+}
+
+fn times(offers: [Offer]) -> List<(Int, Int)> { offers.map(offer => (offer.vehicle, offer.time)) }
+
+test "a longer way round wins if it's quicker, until it's closed" {
+  var map = RoadMap.new(4, [road(0, 3, 10), road(0, 1, 2), road(1, 2, 2), road(2, 3, 2)])
+  fleet = fleet_of(map, [(7, 3)])
+  way_round = Offer {
+    vehicle: 7,
+    time: 6,
+    route: Route { junctions: [3, 2, 1, 0], roads: [3, 2, 1] },
+  }
+
+  expect nearest(map, fleet, 1) == [way_round]
+
+  map.close(2)
+  expect nearest(map, fleet, 1)
+    == [Offer { vehicle: 7, time: 10, route: Route { junctions: [3, 0], roads: [0] } }]
+  map.close(0)
+  expect nearest(map, fleet, 1).is_empty()
+  map.reopen(2)
+  expect nearest(map, fleet, 1) == [way_round]
+}
+
+test "a one-way street counts only if it leads toward the incident" {
+  map = RoadMap.new(3, [one_way(0, 1, 1), one_way(2, 0, 9)])
+  expect times(nearest(map, fleet_of(map, [(1, 1), (2, 2)]), 2)) == [(2, 9)]
+}
+
+test "a route names the quickest open road of several between two junctions" {
+  var map = RoadMap.new(2, [road(0, 1, 5), road(1, 0, 3), road(0, 1, 4), road(1, 1, 0)])
+  map.close(1)
+  expect nearest(map, fleet_of(map, [(1, 1)]), 1)[0].route.roads == [2]
+}
+
+test "a vehicle at the incident takes no time and no roads" {
+  map = line(1, 0)
+  expect nearest(map, fleet_of(map, [(1, 0)]), 1)
+    == [Offer { vehicle: 1, time: 0, route: Route { junctions: [0], roads: [] } }]
+}
+
+test "nearer vehicles are passed over if they're busy or lack equipment" {
+  map = line(4, 10)
+  var fleet = Fleet.new(map)
+  both: u64 = stretcher | incubator
+  fleet.put(Vehicle { number: 1, junction: 1, equipment: both, is_busy: true })
+  fleet.put(Vehicle { number: 2, junction: 2, equipment: stretcher })
+  fleet.put(Vehicle { number: 3, junction: 3, equipment: both })
+  expect times(nearest(map, fleet, 3, both)) == [(3, 30)]
+  expect times(nearest(map, fleet, 3, stretcher)) == [(2, 20), (3, 30)]
+
+  fleet.set_busy(1, false)
+  expect times(nearest(map, fleet, 1, both)) == [(1, 10)]
+}
+
+test "a tie goes to the lower number, wherever the search meets it" {
+  // Junction 3 is only found after junction 2, by a road that takes no time.
+  map = RoadMap.new(4, [road(0, 1, 5), road(0, 2, 5), road(2, 3, 0)])
+  fleet = fleet_of(map, [(9, 1), (8, 2), (4, each(u32(1), 2, 3))])
+  expect times(nearest(map, fleet, 1)) == [(4, 5)]
+  expect times(nearest(map, fleet, 2)) == [(4, 5), (8, 5)]
+}
+
+test "a route can take longer than a u32 holds" {
+  map = line(4, 0xffff_ffff)
+  expect times(nearest(map, fleet_of(map, [(1, 3)]), 1)) == [(1, 12_884_901_885)]
+}
+
+test "a search stops once it has every suitable vehicle, however many were asked for" {
+  map = line(1000, 1)
+  fleet = fleet_of(map, [(1, 2)])
+  var workspace = Workspace.new()
+  expect times(workspace.nearest(map, fleet, Incident { junction: 0 }, 1 << 56)) == [(1, 2)]
+  expect workspace.last_spread() == Spread { junctions_reached: 4, storage: :hashed }
+
+  expect workspace.nearest(map, fleet, Incident { junction: 0, needs: incubator }).is_empty()
+  expect workspace.last_spread().junctions_reached == 0
+  expect workspace.nearest(map, fleet, Incident { junction: 0 }, 0).is_empty()
+}
+
+test "a wide search moves to the array, and the next starts in the hash table again" {
+  map = line(100, 1)
+  fleet = fleet_of(map, [(1, 99)])
+  var workspace = Workspace.new(16)
+  expect times(workspace.nearest(map, fleet, Incident { junction: 0 })) == [(1, 99)]
+  expect workspace.last_spread() == Spread { junctions_reached: 100, storage: :direct }
+  expect times(workspace.nearest(map, fleet, Incident { junction: 97 })) == [(1, 2)]
+  expect workspace.last_spread().storage is :hashed
+}
+
+test "an incident that's off the map, or a fleet from another map, is refused" {
+  map = line(3, 1)
+  var workspace = Workspace.new()
+  expect workspace.nearest(map, Fleet.new(map), Incident { junction: 3 }) fails :no_such_junction(3)
+  expect workspace.nearest(map, Fleet.new(line(4, 1)), Incident {
+    junction: 0,
+  }) fails :fleet_is_for_another_map
+
+  expect "{SearchError.no_such_junction(3)}"
+    == "the incident is at junction 3, which isn't on the map"
+  expect "{SearchError.fleet_is_for_another_map}"
+    == "the fleet was made for a map with another number of junctions"
+}
