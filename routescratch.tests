@@ -1,0 +1,101 @@
+// Compares searches with tests/model.tests. These tests are here because they reach inside a
+// Workspace, to make its generation number wrap after only a few searches.
+import random { Rng }
+import ./tests/model { World }
+
+// The same world, as the model and as the package see it.
+data Trial { world: World, map: RoadMap, fleet: Fleet }
+
+fn Trial.new(junction_count: Size, streets: [Road]) -> Trial {
+  map = RoadMap.new(junction_count, streets)
+  world = World { junction_count, roads: streets, closed: Set(), vehicles: [] }
+  Trial { world, fleet: Fleet.new(map), map }
+}
+
+fn Trial.put(edit self, vehicle: Vehicle) {
+  @fleet.put(vehicle)
+  @world.vehicles.retain(other => other.number != vehicle.number)
+  @world.vehicles.push(vehicle)
+}
+
+fn Trial.toggle_closure(edit self, road: Int) {
+  if @world.closed.swap_remove(road) { return @map.reopen(road) }
+  @world.closed.add(road)
+  @map.close(road)
+}
+
+// A workspace that has been used must give just what a new one does, down to the choice of route.
+fn Trial.check_search(self, edit workspace: Workspace, incident: Incident, count: Size) {
+  offers = workspace.nearest(@map, @fleet, incident, count)
+  @world.expect_nearest(offers, incident, count)
+
+  var unused = Workspace.new(64)
+  expect unused.nearest(@map, @fleet, incident, count) == offers
+}
+
+fn wrapping_workspace(hash_limit: HashLimit, last_generation: u32) -> Workspace {
+  Workspace { scratch: ScratchTable.new(hash_limit, last_generation), frontier: Frontier.new() }
+}
+
+// Short times make many ties, and the longest make totals that overflow a u32.
+fn random_trial(edit rng: Rng) -> Trial {
+  junction_count = 1 + rng.below(40)
+  time_limit = [2, 4, 100, 1 << 32][rng.below(4)]
+  streets = List.filled_by(rng.below(3 * junction_count), _ => Road {
+    from: u32(rng.below(junction_count)),
+    to: u32(rng.below(junction_count)),
+    time: u32(rng.below(time_limit)),
+    is_one_way: rng.chance(0.4),
+  })
+
+  var trial = Trial.new(junction_count, streets)
+  for _ in 0..8 { trial.put(random_vehicle(edit rng, junction_count)) }
+  trial
+}
+
+fn random_vehicle(edit rng: Rng, junction_count: Size) -> Vehicle {
+  Vehicle {
+    number: rng.below(12) - 2,
+    junction: u32(rng.below(junction_count)),
+    equipment: u64(rng.below(4)),
+    is_busy: rng.chance(0.2),
+  }
+}
+
+test "one workspace agrees with the model as maps, closures and vehicles change" (seed: Int) {
+  var rng = random.new(seed)
+  var workspace = wrapping_workspace(rng.below(32), u32(1 + rng.below(5)))
+  for _ in 0..3 {
+    var trial = random_trial(edit rng)
+    junction_count = trial.map.junction_count
+    for _ in 0..10 {
+      trial.put(random_vehicle(edit rng, junction_count))
+      if trial.map.road_count() > 0 { trial.toggle_closure(rng.below(trial.map.road_count())) }
+      incident = Incident { junction: u32(rng.below(junction_count)), needs: u64(rng.below(4)) }
+      trial.check_search(edit workspace, incident, rng.below(7))
+    }
+  }
+}
+
+test "it agrees with the model on every map of three junctions with times of 0 or 1" {
+  var workspace = wrapping_workspace(each(0, 2, 3), 2)
+  pairs: [(u32, u32); 6] = [(0, 1), (0, 2), (1, 0), (1, 2), (2, 0), (2, 1)]
+
+  // Each of the code's digits in base 3 is a one-way road's time, or 2 if there's no such road.
+  for code in 0..3.pow(pairs.size) {
+    var streets = List<Road>()
+    for place, (from, to) in pairs {
+      digit = code / 3.pow(place) % 3
+      if digit < 2 {
+        streets.push(Road { from, to, time: u32(digit), is_one_way: true })
+      }
+    }
+
+    var trial = Trial.new(3, streets)
+    trial.put(Vehicle { number: 2, junction: 1 })
+    trial.put(Vehicle { number: 1, junction: 2 })
+    for count in 1..=2 {
+      trial.check_search(edit workspace, Incident { junction: 0 }, count)
+    }
+  }
+}
