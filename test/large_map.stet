@@ -1,0 +1,54 @@
+// Runs the built package on a map of four million junctions, and compares it with a plain search.
+import random
+import routescratch { Incident, Offer, Storage, Vehicle, Workspace }
+import ../bench/city { City, incubator }
+import ../bench/plain { PlainSearch }
+
+data Mismatch { problem: Text }
+
+fn check_route(city: City, vehicles: [Vehicle], incident: Incident, offer: Offer) {
+  var junctions: List<u32> = [vehicles[offer.vehicle].junction], at = junctions[0], time = 0
+  for number in offer.route.roads {
+    road = city.roads[number]
+    is_allowed = road.from == at or (road.to == at and not road.is_one_way)
+    if not is_allowed or city.map.is_closed(number) {
+      fail Mismatch { problem: "road {number} can't be driven from junction {at}" }
+    }
+
+    at = if road.from == at { road.to } else { road.from }
+    junctions.push(at)
+    time += road.time
+  }
+
+  if at != incident.junction or time != offer.time or junctions != offer.route.junctions {
+    fail Mismatch { problem: "vehicle {offer.vehicle}'s route doesn't match its roads" }
+  }
+}
+
+fn main() {
+  var rng = random.new(1), workspace = Workspace.new(), storages = Set<Storage>()
+  city = City.new(edit rng, 2000)
+  var plain = PlainSearch.new(city)
+
+  // The last of these asks for every vehicle, so it crosses nearly the whole map.
+  for (fleet_size, searches, count) in [(20_000, 1000, 3), (200, 20, 3), (200, 1, 200)] {
+    vehicles = city.random_vehicles(edit rng, fleet_size)
+    fleet = city.fleet_of(vehicles)
+    plain.set_vehicles(vehicles)
+    for search in 0..searches {
+      needs: u64 = if search % 4 == 3 { incubator } else { 0 }
+      incident = Incident { junction: city.random_junction(edit rng), needs }
+      offers = workspace.nearest(city.map, fleet, incident, count)
+      if offers.map(offer => (offer.time, offer.vehicle)) != plain.nearest(incident, count) {
+        fail Mismatch { problem: "the searches disagree at junction {incident.junction}" }
+      }
+
+      for offer in offers { check_route(city, vehicles, incident, offer) }
+      storages.add(workspace.last_spread().storage)
+    }
+  }
+
+  if storages.size != 2 {
+    fail Mismatch { problem: "only one kind of storage was tried" }
+  }
+}
