@@ -72,8 +72,18 @@ fn Frontier.sift_down(edit self, edit scratch: ScratchTable, entry: Entry) {
 
 // Returns the position of the least time among the children that begin at `first`.
 fn Frontier.quickest_from(self, first: Size) -> Size {
+  // Which child wins is a toss-up, so a full set of four is compared by arithmetic and not by
+  // branches.
+  if first + arity <= @entries.size {
+    children = @entries[first..first + arity]
+    left = Int(children[1].time < children[0].time)
+    right = 2 + Int(children[3].time < children[2].time)
+    is_right = min(children[2].time, children[3].time) < min(children[0].time, children[1].time)
+    return first + left + (right - left) * Int(is_right)
+  }
+
   var best = first
-  for child in first + 1..min(first + arity, @entries.size) {
+  for child in first + 1..@entries.size {
     if @entries[child].time < @entries[best].time { best = child }
   }
 

@@ -145,6 +145,8 @@ fn Workspace.expand(edit self, map: RoadMap, settled: Entry) {
     if is_queued {
       @frontier.lower(edit @scratch, entry)
     } else {
+      // By the time that this junction leaves the queue, its arcs will be in the cache.
+      map.arcs.prefetch(map.first_arcs[junction])
       @frontier.push(edit @scratch, entry)
     }
   }
