@@ -15,6 +15,8 @@ pub data Vehicle {
 
 // Whether the vehicle may be offered for an incident with these needs.
 pub fn Vehicle.can_answer(self, needs: Equipment) -> Bool {
+  claim result == (not @is_busy and (needs & ~@equipment) == 0) by bits
+
   not @is_busy and covers(@equipment, needs)
 }
 
@@ -103,6 +105,13 @@ internal fn Fleet.has_available_at(self, junction: Junction) -> Bool {
 
 // Returns the numbers of the vehicles at a junction that can answer, in no particular order.
 internal fn Fleet.suitable_at(self, junction: Junction, needs: Equipment) -> List<Int> {
+  claim every number in result { @may_offer(number, needs) }
+  claim if @available.numbers_at.get(junction) is some(indexed) {
+    every number in indexed {
+      if @may_offer(number, needs) { result.has(number) }
+    }
+  }
+
   numbers = @available.numbers_at.get(junction) else return []
   var suitable = List<Int>()
   for number in numbers {
@@ -122,4 +131,9 @@ internal fn Fleet.count_suitable(self, needs: Equipment, limit: Size) -> Size {
   }
 
   total
+}
+
+// Whether the fleet has this vehicle, and it's neither busy nor short of equipment.
+pub spec fn Fleet.may_offer(self, number: Int, needs: Equipment) -> Bool {
+  @get(number) is some(vehicle) and vehicle.can_answer(needs)
 }

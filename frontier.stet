@@ -26,7 +26,7 @@ pub fn Frontier.push(edit self, edit scratch: ScratchTable, entry: Entry) {
 
 // Gives a lower time to a junction that's in the queue.
 pub fn Frontier.lower(edit self, edit scratch: ScratchTable, entry: Entry) {
-  position = scratch.slot(entry.slot).queue_position
+  position = scratch.label(entry.slot).queue_position
   @sift_up(edit scratch, position, entry)
 }
 
@@ -92,5 +92,5 @@ fn Frontier.quickest_from(self, first: Size) -> Size {
 
 fn Frontier.place(edit self, edit scratch: ScratchTable, position: Size, entry: Entry) {
   @entries[position] = entry
-  scratch.slot(entry.slot).queue_position = u32(position)
+  scratch.label(entry.slot).queue_position = u32(position)
 }

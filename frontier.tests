@@ -5,7 +5,7 @@ const junction_count = 100
 fn expect_sound(frontier: Frontier, scratch: ScratchTable) {
   for position, entry in frontier.entries {
     expect scratch.find(entry.junction) == entry.slot
-    expect scratch.slot(entry.slot).queue_position == position
+    expect scratch.label(entry.slot).queue_position == position
     if position > 0 {
       expect frontier.entries[(position - 1) / arity].time <= entry.time
     }

@@ -69,6 +69,15 @@ pub fn Workspace.nearest(
   incident: Incident,
   count: Size = 1,
 ) -> List<Offer> fails SearchError {
+  claim fails
+    == (incident.junction >= map.junction_count or fleet.junction_count != map.junction_count)
+  claim if succeeds { result.size <= count }
+  claim if succeeds {
+    every offer in result { fleet.may_offer(offer.vehicle, incident.needs) }
+  }
+
+  claim if succeeds { result.is_sorted_by(offer => (offer.time, offer.vehicle)) }
+
   if incident.junction >= map.junction_count { fail :no_such_junction(incident.junction) }
   if fleet.junction_count != map.junction_count { fail :fleet_is_for_another_map }
 
@@ -102,9 +111,11 @@ fn Workspace.search(
   incident: Incident,
   wanted: Size,
 ) -> List<Candidate> {
+  claim every candidate in result { fleet.may_offer(candidate.vehicle, incident.needs) }
+
   @make_room(map, 1)
   slot = @scratch.find_or_add(incident.junction)
-  @scratch.slot(slot).time = 0
+  @scratch.label(slot).time = 0
   @frontier.push(edit @scratch, Entry { time: 0, junction: incident.junction, slot })
 
   var candidates = List<Candidate>(), latest_useful = unreached
@@ -133,14 +144,14 @@ fn Workspace.expand(edit self, map: RoadMap, settled: Entry) {
     junction = arc.open_start() else continue
     time = settled.time + arc.time
     index = @scratch.find_or_add(junction)
-    edit slot = @scratch.slot(index)
+    edit label = @scratch.label(index)
 
     // No time is negative, so this skips every junction that has already left the queue.
-    if time >= slot.time { continue }
+    if time >= label.time { continue }
 
-    is_queued = slot.time != unreached
-    slot.time = time
-    slot.arc = first + u32(offset)
+    is_queued = label.time != unreached
+    label.time = time
+    label.arc = first + u32(offset)
     entry = Entry { time, junction, slot: index }
     if is_queued {
       @frontier.lower(edit @scratch, entry)
@@ -163,7 +174,7 @@ fn Workspace.route(self, map: RoadMap, start: Junction, incident: Junction) -> R
   var route = Route { junctions: [start], roads: [] }, junction = start
   while junction != incident {
     index = @scratch.find(junction) else panic("a route passes only through settled junctions")
-    leg = map.legs[@scratch.slot(index).arc]
+    leg = map.legs[@scratch.label(index).arc]
     route.roads.push(leg.road)
     route.junctions.push(leg.to)
     junction = leg.to

@@ -20,22 +20,23 @@ const hash_multiplier: u64 = 0x9e37_79b9_7f4a_7c15
 
 pub type Storage = hashed | direct
 
+// What the search has learned about one junction.
+pub data Label {
+  // The time of the best route found so far, from this junction to the incident.
+  time: Int,
+  // The first arc of that route.
+  arc: u32 = 0,
+  // Only meaningful while the junction is in the queue.
+  queue_position: u32 = 0,
+}
+
 // An unused slot is all zeros, so the system only has to supply the pages of a large array that
 // searches touch.
-pub type Slot {
-  // The time of the best route found so far, from this junction to the incident.
-  pub time: Int = 0,
-  // The first arc of that route.
-  pub arc: u32 = 0,
-  // Only meaningful while the junction is in the queue.
-  pub queue_position: u32 = 0,
-  junction: Junction = 0,
-  generation: u32 = never_used,
-}
+type Slot { label: Label = Label { time: 0 }, junction: Junction = 0, generation: u32 = never_used }
 
 pub type ScratchTable {
   hash_limit: HashLimit,
-  // The hash table has 2^(64 - hash_shift) slots.
+  // Keeps the top bits of a hash, as many as it takes to number the hash table's slots.
   hash_shift: Int where 33 <= it <= 63,
   last_generation: u32 where it > never_used,
   pub readonly storage: Storage = :hashed,
@@ -47,6 +48,11 @@ pub type ScratchTable {
   // How many junctions this search has reached.
   pub readonly size: Size = 0,
 }
+  claim (if @storage is :hashed { @slots.size } else { @spare.size }) == 1 << (64 - @hash_shift)
+  claim never_used < @generation <= @last_generation
+  // No slot is stamped with a generation that's still to come.
+  claim every slot in @slots { slot.generation <= @generation }
+  claim every slot in @spare { slot.generation <= @generation }
 
 // Tests pass a small `last_generation`, to make the number wrap soon.
 pub fn ScratchTable.new(hash_limit: HashLimit, last_generation: u32 = 0xffff_ffff) -> ScratchTable {
@@ -62,6 +68,11 @@ pub fn ScratchTable.new(hash_limit: HashLimit, last_generation: u32 = 0xffff_fff
 
 // Forgets every junction and goes back to hashing, in constant time unless the generation wraps.
 pub fn ScratchTable.reset(edit self) {
+  claim @storage is :hashed and @size == 0
+  claim every slot in @slots { slot.generation != @generation }
+  claim every slot in @spare { slot.generation != @generation }
+  claim every junction: Junction { @find(junction) is none }
+
   if @storage is :direct {
     swap(edit @slots, edit @spare)
     @storage = :hashed
@@ -97,7 +108,7 @@ pub fn ScratchTable.move_to_direct(edit self, junction_count: Size) {
   @storage = :direct
 }
 
-pub fn ScratchTable.slot(self, index: u32) -> edit Slot { @slots[index] }
+pub fn ScratchTable.label(self, index: u32) -> edit Label { @slots[index].label }
 
 // Returns the index of a junction's slot, if this search has reached it.
 pub fn ScratchTable.find(self, junction: Junction) -> u32? {
@@ -109,7 +120,7 @@ pub fn ScratchTable.find(self, junction: Junction) -> u32? {
 pub fn ScratchTable.find_or_add(edit self, junction: Junction) -> u32 {
   index = @locate(junction)
   if @slots[index].generation != @generation {
-    @slots[index] = Slot { time: unreached, junction, generation: @generation }
+    @slots[index] = Slot { label: Label { time: unreached }, junction, generation: @generation }
     @size += 1
   }
 

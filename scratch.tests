@@ -1,15 +1,15 @@
-fn ScratchTable.time_of(self, junction: Junction) -> Int? { @slot(try @find(junction)).time }
+fn ScratchTable.time_of(self, junction: Junction) -> Int? { @label(try @find(junction)).time }
 
 fn ScratchTable.set_time(edit self, junction: Junction, time: Int) {
   index = @find_or_add(junction)
-  @slot(index).time = time
+  @label(index).time = time
 }
 
 test "a junction starts as unreached, and keeps its slot" {
   var scratch = ScratchTable.new(4)
   expect scratch.find(0) is none
   index = scratch.find_or_add(0)
-  expect scratch.slot(index).time == unreached
+  expect scratch.label(index).time == unreached
   expect scratch.find_or_add(0) == index and scratch.find(0) == index and scratch.size == 1
 }
 
@@ -37,12 +37,12 @@ test "a move to the array keeps this search's slots, and no others" {
   scratch.set_time(5, 40)
   scratch.reset()
   index = scratch.find_or_add(9)
-  edit slot = scratch.slot(index)
-  (slot.time, slot.arc, slot.queue_position) = (50, 6, 7)
-  before = copy slot
+  edit label = scratch.label(index)
+  (label.time, label.arc, label.queue_position) = (50, 6, 7)
+  before = copy label
 
   scratch.move_to_direct(10)
-  expect scratch.find(9) == 9 and scratch.slot(9) == before and scratch.find(5) is none
+  expect scratch.find(9) == 9 and scratch.label(9) == before and scratch.find(5) is none
   expect scratch.size == 1 and scratch.has_room(1000)
 }
 
