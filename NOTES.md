@@ -19,3 +19,14 @@
 5. An earlier search never changes my answer, even when the generation number wraps.
 6. A short search doesn't pay for the size of the map: it neither clears nor allocates anything
    that large.
+
+## Other rules
+- Of several equally quick routes, any may be given. The same map, closures, fleet and incident
+  always give the same one, whatever the hash limit is.
+- Closures aren't counted: closing a road twice and reopening it once leaves it open.
+- A map may have several roads between two junctions, and roads from a junction to itself.
+- A vehicle's number is any Int, and any number of vehicles may wait at one junction.
+- A search moves to the array before it looks at a junction whose roads could take it past the hash
+  limit, so it may move a little early.
+- When the generation number wraps, after 2^32 - 1 searches, the workspace frees its array, and the
+  next wide search allocates another.
