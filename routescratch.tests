@@ -34,7 +34,7 @@ fn Trial.check_search(self, edit workspace: Workspace, incident: Incident, count
 }
 
 fn wrapping_workspace(hash_limit: HashLimit, last_generation: u32) -> Workspace {
-  Workspace { scratch: ScratchTable.new(hash_limit, last_generation), frontier: Frontier.new() }
+  Workspace { dijkstra: Dijkstra.new(hash_limit, last_generation) }
 }
 
 // Short times make many ties, and the longest make totals that overflow a u32.

@@ -1,0 +1,102 @@
+// The search that settles one junction at a time, in order of time.
+
+import ./fleet { Fleet }
+import ./frontier { Entry, Frontier }
+import ./roads { Junction, RoadMap }
+import ./routes { Route }
+import ./scratch { HashLimit, ScratchTable, unreached }
+import ./searches { Candidate, Incident, Spread }
+
+pub type Dijkstra { scratch: ScratchTable, frontier: Frontier }
+
+// Tests pass a small `last_generation`, to make the number wrap soon.
+pub fn Dijkstra.new(hash_limit: HashLimit, last_generation: u32 = 0xffff_ffff) -> Dijkstra {
+  Dijkstra { scratch: ScratchTable.new(hash_limit, last_generation), frontier: Frontier.new() }
+}
+
+pub fn Dijkstra.spread(self) -> Spread {
+  Spread { junctions_reached: @scratch.size, storage: @scratch.storage }
+}
+
+// Runs Dijkstra's algorithm against the direction of travel. It returns the `wanted` nearest
+// vehicles, and all that tie with the last of them, since any of those may have a lower number.
+pub fn Dijkstra.search(
+  edit self,
+  map: RoadMap,
+  fleet: Fleet,
+  incident: Incident,
+  wanted: Size,
+) -> List<Candidate> {
+  claim every candidate in result { fleet.may_offer(candidate.vehicle, incident.needs) }
+
+  @scratch.reset()
+  @frontier.clear()
+  @make_room(map, 1)
+  slot = @scratch.find_or_add(incident.junction)
+  @scratch.label(slot).time = 0
+  @frontier.push(edit @scratch, Entry { time: 0, junction: incident.junction, slot })
+
+  var candidates = List<Candidate>(), latest_useful = unreached
+  while @frontier.pop(edit @scratch) is some(entry) and entry.time <= latest_useful {
+    if fleet.has_available_at(entry.junction) {
+      for vehicle in fleet.suitable_at(entry.junction, incident.needs) {
+        candidates.push(Candidate { vehicle, time: entry.time, junction: entry.junction })
+      }
+
+      if candidates.size >= wanted { latest_useful = entry.time }
+    }
+
+    @expand(map, entry)
+  }
+
+  candidates
+}
+
+// Tries a route through a settled junction from each junction that leads into it.
+fn Dijkstra.expand(edit self, map: RoadMap, settled: Entry) {
+  first = map.first_arcs[settled.junction]
+  arcs = map.arcs[first..map.first_arcs[settled.junction + 1]]
+  @make_room(map, arcs.size)
+
+  for offset, arc in arcs {
+    junction = arc.open_start() else continue
+    time = settled.time + arc.time
+    index = @scratch.find_or_add(junction)
+    edit label = @scratch.label(index)
+
+    // No time is negative, so this skips every junction that has already left the queue.
+    if time >= label.time { continue }
+
+    is_queued = label.time != unreached
+    label.time = time
+    label.arc = first + u32(offset)
+    entry = Entry { time, junction, slot: index }
+    if is_queued {
+      @frontier.lower(edit @scratch, entry)
+    } else {
+      // By the time that this junction leaves the queue, its arcs will be in the cache.
+      map.arcs.prefetch(map.first_arcs[junction])
+      @frontier.push(edit @scratch, entry)
+    }
+  }
+}
+
+fn Dijkstra.make_room(edit self, map: RoadMap, more: Size) {
+  if @scratch.has_room(more) { return }
+  @scratch.move_to_direct(map.junction_count)
+  @frontier.follow_move()
+}
+
+// Follows the arcs that the search recorded, from a settled junction to the incident.
+pub fn Dijkstra.route(self, map: RoadMap, start: Junction, incident: Junction) -> Route {
+  var route = Route { junctions: [start], roads: [] }, junction = start
+  while junction != incident {
+    index = @scratch.find(junction) else panic("a route passes only through settled junctions")
+    leg = map.legs[@scratch.label(index).arc]
+    route.roads.push(leg.road)
+    route.junctions.push(leg.to)
+    junction = leg.to
+  }
+
+  route
+}
