@@ -1,0 +1,35 @@
+// A list of numbers that each take only as many bits as the largest needs.
+
+pub type Width = Int where 0 <= it <= 63
+
+pub type PackedNumbers { width: Width, words: List<u64> }
+
+// Makes `count` zeros.
+pub fn PackedNumbers.new(count: Size, width: Width) -> PackedNumbers {
+  // A number may straddle two words, and the spare ones let every number be treated as if it did.
+  PackedNumbers { width, words: List.filled(count * width / 64 + 2, u64(0)) }
+}
+
+pub fn PackedNumbers.get(self, index: Size) -> u64 {
+  (word, shift) = @locate(index)
+  low_bits((@words[word] >> shift) | ((@words[word + 1] <<% 1) <<% (63 - shift)), @width)
+}
+
+// Gives a value to a number that's still 0.
+pub fn PackedNumbers.fill_in(edit self, index: Size, value: u64) {
+  require (value >> @width) == 0
+
+  (word, shift) = @locate(index)
+  @words[word] |= value <<% shift
+  @words[word + 1] |= (value >> 1) >> (63 - shift)
+}
+
+pub fn PackedNumbers.prefetch(self, index: Size) { @words.prefetch(@locate(index).0) }
+
+// Returns the word where a number starts, and its first bit there.
+inline fn PackedNumbers.locate(self, index: Size) -> (Int, Int) {
+  bit = index * @width
+  (bit / 64, bit % 64)
+}
+
+pub fn low_bits(number: u64, width: Width) -> u64 { number & ((u64(1) << width) - 1) }
