@@ -1,0 +1,33 @@
+test "a road reads back from both ends, however many bits its number and time take" {
+  number = each(u32(0), 1, 0x55_5555, 0x7fff_fffe)
+  time = each(u32(0), 600_000, 0xfff_ffff, 0x1000_0000, 0xffff_ffff)
+  last_node = each(u32(0), 1, 4, 1023)
+  (from, to) = (port_of(0, 1), port_of(last_node, 3))
+  var network = Network.new(last_node + 1, number + 1, time)
+  network.add_road(from, to, number, time, false)
+
+  expect network.far_end(from) == to and network.far_end(to) == from
+  for port in [from, to] {
+    expect network.road(port) == number and network.time(port) == time
+    expect network.is_open(port) and not network.is_link(port)
+  }
+
+  expect not network.is_open(port_of(0, each(0, 2)))
+}
+
+test "reopening a one-way road doesn't open the wrong way" {
+  var network = Network.new(2, 1, 9)
+  network.add_road(0, 4, 0, 9, true)
+  network.set_open(4, false)
+  expect not network.is_open(0) and not network.is_open(4)
+  expect not network.is_link(0) and not network.is_link(4)
+  network.set_open(4, true)
+  expect not network.is_open(0) and network.is_open(4)
+}
+
+test "a link is open both ways, and takes no time" {
+  var network = Network.new(2, 1, 0xffff_ffff)
+  network.add_link(1, 4)
+  port = each(1, 4)
+  expect network.is_link(port) and network.is_open(port) and network.time(port) == 0
+}
