@@ -2,12 +2,12 @@
 
 import ./fleet { Fleet }
 import ./frontier { Entry, Frontier }
-import ./roads { Junction, RoadMap }
-import ./routes { Route }
+import ./network { Lane, Node, lane_count, node_of, port_of }
+import ./roads { RoadMap }
 import ./scratch { HashLimit, ScratchTable, unreached }
 import ./searches { Candidate, Incident, Spread }
 
-pub type Dijkstra { scratch: ScratchTable, frontier: Frontier }
+pub type Dijkstra { scratch: ScratchTable, frontier: Frontier, annexes_reached: Int = 0 }
 
 // Tests pass a small `last_generation`, to make the number wrap soon.
 pub fn Dijkstra.new(hash_limit: HashLimit, last_generation: u32 = 0xffff_ffff) -> Dijkstra {
@@ -15,7 +15,7 @@ pub fn Dijkstra.new(hash_limit: HashLimit, last_generation: u32 = 0xffff_ffff) -
 }
 
 pub fn Dijkstra.spread(self) -> Spread {
-  Spread { junctions_reached: @scratch.size, storage: @scratch.storage }
+  Spread { junctions_reached: @scratch.size - @annexes_reached, storage: @scratch.storage }
 }
 
 // Runs Dijkstra's algorithm against the direction of travel. It returns the `wanted` nearest
@@ -31,6 +31,7 @@ pub fn Dijkstra.search(
 
   @scratch.reset()
   @frontier.clear()
+  @annexes_reached = 0
   @make_room(map, 1)
   slot = @scratch.find_or_add(incident.junction)
   @scratch.label(slot).time = 0
@@ -54,13 +55,13 @@ pub fn Dijkstra.search(
 
 // Tries a route through a settled junction from each junction that leads into it.
 fn Dijkstra.expand(edit self, map: RoadMap, settled: Entry) {
-  first = map.first_arcs[settled.junction]
-  arcs = map.arcs[first..map.first_arcs[settled.junction + 1]]
-  @make_room(map, arcs.size)
-
-  for offset, arc in arcs {
-    junction = arc.open_start() else continue
-    time = settled.time + arc.time
+  @make_room(map, lane_count)
+  for lane in 0..lane_count {
+    port = port_of(settled.junction, lane)
+    if not map.network.is_open(port) { continue }
+    far_end = map.network.far_end(port)
+    junction = node_of(far_end)
+    time = settled.time + map.network.time(port)
     index = @scratch.find_or_add(junction)
     edit label = @scratch.label(index)
 
@@ -69,13 +70,14 @@ fn Dijkstra.expand(edit self, map: RoadMap, settled: Entry) {
 
     is_queued = label.time != unreached
     label.time = time
-    label.arc = first + u32(offset)
+    label.lane = u8(far_end % lane_count)
     entry = Entry { time, junction, slot: index }
     if is_queued {
       @frontier.lower(edit @scratch, entry)
     } else {
       // By the time that this junction leaves the queue, its arcs will be in the cache.
-      map.arcs.prefetch(map.first_arcs[junction])
+      map.network.nodes.prefetch(junction)
+      @annexes_reached += Int(map.is_annex(junction))
       @frontier.push(edit @scratch, entry)
     }
   }
@@ -83,20 +85,12 @@ fn Dijkstra.expand(edit self, map: RoadMap, settled: Entry) {
 
 fn Dijkstra.make_room(edit self, map: RoadMap, more: Size) {
   if @scratch.has_room(more) { return }
-  @scratch.move_to_direct(map.junction_count)
+  @scratch.move_to_direct(map.network.nodes.size)
   @frontier.follow_move()
 }
 
-// Follows the arcs that the search recorded, from a settled junction to the incident.
-pub fn Dijkstra.route(self, map: RoadMap, start: Junction, incident: Junction) -> Route {
-  var route = Route { junctions: [start], roads: [] }, junction = start
-  while junction != incident {
-    index = @scratch.find(junction) else panic("a route passes only through settled junctions")
-    leg = map.legs[@scratch.label(index).arc]
-    route.roads.push(leg.road)
-    route.junctions.push(leg.to)
-    junction = leg.to
-  }
-
-  route
+// Returns the lane by which the quickest route leaves a settled node.
+pub fn Dijkstra.lane_out_of(self, node: Node) -> Lane {
+  index = @scratch.find(node) else panic("a route passes only through settled nodes")
+  @scratch.label(index).lane
 }

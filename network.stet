@@ -9,7 +9,8 @@ import ./packed { PackedNumbers, low_bits }
 
 pub type Node = u32
 
-pub const lane_count = 4
+const lane_width = 2
+pub const lane_count = 1 << lane_width
 
 // One of a node's ports.
 pub type Lane = Int where 0 <= it < lane_count
@@ -33,7 +34,7 @@ pub type Arc = u64
 pub const open_bit: Arc = 1 << 32
 const drivable_bit: Arc = 1 << 33
 pub const lane_shift = 34
-pub const time_shift = 36
+pub const time_shift = lane_shift + lane_width
 const tail_width = 64 - time_shift
 
 type FieldWidth = Int where 0 <= it <= 32
@@ -59,6 +60,9 @@ pub fn Network.new(node_count: u32, road_count: u32, longest_time: u32) -> Netwo
     time_width,
   }
 }
+
+// How many bits it takes to number the ports.
+pub fn Network.port_width(self) -> Int { @node_width + lane_width }
 
 // Joins two unused ports by an open road.
 pub inline fn Network.add_road(

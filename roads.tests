@@ -1,10 +1,13 @@
 // Lists the open ways into a junction, as (road, from, time).
 fn ways_into(map: RoadMap, junction: Junction) -> List<(Int, Int, Int)> {
   var ways = List<(Int, Int, Int)>()
-  for arc in map.first_arcs[junction]..map.first_arcs[junction + 1] {
-    from = map.arcs[arc].open_start() else continue
-    expect map.legs[arc].to == junction
-    ways.push((Int(map.legs[arc].road), Int(from), Int(map.arcs[arc].time)))
+  for port in 0..4 * map.network.nodes.size {
+    is_open_road = map.network.is_open(port) and not map.network.is_link(port)
+    if not is_open_road or map.junction_of(node_of(port)) != junction { continue }
+    far_end = map.network.far_end(port)
+    expect map.network.far_end(far_end) == port
+    from = map.junction_of(node_of(far_end))
+    ways.push((map.network.road(port), Int(from), Int(map.network.time(port))))
   }
 
   ways.sorted()
@@ -35,6 +38,22 @@ test "a closure stops both directions of one road until it's reopened" {
   map.reopen(0)
   map.reopen(1)
   expect map == small_map()
+}
+
+test "a junction keeps all of its roads, however many annexes they take" {
+  count = each(3..20)
+  hubs: [u32; 3] = [1, 63, 64]
+  map = RoadMap.new(66, List.filled_by(3 * count, road => Road {
+    from: hubs[road % 3],
+    to: 65,
+    time: u32(road),
+  }))
+
+  for first, hub in hubs {
+    expect ways_into(map, hub) == List.filled_by(count, at => (3 * at + first, 65, 3 * at + first))
+  }
+
+  expect ways_into(map, 65) == List.filled_by(3 * count, road => (road, Int(hubs[road % 3]), road))
 }
 
 test "a map can be empty" { expect RoadMap.new(0, []).road_count() == 0 }

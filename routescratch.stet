@@ -8,7 +8,7 @@ pub module
 import ./dijkstra { Dijkstra }
 import ./fleet as vehicles
 import ./roads
-import ./routes
+import ./routes { RouteTracer }
 import ./scratch
 import ./searches
 
@@ -48,7 +48,11 @@ SearchError is Shown {
 }
 
 // The memory that searches reuse. It isn't tied to a map or a fleet.
-pub type Workspace { dijkstra: Dijkstra, spread: Spread = no_spread }
+pub type Workspace {
+  dijkstra: Dijkstra,
+  tracer: RouteTracer = RouteTracer.new(),
+  spread: Spread = no_spread,
+}
 
 // A search moves to the array when it may be about to reach more than `hash_limit` junctions. The
 // limit affects speed and memory, and never the answer.
@@ -89,7 +93,12 @@ pub fn Workspace.nearest(
   candidates.first_items(wanted).map(candidate => Offer {
     vehicle: candidate.vehicle,
     time: candidate.time,
-    route: @dijkstra.route(map, candidate.junction, incident.junction),
+    route: @tracer.route(
+      map,
+      candidate.junction,
+      incident.junction,
+      node => @dijkstra.lane_out_of(node),
+    ),
   })
 }
 

@@ -3,6 +3,8 @@
 // A search starts in a small hash table with linear probing, which stays in the processor's cache.
 // If it outgrows that, it moves to an array with a slot for every junction. In both, a slot is in
 // use only if it's stamped with the current generation, so advancing the generation empties them.
+//
+// Here and in frontier.stet, an annex counts as a junction.
 
 import ./roads { Junction }
 
@@ -24,8 +26,8 @@ pub type Storage = hashed | direct
 pub data Label {
   // The time of the best route found so far, from this junction to the incident.
   time: Int,
-  // The first arc of that route.
-  arc: u32 = 0,
+  // The lane by which that route leaves.
+  lane: u8 = 0,
   // Only meaningful while the junction is in the queue.
   queue_position: u32 = 0,
 }

@@ -38,7 +38,7 @@ test "a move to the array keeps this search's slots, and no others" {
   scratch.reset()
   index = scratch.find_or_add(9)
   edit label = scratch.label(index)
-  (label.time, label.arc, label.queue_position) = (50, 6, 7)
+  (label.time, label.lane, label.queue_position) = (50, 3, 7)
   before = copy label
 
   scratch.move_to_direct(10)
