@@ -1,0 +1,86 @@
+import ./labels { new_label, time_in }
+
+const node_count = 24
+
+fn LabelTable.put(edit self, label: Label, position: Position = 0) {
+  @make_room(1, node_count)
+  index = @locate(label)
+  if @is_used(index) { @replace(index, label, position) } else { @add(index, label, position) }
+}
+
+test "nodes that collide in the last slot carry on from the first" {
+  var table = LabelTable.new(4)
+  colliding = List.filled_by(100, node => u64(node)).filter(node => table.locate(node) == 7)
+  for node in colliding[..4] { table.put(node) }
+  expect colliding[..5].map(node => table.locate(node)) == [7, 0, 1, 2, 3]
+  expect table.storage is :hashed and table.find(u32(colliding[4])) is none
+}
+
+test "a reset empties both storages without writing to them" {
+  var table = LabelTable.new(1)
+  table.put(new_label(9, 50))
+  table.put(new_label(8, 60))
+  (array, hashed) = (copy table.slots.words, copy table.spare.words)
+
+  table.reset()
+  expect table.find(9) is none and table.slots.words == hashed
+  table.make_room(2, node_count)
+  expect table.find(each(8, 9)) is none and table.slots.words == array
+}
+
+test "a node doesn't come back when the generation wraps" {
+  var table = LabelTable.new(each(0, 4))
+  table.put(new_label(9, 50))
+  for _ in 0..2 * last_generation + 2 {
+    table.reset()
+    table.put(new_label(8, 60))
+    expect table.find(9) is none and table.find(0) is none
+    expect table.find(8) == new_label(8, 60) and table.size == 1
+  }
+}
+
+test "searches that stay in the hash table never clear the array" {
+  var table = LabelTable.new(0)
+  table.put(new_label(9, 50))
+  array = copy table.slots
+  for _ in 0..last_generation + 2 { table.reset() }
+  expect table.spare == array
+}
+
+test "a label is ruled out if it's known already or slower, and not if it ties by another lane" {
+  var table = LabelTable.new(each(0, 4)), marks = [u8(0)]
+  known = new_label(9, 50)
+  table.put(known)
+  (quicker, slower) = (new_label(9, 49), new_label(9, 51))
+  table.mark_promising(
+    [known, slower, quicker, known | lane_bits, new_label(8, 99), new_label(0, 0), known, known],
+    edit marks,
+  )
+  expect marks[0] == 0b0011_1100
+}
+
+type SmallNode = u8 where it < node_count
+type SmallLimit = u8 where it <= 16
+type Step = put(SmallNode, u8, Position) | reset
+
+test "it agrees with a Map that's cleared" (limit: SmallLimit, steps: List<Step>) {
+  var table = LabelTable.new(limit), model = Map<Node, (Int, Position)>()
+  for step in steps {
+    match step {
+      :put(node, time, position) => {
+        table.put(new_label(node, time), position)
+        model[node] = (time, position)
+      }
+      :reset => {
+        table.reset()
+        model = Map()
+      }
+    }
+
+    expect table.size == model.size
+    for node in u32(0)..node_count {
+      found = table.find(node).map(label => (time_in(label), table.position(table.locate(node))))
+      expect found == model.get(node)
+    }
+  }
+}
