@@ -13,8 +13,9 @@ import ./scratch { HashLimit, Storage }
 
 pub type Position = u16
 
-// The number wraps after this one. No search has generation 0, so a slot of 0 is always empty.
-pub const last_generation = Int(generation_bits / node_limit)
+// No search has generation 0, so a slot of 0 is empty for all of them.
+pub const max_generation = Int(generation_bits / node_limit)
+pub type Generation = Int where 1 <= it <= max_generation
 
 // 2^32 divided by the golden ratio, which spreads evenly spaced node numbers far apart.
 const hash_multiplier: u32 = 0x9e37_79b9
@@ -50,8 +51,8 @@ fn Slots.hashed(limit: HashLimit) -> Slots {
 fn Slots.direct(node_count: Size) -> Slots { Slots.new(u64(node_count - 1).bit_width(), 1, 0) }
 
 // Empties every slot, in constant time unless the generation wraps.
-fn Slots.advance(edit self) {
-  if @stamp == generation_bits {
+fn Slots.advance(edit self, last_generation: Generation) {
+  if @stamp == last_generation * node_limit {
     // The numbers are about to be used again, which would revive the slots that have them.
     @words.fill(0)
     @stamp = 0
@@ -69,6 +70,7 @@ inline fn Slots.home(self, label: Label) -> u64 {
 
 pub type LabelTable {
   hash_limit: HashLimit,
+  last_generation: Generation,
   pub readonly storage: Storage = :hashed,
   // The storage that's in use, and the other. They're swapped on a move.
   slots: Slots,
@@ -77,15 +79,24 @@ pub type LabelTable {
   pub readonly size: Int = 0,
 }
 
-pub fn LabelTable.new(hash_limit: HashLimit) -> LabelTable {
-  LabelTable { hash_limit, slots: Slots.hashed(hash_limit), spare: Slots.direct(1) }
+// Tests pass a small `last_generation`, to make the number wrap soon.
+pub fn LabelTable.new(
+  hash_limit: HashLimit,
+  last_generation: Generation = max_generation,
+) -> LabelTable {
+  LabelTable {
+    hash_limit,
+    last_generation,
+    slots: Slots.hashed(hash_limit),
+    spare: Slots.direct(1),
+  }
 }
 
 // Forgets every node, and goes back to hashing.
 pub fn LabelTable.reset(edit self) {
   if @storage is :direct { swap(edit @slots, edit @spare) }
   @storage = :hashed
-  @slots.advance()
+  @slots.advance(@last_generation)
   @size = 0
 }
 
@@ -96,7 +107,7 @@ pub fn LabelTable.make_room(edit self, more: Size, node_count: Size) {
 
 fn LabelTable.move_to_direct(edit self, node_count: Size) {
   if @spare.words.size < node_count { @spare = Slots.direct(node_count) }
-  @spare.advance()
+  @spare.advance(@last_generation)
   for index, word in @slots.words {
     if not @slots.is_current(word) { continue }
     @spare.words[node_in(word)] = (word & ~generation_bits) | @spare.stamp

@@ -31,7 +31,7 @@ test "a reset empties both storages without writing to them" {
 test "a node doesn't come back when the generation wraps" {
   var table = LabelTable.new(each(0, 4))
   table.put(new_label(9, 50))
-  for _ in 0..2 * last_generation + 2 {
+  for _ in 0..2 * max_generation + 2 {
     table.reset()
     table.put(new_label(8, 60))
     expect table.find(9) is none and table.find(0) is none
@@ -43,7 +43,7 @@ test "searches that stay in the hash table never clear the array" {
   var table = LabelTable.new(0)
   table.put(new_label(9, 50))
   array = copy table.slots
-  for _ in 0..last_generation + 2 { table.reset() }
+  for _ in 0..max_generation + 2 { table.reset() }
   expect table.spare == array
 }
 
@@ -61,10 +61,15 @@ test "a label is ruled out if it's known already or slower, and not if it ties b
 
 type SmallNode = u8 where it < node_count
 type SmallLimit = u8 where it <= 16
+type LastGeneration = u8 where 1 <= it <= 4
 type Step = put(SmallNode, u8, Position) | reset
 
-test "it agrees with a Map that's cleared" (limit: SmallLimit, steps: List<Step>) {
-  var table = LabelTable.new(limit), model = Map<Node, (Int, Position)>()
+test "it agrees with a Map that's cleared" (
+  limit: SmallLimit,
+  last: LastGeneration,
+  steps: List<Step>,
+) {
+  var table = LabelTable.new(limit, last), model = Map<Node, (Int, Position)>()
   for step in steps {
     match step {
       :put(node, time, position) => {

@@ -11,6 +11,7 @@ import ./roads
 import ./routes { RouteTracer }
 import ./scratch
 import ./searches
+import ./waves { WaveSearch }
 
 pub type Junction = roads.Junction
 pub type Road = roads.Road
@@ -29,7 +30,7 @@ pub type Incident = searches.Incident
 pub type Spread = searches.Spread
 pub type Route = routes.Route
 
-pub const default_hash_limit = 4096
+pub const default_hash_limit = 16_384
 
 const no_spread = Spread { junctions_reached: 0, storage: :hashed }
 
@@ -49,6 +50,8 @@ SearchError is Shown {
 
 // The memory that searches reuse. It isn't tied to a map or a fleet.
 pub type Workspace {
+  waves: WaveSearch,
+  // For the searches that `waves` gives up on.
   dijkstra: Dijkstra,
   tracer: RouteTracer = RouteTracer.new(),
   spread: Spread = no_spread,
@@ -57,7 +60,7 @@ pub type Workspace {
 // A search moves to the array when it may be about to reach more than `hash_limit` junctions. The
 // limit affects speed and memory, and never the answer.
 pub fn Workspace.new(hash_limit: HashLimit = default_hash_limit) -> Workspace {
-  Workspace { dijkstra: Dijkstra.new(hash_limit) }
+  Workspace { waves: WaveSearch.new(hash_limit), dijkstra: Dijkstra.new(hash_limit) }
 }
 
 // Returns the `count` nearest vehicles that can answer the incident, in order of time and then of
@@ -69,14 +72,14 @@ pub fn Workspace.nearest(
   incident: Incident,
   count: Size = 1,
 ) -> List<Offer> fails SearchError {
-  claim fails
+  tested claim fails
     == (incident.junction >= map.junction_count or fleet.junction_count != map.junction_count)
-  claim if succeeds { result.size <= count }
-  claim if succeeds {
+  tested claim if succeeds { result.size <= count }
+  tested claim if succeeds {
     every offer in result { fleet.may_offer(offer.vehicle, incident.needs) }
   }
 
-  claim if succeeds { result.is_sorted_by(offer => (offer.time, offer.vehicle)) }
+  tested claim if succeeds { result.is_sorted_by(offer => (offer.time, offer.vehicle)) }
 
   if incident.junction >= map.junction_count { fail :no_such_junction(incident.junction) }
   if fleet.junction_count != map.junction_count { fail :fleet_is_for_another_map }
@@ -87,18 +90,19 @@ pub fn Workspace.nearest(
   wanted = fleet.count_suitable(incident.needs, count)
   if wanted == 0 { return [] }
 
-  var candidates = @dijkstra.search(map, fleet, incident, wanted)
-  @spread = @dijkstra.spread()
+  by_waves = @waves.search(map, fleet, incident, wanted)
+  is_by_waves = by_waves is not none
+  var candidates = by_waves else @dijkstra.search(map, fleet, incident, wanted)
+  @spread = if is_by_waves { @waves.spread() } else { @dijkstra.spread() }
   candidates.sort_by(candidate => (candidate.time, candidate.vehicle))
   candidates.first_items(wanted).map(candidate => Offer {
     vehicle: candidate.vehicle,
     time: candidate.time,
-    route: @tracer.route(
-      map,
-      candidate.junction,
-      incident.junction,
-      node => @dijkstra.lane_out_of(node),
-    ),
+    route: @tracer.route(map, candidate.junction, incident.junction, node => if is_by_waves {
+      @waves.lane_out_of(node)
+    } else {
+      @dijkstra.lane_out_of(node)
+    }),
   })
 }
 

@@ -34,7 +34,10 @@ fn Trial.check_search(self, edit workspace: Workspace, incident: Incident, count
 }
 
 fn wrapping_workspace(hash_limit: HashLimit, last_generation: u32) -> Workspace {
-  Workspace { dijkstra: Dijkstra.new(hash_limit, last_generation) }
+  Workspace {
+    waves: WaveSearch.new(hash_limit, last_generation),
+    dijkstra: Dijkstra.new(hash_limit, last_generation),
+  }
 }
 
 // Short times make many ties, and the longest make totals that overflow a u32.

@@ -1,0 +1,72 @@
+// Compares the search by waves with Dijkstra's, on maps that are too large for the slow model.
+import random { Rng }
+import ./bench/city { City }
+import ./bench/region { Region }
+import ./bench/shapes { Shape }
+import ./dijkstra { Dijkstra }
+import ./fleet { Vehicle }
+import ./roads { Road }
+
+// Returns whether the search by waves finished. It has to do the same with any hash limit.
+fn expect_agreement(map: RoadMap, fleet: Fleet, incident: Incident, wanted: Size) -> Bool {
+  var plain = Dijkstra.new(64), moving = WaveSearch.new(20), hashing = WaveSearch.new(1024)
+  found = moving.search(map, fleet, incident, wanted)
+  expect hashing.search(map, fleet, incident, wanted) == found
+
+  expected = plain.search(map, fleet, incident, wanted).sorted_by(one => (one.time, one.vehicle))
+  candidates = found else return false
+  expect candidates == expected.first_items(wanted)
+  true
+}
+
+fn random_search(edit rng: Rng, city: City) -> Bool {
+  fleet = city.fleet_of(city.random_vehicles(edit rng, 1 + rng.below(40)))
+  incident = Incident { junction: city.random_junction(edit rng), needs: u64(rng.below(2)) }
+  expect_agreement(city.map, fleet, incident, 1 + rng.below(6))
+}
+
+// Searches from junction 0 for a vehicle at the last junction.
+fn search_across(junction_count: Size, roads: [Road]) -> Bool {
+  map = RoadMap.new(junction_count, roads)
+  var fleet = Fleet.new(map)
+  fleet.put(Vehicle { number: 1, junction: u32(junction_count - 1) })
+  expect_agreement(map, fleet, Incident { junction: 0 }, 1)
+}
+
+fn road(from: Int, to: Int, time: Int) -> Road {
+  Road { from: u32(from), to: u32(to), time: u32(time) }
+}
+
+test "it finishes, and agrees with Dijkstra's search, on towns with main roads" (seed: Int) {
+  var rng = random.new(seed)
+  roads = Region.new(edit rng, 30).roads(edit rng)
+  expect random_search(edit rng, City { map: RoadMap.new(900, roads), roads })
+}
+
+test "it agrees with Dijkstra's search or gives up, on maps of every shape" (
+  seed: Int,
+  shape: Shape,
+) {
+  var rng = random.new(seed)
+  _ = random_search(edit rng, shape.city(edit rng, 12))
+}
+
+test "a vehicle that's met too early is offered once, with its quicker time" {
+  // The first wave is wide enough to reach junction 4 by its slow road.
+  slow = [road(0, 4, 100), road(0, 4, 100)]
+  quick = List.filled_by(4, at => road(at, at + 1, 1))
+  expect search_across(5, quick + slow)
+}
+
+test "it gives up rather than let a time overflow a label" {
+  time = (1 << 26) - 1
+  expect search_across(4, List.filled_by(3, at => road(at, at + 1, time)))
+  expect not search_across(6, List.filled_by(5, at => road(at, at + 1, time)))
+  expect not search_across(2, [road(0, 1, each(time_limit - 1, time_limit))])
+}
+
+test "it gives up if it keeps scanning a long queue for a few nodes" {
+  spine = List.filled_by(2000, at => road(2 * at, 2 * at + 2, 1))
+  teeth = List.filled_by(2000, at => road(2 * at, 2 * at + 1, 1_000_000))
+  expect not search_across(4001, spine + teeth)
+}
