@@ -17,8 +17,12 @@ pub type Position = u16
 pub const max_generation = Int(generation_bits / node_limit)
 pub type Generation = Int where 1 <= it <= max_generation
 
-// 2^32 divided by the golden ratio, which spreads evenly spaced node numbers far apart.
-const hash_multiplier: u32 = 0x9e37_79b9
+// 2^32 divided by the golden ratio. The hash multiplies by this, or by one of its powers.
+const first_multiplier: u32 = 0x9e37_79b9
+
+// How many collisions beyond its allowance a new multiplier may cause, and a well-tried one.
+const starting_credit = 100
+const most_credit = 20_000
 
 // Either storage. The array is a hash table whose hash is the node's own number, so one loop serves
 // both. Each has its own generation, so that short searches never make the array's wrap.
@@ -44,7 +48,7 @@ fn Slots.new(width: Int, multiplier: u32, shift: Int) -> Slots {
 // It stays at most half full, so probes are short and always end at an empty slot.
 fn Slots.hashed(limit: HashLimit) -> Slots {
   width = u64(max(2 * limit - 1, 1)).bit_width()
-  Slots.new(width, hash_multiplier, 32 - width)
+  Slots.new(width, first_multiplier, 32 - width)
 }
 
 // The size is rounded up, but the system only has to supply the pages that searches touch.
@@ -77,6 +81,7 @@ pub type LabelTable {
   spare: Slots,
   // How many nodes this search has reached.
   pub readonly size: Int = 0,
+  collision_credit: Int = starting_credit,
 }
 
 // Tests pass a small `last_generation`, to make the number wrap soon.
@@ -97,7 +102,22 @@ pub fn LabelTable.reset(edit self) {
   if @storage is :direct { swap(edit @slots, edit @spare) }
   @storage = :hashed
   @slots.advance(@last_generation)
+  @review_multiplier()
   @size = 0
+}
+
+// Where junctions are numbered in rows, one multiplier may give a search no collisions at all, and
+// another may give it so many that it takes half as long again. So a multiplier is replaced unless
+// it collides a quarter as often as a random hash would. That's free while the table is empty, and
+// it only changes which slots are used.
+fn LabelTable.review_multiplier(edit self) {
+  hashed = min(@size, @hash_limit)
+  allowance = hashed * hashed / (2 * @slots.words.size) / 4
+  @collision_credit = min(@collision_credit + allowance, most_credit)
+  if @collision_credit < 0 {
+    @slots.multiplier = @slots.multiplier *% first_multiplier
+    @collision_credit = starting_credit
+  }
 }
 
 // Moves to the array for the rest of this search, unless this many more nodes are sure to fit.
@@ -146,6 +166,7 @@ pub inline fn LabelTable.find(self, node: Node) -> Label? {
 pub inline fn LabelTable.add(edit self, index: u64, label: Label, position: Position) {
   @replace(index, label, position)
   @size += 1
+  if index != @slots.home(label) { @collision_credit -= 1 }
 }
 
 pub inline fn LabelTable.replace(edit self, index: u64, label: Label, position: Position) {

@@ -59,6 +59,18 @@ test "a label is ruled out if it's known already or slower, and not if it ties b
   expect marks[0] == 0b0011_1100
 }
 
+test "a multiplier is kept while it suits the numbering, and replaced if it doesn't" {
+  var table = LabelTable.new(1024)
+  for node in 0..1000 { table.put(u64(node)) }
+  table.reset()
+  expect table.slots.multiplier == first_multiplier
+
+  // The golden ratio is at its worst on multiples of a Fibonacci number.
+  for row in 0..300 { table.put(u64(row * 46_368)) }
+  table.reset()
+  expect table.slots.multiplier != first_multiplier and table.find(46_368) is none
+}
+
 type SmallNode = u8 where it < node_count
 type SmallLimit = u8 where it <= 16
 type LastGeneration = u8 where 1 <= it <= 4
