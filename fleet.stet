@@ -33,35 +33,50 @@ FleetError is Shown {
   }
 }
 
+// Where a vehicle is in the fleet's list.
+type Place = Size
+
+// The available vehicles at a junction are linked in a ring. A busy vehicle's links mean nothing.
+data Member { vehicle: Vehicle, next: Place = 0, previous: Place = 0 }
+
 pub type Fleet {
   pub readonly junction_count: Size,
-  vehicles: Map<Int, Vehicle> = Map(),
+  members: List<Member> = [],
+  places: Map<Int, Place> = Map(),
   available: Availability = Availability {},
 }
 
-// An index of the vehicles that aren't busy. It keeps no empty sets and no counts of 0.
+// An index of the vehicles that aren't busy. It keeps no counts of 0.
 type Availability {
-  numbers_at: Map<Junction, Set<Int>> = Map(),
-  // The keys of numbers_at. A search asks about every junction, and nearly all have no vehicle.
+  rings: Map<Junction, Place> = Map(),
+  // The keys of `rings`. A search asks about every junction, and nearly all have no vehicle.
   junctions: BitSet = BitSet.new(),
   count_by_equipment: Map<Equipment, Int> = Map(),
 }
 
-fn Availability.add(edit self, vehicle: Vehicle) {
+fn Availability.add(edit self, edit members: [Member], place: Place) {
+  vehicle = members[place].vehicle
   if vehicle.is_busy { return }
-  @numbers_at.get_or_insert(vehicle.junction, Set()).add(vehicle.number)
+
+  // The first vehicle at a junction is linked to itself.
+  members[place].previous = place
+  next = @rings.get_or_insert(vehicle.junction, place)
+  link(edit members, members[next].previous, place)
+  link(edit members, place, next)
   @junctions.add(vehicle.junction)
   @count_by_equipment.increment(vehicle.equipment)
 }
 
-fn Availability.remove(edit self, vehicle: Vehicle) {
+fn Availability.remove(edit self, edit members: [Member], place: Place) {
+  Member { vehicle, next, previous } = members[place]
   if vehicle.is_busy { return }
 
-  edit numbers = @numbers_at.get(vehicle.junction) else panic("an available vehicle is indexed")
-  _ = numbers.swap_remove(vehicle.number)
-  if numbers.is_empty() {
-    _ = @numbers_at.swap_remove(vehicle.junction)
+  if next == place {
+    _ = @rings.swap_remove(vehicle.junction)
     @junctions.remove(vehicle.junction)
+  } else {
+    link(edit members, previous, next)
+    @rings[vehicle.junction] = next
   }
 
   edit count =
@@ -70,22 +85,43 @@ fn Availability.remove(edit self, vehicle: Vehicle) {
   if count == 0 { _ = @count_by_equipment.swap_remove(vehicle.equipment) }
 }
 
+fn link(edit members: [Member], previous: Place, next: Place) {
+  members[previous].next = next
+  members[next].previous = previous
+}
+
 // Makes an empty fleet, for this map or any other with as many junctions.
 pub fn Fleet.new(map: RoadMap) -> Fleet { Fleet { junction_count: map.junction_count } }
 
-pub fn Fleet.get(self, number: Int) -> Vehicle? { @vehicles.get(number) }
+pub fn Fleet.get(self, number: Int) -> Vehicle? { @members[try @places.get(number)].vehicle }
 
 // Adds a vehicle, or replaces the one that has its number.
 pub fn Fleet.put(edit self, vehicle: Vehicle) fails FleetError {
   if vehicle.junction >= @junction_count { fail :no_such_junction(vehicle.junction) }
-  if @vehicles.get(vehicle.number) is some(previous) { @available.remove(previous) }
-  @vehicles[vehicle.number] = vehicle
-  @available.add(vehicle)
+  place = @places.get_or_insert(vehicle.number, @members.size)
+  if place == @members.size {
+    @members.push(Member { vehicle })
+  } else {
+    @available.remove(edit @members, place)
+    @members[place].vehicle = vehicle
+  }
+
+  @available.add(edit @members, place)
 }
 
 pub fn Fleet.remove(edit self, number: Int) fails FleetError {
-  vehicle = @vehicles.swap_remove(number) else fail :no_such_vehicle(number)
-  @available.remove(vehicle)
+  place = @places.swap_remove(number) else fail :no_such_vehicle(number)
+  @available.remove(edit @members, place)
+  last = @members.size - 1
+  if place < last {
+    // The last vehicle fills the gap.
+    @available.remove(edit @members, last)
+    @members[place] = @members[last]
+    @places[@members[place].vehicle.number] = place
+    @available.add(edit @members, place)
+  }
+
+  @members.pop()
 }
 
 pub fn Fleet.move_to(edit self, number: Int, junction: Junction) fails FleetError {
@@ -105,21 +141,21 @@ internal fn Fleet.has_available_at(self, junction: Junction) -> Bool {
 
 // Returns the numbers of the vehicles at a junction that can answer, in no particular order.
 internal fn Fleet.suitable_at(self, junction: Junction, needs: Equipment) -> List<Int> {
-  claim every number in result { @may_offer(number, needs) }
-  claim if @available.numbers_at.get(junction) is some(indexed) {
-    every number in indexed {
-      if @may_offer(number, needs) { result.has(number) }
+  tested claim every number in result { @may_offer(number, needs) }
+  tested claim every member in @members {
+    if member.vehicle.junction == junction and member.vehicle.can_answer(needs) {
+      result.has(member.vehicle.number)
     }
   }
 
-  numbers = @available.numbers_at.get(junction) else return []
-  var suitable = List<Int>()
-  for number in numbers {
-    vehicle = @vehicles.get(number) else panic("an indexed vehicle is in the fleet")
-    if vehicle.can_answer(needs) { suitable.push(number) }
+  first = @available.rings.get(junction) else return []
+  var suitable = List<Int>(), place = first
+  loop {
+    Member { vehicle, next, .. } = @members[place]
+    if vehicle.can_answer(needs) { suitable.push(vehicle.number) }
+    if next == first { return suitable }
+    place = next
   }
-
-  suitable
 }
 
 // Counts the vehicles that can answer, wherever they are, and stops counting at `limit`.

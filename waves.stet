@@ -102,7 +102,7 @@ pub fn WaveSearch.search(
 
     // Roads are longer in some parts of a map, so the width is a running mean of nearby ones.
     if wave_size > 0 {
-      width = (7 * width + typical_time(map.network, node_in(@steps[0]))) / 8
+      width = (7 * width + typical_time(map.network, node_in(least))) / 8
     }
 
     step_count = @keep_promising(wave_size)
