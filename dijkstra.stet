@@ -7,7 +7,13 @@ import ./roads { RoadMap }
 import ./scratch { HashLimit, ScratchTable, unreached }
 import ./searches { Candidate, Incident, Spread }
 
-pub type Dijkstra { scratch: ScratchTable, frontier: Frontier, annexes_reached: Int = 0 }
+pub type Dijkstra {
+  scratch: ScratchTable,
+  frontier: Frontier,
+  // Nodes that a link has reached. That takes no time, so they're settled without being queued.
+  linked: List<Node> = [],
+  annexes_reached: Int = 0,
+}
 
 // Tests pass a small `last_generation`, to make the number wrap soon.
 pub fn Dijkstra.new(hash_limit: HashLimit, last_generation: u32 = 0xffff_ffff) -> Dijkstra {
@@ -39,29 +45,33 @@ pub fn Dijkstra.search(
 
   var candidates = List<Candidate>(), latest_useful = unreached
   while @frontier.pop(edit @scratch) is some(entry) and entry.time <= latest_useful {
-    if fleet.has_available_at(entry.junction) {
-      for vehicle in fleet.suitable_at(entry.junction, incident.needs) {
-        candidates.push(Candidate { vehicle, time: entry.time, junction: entry.junction })
+    var node = entry.junction
+    loop {
+      if fleet.has_available_at(node) {
+        for vehicle in fleet.suitable_at(node, incident.needs) {
+          candidates.push(Candidate { vehicle, time: entry.time, junction: node })
+        }
+
+        if candidates.size >= wanted { latest_useful = entry.time }
       }
 
-      if candidates.size >= wanted { latest_useful = entry.time }
+      @expand(map, node, entry.time)
+      node = @linked.pop() else break
     }
-
-    @expand(map, entry)
   }
 
   candidates
 }
 
 // Tries a route through a settled junction from each junction that leads into it.
-fn Dijkstra.expand(edit self, map: RoadMap, settled: Entry) {
+fn Dijkstra.expand(edit self, map: RoadMap, settled: Node, settled_time: Int) {
   @make_room(map, lane_count)
   for lane in 0..lane_count {
-    port = port_of(settled.junction, lane)
+    port = port_of(settled, lane)
     if not map.network.is_open(port) { continue }
     far_end = map.network.far_end(port)
     junction = node_of(far_end)
-    time = settled.time + map.network.time(port)
+    time = settled_time + map.network.time(port)
     index = @scratch.find_or_add(junction)
     edit label = @scratch.label(index)
 
@@ -78,7 +88,11 @@ fn Dijkstra.expand(edit self, map: RoadMap, settled: Entry) {
       // By the time that this junction leaves the queue, its arcs will be in the cache.
       map.network.nodes.prefetch(junction)
       @annexes_reached += Int(map.is_annex(junction))
-      @frontier.push(edit @scratch, entry)
+      if map.network.is_link(port) {
+        @linked.push(junction)
+      } else {
+        @frontier.push(edit @scratch, entry)
+      }
     }
   }
 }

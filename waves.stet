@@ -24,9 +24,12 @@ import ./scratch { HashLimit }
 import ./searches { Candidate, Incident, Spread }
 import ./wave_queue { WaveQueue }
 
-// Work is counted in expansions of a node. With more than this for each node that's been reached,
-// Dijkstra's search would be quicker.
-const work_per_node = 6
+// Work is counted in expansions of a node, and these are rough rates for a wave's other costs.
+const work_per_wave = 2
+const positions_per_work = 128
+
+// With more work than this for each node that's been reached, Dijkstra's search would be quicker.
+const work_per_node = 3
 const work_to_start = 1000
 
 pub type WaveSearch {
@@ -86,12 +89,14 @@ pub fn WaveSearch.search(
   loop {
     if not @improve(map, step_count) { return none }
 
-    horizon = min(earliest + width, min(latest_useful, latest_safe))
+    // A thin wave costs more than any work that a wider one might waste.
+    reach = if step_count < row_size { 4 * width } else { width }
+    horizon = min(earliest + reach, min(latest_useful, latest_safe))
     (least, wave_size) = @expand(map.network, fleet, horizon) else break
     earliest = time_in(least)
     if earliest > latest_useful { break }
 
-    work += 2 + wave_size + @queue.capacity() / 64
+    work += work_per_wave + wave_size + @queue.capacity() / positions_per_work
     if @add_candidates(fleet, incident, edit candidates) and candidates.size >= wanted {
       work += wanted
       @rank(edit candidates, wanted)

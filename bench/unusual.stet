@@ -23,7 +23,7 @@ fn main() {
   var rng = random.new(1)
   report(edit rng, "nine junctions", City.new(edit rng, 3), 4, 1_000_000)
   for shape in Shape.all {
-    searches = if shape is :star | :zero_times { 30 } else { 3000 }
+    searches = if shape is :star | :tangle | :zero_times { 30 } else { 1000 }
     report(edit rng, shape.name, shape.city(edit rng, 1000), 1000, searches)
   }
 }
