@@ -45,6 +45,10 @@ pub type Fleet {
   places: Map<Int, Place> = Map(),
   available: Availability = Availability {},
 }
+  claim every place, member in @members { @places.get(member.vehicle.number) == place }
+  claim every number, place in @places {
+    place < @members.size and @members[place].vehicle.number == number
+  }
 
 // An index of the vehicles that aren't busy. It keeps no counts of 0.
 type Availability {
@@ -141,7 +145,7 @@ internal fn Fleet.has_available_at(self, junction: Junction) -> Bool {
 
 // Returns the numbers of the vehicles at a junction that can answer, in no particular order.
 internal fn Fleet.suitable_at(self, junction: Junction, needs: Equipment) -> List<Int> {
-  tested claim every number in result { @may_offer(number, needs) }
+  claim every number in result { @may_offer(number, needs) }
   tested claim every member in @members {
     if member.vehicle.junction == junction and member.vehicle.can_answer(needs) {
       result.has(member.vehicle.number)

@@ -34,6 +34,9 @@ type Slots {
   // The generation, already moved to its place in a word.
   stamp: u64 = node_limit,
 } where words.size > 0 and positions.size == words.size
+  claim @stamp <= generation_bits and @stamp % node_limit == 0
+  // No slot is stamped with a generation that's still to come.
+  claim every word in @words { (word & generation_bits) <= @stamp }
 
 fn Slots.new(width: Int, multiplier: u32, shift: Int) -> Slots {
   size = 1 << width
@@ -56,13 +59,23 @@ fn Slots.direct(node_count: Size) -> Slots { Slots.new(u64(node_count - 1).bit_w
 
 // Empties every slot, in constant time unless the generation wraps.
 fn Slots.advance(edit self, last_generation: Generation) {
-  if @stamp == last_generation * node_limit {
+  claim every word in @words { not @is_current(word) }
+
+  if @stamp >= last_generation * node_limit {
     // The numbers are about to be used again, which would revive the slots that have them.
     @words.fill(0)
     @stamp = 0
   }
 
   @stamp += node_limit
+}
+
+fn stamped(word: u64, stamp: u64) -> u64 {
+  claim if stamp <= generation_bits and stamp % node_limit == 0 {
+    (result & generation_bits) == stamp
+  } by bits
+
+  (word & ~generation_bits) | stamp
 }
 
 fn Slots.is_current(self, word: u64) -> Bool { (word & generation_bits) == @stamp }
@@ -99,6 +112,9 @@ pub fn LabelTable.new(
 
 // Forgets every node, and goes back to hashing.
 pub fn LabelTable.reset(edit self) {
+  claim @storage is :hashed and @size == 0
+  claim every node: Node { @find(node) is none }
+
   if @storage is :direct { swap(edit @slots, edit @spare) }
   @storage = :hashed
   @slots.advance(@last_generation)
@@ -130,7 +146,7 @@ fn LabelTable.move_to_direct(edit self, node_count: Size) {
   @spare.advance(@last_generation)
   for index, word in @slots.words {
     if not @slots.is_current(word) { continue }
-    @spare.words[node_in(word)] = (word & ~generation_bits) | @spare.stamp
+    @spare.words[node_in(word)] = stamped(word, @spare.stamp)
     @spare.positions[node_in(word)] = @slots.positions[index]
   }
 
@@ -170,7 +186,7 @@ pub inline fn LabelTable.add(edit self, index: u64, label: Label, position: Posi
 }
 
 pub inline fn LabelTable.replace(edit self, index: u64, label: Label, position: Position) {
-  @slots.words[index] = label | @slots.stamp
+  @slots.words[index] = stamped(label, @slots.stamp)
   @slots.positions[index] = position
 }
 
@@ -182,12 +198,12 @@ pub simd fn LabelTable.mark_promising(self, labels: [Label], edit marks: [u8]) {
   simd512.enable()
   simd.enable_gathers()
   for at, edit mark in marks {
-    var stamped = [u64(0); row_size], known = [u64(0); row_size]
-    for k in 0..row_size { stamped[k] = labels[row_size * at + k] | @slots.stamp }
-    for k in 0..row_size { known[k] = @slots.words[@slots.home(stamped[k])] }
+    var tried = [u64(0); row_size], known = [u64(0); row_size]
+    for k in 0..row_size { tried[k] = labels[row_size * at + k] | @slots.stamp }
+    for k in 0..row_size { known[k] = @slots.words[@slots.home(tried[k])] }
     mark = bits_where(k => {
-      is_unknown = ((stamped[k] ^ known[k]) & (node_bits | generation_bits)) != 0
-      is_unknown | ((stamped[k] <= (known[k] | lane_bits)) & (stamped[k] != known[k]))
+      is_unknown = ((tried[k] ^ known[k]) & (node_bits | generation_bits)) != 0
+      is_unknown | ((tried[k] <= (known[k] | lane_bits)) & (tried[k] != known[k]))
     })
   }
 }

@@ -10,7 +10,7 @@ import ./fleet as vehicles
 import ./roads
 import ./routes { RouteTracer }
 import ./scratch
-import ./searches
+import ./searches { Candidate }
 import ./waves { WaveSearch }
 
 pub type Junction = roads.Junction
@@ -72,14 +72,14 @@ pub fn Workspace.nearest(
   incident: Incident,
   count: Size = 1,
 ) -> List<Offer> fails SearchError {
-  tested claim fails
+  claim fails
     == (incident.junction >= map.junction_count or fleet.junction_count != map.junction_count)
-  tested claim if succeeds { result.size <= count }
-  tested claim if succeeds {
+  claim if succeeds { result.size <= count }
+  claim if succeeds {
     every offer in result { fleet.may_offer(offer.vehicle, incident.needs) }
   }
 
-  tested claim if succeeds { result.is_sorted_by(offer => (offer.time, offer.vehicle)) }
+  claim if succeeds { result.is_sorted_by(offer => (offer.time, offer.vehicle)) }
 
   if incident.junction >= map.junction_count { fail :no_such_junction(incident.junction) }
   if fleet.junction_count != map.junction_count { fail :fleet_is_for_another_map }
@@ -90,19 +90,36 @@ pub fn Workspace.nearest(
   wanted = fleet.count_suitable(incident.needs, count)
   if wanted == 0 { return [] }
 
-  by_waves = @waves.search(map, fleet, incident, wanted)
-  is_by_waves = by_waves is not none
-  var candidates = by_waves else @dijkstra.search(map, fleet, incident, wanted)
-  @spread = if is_by_waves { @waves.spread() } else { @dijkstra.spread() }
+  if @waves.search(map, fleet, incident, wanted) is some(candidates) {
+    @spread = @waves.spread()
+    return best_offers(candidates, wanted, start => {
+      @tracer.route(map, start, incident.junction, node => @waves.lane_out_of(node))
+    })
+  }
+
+  candidates = @dijkstra.search(map, fleet, incident, wanted)
+  @spread = @dijkstra.spread()
+  best_offers(candidates, wanted, start => {
+    @tracer.route(map, start, incident.junction, node => @dijkstra.lane_out_of(node))
+  })
+}
+
+fn best_offers(
+  take candidates: List<Candidate>,
+  wanted: Size,
+  route_from: fn(Junction) -> Route,
+) -> List<Offer> {
+  claim result.size <= wanted
+  claim result.is_sorted_by(offer => (offer.time, offer.vehicle))
+  claim every offer in result {
+    any candidate in old candidates { candidate.vehicle == offer.vehicle }
+  }
+
   candidates.sort_by(candidate => (candidate.time, candidate.vehicle))
   candidates.first_items(wanted).map(candidate => Offer {
     vehicle: candidate.vehicle,
     time: candidate.time,
-    route: @tracer.route(map, candidate.junction, incident.junction, node => if is_by_waves {
-      @waves.lane_out_of(node)
-    } else {
-      @dijkstra.lane_out_of(node)
-    }),
+    route: route_from(candidate.junction),
   })
 }
 

@@ -71,7 +71,7 @@ pub fn WaveSearch.search(
   wanted: Size,
 ) -> List<Candidate>? {
   require wanted > 0
-  tested claim if result is some(found) {
+  claim if result is some(found) {
     every candidate in found { fleet.may_offer(candidate.vehicle, incident.needs) }
   }
 
@@ -87,6 +87,8 @@ pub fn WaveSearch.search(
   var width = typical_time(map.network, incident.junction)
   var candidates = List<Candidate>(), latest_useful = Int.max_value()
   loop {
+    invariant every candidate in candidates { fleet.may_offer(candidate.vehicle, incident.needs) }
+
     if not @improve(map, step_count) { return none }
 
     // A thin wave costs more than any work that a wider one might waste.
@@ -216,6 +218,10 @@ fn WaveSearch.add_candidates(
   incident: Incident,
   edit candidates: List<Candidate>,
 ) -> Bool {
+  claim every candidate in candidates {
+    (old candidates).has(candidate) or fleet.may_offer(candidate.vehicle, incident.needs)
+  }
+
   before = candidates.size
   for junction in @occupied {
     for vehicle in fleet.suitable_at(junction, incident.needs) {
@@ -229,6 +235,10 @@ fn WaveSearch.add_candidates(
 // Keeps the best candidates, in order. A junction that was expanded again has a quicker time now,
 // and has added its vehicles twice.
 fn WaveSearch.rank(self, edit candidates: List<Candidate>, wanted: Size) {
+  claim every kept in candidates {
+    any candidate in old candidates { candidate.vehicle == kept.vehicle }
+  }
+
   for edit candidate in candidates { candidate.time = time_in(@label_of(candidate.junction)) }
   candidates.sort_by(candidate => (candidate.time, candidate.vehicle))
   candidates.dedup()
