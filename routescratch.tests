@@ -40,17 +40,21 @@ fn wrapping_workspace(hash_limit: HashLimit, last_generation: u32) -> Workspace 
   }
 }
 
+// No route takes this road, but its time doesn't fit a label, so its map gets Dijkstra's search.
+const slowest_loop = Road { from: 0, to: 0, time: 0xffff_ffff }
+
 // Short times make many ties, and the longest make totals that overflow a u32.
 fn random_trial(edit rng: Rng) -> Trial {
   junction_count = 1 + rng.below(40)
   time_limit = [2, 4, 100, 1 << 32][rng.below(4)]
-  streets = List.filled_by(rng.below(3 * junction_count), _ => Road {
+  var streets = List.filled_by(rng.below(3 * junction_count), _ => Road {
     from: u32(rng.below(junction_count)),
     to: u32(rng.below(junction_count)),
     time: u32(rng.below(time_limit)),
     is_one_way: rng.chance(0.4),
   })
 
+  if rng.chance(0.25) { streets.push(slowest_loop) }
   var trial = Trial.new(junction_count, streets)
   for _ in 0..8 { trial.put(random_vehicle(edit rng, junction_count)) }
   trial
@@ -80,8 +84,18 @@ test "one workspace agrees with the model as maps, closures and vehicles change"
   }
 }
 
+test "a route passes a junction once, even if it has many roads that take no time" (seed: Int) {
+  var rng = random.new(seed), workspace = wrapping_workspace(rng.below(32), 2)
+  streets =
+    List.filled_by(30, _ => Road { from: u32(rng.below(4)), to: u32(rng.below(4)), time: 0 })
+  var trial = Trial.new(4, streets)
+  for junction in u32(0)..4 { trial.put(Vehicle { number: junction, junction }) }
+  for junction in u32(0)..4 { trial.check_search(edit workspace, Incident { junction }, 4) }
+}
+
 test "it agrees with the model on every map of three junctions with times of 0 or 1" {
   var workspace = wrapping_workspace(each(0, 2, 3), 2)
+  has_slowest_loop = each(false, true)
   pairs: [(u32, u32); 6] = [(0, 1), (0, 2), (1, 0), (1, 2), (2, 0), (2, 1)]
 
   // Each of the code's digits in base 3 is a one-way road's time, or 2 if there's no such road.
@@ -94,6 +108,7 @@ test "it agrees with the model on every map of three junctions with times of 0 o
       }
     }
 
+    if has_slowest_loop { streets.push(slowest_loop) }
     var trial = Trial.new(3, streets)
     trial.put(Vehicle { number: 2, junction: 1 })
     trial.put(Vehicle { number: 1, junction: 2 })

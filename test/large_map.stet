@@ -1,8 +1,10 @@
-// Runs the built package on a map of four million junctions, and compares it with a plain search.
-import random
-import routescratch { Incident, Offer, Storage, Vehicle, Workspace }
+// Runs the built package on large maps, and compares it with a plain search.
+import random { Rng }
+import routescratch { Incident, Offer, RoadMap, Storage, Vehicle, Workspace }
 import ../bench/city { City, incubator }
 import ../bench/plain { PlainSearch }
+import ../bench/region { Region }
+import ../bench/shapes { Shape }
 
 data Mismatch { problem: Text }
 
@@ -25,13 +27,16 @@ fn check_route(city: City, vehicles: [Vehicle], incident: Incident, offer: Offer
   }
 }
 
-fn main() {
-  var rng = random.new(1), workspace = Workspace.new(), storages = Set<Storage>()
-  city = City.new(edit rng, 2000)
-  var plain = PlainSearch.new(city)
-
-  // The last of these asks for every vehicle, so it crosses nearly the whole map.
-  for (fleet_size, searches, count) in [(20_000, 1000, 3), (200, 20, 3), (200, 1, 200)] {
+// Each round is a fleet's size, a number of searches, and how many vehicles each asks for. It
+// returns the storages that the searches ended in.
+fn check_city(
+  edit rng: Rng,
+  edit workspace: Workspace,
+  city: City,
+  rounds: [(Int, Int, Int)],
+) -> Set<Storage> {
+  var plain = PlainSearch.new(city), storages = Set<Storage>()
+  for (fleet_size, searches, count) in rounds {
     vehicles = city.random_vehicles(edit rng, fleet_size)
     fleet = city.fleet_of(vehicles)
     plain.set_vehicles(vehicles)
@@ -48,7 +53,27 @@ fn main() {
     }
   }
 
+  storages
+}
+
+fn main() {
+  var rng = random.new(1), workspace = Workspace.new()
+
+  // The last of these asks for every vehicle, so it crosses nearly the whole map.
+  rounds = [(20_000, 1000, 3), (200, 20, 3), (200, 1, 200)]
+  storages = check_city(edit rng, edit workspace, City.new(edit rng, 2000), rounds)
   if storages.size != 2 {
     fail Mismatch { problem: "only one kind of storage was tried" }
+  }
+
+  // With main roads, the search by waves expands many junctions more than once.
+  roads = Region.new(edit rng, 500).roads(edit rng)
+  towns = City { map: RoadMap.new(500 * 500, roads), roads }
+  _ = check_city(edit rng, edit workspace, towns, [(1200, 1000, 3), (200, 1, 200)])
+
+  // These are large enough to make it give up for each of its reasons, including a full queue.
+  for shape in Shape.all {
+    city = shape.city(edit rng, 300)
+    _ = check_city(edit rng, edit workspace, city, [(300, 12, 3), (50, 1, 50)])
   }
 }
