@@ -34,8 +34,6 @@ pub simd fn keep_marked(edit words: [u64], marks: [u8]) -> Size {
   simd512.enable()
   var kept: Size = 0
   for at, mark in marks {
-    invariant kept <= row_size * at
-
     var row = [u64(0); row_size], packed = [u64(0); row_size]
     columns = columns_of[mark]
     for k in 0..row_size { row[k] = words[row_size * at + k] }

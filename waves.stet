@@ -9,7 +9,6 @@
 // It gives up if the times or the queue outgrow their fields, or if the map's shape makes it waste
 // too much work. That never depends on the storage or on an earlier search.
 
-import hint
 import cpu/simd512
 import ./fleet { Fleet }
 import ./label_table { LabelTable }
@@ -159,10 +158,7 @@ simd fn WaveSearch.expand(
     }
 
     written += lane_count
-    if fleet.has_available_at(node_in(label)) {
-      hint.cold_path()
-      occupied.push(node_in(label))
-    }
+    if fleet.has_available_at(node_in(label)) { occupied.push(node_in(label)) }
   })
 
   (least, written / lane_count)

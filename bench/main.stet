@@ -33,7 +33,7 @@ fn main() {
     incidents = List.filled_by(searches, _ => Incident { junction: city.random_junction(edit rng) })
     Console.print("{fleet_size.with_commas()} vehicles")
 
-    for hash_limit in [0, 1024, default_hash_limit, 16_384] {
+    for hash_limit in [0, 1024, 4096, default_hash_limit] {
       var workspace = Workspace.new(hash_limit)
       report("hash limit {hash_limit}", incidents, incident => {
         workspace.nearest(city.map, fleet, incident, count).sum(offer => offer.time)
