@@ -90,24 +90,25 @@ pub fn Workspace.nearest(
   wanted = fleet.count_suitable(incident.needs, count)
   if wanted == 0 { return [] }
 
-  if @waves.search(map, fleet, incident, wanted) is some(candidates) {
-    @spread = @waves.spread()
-    return best_offers(candidates, wanted, start => {
-      @tracer.route(map, start, incident.junction, node => @waves.lane_out_of(node))
-    })
-  }
+  by_waves = @waves.search(map, fleet, incident, wanted)
+  has_given_up = by_waves is none
+  candidates = by_waves else @dijkstra.search(map, fleet, incident, wanted)
+  @spread = if has_given_up { @dijkstra.spread() } else { @waves.spread() }
 
-  candidates = @dijkstra.search(map, fleet, incident, wanted)
-  @spread = @dijkstra.spread()
-  best_offers(candidates, wanted, start => {
-    @tracer.route(map, start, incident.junction, node => @dijkstra.lane_out_of(node))
+  best_offers(candidates, wanted, candidate => {
+    // The two searches may break a tie differently. A route that the waves had settled before they
+    // gave up is kept, so that asking for more vehicles doesn't change it.
+    is_by_waves = not has_given_up or candidate.time < @waves.earliest
+    @tracer.route(map, candidate.junction, incident.junction, node => {
+      if is_by_waves { @waves.lane_out_of(node) } else { @dijkstra.lane_out_of(node) }
+    })
   })
 }
 
 fn best_offers(
   take candidates: List<Candidate>,
   wanted: Size,
-  route_from: fn(Junction) -> Route,
+  route_of: fn(Candidate) -> Route,
 ) -> List<Offer> {
   claim result.size <= wanted
   claim result.is_sorted_by(offer => (offer.time, offer.vehicle))
@@ -119,7 +120,7 @@ fn best_offers(
   candidates.first_items(wanted).map(candidate => Offer {
     vehicle: candidate.vehicle,
     time: candidate.time,
-    route: route_from(candidate.junction),
+    route: route_of(candidate),
   })
 }
 

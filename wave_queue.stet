@@ -22,6 +22,8 @@ pub type WaveQueue {
   // The first `free_count` of these are the vacant positions.
   free: List<Position> = [],
   free_count: Int = 0,
+  // The most labels that there have been at once. No later position has been used.
+  most_used: Int = 0,
 }
 
 pub fn WaveQueue.new() -> WaveQueue { WaveQueue {} }
@@ -30,9 +32,10 @@ pub fn WaveQueue.clear(edit self) {
   @labels.clear()
   @free.clear()
   @free_count = 0
+  @most_used = 0
 }
 
-// How many positions there are, which is how many `take_below` looks at.
+// How many positions there are, which is the most that `take_below` looks at.
 pub fn WaveQueue.capacity(self) -> Size { @labels.size }
 
 // Returns false if a Position couldn't number this many more labels.
@@ -42,8 +45,11 @@ pub fn WaveQueue.make_room(edit self, more: Size) -> Bool {
     if start == position_count { return false }
     @labels.grow_by(block_size, vacant)
     @free.grow_by(block_size, 0)
-    for offset, edit position in @free[@free_count..@free_count + block_size] {
-      position = u16(start + offset)
+
+    // The new positions go under the others, so that they're only used if they're needed.
+    @free.copy_items(0, block_size, @free_count)
+    for offset, edit position in @free[..block_size] {
+      position = u16(start + block_size - 1 - offset)
     }
 
     @free_count += block_size
@@ -70,7 +76,8 @@ pub inline fn WaveQueue.lower(edit self, position: Position, label: Label) -> Po
 // Removes and visits each label below the limit. It returns the least label that the queue had.
 pub inline fn WaveQueue.take_below(edit self, limit: Label, visit: fn(Label)) -> Label? {
   var least = [vacant; row_size], start: Size = 0
-  while start + block_size <= @labels.size {
+  @most_used = max(@most_used, @labels.size - @free_count)
+  while start < @most_used {
     edit block = @labels[start..start + block_size]
     var due: u64 = 0
     for row in 0..block_size / row_size {

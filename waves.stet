@@ -7,7 +7,11 @@
 // exact.
 //
 // It gives up if the times or the queue outgrow their fields, or if the map's shape makes it waste
-// too much work. That never depends on the storage or on an earlier search.
+// too much work.
+//
+// The order of the waves decides some ties between routes. So that order, and the point of giving
+// up, must depend only on the map and the incident's junction. They mustn't depend on how many
+// vehicles are wanted, or on `step_count`, which varies with the table's collisions.
 
 import cpu/simd512
 import ./fleet { Fleet }
@@ -31,6 +35,9 @@ const positions_per_work = 128
 const work_per_node = 3
 const work_to_start = 1000
 
+// A wave of fewer nodes than this spends most of its time on overhead.
+const thin_wave = 4
+
 pub type WaveSearch {
   table: LabelTable,
   queue: WaveQueue = WaveQueue.new(),
@@ -40,6 +47,9 @@ pub type WaveSearch {
   // The nodes of the latest wave that have an available vehicle.
   occupied: List<Node> = [],
   annexes_reached: Int = 0,
+  // The least time in the queue. Every quicker node has its final route, even if the search gives
+  // up.
+  pub readonly earliest: Int = 0,
 }
 
 // Tests pass a small `last_generation`, to make the number wrap soon.
@@ -74,6 +84,8 @@ pub fn WaveSearch.search(
     every candidate in found { fleet.may_offer(candidate.vehicle, incident.needs) }
   }
 
+  @earliest = 0
+
   // Any road's time can be added to this without overflowing a label.
   latest_safe = time_limit - 1 - (1 << map.network.time_width)
   if latest_safe < 0 or map.network.nodes.size > node_limit { return none }
@@ -82,29 +94,32 @@ pub fn WaveSearch.search(
   @queue.clear()
   @annexes_reached = 0
   @steps[0] = new_label(incident.junction, 0)
-  var step_count = 1, earliest = 0, work = 0
+  var step_count = 1, wave_size = 1, work = 0
   var width = typical_time(map.network, incident.junction)
   var candidates = List<Candidate>(), latest_useful = Int.max_value()
+  var ranked_count = 0, next_ranking = 0
   loop {
     invariant every candidate in candidates { fleet.may_offer(candidate.vehicle, incident.needs) }
 
-    if not @improve(map, step_count) { return none }
+    if not @queue.make_room(lane_count * wave_size) { return none }
+    @improve(map, step_count)
 
     // A thin wave costs more than any work that a wider one might waste.
-    reach = if step_count < row_size { 4 * width } else { width }
-    horizon = min(earliest + reach, min(latest_useful, latest_safe))
-    (least, wave_size) = @expand(map.network, fleet, horizon) else break
-    earliest = time_in(least)
-    if earliest > latest_useful { break }
+    reach = if wave_size < thin_wave { 2 * width } else { width }
+    (least, taken) = @expand(map.network, fleet, min(@earliest + reach, latest_safe)) else break
+    (@earliest, wave_size) = (time_in(least), taken)
+    if @earliest > latest_useful { break }
 
     work += work_per_wave + wave_size + @queue.capacity() / positions_per_work
-    if @add_candidates(fleet, incident, edit candidates) and candidates.size >= wanted {
-      work += wanted
-      @rank(edit candidates, wanted)
-      if candidates.size == wanted { latest_useful = candidates[wanted - 1].time }
-    }
+    if @earliest > latest_safe or work > work_to_start + work_per_node * @table.size { return none }
 
-    if earliest > latest_safe or work > work_to_start + work_per_node * @table.size { return none }
+    // Ranking a great many vehicles is put off until the search has done as much other work.
+    @add_candidates(fleet, incident, edit candidates)
+    if candidates.size > max(ranked_count, wanted - 1) and work >= next_ranking {
+      @rank(edit candidates, wanted)
+      (ranked_count, next_ranking) = (candidates.size, work + wanted)
+      if ranked_count == wanted { latest_useful = candidates[wanted - 1].time }
+    }
 
     // Roads are longer in some parts of a map, so the width is a running mean of nearby ones.
     if wave_size > 0 {
@@ -177,10 +192,8 @@ fn WaveSearch.keep_promising(edit self, wave_size: Size) -> Size {
   keep_marked(edit steps, @marks[..row_count])
 }
 
-// Records and queues each step that's the best yet for its node. It returns false if the queue is
-// full.
-simd fn WaveSearch.improve(edit self, map: RoadMap, step_count: Size) -> Bool {
-  if not @queue.make_room(step_count) { return false }
+// Records and queues each step that's the best yet for its node.
+simd fn WaveSearch.improve(edit self, map: RoadMap, step_count: Size) {
   @table.make_room(step_count, map.network.nodes.size)
   for step in @steps[..step_count] {
     // By the time that this node leaves the queue, its arcs will be in the cache.
@@ -195,8 +208,6 @@ simd fn WaveSearch.improve(edit self, map: RoadMap, step_count: Size) -> Bool {
       @table.replace(slot, step, @table.position(slot))
     }
   }
-
-  true
 }
 
 // Of two equally quick routes, Dijkstra's search meets the one with the longer first road sooner,
@@ -207,25 +218,22 @@ inline fn wins_tie(network: Network, step: Label, known: Label) -> Bool {
     and network.time(port_of(node, lane_in(step))) > network.time(port_of(node, lane_in(known)))
 }
 
-// Adds the suitable vehicles that the latest wave met, and returns whether there were any.
+// Adds the suitable vehicles that the latest wave met.
 fn WaveSearch.add_candidates(
   self,
   fleet: Fleet,
   incident: Incident,
   edit candidates: List<Candidate>,
-) -> Bool {
+) {
   claim every candidate in candidates {
     (old candidates).has(candidate) or fleet.may_offer(candidate.vehicle, incident.needs)
   }
 
-  before = candidates.size
   for junction in @occupied {
     for vehicle in fleet.suitable_at(junction, incident.needs) {
       candidates.push(Candidate { vehicle, time: time_in(@label_of(junction)), junction })
     }
   }
-
-  candidates.size > before
 }
 
 // Keeps the best candidates, in order. A junction that was expanded again has a quicker time now,

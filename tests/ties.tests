@@ -1,0 +1,24 @@
+// Of several equally quick routes, the same one has to be chosen every time.
+import random
+import routescratch { Incident, Road, RoadMap, Workspace }
+import ../bench/city { City }
+
+test "a route depends on neither the hash limit, nor the count, nor earlier searches" (seed: Int) {
+  var rng = random.new(seed)
+
+  // With the larger unit, times outgrow a label partway through the longer searches.
+  unit = [1, 1 << 24][rng.below(2)]
+  quickest = rng.below(2)
+  roads = City.new(edit rng, 20).roads.map(road => {
+    Road { ..road, time: u32(unit * (quickest + rng.below(2 - quickest) + rng.below(2))) }
+  })
+
+  city = City { map: RoadMap.new(400, roads), roads }
+  fleet = city.fleet_of(city.random_vehicles(edit rng, 30))
+  incident = Incident { junction: city.random_junction(edit rng) }
+  var direct = Workspace.new(0), crowded = Workspace.new(256)
+  expected = direct.nearest(city.map, fleet, incident, 30)
+  for count in [30, 1, 4, 12, 30] {
+    expect crowded.nearest(city.map, fleet, incident, count) == expected.first_items(count)
+  }
+}
