@@ -22,11 +22,14 @@
 
 ## Other rules
 - Of several equally quick routes, any may be given. The same map, closures, fleet and incident
-  always give the same one, whatever the hash limit is.
+  always give the same one, whatever the hash limit is and however many vehicles are asked for.
 - Closures aren't counted: closing a road twice and reopening it once leaves it open.
 - A map may have several roads between two junctions, and roads from a junction to itself.
 - A vehicle's number is any Int, and any number of vehicles may wait at one junction.
-- A search moves to the array before it looks at a junction whose roads could take it past the hash
-  limit, so it may move a little early.
-- When the generation number wraps, after 2^32 - 1 searches, the workspace frees its array, and the
-  next wide search allocates another.
+- A search moves to the array before it tries roads that could take it past the hash limit, so it may
+  move a little early. A junction with over four roads takes more than one slot.
+- A search may run a few roads past the last vehicle that it needs, and `last_spread` counts those
+  junctions too. If it started again with Dijkstra's search, only that one is described.
+- A workspace clears its hash table once in 511 searches, and its array once in 511 searches that
+  move to it, as their generation numbers wrap. Dijkstra's search wraps after 2^32 - 1 uses, and then
+  frees its own array.
