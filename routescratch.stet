@@ -117,7 +117,11 @@ fn best_offers(
   }
 
   candidates.sort_by(candidate => (candidate.time, candidate.vehicle))
-  candidates.first_items(wanted).map(candidate => Offer {
+  best = candidates.first_items(wanted)
+
+  // Without this step, the proof of the offers' order takes a long search.
+  prove best.is_sorted_by(candidate => (candidate.time, candidate.vehicle))
+  best.map(candidate => Offer {
     vehicle: candidate.vehicle,
     time: candidate.time,
     route: route_of(candidate),
