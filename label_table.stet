@@ -1,8 +1,11 @@
 // The best label and the queue position of each node that a search by waves has reached.
 //
 // It works as scratch.stet's table does: a small hash table with linear probing, and then an array
-// with a slot for every node, both emptied by advancing a generation. But a slot here is one word,
-// which is the label stamped with the generation.
+// with a slot for every node. But a slot here is one word, which is the label stamped with the
+// generation.
+//
+// That leaves the generation only nine bits, and a wrap has to clear every slot. So only the hash
+// table's generation advances. The array is emptied by erasing just the slots that a search used.
 
 import cpu/simd
 import cpu/simd512
@@ -25,7 +28,7 @@ const starting_credit = 100
 const most_credit = 20_000
 
 // Either storage. The array is a hash table whose hash is the node's own number, so one loop serves
-// both. Each has its own generation, so that short searches never make the array's wrap.
+// both.
 type Slots {
   words: List<u64>,
   positions: List<Position>,
@@ -70,6 +73,11 @@ fn Slots.advance(edit self, last_generation: Generation) {
   @stamp += node_limit
 }
 
+// Empties every slot, given the nodes that an array has.
+fn Slots.erase(edit self, nodes: [Node]) {
+  for node in nodes { @words[node] = 0 }
+}
+
 fn stamped(word: u64, stamp: u64) -> u64 {
   claim if stamp <= generation_bits and stamp % node_limit == 0 {
     (result & generation_bits) == stamp
@@ -92,6 +100,8 @@ pub type LabelTable {
   // The storage that's in use, and the other. They're swapped on a move.
   slots: Slots,
   spare: Slots,
+  // The nodes that are in the array.
+  to_erase: List<Node> = [],
   // How many nodes this search has reached.
   pub readonly size: Int = 0,
   collision_credit: Int = starting_credit,
@@ -115,11 +125,19 @@ pub fn LabelTable.reset(edit self) {
   claim @storage is :hashed and @size == 0
   claim every node: Node { @find(node) is none }
 
-  if @storage is :direct { swap(edit @slots, edit @spare) }
-  @storage = :hashed
+  @leave_array()
   @slots.advance(@last_generation)
   @review_multiplier()
   @size = 0
+}
+
+// Empties the array, if it's in use. The table then needs a `reset`.
+pub fn LabelTable.leave_array(edit self) {
+  if @storage is :hashed { return }
+  @slots.erase(@to_erase)
+  @to_erase.clear()
+  swap(edit @slots, edit @spare)
+  @storage = :hashed
 }
 
 // Where junctions are numbered in rows, one multiplier may give a search no collisions at all, and
@@ -143,11 +161,11 @@ pub fn LabelTable.make_room(edit self, more: Size, node_count: Size) {
 
 fn LabelTable.move_to_direct(edit self, node_count: Size) {
   if @spare.words.size < node_count { @spare = Slots.direct(node_count) }
-  @spare.advance(@last_generation)
   for index, word in @slots.words {
     if not @slots.is_current(word) { continue }
     @spare.words[node_in(word)] = stamped(word, @spare.stamp)
     @spare.positions[node_in(word)] = @slots.positions[index]
+    @to_erase.push(node_in(word))
   }
 
   swap(edit @slots, edit @spare)
@@ -182,6 +200,7 @@ pub inline fn LabelTable.find(self, node: Node) -> Label? {
 pub inline fn LabelTable.add(edit self, index: u64, label: Label, position: Position) {
   @replace(index, label, position)
   @size += 1
+  if @storage is :direct { @to_erase.push(node_in(label)) }
   if index != @slots.home(label) { @collision_credit -= 1 }
 }
 

@@ -16,16 +16,24 @@ test "nodes that collide in the last slot carry on from the first" {
   expect table.storage is :hashed and table.find(u32(colliding[4])) is none
 }
 
-test "a reset empties both storages without writing to them" {
+test "a reset writes nothing to the hash table, and only the used slots of the array" {
   var table = LabelTable.new(1)
   table.put(new_label(9, 50))
   table.put(new_label(8, 60))
-  (array, hashed) = (copy table.slots.words, copy table.spare.words)
+  hashed = copy table.spare.words
+
+  // This has no stamp, so its slot is still empty. Clearing the array would remove it.
+  marker = new_label(3, 70)
+  table.slots.words[3] = marker
 
   table.reset()
   expect table.find(9) is none and table.slots.words == hashed
-  table.make_room(2, node_count)
-  expect table.find(each(8, 9)) is none and table.slots.words == array
+  for _ in 0..2 * max_generation + 2 {
+    table.make_room(2, node_count)
+    expect table.find(8) is none and table.find(9) is none and table.slots.words[3] == marker
+    table.put(new_label(8, 60))
+    table.reset()
+  }
 }
 
 test "a node doesn't come back when the generation wraps" {
@@ -42,9 +50,11 @@ test "a node doesn't come back when the generation wraps" {
 test "searches that stay in the hash table never clear the array" {
   var table = LabelTable.new(0)
   table.put(new_label(9, 50))
-  array = copy table.slots
+  table.slots.words[3] = new_label(3, 70)
+  table.reset()
+  array = copy table.spare
   for _ in 0..max_generation + 2 { table.reset() }
-  expect table.spare == array
+  expect table.spare == array and array.words[3] == new_label(3, 70)
 }
 
 test "a label is ruled out if it's known already or slower, and not if it ties by another lane" {

@@ -95,7 +95,7 @@ pub fn Workspace.nearest(
   candidates = by_waves else @dijkstra.search(map, fleet, incident, wanted)
   @spread = if has_given_up { @dijkstra.spread() } else { @waves.spread() }
 
-  best_offers(candidates, wanted, candidate => {
+  offers = best_offers(candidates, wanted, candidate => {
     // The two searches may break a tie differently. A route that the waves had settled before they
     // gave up is kept, so that asking for more vehicles doesn't change it.
     is_by_waves = not has_given_up or candidate.time < @waves.earliest
@@ -103,6 +103,9 @@ pub fn Workspace.nearest(
       if is_by_waves { @waves.lane_out_of(node) } else { @dijkstra.lane_out_of(node) }
     })
   })
+
+  @waves.finish()
+  offers
 }
 
 fn best_offers(
