@@ -17,7 +17,14 @@ test "a change that's refused leaves the fleet as it was" {
   expect fleet.move_to(2, 0) fails :no_such_vehicle(2)
   expect fleet.set_busy(2, true) fails :no_such_vehicle(2)
   expect fleet.remove(2) fails :no_such_vehicle(2)
-  expect fleet == before
+  expect fleet.members.map(fields_of) == before.members.map(fields_of)
+  expect fleet.places == before.places and fleet.available == before.available
+  expect fleet.junction_count == before.junction_count
+}
+
+// A Member has no `==`, since its rank is only for proofs.
+fn fields_of(member: Member) -> (Vehicle, Place, Place) {
+  (member.vehicle, member.next, member.previous)
 }
 
 test "each error says what was wrong" {
