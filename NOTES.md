@@ -31,5 +31,5 @@
 - A search may run a few roads past the last vehicle that it needs, and `last_spread` counts those
   junctions too. If it started again with Dijkstra's search, only that one is described.
 - A workspace clears its hash table once in 511 searches, as its generation number wraps. A search
-  that moves to the array erases just the slots that it used, before it returns. Dijkstra's search
-  wraps after 2^32 - 1 uses, and then frees its own array.
+  that moves to the array counts as two, and erases just the slots that it used there before it
+  returns. Dijkstra's search wraps after 2^32 - 1 uses, and then frees its own array.

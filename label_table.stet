@@ -7,14 +7,25 @@
 // That leaves the generation only nine bits, and a wrap has to clear every slot. So only the hash
 // table's generation advances. The array is emptied by erasing just the slots that a search used.
 
+part proofs/label_table
+
 import cpu/simd
 import cpu/simd512
 import ./labels { Label, generation_bits, lane_bits, node_bits, node_in, node_limit }
 import ./network { Node }
+import ./probing { is_passed, next_slot }
 import ./rows { bits_where, row_size }
 import ./scratch { HashLimit, Storage }
 
 pub type Position = u16
+
+// What the table has for a node.
+pub data Entry { label: Label, position: Position }
+pub type Entries = SpecMap<Node, Entry>
+
+pub spec fn Entry.of(word: u64, position: Position) -> Entry {
+  Entry { label: word & ~generation_bits, position }
+}
 
 // No search has generation 0, so a slot of 0 is empty for all of them.
 pub const max_generation = Int(generation_bits / node_limit)
@@ -36,12 +47,19 @@ type Slots {
   shift: Int where 0 <= it < 32,
   // The generation, already moved to its place in a word.
   stamp: u64 = node_limit,
+  indexes: ProofOnly<SpecMap<Node, Size>> = proof_only(SpecMap()),
 } where words.size > 0 and positions.size == words.size
-  claim @stamp <= generation_bits and @stamp % node_limit == 0
+  claim (@words.size & (@words.size - 1)) == 0
+  claim 0 < @stamp <= generation_bits and @stamp % node_limit == 0
   // No slot is stamped with a generation that's still to come.
   claim every word in @words { (word & generation_bits) <= @stamp }
+  // Each node has one slot, and a probe from its home meets no empty slot before that.
+  claim are_indexed(@words, @stamp, @indexes)
+  claim have_no_gaps(@words, @stamp, @multiplier, @shift)
 
 fn Slots.new(width: Int, multiplier: u32, shift: Int) -> Slots {
+  claim result.is_empty() and result.multiplier == multiplier and result.shift == shift
+
   size = 1 << width
   Slots {
     words: List.filled(size, u64(0)),
@@ -62,7 +80,7 @@ fn Slots.direct(node_count: Size) -> Slots { Slots.new(u64(node_count - 1).bit_w
 
 // Empties every slot, in constant time unless the generation wraps.
 fn Slots.advance(edit self, last_generation: Generation) {
-  claim every word in @words { not @is_current(word) }
+  claim @is_empty()
 
   if @stamp >= last_generation * node_limit {
     // The numbers are about to be used again, which would revive the slots that have them.
@@ -71,16 +89,29 @@ fn Slots.advance(edit self, last_generation: Generation) {
   }
 
   @stamp += node_limit
+  @indexes = proof_only(SpecMap())
 }
 
-// Empties every slot, given the nodes that an array has.
-fn Slots.erase(edit self, nodes: [Node]) {
-  for node in nodes { @words[node] = 0 }
+// Empties every slot, given the indexes of those that are in use.
+fn Slots.erase(edit self, used: [u32]) {
+  proved require @uses_only(used)
+  claim @is_empty()
+
+  for at, index in used {
+    invariant every i, word in @words { word == 0 or word == (old @words)[i] }
+    invariant every k in 0..at { @words.get(used[k]) == 0 }
+
+    @words[index] = 0
+  }
+
+  @indexes = proof_only(SpecMap())
 }
 
 fn stamped(word: u64, stamp: u64) -> u64 {
   claim if stamp <= generation_bits and stamp % node_limit == 0 {
     (result & generation_bits) == stamp
+      and node_in(result) == node_in(word)
+      and (result & ~generation_bits) == (word & ~generation_bits)
   } by bits
 
   (word & ~generation_bits) | stamp
@@ -90,7 +121,66 @@ fn Slots.is_current(self, word: u64) -> Bool { (word & generation_bits) == @stam
 
 // Returns the first slot to try for the label's node.
 inline fn Slots.home(self, label: Label) -> u64 {
+  claim result == home_of(node_in(label), @words.size, @multiplier, @shift)
+
   (((label & node_bits) * u64(@multiplier)) >> @shift) & u64(@words.size - 1)
+}
+
+inline fn Slots.locate(self, label: Label) -> u64 {
+  claim @is_place_for(result, node_in(label))
+
+  var index = @home(label)
+  spec home = index
+  while @is_current(@words[index]) and node_in(@words[index]) != node_in(label) {
+    invariant index < @words.size
+    invariant every at, word in @words {
+      if is_passed(home, at, index) { @is_current(word) and node_in(word) != node_in(label) }
+    }
+
+    proof next_slot(index, u64(@words.size))
+    index = (index + 1) & u64(@words.size - 1)
+  }
+
+  index
+}
+
+inline fn Slots.put(edit self, index: u64, label: Label, position: Position) {
+  proved require @is_place_for(index, node_in(label))
+  claim @words == (old @words).with_item_at(Int(index), stamped(label, @stamp))
+  claim @entry(node_in(label)) == Entry.of(label, position)
+  claim every node: Node {
+    node == node_in(label) or @entry(node) == (old self).entry(node)
+  }
+
+  @words[index] = stamped(label, @stamp)
+  @positions[index] = position
+  @indexes = proof_only(@indexes.with_entry(node_in(label), Size(index)))
+}
+
+// Copies every entry of a hash table to this array, and lists the slots that it used.
+fn Slots.fill_from(edit self, hashed: Slots, edit used: List<u32>) {
+  proved require @is_empty() and @is_array()
+  claim every node: Node { @entry(node) == hashed.entry(node) }
+  claim @uses_only(used)
+
+  for index, word in hashed.words {
+    invariant @is_array() and @uses_only(used)
+    invariant every at, moved in @words {
+      if @is_current(moved) { node_in(moved) == at }
+    }
+
+    invariant every node: Node {
+      is_moved = hashed.indexes.get(node) is some(at) and at < index
+      @entry(node) == if is_moved { hashed.entry(node) } else { none }
+    }
+
+    if not hashed.is_current(word) { continue }
+    node = node_in(word)
+    if node >= @words.size { panic("the array has a slot for every node") }
+    proof home_in_array(node, u64(@words.size))
+    @put(node, word, hashed.positions[index])
+    used.push(node)
+  }
 }
 
 pub type LabelTable {
@@ -100,12 +190,20 @@ pub type LabelTable {
   // The storage that's in use, and the other. They're swapped on a move.
   slots: Slots,
   spare: Slots,
-  // The nodes that are in the array.
-  to_erase: List<Node> = [],
+  // The array's slots that are in use.
+  to_erase: List<u32> = [],
   // How many nodes this search has reached.
   pub readonly size: Int = 0,
   collision_credit: Int = starting_credit,
+  // What the table holds, whichever storage that's in.
+  pub readonly entries: ProofOnly<Entries> = proof_only(SpecMap()),
 }
+  claim every node: Node { @entries.get(node) == @slots.entry(node) }
+  claim if @storage is :hashed {
+    @spare.is_array() and @spare.is_empty()
+  } else {
+    @slots.is_array() and @slots.uses_only(@to_erase)
+  }
 
 // Tests pass a small `last_generation`, to make the number wrap soon.
 pub fn LabelTable.new(
@@ -124,20 +222,21 @@ pub fn LabelTable.new(
 pub fn LabelTable.reset(edit self) {
   claim @storage is :hashed and @size == 0
   claim every node: Node { @find(node) is none }
+  claim every node: Node { not @entries.has(node) }
+  claim @slots.is_empty() and @spare.is_empty()
+  claim never allocates
 
-  @leave_array()
+  if @storage is :direct {
+    @slots.erase(@to_erase)
+    @to_erase.clear()
+    swap(edit @slots, edit @spare)
+    @storage = :hashed
+  }
+
   @slots.advance(@last_generation)
+  @entries = proof_only(SpecMap())
   @review_multiplier()
   @size = 0
-}
-
-// Empties the array, if it's in use. The table then needs a `reset`.
-pub fn LabelTable.leave_array(edit self) {
-  if @storage is :hashed { return }
-  @slots.erase(@to_erase)
-  @to_erase.clear()
-  swap(edit @slots, edit @spare)
-  @storage = :hashed
 }
 
 // Where junctions are numbered in rows, one multiplier may give a search no collisions at all, and
@@ -145,6 +244,8 @@ pub fn LabelTable.leave_array(edit self) {
 // it collides a quarter as often as a random hash would. That's free while the table is empty, and
 // it only changes which slots are used.
 fn LabelTable.review_multiplier(edit self) {
+  proved require @storage is :hashed and @slots.is_empty()
+
   hashed = min(@size, @hash_limit)
   allowance = hashed * hashed / (2 * @slots.words.size) / 4
   @collision_credit = min(@collision_credit + allowance, most_credit)
@@ -156,57 +257,75 @@ fn LabelTable.review_multiplier(edit self) {
 
 // Moves to the array for the rest of this search, unless this many more nodes are sure to fit.
 pub fn LabelTable.make_room(edit self, more: Size, node_count: Size) {
+  // A move keeps every label and queue position, and adds none.
+  claim every node: Node { @slots.entry(node) == (old @slots).entry(node) }
+  claim identical(@entries, old @entries) and @size == old @size
+
   if @storage is :hashed and @size + more > @hash_limit { @move_to_direct(node_count) }
 }
 
 fn LabelTable.move_to_direct(edit self, node_count: Size) {
-  if @spare.words.size < node_count { @spare = Slots.direct(node_count) }
-  for index, word in @slots.words {
-    if not @slots.is_current(word) { continue }
-    @spare.words[node_in(word)] = stamped(word, @spare.stamp)
-    @spare.positions[node_in(word)] = @slots.positions[index]
-    @to_erase.push(node_in(word))
-  }
+  proved require @storage is :hashed
 
+  if @spare.words.size < node_count { @spare = Slots.direct(node_count) }
+  @spare.fill_from(@slots, edit @to_erase)
   swap(edit @slots, edit @spare)
   @storage = :direct
 }
 
 // Returns the slot that has the label's node, or else the empty one where it belongs.
 pub inline fn LabelTable.locate(self, label: Label) -> u64 {
-  var index = @slots.home(label)
-  while @is_used(index) and node_in(@slots.words[index]) != node_in(label) {
-    index = (index + 1) & u64(@slots.words.size - 1)
-  }
+  claim @is_place_for(result, node_in(label))
+  claim @entries.get(node_in(label)) == @entry_at(result)
 
-  index
+  @slots.locate(label)
 }
 
 pub inline fn LabelTable.is_used(self, index: u64) -> Bool {
+  claim result == (@entry_at(index) is not none)
+
   @slots.is_current(@slots.words[index])
 }
 
-pub inline fn LabelTable.label(self, index: u64) -> Label { @slots.words[index] & ~generation_bits }
+pub inline fn LabelTable.label(self, index: u64) -> Label {
+  claim if @entry_at(index) is some(entry) { result == entry.label }
+
+  @slots.words[index] & ~generation_bits
+}
 
 // Returns where the node was last queued. It may have left the queue since then.
-pub inline fn LabelTable.position(self, index: u64) -> Position { @slots.positions[index] }
+pub inline fn LabelTable.position(self, index: u64) -> Position {
+  claim if @entry_at(index) is some(entry) { result == entry.position }
+
+  @slots.positions[index]
+}
 
 pub inline fn LabelTable.find(self, node: Node) -> Label? {
+  claim result == @entries.get(node_in(node))?.label
+
   index = @locate(node)
   if @is_used(index) { @label(index) } else { none }
 }
 
 // Fills an empty slot that `locate` gave for this label. Call `make_room` before that.
 pub inline fn LabelTable.add(edit self, index: u64, label: Label, position: Position) {
-  @replace(index, label, position)
+  proved require @is_place_for(index, node_in(label))
+  claim identical(@entries, (old @entries).with_entry(node_in(label), Entry.of(label, position)))
+
+  if @storage is :direct { @to_erase.push(u32(index)) }
+  @slots.put(index, label, position)
+  @entries = proof_only(@entries.with_entry(node_in(label), Entry.of(label, position)))
   @size += 1
-  if @storage is :direct { @to_erase.push(node_in(label)) }
   if index != @slots.home(label) { @collision_credit -= 1 }
 }
 
 pub inline fn LabelTable.replace(edit self, index: u64, label: Label, position: Position) {
-  @slots.words[index] = stamped(label, @slots.stamp)
-  @slots.positions[index] = position
+  proved require @is_place_for(index, node_in(label))
+  proved require @entry_at(index) is not none
+  claim identical(@entries, (old @entries).with_entry(node_in(label), Entry.of(label, position)))
+
+  @slots.put(index, label, position)
+  @entries = proof_only(@entries.with_entry(node_in(label), Entry.of(label, position)))
 }
 
 // Sets a bit for each label, unless its node's first slot has that very label or a quicker one.

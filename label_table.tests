@@ -54,7 +54,8 @@ test "searches that stay in the hash table never clear the array" {
   table.reset()
   array = copy table.spare
   for _ in 0..max_generation + 2 { table.reset() }
-  expect table.spare == array and array.words[3] == new_label(3, 70)
+  expect table.spare.words == array.words and table.spare.positions == array.positions
+  expect table.spare.stamp == array.stamp and array.words[3] == new_label(3, 70)
 }
 
 test "a label is ruled out if it's known already or slower, and not if it ties by another lane" {

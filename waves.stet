@@ -134,7 +134,9 @@ pub fn WaveSearch.search(
 }
 
 // Call this once the routes have been read, so that the next search doesn't pay for a wide one.
-pub fn WaveSearch.finish(edit self) { @table.leave_array() }
+pub fn WaveSearch.finish(edit self) {
+  if @table.storage is :direct { @table.reset() }
+}
 
 // Returns the time of one of a node's two middling roads, so that an odd one out doesn't count.
 fn typical_time(network: Network, node: Node) -> Int {

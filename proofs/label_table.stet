@@ -1,0 +1,88 @@
+// What the slots of a LabelTable stand for, and why a probe finds the right one.
+
+part of label_table
+
+spec fn home_of(node: Node, size: Int, multiplier: u32, shift: Int) -> Int {
+  opaque
+
+  require size > 0, 0 <= shift < 32
+  claim 0 <= result < size
+
+  ((Int(node) * multiplier) >> shift) & (size - 1)
+}
+
+spec fn are_indexed(words: [u64], stamp: u64, indexes: SpecMap<Node, Size>) -> Bool {
+  (every at, word in words {
+    if (word & generation_bits) == stamp {
+      indexes.get(node_in(word)) is some(index) and index == at
+    }
+  })
+    and every node: Node {
+      if indexes.get(node) is some(at) {
+        at < words.size and (words[at] & generation_bits) == stamp and node_in(words[at]) == node
+      }
+    }
+}
+
+spec fn have_no_gaps(words: [u64], stamp: u64, multiplier: u32, shift: Int) -> Bool {
+  require 0 <= shift < 32
+
+  every end, word in words {
+    every at, other in words {
+      home = home_of(node_in(word), words.size, multiplier, shift)
+      if (word & generation_bits) == stamp and is_passed(home, at, end) {
+        (other & generation_bits) == stamp
+      }
+    }
+  }
+}
+
+spec fn Slots.is_empty(self) -> Bool {
+  every word in @words { not @is_current(word) }
+}
+
+spec fn Slots.is_array(self) -> Bool { @multiplier == 1 and @shift == 0 }
+
+spec fn Slots.uses_only(self, used: [u32]) -> Bool {
+  every at, word in @words {
+    if @is_current(word) {
+      any index in used { index == at }
+    }
+  }
+}
+
+spec fn Slots.entry_at(self, index: Int) -> Entry? {
+  if not 0 <= index < @words.size or not @is_current(@words[index]) { return none }
+  Entry.of(@words[index], @positions[index])
+}
+
+spec fn Slots.entry(self, node: Node) -> Entry? {
+  opaque
+  @entry_at(try @indexes.get(node))
+}
+
+// Whether this is the node's slot, or else it has none and this is the empty one where it belongs.
+spec fn Slots.is_place_for(self, index: Int, node: Node) -> Bool {
+  if @indexes.get(node) is some(at) { return at == index }
+  home = home_of(node, @words.size, @multiplier, @shift)
+  0 <= index < @words.size and not @is_current(@words[index]) and every at, word in @words {
+    if is_passed(home, at, index) { @is_current(word) }
+  }
+}
+
+pub spec fn LabelTable.entry_at(self, index: Int) -> Entry? {
+  opaque
+  @slots.entry_at(index)
+}
+
+pub spec fn LabelTable.is_place_for(self, index: Int, node: Node) -> Bool {
+  opaque
+  @slots.is_place_for(index, node)
+}
+
+proof fn home_in_array(node: Node, size: u64) {
+  require node < size, (size & (size - 1)) == 0
+  claim home_of(node, size, 1, 0) == node
+
+  prove (u64(node) & (size - 1)) == node by bits
+}
