@@ -6,6 +6,9 @@
 //
 // Here and in frontier.stet, an annex counts as a junction.
 
+part proofs/scratch
+
+import ./probing { is_passed, next_slot }
 import ./roads { Junction }
 
 // The most junctions that the hash table may hold. The bound lets a u32 number its slots.
@@ -49,12 +52,22 @@ pub type ScratchTable {
   generation: u32 = 1,
   // How many junctions this search has reached.
   pub readonly size: Size = 0,
+  // The slot of each of those junctions.
+  pub readonly indexes: ProofOnly<SpecMap<Junction, u32>> = proof_only(SpecMap()),
 }
   claim (if @storage is :hashed { @slots.size } else { @spare.size }) == 1 << (64 - @hash_shift)
   claim never_used < @generation <= @last_generation
   // No slot is stamped with a generation that's still to come.
   claim every slot in @slots { slot.generation <= @generation }
   claim every slot in @spare { slot.generation <= @generation }
+  // Each junction has one slot, which is where `locate` will look for it.
+  claim are_indexed(@slots, @generation, @indexes)
+  claim if @storage is :hashed {
+    have_no_gaps(@slots, @generation, @hash_shift)
+      and every slot in @spare { slot.generation != @generation }
+  } else {
+    are_direct(@slots, @generation)
+  }
 
 // Tests pass a small `last_generation`, to make the number wrap soon.
 pub fn ScratchTable.new(hash_limit: HashLimit, last_generation: u32 = 0xffff_ffff) -> ScratchTable {
@@ -74,6 +87,7 @@ pub fn ScratchTable.reset(edit self) {
   claim every slot in @slots { slot.generation != @generation }
   claim every slot in @spare { slot.generation != @generation }
   claim every junction: Junction { @find(junction) is none }
+  claim every junction: Junction { not @indexes.has(junction) }
 
   if @storage is :direct {
     swap(edit @slots, edit @spare)
@@ -89,6 +103,7 @@ pub fn ScratchTable.reset(edit self) {
 
   @generation += 1
   @size = 0
+  @indexes = proof_only(SpecMap())
 }
 
 // Whether this many more junctions are sure to fit.
@@ -101,29 +116,69 @@ pub fn ScratchTable.has_room(self, more: Size) -> Bool {
 pub fn ScratchTable.move_to_direct(edit self, junction_count: Size) {
   require @storage is :hashed
 
+  // A move keeps every time, lane and queue position, and adds none.
+  claim every junction: Junction { @label_of(junction) == (old self).label_of(junction) }
+  claim every junction: Junction {
+    @indexes.get(junction) == if (old @indexes).has(junction) { junction } else { none }
+  }
+
   if @spare.size < junction_count { @spare = List.filled(junction_count, Slot {}) }
-  for slot in @slots {
-    if slot.generation == @generation { @spare[slot.junction] = slot }
+  spec var moved = SpecMap<Junction, u32>()
+  for index, slot in @slots {
+    invariant every other in @spare { other.generation <= @generation }
+    invariant are_indexed(@spare, @generation, moved) and are_direct(@spare, @generation)
+    invariant every junction: Junction {
+      if @indexes.get(junction) is some(at) and at < index {
+        moved.get(junction) == junction and @spare[junction] == @slots[at]
+      } else {
+        not moved.has(junction)
+      }
+    }
+
+    if slot.generation == @generation {
+      @spare[slot.junction] = slot
+      spec moved = moved.with_entry(slot.junction, slot.junction)
+    }
   }
 
   swap(edit @slots, edit @spare)
   @storage = :direct
+  @indexes = proof_only(moved)
 }
 
 pub fn ScratchTable.label(self, index: u32) -> edit Label { @slots[index].label }
 
+// What the table has for a junction, whichever storage that's in.
+pub spec fn ScratchTable.label_of(self, junction: Junction) -> Label {
+  if @indexes.get(junction) is some(at) and at < @slots.size {
+    @slots[at].label
+  } else {
+    Label { time: unreached }
+  }
+}
+
 // Returns the index of a junction's slot, if this search has reached it.
 pub fn ScratchTable.find(self, junction: Junction) -> u32? {
+  claim result == @indexes.get(junction)
+
   index = @locate(junction)
   if @slots[index].generation == @generation { index } else { none }
 }
 
 // Returns the index of a junction's slot, which starts as `unreached`. Ask `has_room` first.
 pub fn ScratchTable.find_or_add(edit self, junction: Junction) -> u32 {
+  claim @indexes.get(junction) == result
+  claim every other: Junction {
+    other == junction or @indexes.get(other) == (old @indexes).get(other)
+  }
+
+  claim every other: Junction { @label_of(other) == (old self).label_of(other) }
+
   index = @locate(junction)
   if @slots[index].generation != @generation {
     @slots[index] = Slot { label: Label { time: unreached }, junction, generation: @generation }
     @size += 1
+    @indexes = proof_only(@indexes.with_entry(junction, index))
   }
 
   index
@@ -131,10 +186,19 @@ pub fn ScratchTable.find_or_add(edit self, junction: Junction) -> u32 {
 
 // Returns the slot that has the junction, or else the empty one where it belongs.
 fn ScratchTable.locate(self, junction: Junction) -> u32 {
+  claim if @storage is :direct { result == junction } else { @is_place_for(result, junction) }
+
   if @storage is :direct { return junction }
 
   var index = Int((u64(junction) *% hash_multiplier) >> @hash_shift)
+  spec home = home_of(junction, @hash_shift)
   while @slots[index].generation == @generation and @slots[index].junction != junction {
+    invariant 0 <= index < @slots.size and 0 <= home < @slots.size
+    invariant every at, slot in @slots {
+      if is_passed(home, at, index) { slot.generation == @generation and slot.junction != junction }
+    }
+
+    proof next_slot(u64(index), u64(@slots.size))
     index = (index + 1) & (@slots.size - 1)
   }
 

@@ -1,0 +1,51 @@
+// What the slots of a ScratchTable stand for, and why a probe finds the right one.
+
+part of scratch
+
+spec fn home_of(junction: Junction, shift: Int) -> Int {
+  opaque
+
+  require 0 <= shift < 64
+
+  Int((u64(junction) *% hash_multiplier) >> shift)
+}
+
+spec fn are_indexed(slots: [Slot], generation: u32, indexes: SpecMap<Junction, u32>) -> Bool {
+  (every at, slot in slots {
+    if slot.generation == generation { indexes.get(slot.junction) is some(index) and index == at }
+  })
+    and every junction: Junction {
+      if indexes.get(junction) is some(at) {
+        at < slots.size and slots[at].generation == generation and slots[at].junction == junction
+      }
+    }
+}
+
+spec fn are_direct(slots: [Slot], generation: u32) -> Bool {
+  every at, slot in slots {
+    if slot.generation == generation { slot.junction == at }
+  }
+}
+
+spec fn have_no_gaps(slots: [Slot], generation: u32, shift: Int) -> Bool {
+  require 0 <= shift < 64
+
+  every end, slot in slots {
+    every at, other in slots {
+      if slot.generation == generation and is_passed(home_of(slot.junction, shift), at, end) {
+        other.generation == generation
+      }
+    }
+  }
+}
+
+// Whether this is the junction's slot, or else it has none and this is the empty one where it
+// belongs.
+spec fn ScratchTable.is_place_for(self, index: Int, junction: Junction) -> Bool {
+  if @indexes.get(junction) is some(at) { return at == index }
+  0 <= index < @slots.size
+    and @slots[index].generation != @generation
+    and every at, slot in @slots {
+      if is_passed(home_of(junction, @hash_shift), at, index) { slot.generation == @generation }
+    }
+}
