@@ -5,6 +5,8 @@
 // over four roads. A road has a port at both ends even if it's one-way, so it takes only two bits,
 // a lane, to say which way a route leaves a node.
 
+part proofs/network
+
 import ./packed { PackedNumbers, low_bits }
 
 pub type Node = u32
@@ -46,9 +48,44 @@ pub type Network {
   pub readonly node_width: FieldWidth,
   pub readonly time_width: FieldWidth,
 }
+  // A node's number takes as many bits as it needs, and no more.
+  claim @nodes.size <= 1 << @node_width
+  claim @node_width == 0 or 1 << (@node_width - 1) < @nodes.size
+
+// What a port holds, unpacked for claims.
+pub spec data End { far: Int, time: Int, road: Int, is_open: Bool, is_drivable: Bool }
+
+pub spec fn End.is_link(self) -> Bool { @is_open and not @is_drivable }
+
+pub spec fn link_to(far: Int) -> End {
+  End { far, time: 0, road: 0, is_open: true, is_drivable: false }
+}
+
+pub spec fn Network.port_count(self) -> Int { lane_count * @nodes.size }
+
+pub spec fn Network.end(self, port: Int) -> End {
+  opaque
+
+  claim 0 <= result.far < lane_count << 32
+    and 0 <= result.time < 1 << @time_width
+    and result.road >= 0
+
+  unpack(@arc_at(port), @overflow.value(port), @node_width, @time_width)
+}
+
+pub spec fn Network.is_unused(self, port: Int) -> Bool {
+  opaque
+
+  claim if result { not @end(port).is_open and not @end(port).is_drivable }
+
+  @arc_at(port) == 0 and @overflow.value(port) == 0
+}
 
 // Makes nodes with nothing between them.
 pub fn Network.new(node_count: u32, road_count: u32, longest_time: u32) -> Network {
+  claim result.nodes.size == node_count and longest_time < 1 << result.time_width
+  claim every port: Port { result.is_unused(port) }
+
   node_width = (max(node_count, 1) - 1).bit_width()
   time_width = longest_time.bit_width()
   rest_of_road = max(road_count.bit_width() - (32 - node_width), 0)
@@ -73,50 +110,103 @@ pub inline fn Network.add_road(
   time: u32,
   is_one_way: Bool,
 ) {
+  spec are_unused = from != to and (old self).is_unused(from) and (old self).is_unused(to)
+
+  claim from < @port_count() and to < @port_count() and @differs_only_at(old self, from, to)
+  claim if are_unused and time < 1 << @time_width {
+    @end(to) == End { far: from, time, road: number, is_open: true, is_drivable: true }
+      and @end(from)
+        == End { far: to, time, road: number, is_open: not is_one_way, is_drivable: not is_one_way }
+  }
+
   road = u64(number) << @node_width
   tail = ((road >> 32) << @time_width) | u64(time)
   shared = (tail <<% time_shift) | low_bits(road, 32)
   passable = open_bit | drivable_bit
-  @arc(to) = shared | arc_from(from) | passable
-  @arc(from) = shared | arc_from(to) | (if is_one_way { 0 } else { passable })
-  @overflow.fill_in(to, tail >> tail_width)
-  @overflow.fill_in(from, tail >> tail_width)
+  backward = if is_one_way { 0 } else { passable }
+  @fill_in(to, shared | arc_from(from) | passable, tail >> tail_width)
+  @fill_in(from, shared | arc_from(to) | backward, tail >> tail_width)
+  proof if time < 1 << @time_width {
+    road_unpacks(from, number, time, passable, @node_width, @time_width)
+    road_unpacks(to, number, time, backward, @node_width, @time_width)
+  }
+}
+
+inline fn Network.fill_in(edit self, port: Port, arc: Arc, overflow: u64) {
+  claim port < @port_count() and @differs_only_at(old self, port, port)
+  claim if (old self).is_unused(port) {
+    @end(port) == unpack(arc, overflow, @node_width, @time_width)
+  }
+
+  @set_arc(port, arc)
+  @overflow.fill_in(port, overflow)
 }
 
 // Joins two unused ports of one junction by a link, which takes no time and is never closed.
 pub fn Network.add_link(edit self, a: Port, b: Port) {
-  @arc(a) = arc_from(b) | open_bit
-  @arc(b) = arc_from(a) | open_bit
+  claim a < @port_count() and b < @port_count() and @differs_only_at(old self, a, b)
+  claim if a != b and (old self).is_unused(a) and (old self).is_unused(b) {
+    @end(a) == link_to(b) and @end(b) == link_to(a)
+  }
+
+  @set_arc(a, arc_from(b) | open_bit)
+  @set_arc(b, arc_from(a) | open_bit)
+  proof link_unpacks(a, @node_width, @time_width)
+  proof link_unpacks(b, @node_width, @time_width)
 }
 
 fn arc_from(far: Port) -> Arc { u64(node_of(far)) | (u64(far % lane_count) << lane_shift) }
 
-fn Network.arc(self, port: Port) -> edit Arc { @nodes[node_of(port)][port % lane_count] }
+fn Network.arc(self, port: Port) -> Arc { @nodes[node_of(port)][port % lane_count] }
+
+inline fn Network.set_arc(edit self, port: Port, arc: Arc) {
+  claim port < @port_count() and @differs_only_at(old self, port, port)
+  claim every at: Port {
+    @arc_at(at) == if at == port { arc } else { (old self).arc_at(at) }
+  }
+
+  @nodes[node_of(port)][port % lane_count] = arc
+}
 
 // Whether a vehicle can come in at this port.
-pub fn Network.is_open(self, port: Port) -> Bool { (@arc(port) & open_bit) != 0 }
+pub fn Network.is_open(self, port: Port) -> Bool {
+  claim result == @end(port).is_open
+
+  (@arc(port) & open_bit) != 0
+}
 
 pub fn Network.is_link(self, port: Port) -> Bool {
+  claim result == @end(port).is_link()
+
   (@arc(port) & (open_bit | drivable_bit)) == open_bit
 }
 
 pub inline fn Network.far_end(self, port: Port) -> Port {
+  claim result == @end(port).far
+
   arc = @arc(port)
   port_of(u32(low_bits(arc, @node_width)), Int((arc >> lane_shift) % lane_count))
 }
 
 pub inline fn Network.time(self, port: Port) -> u32 {
+  claim result == @end(port).time
+
   // Nearly every map's times fit in its arcs, which saves a read from another part of memory.
   tail = if @time_width <= tail_width { @arc(port) >> time_shift } else { @tail(port) }
+  proof short_time_fits(@arc_at(port), @overflow.value(port), @time_width)
   u32(low_bits(tail, @time_width))
 }
 
 // Returns the number of the road at a port that has one.
 pub inline fn Network.road(self, port: Port) -> Int {
+  claim result == @end(port).road
+
   Int((((@tail(port) >> @time_width) << 32) | low_bits(@arc(port), 32)) >> @node_width)
 }
 
 inline fn Network.tail(self, port: Port) -> u64 {
+  claim result == tail_of(@arc_at(port), @overflow.value(port))
+
   (@overflow.get(port) << tail_width) | (@arc(port) >> time_shift)
 }
 
@@ -125,8 +215,38 @@ pub fn Network.prefetch_road(self, port: Port) { @overflow.prefetch(port) }
 
 // Opens or closes the road at a port, in each direction that it may be driven.
 pub fn Network.set_open(edit self, port: Port, is_open: Bool) {
-  for end in [port, @far_end(port)] {
-    edit arc = @arc(end)
-    arc = if is_open and (arc & drivable_bit) != 0 { arc | open_bit } else { arc & ~open_bit }
-  }
+  spec far = (old self).end(port).far
+
+  claim @differs_only_at(old self, port, far)
+  claim @end(port) == (old self).end(port).opened(is_open)
+  claim @end(far) == (old self).end(far).opened(is_open)
+
+  far_end = @far_end(port)
+  @set_end_open(port, is_open)
+  @set_end_open(far_end, is_open)
+}
+
+fn Network.set_end_open(edit self, port: Port, is_open: Bool) {
+  claim @differs_only_at(old self, port, port)
+  claim @end(port) == (old self).end(port).opened(is_open)
+
+  arc = @arc(port)
+  @set_arc(
+    port,
+    if is_open and (arc & drivable_bit) != 0 { arc | open_bit } else { arc & ~open_bit },
+  )
+  proof open_bit_is_apart(arc, @overflow.value(port), @node_width, @time_width)
+}
+
+pub spec fn End.opened(self, is_open: Bool) -> End {
+  End { ..self, is_open: is_open and @is_drivable }
+}
+
+pub spec fn Network.differs_only_at(self, before: Network, a: Int, b: Int) -> Bool {
+  @nodes.size == before.nodes.size
+    and @time_width == before.time_width
+    and (every port: Port { port == a or port == b or @end(port) == before.end(port) })
+    and every port: Port {
+      port == a or port == b or @is_unused(port) == before.is_unused(port)
+    }
 }

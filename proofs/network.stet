@@ -1,0 +1,105 @@
+// How an arc unpacks, and why that gives back what was packed.
+
+part of network
+
+pub spec fn Network.arc_at(self, port: Int) -> Arc {
+  if 0 <= port < @port_count() { @nodes[port / lane_count][port % lane_count] } else { 0 }
+}
+
+spec fn tail_of(arc: Arc, overflow: u64) -> u64 { (overflow <<% tail_width) | (arc >> time_shift) }
+
+spec fn road_of(arc: Arc, tail: u64, node_width: FieldWidth, time_width: FieldWidth) -> u64 {
+  (((tail >> time_width) <<% 32) | low_bits(arc, 32)) >> node_width
+}
+
+spec fn unpack(arc: Arc, overflow: u64, node_width: FieldWidth, time_width: FieldWidth) -> End {
+  opaque
+
+  tail = tail_of(arc, overflow)
+  End {
+    far: lane_count * low_bits(arc, node_width) + (arc >> lane_shift) % lane_count,
+    time: low_bits(tail, time_width),
+    road: road_of(arc, tail, node_width, time_width),
+    is_open: (arc & open_bit) != 0,
+    is_drivable: (arc & drivable_bit) != 0,
+  }
+}
+
+proof fn road_unpacks(
+  far: Port,
+  number: u32,
+  time: u32,
+  flags: Arc,
+  node_width: FieldWidth,
+  time_width: FieldWidth,
+) {
+  spec road = u64(number) <<% node_width
+  spec tail = ((road >> 32) <<% time_width) | u64(time)
+  spec arc = (tail <<% time_shift) | low_bits(road, 32) | arc_from(far) | flags
+
+  require node_of(far) < 1 << node_width, time < 1 << time_width
+  require flags == 0 or flags == (open_bit | drivable_bit)
+
+  claim unpack(arc, tail >> tail_width, node_width, time_width)
+    == End { far, time, road: number, is_open: flags != 0, is_drivable: flags != 0 }
+
+  prove tail_of(arc, tail >> tail_width) == tail by bits
+  prove low_bits(arc, node_width) == node_of(far) by bits
+  prove (arc >> lane_shift) % lane_count == far % lane_count by bits
+  prove low_bits(tail, time_width) == time by bits
+  prove (tail >> time_width) == (road >> 32) by bits
+  prove low_bits(arc, 32) == (low_bits(road, 32) | u64(node_of(far))) by bits
+  number_rejoins(number, node_of(far), node_width)
+  prove ((arc & open_bit) != 0) == (flags != 0)
+    and ((arc & drivable_bit) != 0) == (flags != 0) by bits
+}
+
+proof fn number_rejoins(number: u32, node: Node, node_width: FieldWidth) {
+  spec road = u64(number) <<% node_width
+
+  require node < 1 << node_width
+
+  claim ((((road >> 32) <<% 32) | (low_bits(road, 32) | u64(node))) >> node_width) == number by bits
+}
+
+proof fn short_time_fits(arc: Arc, overflow: u64, width: FieldWidth) {
+  claim if width <= tail_width {
+    low_bits(tail_of(arc, overflow), width) == low_bits(arc >> time_shift, width)
+  } by bits
+}
+
+proof fn link_unpacks(far: Port, node_width: FieldWidth, time_width: FieldWidth) {
+  spec arc = arc_from(far) | open_bit
+
+  require node_of(far) < 1 << node_width
+
+  claim unpack(arc, 0, node_width, time_width) == link_to(far)
+
+  prove tail_of(arc, 0) == 0 and (arc & open_bit) != 0 and (arc & drivable_bit) == 0 by bits
+  prove low_bits(arc, node_width) == node_of(far) by bits
+  prove (arc >> lane_shift) % lane_count == far % lane_count by bits
+  prove road_of(arc, 0, node_width, time_width) == 0 by bits
+}
+
+proof fn open_bit_is_apart(
+  arc: Arc,
+  overflow: u64,
+  node_width: FieldWidth,
+  time_width: FieldWidth,
+) {
+  spec end = unpack(arc, overflow, node_width, time_width)
+
+  claim unpack(arc | open_bit, overflow, node_width, time_width) == End { ..end, is_open: true }
+  claim unpack(arc & ~open_bit, overflow, node_width, time_width) == End { ..end, is_open: false }
+
+  same_fields(arc, arc | open_bit, node_width)
+  same_fields(arc, arc & ~open_bit, node_width)
+}
+
+proof fn same_fields(a: Arc, b: Arc, node_width: FieldWidth) {
+  require (a | open_bit) == (b | open_bit)
+  claim low_bits(a, node_width) == low_bits(b, node_width)
+    and low_bits(a, 32) == low_bits(b, 32) by bits
+  claim (a >> lane_shift) == (b >> lane_shift) and (a >> time_shift) == (b >> time_shift) by bits
+  claim (a & drivable_bit) == (b & drivable_bit) by bits
+}
