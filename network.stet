@@ -182,7 +182,7 @@ pub fn Network.is_link(self, port: Port) -> Bool {
 }
 
 pub inline fn Network.far_end(self, port: Port) -> Port {
-  claim result == @end(port).far
+  claim result == @end(port).far and port < @port_count()
 
   arc = @arc(port)
   port_of(u32(low_bits(arc, @node_width)), Int((arc >> lane_shift) % lane_count))

@@ -1,8 +1,10 @@
 // The road map, with its one-way streets and closures.
 
-import ./network { Network, Node, Port, node_of, port_of }
+part proofs/roads
+
+import ./network { End, Network, Node, Port, lane_count, node_of, port_of }
 import ./packed { PackedNumbers }
-import ./ports { PortPlan }
+import ./ports { PortPlan, is_attached, is_sound_link }
 
 // With this many junctions, a route of the slowest possible roads still has a time that fits an
 // Int.
@@ -40,14 +42,64 @@ pub type RoadMap {
   total_roads: Size,
   // The port at each road's `to` end, where even a one-way road comes in.
   arrival_ports: PackedNumbers,
+  // The map as its caller described it, which is what claims are about.
+  pub readonly roads: ProofOnly<List<Road>>,
+  pub readonly closed: ProofOnly<SpecSet<Int>> = proof_only(SpecSet()),
+  // The junction that each node is a part of.
+  owners: ProofOnly<List<Int>>,
 }
+  claim @roads.size == @total_roads and @junction_count <= max_junctions
+  // The network has each of the roads, and otherwise only the links that join up each junction.
+  claim are_joined(@network, @owners, @junction_count)
+  claim every number, road in @roads {
+    holds_road(
+      @network,
+      @owners,
+      @arrival_ports.value(number),
+      number,
+      road,
+      not @closed.has(number),
+    )
+  }
+  claim has_nothing_else(@network, @owners, @arrival_ports, @total_roads)
+  claim every method {
+    @roads == old @roads and @junction_count == old @junction_count
+  }
+
+// Whether a vehicle may take this road from one junction to the other.
+pub spec fn RoadMap.can_drive(self, number: Int, from: Int, to: Int) -> Bool {
+  road = @roads.get(number) else return false
+  is_forward = road.from == from and road.to == to
+  is_backward = road.from == to and road.to == from
+  not @closed.has(number) and (is_forward or (is_backward and not road.is_one_way))
+}
+
+pub spec fn RoadMap.road_time(self, number: Int) -> Int { @roads.get(number)?.time else 0 }
 
 // Builds a map with every road open. A road's number is its position in `roads`.
 pub fn RoadMap.new(junction_count: Int, roads: [Road]) -> RoadMap fails MapError {
+  claim succeeds
+    == (0 <= junction_count <= max_junctions
+      and roads.size <= max_roads
+      and roads.all(road => road.from < junction_count and road.to < junction_count))
+  claim if succeeds {
+    result.junction_count == junction_count and result.roads == roads
+  }
+
+  claim if succeeds {
+    every road: Int { not result.closed.has(road) }
+  }
+
   if not 0 <= junction_count <= max_junctions { fail :bad_junction_count(junction_count) }
   if roads.size > max_roads { fail :too_many_roads(roads.size) }
   var longest_time: u32 = 0
-  for road in roads {
+  for at, road in roads {
+    invariant every k in 0..at {
+      roads[k].time <= longest_time
+        and roads[k].from < junction_count
+        and roads[k].to < junction_count
+    }
+
     highest = max(road.from, road.to)
     if highest >= junction_count { fail :no_such_junction(highest) }
     longest_time = max(longest_time, road.time)
@@ -57,27 +109,66 @@ pub fn RoadMap.new(junction_count: Int, roads: [Road]) -> RoadMap fails MapError
   var network = Network.new(plan.node_count, u32(roads.size), longest_time)
   var arrival_ports = PackedNumbers.new(roads.size, network.port_width())
   plan.link_annexes(edit network)
+  spec owners = plan.owners
   for number, road in roads {
+    invariant plan.owners == owners and longest_time < 1 << network.time_width
+    invariant every port: Port {
+      if plan.is_spare(port) { network.is_unused(port) }
+    }
+
+    invariant every later: Size {
+      if later >= number { arrival_ports.value(later) == 0 }
+    }
+
+    invariant are_joined(network, owners, junction_count)
+    invariant every k in 0..number {
+      holds_road(network, owners, arrival_ports.value(k), k, roads[k], true)
+    }
+
+    invariant every k in 0..number { not plan.is_spare(network.end(arrival_ports.value(k)).far) }
+    invariant has_nothing_else(network, owners, arrival_ports, number)
+
     (from, to) = (plan.take_port(road.from), plan.take_port(road.to))
     network.add_road(from, to, u32(number), road.time, road.is_one_way)
     arrival_ports.fill_in(number, u64(to))
   }
 
-  RoadMap { junction_count, network, total_roads: roads.size, arrival_ports }
+  RoadMap {
+    junction_count,
+    network,
+    total_roads: roads.size,
+    arrival_ports,
+    roads: proof_only(roads),
+    owners: plan.owners,
+  }
 }
 
 pub fn RoadMap.road_count(self) -> Size { @total_roads }
 
 // Closes a road in both directions. Closures aren't counted, so one `reopen` undoes any number.
 pub fn RoadMap.close(edit self, road: Int) fails MapError {
+  claim succeeds == (0 <= road < @roads.size)
+  claim every other: Int {
+    @closed.has(other) == ((old @closed).has(other) or (succeeds and other == road))
+  }
+
   @network.set_open(@arrival_port(road), false)
+  @closed = proof_only(@closed.with_key(road))
 }
 
 pub fn RoadMap.reopen(edit self, road: Int) fails MapError {
+  claim succeeds == (0 <= road < @roads.size)
+  claim every other: Int {
+    @closed.has(other) == ((old @closed).has(other) and (fails or other != road))
+  }
+
   @network.set_open(@arrival_port(road), true)
+  @closed = proof_only(@closed.without(road))
 }
 
 pub fn RoadMap.is_closed(self, road: Int) -> Bool fails MapError {
+  claim if 0 <= road < @roads.size { succeeds and result == @closed.has(road) } else { fails }
+
   not @network.is_open(@arrival_port(road))
 }
 
@@ -90,7 +181,14 @@ internal fn RoadMap.is_annex(self, node: Node) -> Bool { node >= @junction_count
 
 // Returns the node itself, or for an annex, its hub.
 internal fn RoadMap.junction_of(self, node: Node) -> Junction {
+  claim result == @owner(node)
+
   var at = node
-  while @is_annex(at) { at = node_of(@network.far_end(port_of(at, 0))) }
+  while @is_annex(at) {
+    invariant @owner(at) == @owner(node)
+
+    at = node_of(@network.far_end(port_of(at, 0)))
+  }
+
   at
 }

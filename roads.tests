@@ -20,6 +20,13 @@ fn small_map() -> RoadMap {
   ])
 }
 
+// A RoadMap has no `==`, since some of its fields are only for proofs.
+fn expect_unchanged(map: RoadMap) {
+  new = small_map()
+  expect map.network == new.network and map.arrival_ports == new.arrival_ports
+  expect map.junction_count == new.junction_count and map.total_roads == new.total_roads
+}
+
 test "a two-way road leads into both of its ends, and a one-way road into one" {
   map = small_map()
   expect map.junction_count == 4 and map.road_count() == 2
@@ -37,7 +44,7 @@ test "a closure stops both directions of one road until it's reopened" {
 
   map.reopen(0)
   map.reopen(1)
-  expect map == small_map()
+  expect_unchanged(map)
 }
 
 test "a junction keeps all of its roads, however many annexes they take" {
@@ -71,7 +78,7 @@ test "a road that doesn't exist is refused" {
   expect map.close(road) fails :no_such_road(_)
   expect map.reopen(road) fails :no_such_road(_)
   expect map.is_closed(road) fails :no_such_road(_)
-  expect map == small_map()
+  expect_unchanged(map)
 }
 
 test "each error says what was wrong" {
