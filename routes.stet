@@ -7,6 +7,18 @@ import ./roads { Junction, RoadMap }
 // the road between each and the next.
 pub data Route { junctions: List<Junction>, roads: List<Int> }
 
+// Whether each road is open, and may be driven from the junction before it to the one after.
+pub spec fn Route.is_drivable(self, map: RoadMap) -> Bool {
+  @junctions.size == @roads.size + 1
+    and every at, road in @roads { map.can_drive(road, @junctions[at], @junctions[at + 1]) }
+}
+
+pub spec fn Route.leads(self, map: RoadMap, from: Junction, to: Junction) -> Bool {
+  @is_drivable(map) and @junctions[0] == from and @junctions[@roads.size] == to
+}
+
+pub spec fn Route.time_on(self, map: RoadMap) -> Int { @roads.sum(road => map.road_time(road)) }
+
 // Keeps a buffer, so that a route's lists can be made at their final size.
 pub type RouteTracer { exits: List<Port> }
 

@@ -48,3 +48,41 @@ spec fn has_nothing_else(
     }
   }
 }
+
+// The port by which a road comes in to `to`.
+internal spec fn RoadMap.entrance(self, road: Int, from: Junction, to: Junction) -> Int {
+  opaque
+
+  require @can_drive(road, from, to)
+  claim 0 <= result < lane_count << 32 and @network.end(result).is_open
+  claim @network.end(result).time == @road_time(road)
+  claim @owner(result / lane_count) == to and @owner(@network.end(result).far / lane_count) == from
+
+  arrival = Int(@arrival_ports.value(road))
+  if @roads[road].to == to { arrival } else { @network.end(arrival).far }
+}
+
+internal proof fn annex_is_attached(map: RoadMap, node: Node) {
+  claim if node < map.junction_count {
+    map.owner(node) == node
+  } else {
+    map.owner(node) < 0 or is_attached(map.network, node)
+  }
+}
+
+// An open port is the end of a link, or of a road that may be driven there from its other end.
+internal proof fn open_port_is_drivable(map: RoadMap, port: Port) {
+  spec end = map.network.end(port)
+  spec start = map.network.end(end.far)
+  spec from = map.owner(node_of(end.far))
+  spec to = map.owner(node_of(port))
+
+  require end.is_open
+
+  claim start.far == port and start.is_link() == end.is_link()
+  claim if end.is_link() {
+    end.time == 0 and from == to
+  } else {
+    end.time == map.road_time(start.road) and map.can_drive(start.road, from, to)
+  }
+}

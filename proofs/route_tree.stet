@@ -1,0 +1,52 @@
+// Why a settled tree has the shortest times: by induction along a route, back from its end.
+
+part of route_tree
+
+spec fn time_from(map: RoadMap, route: Route, at: Int) -> Int {
+  require 0 <= at <= route.roads.size
+  claim 0 <= result <= route.time_on(map)
+
+  route.roads[at..].sum(road => map.road_time(road))
+}
+
+proof fn reaches_along(map: RoadMap, tree: RouteTree, route: Route, at: Int) {
+  require route.is_drivable(map), route.junctions.last() == tree.goal, 0 <= at <= route.roads.size
+  require tree.is_settled(map.network, route.time_on(map))
+  decreases route.roads.size - at
+  claim tree.reaches(route.junctions[at], time_from(map, route, at))
+
+  if at == route.roads.size { return }
+  reaches_along(map, tree, route, at + 1)
+  entrance = map.entrance(route.roads[at], route.junctions[at], route.junctions[at + 1])
+  end = map.network.end(entrance)
+  prove time_from(map, route, at) == time_from(map, route, at + 1) + end.time
+  annex_is_as_near(map, tree, node_of(entrance), time_from(map, route, at + 1))
+  crosses(map.network, tree, entrance, time_from(map, route, at + 1))
+  annex_is_as_near(map, tree, node_of(end.far), time_from(map, route, at))
+}
+
+proof fn crosses(network: Network, tree: RouteTree, port: Port, time: Int) {
+  spec end = network.end(port)
+
+  require tree.is_settled(network, time), end.is_open
+
+  claim if tree.reaches(node_of(port), time) { tree.reaches(node_of(end.far), time + end.time) }
+
+  prove port_of(node_of(port), port % lane_count) == port
+}
+
+// Links take no time, so all of a junction's nodes are equally near.
+proof fn annex_is_as_near(map: RoadMap, tree: RouteTree, node: Node, time: Int) {
+  require tree.is_settled(map.network, time), 0 <= map.owner(node) < 1 << 32
+  decreases node
+  claim tree.reaches(node, time) == tree.reaches(u32(map.owner(node)), time)
+
+  annex_is_attached(map, node)
+  if node < map.junction_count { return }
+  port = port_of(node, 0)
+  far = map.network.end(port).far
+  open_port_is_drivable(map, port)
+  crosses(map.network, tree, port, time)
+  crosses(map.network, tree, far, time)
+  annex_is_as_near(map, tree, node_of(far), time)
+}
