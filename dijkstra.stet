@@ -3,9 +3,10 @@
 import ./fleet { Fleet }
 import ./frontier { Entry, Frontier }
 import ./network { Lane, Node, lane_count, node_of, port_of }
+import ./ranking { Candidate }
 import ./roads { RoadMap }
 import ./scratch { HashLimit, ScratchTable, unreached }
-import ./searches { Candidate, Incident, Spread }
+import ./searches { Incident, Spread }
 
 pub type Dijkstra {
   scratch: ScratchTable,

@@ -302,7 +302,17 @@ pub spec fn Fleet.may_offer(self, number: Int, needs: Equipment) -> Bool {
   @get(number) is some(vehicle) and vehicle.can_answer(needs)
 }
 
-// Whether it's also at this junction.
+// Where the vehicle is, if it may be offered.
+pub spec fn Fleet.junction_if_suitable(self, number: Int, needs: Equipment) -> Junction? {
+  opaque
+
+  claim (result is not none) == @may_offer(number, needs)
+  claim if result is some(junction) { junction < @junction_count }
+
+  vehicle = try @get(number)
+  if vehicle.can_answer(needs) { vehicle.junction } else { none }
+}
+
 pub spec fn Fleet.may_offer_at(self, number: Int, needs: Equipment, junction: Junction) -> Bool {
-  @get(number) is some(vehicle) and vehicle.can_answer(needs) and vehicle.junction == junction
+  @junction_if_suitable(number, needs) == junction
 }

@@ -7,10 +7,11 @@ pub module
 
 import ./dijkstra { Dijkstra }
 import ./fleet as vehicles
+import ./ranking { Candidate }
 import ./roads
 import ./routes { RouteTracer }
 import ./scratch
-import ./searches { Candidate }
+import ./searches
 import ./waves { WaveSearch }
 
 pub type Junction = roads.Junction

@@ -1,13 +1,106 @@
 // What a search is asked, and what it finds.
 
-import ./fleet { Equipment }
-import ./roads { Junction }
+import ./fleet { Equipment, Fleet }
+import ./ranking { Candidate, are_distinct, are_in_order, outranks }
+import ./roads { Junction, RoadMap }
+import ./route_tree { RouteTree, no_route_is_quicker }
+import ./routes { Route }
 import ./scratch { Storage }
 
 pub data Incident { junction: Junction, needs: Equipment = 0 }
 
-// A suitable vehicle whose shortest time is known.
-pub data Candidate { vehicle: Int, time: Int, junction: Junction }
-
 // How far a search spread, and which storage it ended in.
 pub data Spread { junctions_reached: Size, storage: Storage }
+
+// What each search is proved to give: the best `wanted` vehicles, and a tree that has their routes.
+pub spec fn is_answer(
+  found: [Candidate],
+  tree: RouteTree,
+  map: RoadMap,
+  fleet: Fleet,
+  incident: Incident,
+  wanted: Size,
+) -> Bool {
+  found.size <= wanted
+    and are_in_order(found)
+    and are_distinct(found)
+    and tree.is_sound(map.network)
+    and tree.goal == incident.junction
+    and (every candidate in found {
+      fleet.may_offer_at(candidate.vehicle, incident.needs, candidate.junction)
+        and tree.reaches(candidate.junction, candidate.time)
+    })
+    and misses_none(found, map, fleet, incident, wanted)
+}
+
+pub spec fn misses_none(
+  found: [Candidate],
+  map: RoadMap,
+  fleet: Fleet,
+  incident: Incident,
+  wanted: Size,
+) -> Bool {
+  opaque
+
+  every number: Int {
+    every route: Route {
+      if can_come(map, fleet, incident, number, route) {
+        accounts_for(found, wanted, route.time_on(map), number)
+      }
+    }
+  }
+}
+
+// Whether the vehicle may be offered, and can drive this route from where it is to the incident.
+pub spec fn can_come(
+  map: RoadMap,
+  fleet: Fleet,
+  incident: Incident,
+  number: Int,
+  route: Route,
+) -> Bool {
+  fleet.junction_if_suitable(number, incident.needs) is some(start)
+    and route.leads(map, start, incident.junction)
+}
+
+// Whether a vehicle that takes this long was found, and no slower, or else wasn't good enough.
+pub spec fn accounts_for(found: [Candidate], wanted: Size, time: Int, number: Int) -> Bool {
+  (any candidate in found { candidate.vehicle == number and candidate.time <= time })
+    or outranks(found, wanted, time, number)
+}
+
+// A search may stop once it has settled everything up to a time within which it has enough
+// vehicles.
+pub proof fn none_is_missed(
+  found: [Candidate],
+  tree: RouteTree,
+  map: RoadMap,
+  fleet: Fleet,
+  incident: Incident,
+  wanted: Size,
+  limit: Int,
+) {
+  require tree.goal == incident.junction, tree.is_settled(map.network, limit)
+  require limit == Int.max_value() or outranks(found, wanted, limit, Int.max_value())
+  require every number: Int {
+    if fleet.junction_if_suitable(number, incident.needs) is some(start)
+        and tree.ways.get(start) is some(way)
+        and way.time <= limit {
+      accounts_for(found, wanted, way.time, number)
+    }
+  }
+
+  claim misses_none(found, map, fleet, incident, wanted)
+
+  prove every number: Int {
+    every route: Route {
+      if can_come(map, fleet, incident, number, route) {
+        accounts_for(found, wanted, route.time_on(map), number)
+      }
+    }
+  } by {
+    if limit == Int.max_value() or route.time_on(map) <= limit {
+      no_route_is_quicker(map, tree, route, route.junctions[0])
+    }
+  }
+}

@@ -21,10 +21,11 @@ import ./labels {
 }
 import ./network { Lane, Network, Node, lane_count, open_bit, port_of, time_shift }
 import ./packed { low_bits }
+import ./ranking { Candidate }
 import ./roads { RoadMap }
 import ./rows { keep_marked, row_size }
 import ./scratch { HashLimit }
-import ./searches { Candidate, Incident, Spread }
+import ./searches { Incident, Spread }
 import ./wave_queue { WaveQueue }
 
 // Work is counted in expansions of a node, and these are rough rates for a wave's other costs.

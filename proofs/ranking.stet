@@ -1,0 +1,28 @@
+part of ranking
+
+proof fn repeats_are_neighbors(sorted: [Candidate]) {
+  require are_in_order(sorted), repeats_are_exact(sorted)
+  require every at in 1..sorted.size { sorted[at] != sorted[at - 1] }
+  claim are_distinct(sorted)
+}
+
+// Otherwise `wanted` different vehicles would fit in the places before the last one that's wanted.
+proof fn still_outranks(
+  met: [Candidate],
+  sorted: [Candidate],
+  wanted: Size,
+  time: Int,
+  number: Int,
+) {
+  require are_in_order(sorted),
+    are_distinct(sorted),
+    every candidate in met { sorted.has(candidate) }
+  require outranks(met, wanted, time, number)
+  claim outranks(sorted, wanted, time, number)
+
+  if wanted == 0 or (wanted <= sorted.size and sorted[wanted - 1].is_no_worse(time, number)) {
+    return
+  }
+
+  pigeonhole(met[..wanted], candidate => candidate, sorted[..min(wanted - 1, sorted.size)])
+}
