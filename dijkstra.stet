@@ -1,12 +1,15 @@
 // The search that settles one junction at a time, in order of time.
 
+part proofs/dijkstra
+
 import ./fleet { Fleet }
 import ./frontier { Entry, Frontier }
-import ./network { Lane, Node, lane_count, node_of, port_of }
-import ./ranking { Candidate }
-import ./roads { RoadMap }
+import ./network { Lane, Network, Node, Port, lane_count, node_of, port_of }
+import ./ranking { Candidate, are_distinct, keep_best, outranks }
+import ./roads { RoadMap, open_port_is_drivable }
+import ./route_tree { RouteTree, Way }
 import ./scratch { HashLimit, ScratchTable, unreached }
-import ./searches { Incident, Spread }
+import ./searches { Incident, Spread, add_candidates, is_answer, none_is_missed }
 
 pub type Dijkstra {
   scratch: ScratchTable,
@@ -14,6 +17,9 @@ pub type Dijkstra {
   // Nodes that a link has reached. That takes no time, so they're settled without being queued.
   linked: List<Node> = [],
   annexes_reached: Int = 0,
+  pub readonly tree: ProofOnly<RouteTree> = proof_only(RouteTree.empty(0)),
+  // The nodes that have left the queue or `linked`, and so have their final times.
+  settled: ProofOnly<SpecSet<Node>> = proof_only(SpecSet()),
 }
 
 // Tests pass a small `last_generation`, to make the number wrap soon.
@@ -26,7 +32,7 @@ pub fn Dijkstra.spread(self) -> Spread {
 }
 
 // Runs Dijkstra's algorithm against the direction of travel. It returns the `wanted` nearest
-// vehicles, and all that tie with the last of them, since any of those may have a lower number.
+// vehicles, once it has met all that tie with the last, since any of those may have a lower number.
 pub fn Dijkstra.search(
   edit self,
   map: RoadMap,
@@ -34,71 +40,166 @@ pub fn Dijkstra.search(
   incident: Incident,
   wanted: Size,
 ) -> List<Candidate> {
-  claim every candidate in result { fleet.may_offer(candidate.vehicle, incident.needs) }
+  require wanted > 0
+  claim is_answer(result, @tree, map, fleet, incident, wanted) and @has_tree()
 
-  @scratch.reset()
-  @frontier.clear()
-  @annexes_reached = 0
-  @make_room(map, 1)
-  slot = @scratch.find_or_add(incident.junction)
-  @scratch.label(slot).time = 0
-  @frontier.push(edit @scratch, Entry { time: 0, junction: incident.junction, slot })
-
+  @start(map, incident.junction)
   var candidates = List<Candidate>(), latest_useful = unreached
-  while @frontier.pop(edit @scratch) is some(entry) and entry.time <= latest_useful {
+  spec var now = 0
+  loop {
+    invariant @is_sound(map.network, now)
+      and @has_expanded_all(map.network, none)
+      and @linked.is_empty()
+    invariant are_met(candidates, @tree, @settled, fleet, incident)
+    invariant latest_useful == unreached or (candidates.size >= wanted and now <= latest_useful)
+
+    entry = @next_queued(proof_only(map.network), proof_only(now), latest_useful) else break
+    spec now = entry.time
     var node = entry.junction
     loop {
-      if fleet.has_available_at(node) {
-        for vehicle in fleet.suitable_at(node, incident.needs) {
-          candidates.push(Candidate { vehicle, time: entry.time, junction: node })
-        }
+      invariant @is_sound(map.network, now) and @is_due(map.network, node, now)
+      invariant are_met(candidates, @tree, @settled.without(node), fleet, incident)
+      invariant latest_useful == unreached or (candidates.size >= wanted and now <= latest_useful)
 
+      if fleet.has_available_at(node) {
+        add_candidates(edit candidates, fleet, incident, node, entry.time)
         if candidates.size >= wanted { latest_useful = entry.time }
       }
 
+      prove are_met(candidates, @tree, @settled, fleet, incident)
       @expand(map, node, entry.time)
-      node = @linked.pop() else break
+      prove are_met(candidates, @tree, @settled, fleet, incident)
+      node = @next_linked(proof_only(map.network), proof_only(now)) else break
     }
   }
 
+  prove latest_useful == unreached or outranks(candidates, wanted, latest_useful, Int.max_value())
+  keep_best(edit candidates, wanted)
+  proof none_is_missed(candidates, @tree, map, fleet, incident, wanted, latest_useful)
   candidates
 }
 
+fn Dijkstra.start(edit self, map: RoadMap, goal: Node) {
+  claim @is_sound(map.network, 0) and @tree.goal == goal and @linked.is_empty()
+  claim every node: Node { not @settled.has(node) }
+
+  @scratch.reset()
+  @frontier.clear()
+  @linked.clear()
+  @annexes_reached = 0
+  @make_room(map, 1)
+  slot = @scratch.find_or_add(goal)
+  @scratch.set_route(slot, 0, 0)
+  @frontier.push(edit @scratch, Entry { time: 0, junction: goal, slot })
+  @tree = proof_only(RouteTree.empty(goal).with_way(goal, Way { time: 0, lane: 0 }))
+  @settled = proof_only(SpecSet())
+}
+
+// Settles the nearest node in the queue, unless it's too late to be useful.
+inline fn Dijkstra.next_queued(
+  edit self,
+  network: ProofOnly<Network>,
+  now: ProofOnly<Int>,
+  latest_useful: Int,
+) -> Entry? {
+  proved require @is_sound(network, now) and @has_expanded_all(network, none) and @linked.is_empty()
+  claim match result {
+    some(entry) => @is_sound(network, entry.time)
+      and entry.time <= latest_useful
+      and @is_due(network, entry.junction, entry.time)
+      and @has_settled(entry.junction, old @settled)
+    none =>
+      @tree.is_settled(network, latest_useful) and @has_tree() and identical(@settled, old @settled)
+  }
+
+  entry = try @frontier.pop(edit @scratch)
+  if entry.time > latest_useful { return none }
+  @settled = proof_only(@settled.with_key(entry.junction))
+  entry
+}
+
+// Settles a node that a link has reached.
+inline fn Dijkstra.next_linked(
+  edit self,
+  network: ProofOnly<Network>,
+  now: ProofOnly<Int>,
+) -> Node? {
+  proved require @is_sound(network, now) and @has_expanded_all(network, none)
+  claim @is_sound(network, now)
+  claim match result {
+    some(node) => @is_due(network, node, now) and @has_settled(node, old @settled)
+    none => @linked.is_empty() and identical(@settled, old @settled)
+  }
+
+  node = try @linked.pop()
+  @settled = proof_only(@settled.with_key(node))
+  node
+}
+
 // Tries a route through a settled junction from each junction that leads into it.
-fn Dijkstra.expand(edit self, map: RoadMap, settled: Node, settled_time: Int) {
+fn Dijkstra.expand(edit self, map: RoadMap, node: Node, now: Int) {
+  // No route is this slow, since it has fewer roads than `max_junctions`.
+  require now < unreached - u32.max_value()
+  proved require @is_sound(map.network, now) and @is_due(map.network, node, now)
+  claim @is_sound(map.network, now)
+    and @has_expanded_all(map.network, none)
+    and @has_grown_from(old @tree)
+
   @make_room(map, lane_count)
   for lane in 0..lane_count {
-    port = port_of(settled, lane)
-    if not map.network.is_open(port) { continue }
-    far_end = map.network.far_end(port)
-    junction = node_of(far_end)
-    time = settled_time + map.network.time(port)
-    index = @scratch.find_or_add(junction)
-    edit label = @scratch.label(index)
+    invariant @is_sound(map.network, now) and @has_grown_from(old @tree)
+    invariant every tried: Lane {
+      end = map.network.end(port_of(node, tried))
+      if tried < lane and end.is_open { @tree.reaches(node_of(end.far), now + end.time) }
+    }
 
-    // No time is negative, so this skips every junction that has already left the queue.
-    if time >= label.time { continue }
+    port = port_of(node, lane)
+    if map.network.is_open(port) { @try_port(map, port, now) }
+  }
+}
 
-    is_queued = label.time != unreached
-    label.time = time
-    label.lane = u8(far_end % lane_count)
-    entry = Entry { time, junction, slot: index }
-    if is_queued {
-      @frontier.lower(edit @scratch, entry)
+inline fn Dijkstra.try_port(edit self, map: RoadMap, port: Port, now: Int) {
+  spec end = map.network.end(port)
+
+  proved require @is_sound(map.network, now) and @tree.reaches(node_of(port), now)
+  proved require end.is_open and now + end.time < unreached
+  claim @is_sound(map.network, now) and @has_grown_from(old @tree)
+  claim @tree.reaches(node_of(end.far), now + end.time)
+
+  proof open_port_is_drivable(map, port)
+  far_end = map.network.far_end(port)
+  junction = node_of(far_end)
+  time = now + map.network.time(port)
+  index = @scratch.find_or_add(junction)
+  known = @scratch.label(index).time
+  prove known == @scratch.label_of(junction).time and @frontier.is_sound(@scratch)
+
+  // No time is negative, so this skips every junction that has already left the queue.
+  if time >= known { return }
+
+  @scratch.set_route(index, time, u8(far_end % lane_count))
+  @tree = proof_only(@tree.with_way(junction, Way { time, lane: far_end % lane_count }))
+  prove @tree.is_sound(map.network) and @has_tree() and @frontier.is_sound(@scratch)
+  entry = Entry { time, junction, slot: index }
+  if known != unreached {
+    @frontier.lower(edit @scratch, entry)
+  } else {
+    // By the time that this junction leaves the queue, its arcs will be in the cache.
+    map.network.nodes.prefetch(junction)
+    @annexes_reached += Int(map.is_annex(junction))
+    if map.network.is_link(port) {
+      @linked.push(junction)
     } else {
-      // By the time that this junction leaves the queue, its arcs will be in the cache.
-      map.network.nodes.prefetch(junction)
-      @annexes_reached += Int(map.is_annex(junction))
-      if map.network.is_link(port) {
-        @linked.push(junction)
-      } else {
-        @frontier.push(edit @scratch, entry)
-      }
+      @frontier.push(edit @scratch, entry)
     }
   }
 }
 
 fn Dijkstra.make_room(edit self, map: RoadMap, more: Size) {
+  proved require @frontier.is_sound(@scratch)
+  claim @frontier.is_sound(@scratch) and identical(@frontier.times, old @frontier.times)
+  claim every node: Node { @scratch.label_of(node) == (old @scratch).label_of(node) }
+
   if @scratch.has_room(more) { return }
   @scratch.move_to_direct(map.network.nodes.size)
   @frontier.follow_move()

@@ -150,11 +150,34 @@ pub fn ScratchTable.label(self, index: u32) -> edit Label { @slots[index].label 
 
 // What the table has for a junction, whichever storage that's in.
 pub spec fn ScratchTable.label_of(self, junction: Junction) -> Label {
+  opaque
+
+  claim @indexes.has(junction) or result.time == unreached
+
   if @indexes.get(junction) is some(at) and at < @slots.size {
     @slots[at].label
   } else {
     Label { time: unreached }
   }
+}
+
+// Whether nothing but queue positions has changed.
+pub spec fn ScratchTable.has_same_routes(self, before: ScratchTable) -> Bool {
+  identical(@indexes, before.indexes) and every junction: Junction {
+    @label_of(junction).time == before.label_of(junction).time
+      and @label_of(junction).lane == before.label_of(junction).lane
+  }
+}
+
+pub inline fn ScratchTable.set_route(edit self, index: u32, time: Int, lane: u8) {
+  claim every junction: Junction {
+    before = (old self).label_of(junction)
+    @label_of(junction)
+      == if @indexes.get(junction) == index { Label { ..before, time, lane } } else { before }
+  }
+
+  edit label = @label(index)
+  (label.time, label.lane) = (time, lane)
 }
 
 // Returns the index of a junction's slot, if this search has reached it.

@@ -104,3 +104,37 @@ pub proof fn none_is_missed(
     }
   }
 }
+
+// Adds the suitable vehicles at a junction that's this far from the incident.
+pub fn add_candidates(
+  edit candidates: List<Candidate>,
+  fleet: Fleet,
+  incident: Incident,
+  junction: Junction,
+  time: Int,
+) {
+  spec start = old candidates.size
+
+  claim start <= candidates.size and every at in 0..start { candidates[at] == (old candidates)[at] }
+  claim every at in start..candidates.size {
+    added = candidates[at]
+    added.time == time
+      and added.junction == junction
+      and fleet.may_offer_at(added.vehicle, incident.needs, junction)
+      and every earlier in start..at { candidates[earlier].vehicle != added.vehicle }
+  }
+
+  claim every number: Int {
+    if fleet.may_offer_at(number, incident.needs, junction) {
+      any candidate in candidates { candidate.vehicle == number }
+    }
+  }
+
+  suitable = fleet.suitable_at(junction, incident.needs)
+  for at, vehicle in suitable {
+    invariant candidates
+      == old candidates + suitable[..at].map(each => Candidate { vehicle: each, time, junction })
+
+    candidates.push(Candidate { vehicle, time, junction })
+  }
+}

@@ -1,0 +1,81 @@
+// What holds at each step of Dijkstra's search. `now` is the time of the latest node to be settled.
+
+part of dijkstra
+
+// Whether the table has just the times and lanes of the tree.
+pub spec fn Dijkstra.has_tree(self) -> Bool {
+  every node: Node {
+    label = @scratch.label_of(node)
+    match @tree.ways.get(node) {
+      some(way) => way.time == label.time and way.lane == label.lane and way.time < unreached
+      none => label.time == unreached
+    }
+  }
+}
+
+spec fn Dijkstra.is_sound(self, network: Network, now: Int) -> Bool {
+  now >= 0
+    and @has_tree()
+    and @frontier.is_sound(@scratch)
+    and @tree.is_sound(network)
+    and @tree.reaches(@tree.goal, 0)
+    and @linked.all_distinct(node => node)
+    and (every node in @linked {
+      @tree.ways.get(node)?.time == now and not @settled.has(node) and not @frontier.times.has(node)
+    })
+    and every node: Node { @is_in_its_place(node, now) }
+}
+
+// A node that has been reached is settled, queued or linked, and the settled ones are the nearest.
+spec fn Dijkstra.is_in_its_place(self, node: Node, now: Int) -> Bool {
+  way = @tree.ways.get(node) else return not @settled.has(node) and not @frontier.times.has(node)
+  match @frontier.times.get(node) {
+    some(time) => time == way.time and time >= now and not @settled.has(node)
+    none => way.time <= now and (@settled.has(node) or @linked.has(node))
+  }
+}
+
+spec fn Dijkstra.has_expanded_all(self, network: Network, exception: Node?) -> Bool {
+  every node: Node {
+    if @settled.has(node) and node != exception and @tree.ways.get(node) is some(way) {
+      @tree.has_expanded(network, node, way.time)
+    }
+  }
+}
+
+// Whether the node has just been settled, and is the only such one that's still to be expanded.
+spec fn Dijkstra.is_due(self, network: Network, node: Node, now: Int) -> Bool {
+  @settled.has(node) and @tree.ways.get(node)?.time == now and @has_expanded_all(network, node)
+}
+
+spec fn Dijkstra.has_settled(self, node: Node, before: SpecSet<Node>) -> Bool {
+  not before.has(node) and identical(@settled, before.with_key(node))
+}
+
+spec fn Dijkstra.has_grown_from(self, before: RouteTree) -> Bool {
+  @tree.improves_on(before) and every node: Node {
+    if @settled.has(node) { @tree.ways.get(node) == before.ways.get(node) }
+  }
+}
+
+// Whether the candidates are just the suitable vehicles at these nodes, with their times.
+spec fn are_met(
+  candidates: [Candidate],
+  tree: RouteTree,
+  nodes: SpecSet<Node>,
+  fleet: Fleet,
+  incident: Incident,
+) -> Bool {
+  are_distinct(candidates)
+    and (every candidate in candidates {
+      fleet.may_offer_at(candidate.vehicle, incident.needs, candidate.junction)
+        and nodes.has(candidate.junction)
+        and tree.ways.get(candidate.junction)?.time == candidate.time
+    })
+    and every number: Int {
+      if fleet.junction_if_suitable(number, incident.needs) is some(junction)
+          and nodes.has(junction) {
+        any candidate in candidates { candidate.vehicle == number }
+      }
+    }
+}
