@@ -11,10 +11,12 @@ part proofs/label_table
 
 import cpu/simd
 import cpu/simd512
-import ./labels { Label, generation_bits, lane_bits, node_bits, node_in, node_limit }
+import ./labels {
+  Label, generation_bits, lane_bits, node_bits, node_in, node_limit, is_unstamped, time_in,
+}
 import ./network { Node }
 import ./probing { is_passed, next_slot }
-import ./rows { bits_where, row_size }
+import ./rows { bits_where, is_marked, row_size }
 import ./scratch { HashLimit, Storage }
 
 pub type Position = u16
@@ -332,16 +334,45 @@ pub inline fn LabelTable.replace(edit self, index: u64, label: Label, position: 
 // That rules out most labels without a branch, and the rest are left for `locate`.
 pub simd fn LabelTable.mark_promising(self, labels: [Label], edit marks: [u8]) {
   require labels.size == row_size * marks.size
+  claim every at, label in labels { is_marked(marks, at) or is_no_improvement(@entries, label) }
 
   simd512.enable()
   simd.enable_gathers()
-  for at, edit mark in marks {
-    var tried = [u64(0); row_size], known = [u64(0); row_size]
-    for k in 0..row_size { tried[k] = labels[row_size * at + k] | @slots.stamp }
-    for k in 0..row_size { known[k] = @slots.words[@slots.home(tried[k])] }
-    mark = bits_where(k => {
-      is_unknown = ((tried[k] ^ known[k]) & (node_bits | generation_bits)) != 0
-      is_unknown | ((tried[k] <= (known[k] | lane_bits)) & (tried[k] != known[k]))
-    })
+  for row in 0..marks.size {
+    invariant every at in 0..row_size * row {
+      is_marked(marks, at) or is_no_improvement(@entries, labels[at])
+    }
+
+    marks[row] = @mark_row(labels, row_size * row)
   }
+}
+
+inline fn LabelTable.mark_row(self, labels: [Label], start: Size) -> u8 {
+  proved require start + row_size <= labels.size
+  claim every at in start..start + row_size {
+    has_bit(result, at - start) or is_no_improvement(@entries, labels[at])
+  }
+
+  var tried = [u64(0); row_size], known = [u64(0); row_size]
+  for k in 0..row_size { tried[k] = labels[start + k] | @slots.stamp }
+  for k in 0..row_size { known[k] = @slots.words[@slots.home(tried[k])] }
+  prove every k in 0..row_size {
+    is_promising(tried[k], known[k]) or is_no_improvement(@entries, labels[start + k])
+  } by {
+    rules_out_fairly(self, labels[start + k], @slots.home(tried[k]))
+  }
+
+  bits_where(k => is_promising(tried[k], known[k]))
+}
+
+inline fn is_promising(tried: u64, known: u64) -> Bool {
+  is_unknown = ((tried ^ known) & (node_bits | generation_bits)) != 0
+  is_unknown | ((tried <= (known | lane_bits)) & (tried != known))
+}
+
+pub spec fn is_no_improvement(entries: Entries, label: Label) -> Bool {
+  opaque
+
+  not is_unstamped(label)
+    or (entries.get(node_in(label)) is some(entry) and time_in(entry.label) <= time_in(label))
 }

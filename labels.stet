@@ -22,6 +22,8 @@ pub const time_bits: Label = ~(node_bits | generation_bits | lane_bits)
 
 pub fn new_label(node: Node, time: Int) -> Label {
   require node < node_limit, 0 <= time < time_limit
+  claim node_in(result) == node and time_in(result) == time and is_unstamped(result)
+  claim if node == 0 { result == time << time_shift }
 
   (u64(time) << time_shift) | u64(node)
 }
@@ -31,3 +33,5 @@ pub fn node_in(label: Label) -> Node { u32(label & node_bits) }
 pub fn lane_in(label: Label) -> Lane { Int((label & lane_bits) >> lane_shift) }
 
 pub fn time_in(label: Label) -> Int { Int(label >> time_shift) }
+
+pub spec fn is_unstamped(label: Label) -> Bool { (label & generation_bits) == 0 }

@@ -86,3 +86,24 @@ proof fn home_in_array(node: Node, size: u64) {
 
   prove (u64(node) & (size - 1)) == node by bits
 }
+
+proof fn rules_out_fairly(table: LabelTable, label: Label, index: u64) {
+  spec stamp = table.slots.stamp
+
+  require index < table.slots.words.size
+
+  claim is_promising(label | stamp, table.slots.words[index])
+    or is_no_improvement(table.entries, label)
+
+  compares_fields(label, table.slots.words[index], stamp)
+  unfold table.slots.entry(node_in(label))
+}
+
+proof fn compares_fields(label: Label, word: u64, stamp: u64) {
+  require stamp <= generation_bits, stamp % node_limit == 0
+  claim if is_unstamped(label) and not is_promising(label | stamp, word) {
+    (word & generation_bits) == stamp
+      and node_in(word) == node_in(label)
+      and time_in(word & ~generation_bits) <= time_in(label)
+  } by bits
+}
