@@ -13,7 +13,8 @@ test "the highest node isn't mistaken for a vacant position" {
   label = new_label(node_limit - 1, 5)
   expect queue.make_room(2)
   position = queue.push(label)
-  expect queue.take_below(new_label(0, 6), _ => {}) == label
+  var taken = List<Label>()
+  expect queue.take_below(new_label(0, 6), edit taken) == label
   expect queue.lower(position, label) != queue.push(new_label(1, 9))
 }
 
@@ -34,7 +35,7 @@ test "it agrees with a Map of the waiting labels" (seed: Int) {
 
     var taken = List<Label>()
     limit = new_label(0, rng.below(55))
-    expect queue.take_below(limit, label => taken.push(label)) == waiting.values().min()
+    expect queue.take_below(limit, edit taken) == waiting.values().min()
     expect taken.sorted() == waiting.values().filter(label => label < limit).sorted()
     waiting.retain((_, label) => label >= limit)
   }

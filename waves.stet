@@ -42,6 +42,7 @@ const thin_wave = 4
 pub type WaveSearch {
   table: LabelTable,
   queue: WaveQueue = WaveQueue.new(),
+  wave: List<Label> = [],
   // The labels that the latest wave led to, and a bit for each that may be an improvement.
   steps: List<Label> = List.filled(row_size, u64(0)),
   marks: List<u8> = [],
@@ -162,12 +163,12 @@ simd fn WaveSearch.expand(
   arc_fields = low_bits(u64.max_value(), network.node_width)
     | lane_bits
     | (low_bits(u64.max_value(), network.time_width) << time_shift)
+  least = try @queue.take_below(new_label(0, horizon + 1), edit @wave)
   edit steps = @steps[..]
   edit occupied = @occupied
-  var written: Size = 0
-  least = try @queue.take_below(new_label(0, horizon + 1), label => {
+  for at, label in @wave {
     arcs = network.nodes[node_in(label)]
-    edit next = steps[written..written + lane_count]
+    edit next = steps[lane_count * at..lane_count * at + lane_count]
     for k in 0..lane_count {
       // The horizon keeps this sum from wrapping. A way that's shut repeats the label that the
       // table has already, so it's ruled out along with the steps that are too slow.
@@ -178,11 +179,10 @@ simd fn WaveSearch.expand(
       }
     }
 
-    written += lane_count
     if fleet.has_available_at(node_in(label)) { occupied.push(node_in(label)) }
-  })
+  }
 
-  (least, written / lane_count)
+  (least, @wave.size)
 }
 
 // Drops most of the steps that are no improvement, and returns how many are left.
