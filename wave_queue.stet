@@ -98,7 +98,7 @@ pub inline fn WaveQueue.push(edit self, label: Label) -> Position {
 
 // Replaces the node's label if that's still waiting at `position`, and otherwise queues it again.
 pub inline fn WaveQueue.lower(edit self, position: Position, label: Label) -> Position {
-  require (label & generation_bits) == 0
+  proved require is_unstamped(label)
   claim @has(label)
   claim every other: Label {
     if @has(other) { other == label or (old self).has(other) }

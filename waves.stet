@@ -13,19 +13,26 @@
 // up, must depend only on the map and the incident's junction. They mustn't depend on how many
 // vehicles are wanted, or on `step_count`, which varies with the table's collisions.
 
+part proofs/waves
+
 import cpu/simd512
 import ./fleet { Fleet }
-import ./label_table { LabelTable }
+import ./label_table { Entries, LabelTable }
 import ./labels {
-  Label, lane_bits, lane_in, new_label, node_in, node_limit, time_bits, time_in, time_limit,
+  Label, generation_bits, is_unstamped, lane_bits, lane_in, new_label, node_in, node_limit,
+  time_bits, time_in, time_limit,
 }
-import ./network { Lane, Network, Node, lane_count, open_bit, port_of, time_shift }
-import ./packed { low_bits }
-import ./ranking { Candidate }
-import ./roads { RoadMap }
+import ./network {
+  Arc, Lane, Network, Node, end_is_in_arc, lane_count, lane_shift, node_of, open_bit, port_of,
+  time_shift,
+}
+import ./packed { Width, low_bits }
+import ./ranking { Candidate, are_distinct, are_in_order, keep_best, outranks }
+import ./roads { RoadMap, ports_are_paired }
+import ./route_tree { RouteTree, Way }
 import ./rows { keep_marked, row_size }
 import ./scratch { HashLimit }
-import ./searches { Incident, Spread }
+import ./searches { Incident, Spread, add_candidates, is_answer, none_is_missed }
 import ./wave_queue { WaveQueue }
 
 // Work is counted in expansions of a node, and these are rough rates for a wave's other costs.
@@ -52,6 +59,7 @@ pub type WaveSearch {
   // The least time in the queue. Every quicker node has its final route, even if the search gives
   // up.
   pub readonly earliest: Int = 0,
+  pub readonly tree: ProofOnly<RouteTree> = proof_only(RouteTree.empty(0)),
 }
 
 // Tests pass a small `last_generation`, to make the number wrap soon.
@@ -70,6 +78,9 @@ pub fn WaveSearch.spread(self) -> Spread {
 pub fn WaveSearch.lane_out_of(self, node: Node) -> Lane { lane_in(@label_of(node)) }
 
 fn WaveSearch.label_of(self, node: Node) -> Label {
+  require node < node_limit
+  claim if @has_tree() { @tree.ways.get(node) == way_in(result) }
+
   @table.find(node) else panic("the node has been reached")
 }
 
@@ -82,29 +93,37 @@ pub fn WaveSearch.search(
   wanted: Size,
 ) -> List<Candidate>? {
   require wanted > 0
-  claim if result is some(found) {
-    every candidate in found { fleet.may_offer(candidate.vehicle, incident.needs) }
-  }
+  claim if result is some(found) { is_answer(found, @tree, map, fleet, incident, wanted) }
+  claim @has_tree() and @tree.is_sound(map.network) and @tree.goal == incident.junction
 
-  @earliest = 0
+  @start(incident.junction)
 
   // Any road's time can be added to this without overflowing a label.
   latest_safe = time_limit - 1 - (1 << map.network.time_width)
   if latest_safe < 0 or map.network.nodes.size > node_limit { return none }
 
-  @table.reset()
-  @queue.clear()
-  @annexes_reached = 0
+  proof ports_are_paired(map)
   @steps[0] = new_label(incident.junction, 0)
   var step_count = 1, wave_size = 1, work = 0
   var width = typical_time(map.network, incident.junction)
   var candidates = List<Candidate>(), latest_useful = Int.max_value()
   var ranked_count = 0, next_ranking = 0
+
+  // The queue as it was before the latest wave was taken.
+  spec var queue = @queue
   loop {
-    invariant every candidate in candidates { fleet.may_offer(candidate.vehicle, incident.needs) }
+    invariant @is_sound(map.network) and are_valid(@tree, map.network, @steps, step_count)
+    invariant has_tried(@tree, @queue, map.network, @steps, step_count)
+    invariant are_reached(candidates, @tree, fleet, incident)
+    invariant are_met(candidates, @tree, @queue, fleet, incident, wanted)
+    invariant latest_useful == Int.max_value()
+      or outranks(candidates, wanted, latest_useful, Int.max_value())
 
     if not @queue.make_room(lane_count * wave_size) { return none }
     @improve(map, step_count)
+    spec queue = @queue
+    prove has_tried(@tree, queue, map.network, [], 0)
+    prove are_met(candidates, @tree, queue, fleet, incident, wanted)
 
     // A thin wave costs more than any work that a wider one might waste.
     reach = if wave_size < thin_wave { 2 * width } else { width }
@@ -116,7 +135,8 @@ pub fn WaveSearch.search(
     if @earliest > latest_safe or work > work_to_start + work_per_node * @table.size { return none }
 
     // Ranking a great many vehicles is put off until the search has done as much other work.
-    @add_candidates(fleet, incident, edit candidates)
+    @meet_vehicles(fleet, incident, edit candidates)
+    prove are_met(candidates, @tree, @queue, fleet, incident, wanted)
     if candidates.size > max(ranked_count, wanted - 1) and work >= next_ranking {
       @rank(edit candidates, wanted)
       (ranked_count, next_ranking) = (candidates.size, work + wanted)
@@ -131,8 +151,31 @@ pub fn WaveSearch.search(
     step_count = @keep_promising(wave_size)
   }
 
+  prove every label: Label {
+    if queue.has(label) { time_in(label) > latest_useful }
+  }
+
+  prove every node: Node {
+    if @tree.ways.get(node) is some(way) and way.time <= latest_useful {
+      expanded_at(@tree, queue, node) == way.time
+    }
+  }
+
   @rank(edit candidates, wanted)
+  prove are_met(candidates, @tree, queue, fleet, incident, wanted)
+  proof none_is_missed(candidates, @tree, map, fleet, incident, wanted, latest_useful)
   candidates
+}
+
+fn WaveSearch.start(edit self, goal: Node) {
+  claim @has_tree() and identical(@tree, RouteTree.empty(goal))
+  claim every label: Label { not @queue.has(label) }
+
+  @table.reset()
+  @queue.clear()
+  @annexes_reached = 0
+  @earliest = 0
+  @tree = proof_only(RouteTree.empty(goal))
 }
 
 // Call this once the routes have been read, so that the next search doesn't pay for a wide one.
@@ -155,44 +198,123 @@ simd fn WaveSearch.expand(
   fleet: Fleet,
   horizon: Int,
 ) -> (Label, Size)? {
-  simd512.enable()
-  @steps.grow_to(lane_count * @queue.capacity(), 0)
-  @occupied.clear()
-
-  // Leaves an arc's far node, far lane and time, without its road's number.
-  arc_fields = low_bits(u64.max_value(), network.node_width)
-    | lane_bits
-    | (low_bits(u64.max_value(), network.time_width) << time_shift)
-  least = try @queue.take_below(new_label(0, horizon + 1), edit @wave)
-  edit steps = @steps[..]
-  edit occupied = @occupied
-  for at, label in @wave {
-    arcs = network.nodes[node_in(label)]
-    edit next = steps[lane_count * at..lane_count * at + lane_count]
-    for k in 0..lane_count {
-      // The horizon keeps this sum from wrapping. A way that's shut repeats the label that the
-      // table has already, so it's ruled out along with the steps that are too slow.
-      next[k] = if (arcs[k] & open_bit) != 0 {
-        (label & time_bits) +% (arcs[k] & arc_fields)
-      } else {
-        label
-      }
+  proved require @is_sound(network) and is_safe(network, horizon)
+  proved require has_tried(@tree, @queue, network, [], 0)
+  claim @is_sound(network)
+  claim every label: Label {
+    if (old @queue).has(label) {
+      result is some((first, _)) and time_in(first) <= time_in(label)
     }
-
-    if fleet.has_available_at(node_in(label)) { occupied.push(node_in(label)) }
   }
 
+  claim if result is some((_, size)) {
+    are_valid(@tree, network, @steps, lane_count * size)
+      and has_tried(@tree, @queue, network, @steps, lane_count * size)
+      and every node: Node {
+        expanded_at(@tree, @queue, node) == expanded_at(@tree, old @queue, node)
+          or is_noted(@occupied, fleet, node)
+      }
+  }
+
+  simd512.enable()
+  least = try @queue.take_below(new_label(0, horizon + 1), edit @wave)
+  prove every label in @wave {
+    time_in(label) <= horizon and is_known(@tree, network, label)
+  }
+
+  prove every node: Node {
+    expanded_at(@tree, @queue, node) == expanded_at(@tree, old @queue, node) or any label in @wave {
+      node_in(label) == node and expanded_at(@tree, @queue, node) == time_in(label)
+    }
+  }
+
+  @write_steps(network, fleet)
   (least, @wave.size)
+}
+
+inline fn WaveSearch.write_steps(edit self, network: Network, fleet: Fleet) {
+  proved require every label in @wave {
+    is_safe(network, time_in(label)) and is_known(@tree, network, label)
+  }
+
+  claim are_valid(@tree, network, @steps, lane_count * @wave.size)
+  claim every label in @wave {
+    is_noted(@occupied, fleet, node_in(label))
+      and has_steps_from(network, label, @steps, lane_count * @wave.size)
+  }
+
+  @steps.grow_to(lane_count * @queue.capacity(), 0)
+  @occupied.clear()
+  fields = arc_fields(network.node_width, network.time_width)
+  for at, label in @wave {
+    invariant are_valid(@tree, network, @steps, lane_count * at)
+    invariant every k in 0..at { is_noted(@occupied, fleet, node_in(@wave[k])) }
+    invariant every k in 0..at { has_steps_from(network, @wave[k], @steps, lane_count * at) }
+
+    write_steps_from(network, fields, label, edit @steps, lane_count * at, @tree)
+    if fleet.has_available_at(node_in(label)) { @occupied.push(node_in(label)) }
+  }
+}
+
+// A mask that leaves an arc's far node, far lane and time, without its road's number.
+fn arc_fields(node_width: Width, time_width: Width) -> Arc {
+  low_bits(u64.max_value(), node_width)
+    | lane_bits
+    | (low_bits(u64.max_value(), time_width) <<% time_shift)
+}
+
+inline fn write_steps_from(
+  network: Network,
+  fields: Arc,
+  label: Label,
+  edit steps: [Label],
+  start: Size,
+  tree: ProofOnly<RouteTree>,
+) {
+  proved require fields == arc_fields(network.node_width, network.time_width)
+  proved require is_safe(network, time_in(label)) and is_known(tree, network, label)
+  claim start + lane_count <= steps.size and every at in 0..start { steps[at] == (old steps)[at] }
+  claim every at in start..start + lane_count { is_valid(tree, network, steps[at]) }
+  claim has_steps_from(network, label, steps, start + lane_count)
+
+  arcs = network.nodes[node_in(label)]
+  edit next = steps[start..start + lane_count]
+  for k in 0..lane_count { next[k] = step_by(arcs[k], fields, label) }
+  prove every lane: Lane {
+    steps[start + lane] == step_by(network.arc_at(port_of(node_in(label), lane)), fields, label)
+  }
+
+  prove every lane: Lane { is_step_from(network, label, lane, steps[start + lane]) } by {
+    step_follows_arc(network, label, lane)
+  }
+
+  prove every at in start..start + lane_count { is_valid(tree, network, steps[at]) } by {
+    step_is_valid(tree, network, label, at - start, steps[at])
+  }
+}
+
+// The horizon keeps this sum from wrapping. A way that's shut repeats the label that the table has
+// already, so it's ruled out along with the steps that are too slow.
+inline fn step_by(arc: Arc, fields: Arc, label: Label) -> Label {
+  if (arc & open_bit) != 0 { (label & time_bits) +% (arc & fields) } else { label }
 }
 
 // Drops most of the steps that are no improvement, and returns how many are left.
 fn WaveSearch.keep_promising(edit self, wave_size: Size) -> Size {
+  proved require @has_tree() and lane_count * wave_size <= @steps.size
+  proved require every at in 0..lane_count * wave_size { is_unstamped(@steps[at]) }
+  claim are_thinned(@tree, old @steps, lane_count * wave_size, @steps, result)
+
   written = lane_count * wave_size
   row_count = written.ceil_div(row_size)
   edit steps = @steps[..row_size * row_count]
 
   // Trying a step twice is harmless, so the last row is filled out with copies.
   if written < steps.size { steps.copy_items(written - lane_count, written, lane_count) }
+  prove every at, step in steps {
+    step == (old @steps)[if at < written { at } else { at - lane_count }]
+  }
+
   @marks.grow_to(row_count, 0)
   @table.mark_promising(steps, edit @marks[..row_count])
   keep_marked(edit steps, @marks[..row_count])
@@ -200,57 +322,114 @@ fn WaveSearch.keep_promising(edit self, wave_size: Size) -> Size {
 
 // Records and queues each step that's the best yet for its node.
 simd fn WaveSearch.improve(edit self, map: RoadMap, step_count: Size) {
+  proved require @is_sound(map.network) and are_valid(@tree, map.network, @steps, step_count)
+  claim @is_sound(map.network) and @has_improved(old @tree, old @queue)
+  claim every at in 0..step_count { @tree.reaches(node_in(@steps[at]), time_in(@steps[at])) }
+
   @table.make_room(step_count, map.network.nodes.size)
-  for step in @steps[..step_count] {
-    // By the time that this node leaves the queue, its arcs will be in the cache.
-    map.network.nodes.prefetch(node_in(step))
-    slot = @table.locate(step)
-    if not @table.is_used(slot) {
-      @table.add(slot, step, @queue.push(step))
-      if map.is_annex(node_in(step)) { @annexes_reached += 1 }
-    } else if time_in(step) < time_in(@table.label(slot)) {
-      @table.replace(slot, step, @queue.lower(@table.position(slot), step))
-    } else if wins_tie(map.network, step, @table.label(slot)) {
-      @table.replace(slot, step, @table.position(slot))
-    }
+  for at in 0..step_count {
+    invariant @is_sound(map.network) and @has_improved(old @tree, old @queue)
+    invariant every k in 0..at { @tree.reaches(node_in(@steps[k]), time_in(@steps[k])) }
+
+    @try_step(map, @steps[at])
   }
+}
+
+inline fn WaveSearch.try_step(edit self, map: RoadMap, step: Label) {
+  proved require @is_sound(map.network) and is_valid(@tree, map.network, step)
+  claim @is_sound(map.network) and @has_improved(old @tree, old @queue)
+  claim @tree.reaches(node_in(step), time_in(step))
+
+  prove (step & ~generation_bits) == step
+
+  // By the time that this node leaves the queue, its arcs will be in the cache.
+  map.network.nodes.prefetch(node_in(step))
+  slot = @table.locate(step)
+  if not @table.is_used(slot) {
+    @table.add(slot, step, @queue.push(step))
+    if map.is_annex(node_in(step)) { @annexes_reached += 1 }
+  } else if time_in(step) < time_in(@table.label(slot)) {
+    @table.replace(slot, step, @queue.lower(@table.position(slot), step))
+  } else if wins_tie(map.network, step, @table.label(slot)) {
+    @table.replace(slot, step, @table.position(slot))
+  } else {
+    return
+  }
+
+  @tree = proof_only(@tree.with_way(node_in(step), way_in(step)))
 }
 
 // Of two equally quick routes, Dijkstra's search meets the one with the longer first road sooner,
 // and keeps it. Choosing the same way makes the two searches agree on nearly every route.
 inline fn wins_tie(network: Network, step: Label, known: Label) -> Bool {
+  claim if result { time_in(step) == time_in(known) }
+
   node = node_in(step)
   time_in(step) == time_in(known)
     and network.time(port_of(node, lane_in(step))) > network.time(port_of(node, lane_in(known)))
 }
 
 // Adds the suitable vehicles that the latest wave met.
-fn WaveSearch.add_candidates(
+fn WaveSearch.meet_vehicles(
   self,
   fleet: Fleet,
   incident: Incident,
   edit candidates: List<Candidate>,
 ) {
-  claim every candidate in candidates {
-    (old candidates).has(candidate) or fleet.may_offer(candidate.vehicle, incident.needs)
-  }
+  proved require @has_tree() and are_reached(candidates, @tree, fleet, incident)
+  claim are_reached(candidates, @tree, fleet, incident) and extends(candidates, old candidates)
+  claim every node in @occupied { has_all_at(candidates, fleet, incident, node) }
 
-  for junction in @occupied {
-    for vehicle in fleet.suitable_at(junction, incident.needs) {
-      candidates.push(Candidate { vehicle, time: time_in(@label_of(junction)), junction })
-    }
+  for at, junction in @occupied {
+    invariant are_reached(candidates, @tree, fleet, incident)
+      and extends(candidates, old candidates)
+    invariant every k in 0..at { has_all_at(candidates, fleet, incident, @occupied[k]) }
+
+    add_candidates(edit candidates, fleet, incident, junction, time_in(@label_of(junction)))
   }
 }
 
 // Keeps the best candidates, in order. A junction that was expanded again has a quicker time now,
 // and has added its vehicles twice.
 fn WaveSearch.rank(self, edit candidates: List<Candidate>, wanted: Size) {
-  claim every kept in candidates {
-    any candidate in old candidates { candidate.vehicle == kept.vehicle }
+  proved require @has_tree() and every met in candidates { @tree.reaches(met.junction, met.time) }
+  proved require every a in candidates {
+    every b in candidates { a.vehicle != b.vehicle or a.junction == b.junction }
   }
 
-  for edit candidate in candidates { candidate.time = time_in(@label_of(candidate.junction)) }
-  candidates.sort_by(candidate => (candidate.time, candidate.vehicle))
-  candidates.dedup()
-  candidates.truncate(wanted)
+  claim candidates.size <= wanted and are_in_order(candidates) and are_distinct(candidates)
+  claim every kept in candidates {
+    any met in old candidates { is_updated(kept, met, @tree) }
+  }
+
+  claim every met in old candidates {
+    @tree.ways.get(met.junction) is some(way) and is_met(candidates, wanted, way.time, met.vehicle)
+  }
+
+  claim every time: Int {
+    every number: Int {
+      if outranks(old candidates, wanted, time, number) {
+        outranks(candidates, wanted, time, number)
+      }
+    }
+  }
+
+  for at in 0..candidates.size {
+    invariant candidates.size == old candidates.size
+    invariant every k, met in old candidates {
+      if k < at { is_updated(candidates[k], met, @tree) } else { candidates[k] == met }
+    }
+
+    candidates[at].time = time_in(@label_of(candidates[at].junction))
+  }
+
+  prove every time: Int {
+    every number: Int {
+      if outranks(old candidates, wanted, time, number) {
+        outranks(candidates, wanted, time, number)
+      }
+    }
+  }
+
+  keep_best(edit candidates, wanted)
 }

@@ -103,3 +103,26 @@ proof fn same_fields(a: Arc, b: Arc, node_width: FieldWidth) {
   claim (a >> lane_shift) == (b >> lane_shift) and (a >> time_shift) == (b >> time_shift) by bits
   claim (a & drivable_bit) == (b & drivable_bit) by bits
 }
+
+// For code that reads an arc's bits itself.
+pub proof fn end_is_in_arc(network: Network, port: Port) {
+  spec arc = network.arc_at(port)
+  spec end = network.end(port)
+
+  require network.time_width <= tail_width
+
+  claim end.is_open == ((arc & open_bit) != 0)
+  claim end.far == lane_count * low_bits(arc, network.node_width) + (arc >> lane_shift) % lane_count
+  claim end.time == low_bits(arc >> time_shift, network.time_width)
+
+  short_time_fits(arc, network.overflow.value(port), network.time_width)
+}
+
+// Whether the far end of each open port leads back to it.
+pub spec fn Network.is_paired(self) -> Bool {
+  opaque
+
+  every port: Port {
+    if @end(port).is_open { @end(@end(port).far).far == port }
+  }
+}
