@@ -8,6 +8,7 @@ import ./network { Lane, Network, Node, Port, lane_count, node_of, port_of }
 import ./ranking { Candidate, are_distinct, keep_best, outranks }
 import ./roads { RoadMap, open_port_is_drivable }
 import ./route_tree { RouteTree, Way }
+import ./routes { Signposts }
 import ./scratch { HashLimit, ScratchTable, unreached }
 import ./searches { Incident, Spread, add_candidates, is_answer, none_is_missed }
 
@@ -205,8 +206,15 @@ fn Dijkstra.make_room(edit self, map: RoadMap, more: Size) {
   @frontier.follow_move()
 }
 
-// Returns the lane by which the quickest route leaves a settled node.
-pub fn Dijkstra.lane_out_of(self, node: Node) -> Lane {
-  index = @scratch.find(node) else panic("a route passes only through settled nodes")
-  @scratch.label(index).lane
+pub Dijkstra is Signposts {
+  spec fn route_tree(self) -> RouteTree {
+    if @has_tree() { @tree } else { RouteTree.empty(0) }
+  }
+
+  fn lane_out_of(self, node: Node) -> Lane {
+    claim if @route_tree().ways.get(node) is some(way) { result == way.lane }
+
+    index = @scratch.find(node) else panic("a route passes only through settled nodes")
+    @scratch.label(index).lane
+  }
 }

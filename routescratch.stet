@@ -9,9 +9,9 @@ import ./dijkstra { Dijkstra }
 import ./fleet as vehicles
 import ./ranking { Candidate }
 import ./roads
-import ./routes { RouteTracer }
+import ./routes { RouteTracer, is_traceable }
 import ./scratch
-import ./searches
+import ./searches { accounts_for, can_come }
 import ./waves { WaveSearch }
 
 pub type Junction = roads.Junction
@@ -81,6 +81,31 @@ pub fn Workspace.nearest(
   }
 
   claim if succeeds { result.is_sorted_by(offer => (offer.time, offer.vehicle)) }
+  claim if succeeds { result.all_distinct(offer => offer.vehicle) }
+
+  // Each vehicle can drive its route to the incident, in just the stated time.
+  claim if succeeds {
+    every offer in result {
+      can_come(map, fleet, incident, offer.vehicle, offer.route)
+        and offer.route.time_on(map) == offer.time
+    }
+  }
+
+  // Take any suitable vehicle, and any route that it could drive. Either it's offered with a time
+  // that's no longer, or there are `count` offers and each is quicker or ties with a lower number.
+  claim if succeeds {
+    every number: Int {
+      every route: Route {
+        time = route.time_on(map)
+        if can_come(map, fleet, incident, number, route) {
+          (any offer in result { offer.vehicle == number and offer.time <= time })
+            or (result.size == count and every offer in result {
+              offer.time < time or (offer.time == time and offer.vehicle < number)
+            })
+        }
+      }
+    }
+  }
 
   if incident.junction >= map.junction_count { fail :no_such_junction(incident.junction) }
   if fleet.junction_count != map.junction_count { fail :fleet_is_for_another_map }
@@ -89,6 +114,7 @@ pub fn Workspace.nearest(
 
   // Looking for more vehicles than there are would search the whole map.
   wanted = fleet.count_suitable(incident.needs, count)
+  proof if wanted == 0 and count > 0 { vehicles.are_all_suitable(fleet, incident.needs, []) }
   if wanted == 0 { return [] }
 
   by_waves = @waves.search(map, fleet, incident, wanted)
@@ -96,40 +122,63 @@ pub fn Workspace.nearest(
   candidates = by_waves else @dijkstra.search(map, fleet, incident, wanted)
   @spread = if has_given_up { @dijkstra.spread() } else { @waves.spread() }
 
-  offers = best_offers(candidates, wanted, candidate => {
-    // The two searches may break a tie differently. A route that the waves had settled before they
-    // gave up is kept, so that asking for more vehicles doesn't change it.
-    is_by_waves = not has_given_up or candidate.time < @waves.earliest
-    @tracer.route(map, candidate.junction, incident.junction, node => {
-      if is_by_waves { @waves.lane_out_of(node) } else { @dijkstra.lane_out_of(node) }
-    })
-  })
-
+  offers = @offers_for(candidates, map, incident.junction, has_given_up)
   @waves.finish()
+
+  proof if candidates.size == wanted < count {
+    vehicles.are_all_suitable(fleet, incident.needs, candidates.map(candidate => candidate.vehicle))
+  }
+
+  prove every offer in offers {
+    can_come(map, fleet, incident, offer.vehicle, offer.route)
+      and accounts_for(candidates, wanted, offer.route.time_on(map), offer.vehicle)
+  }
+
   offers
 }
 
-fn best_offers(
-  take candidates: List<Candidate>,
-  wanted: Size,
-  route_of: fn(Candidate) -> Route,
+fn Workspace.offers_for(
+  edit self,
+  candidates: [Candidate],
+  map: RoadMap,
+  goal: Junction,
+  has_given_up: Bool,
 ) -> List<Offer> {
-  claim result.size <= wanted
-  claim result.is_sorted_by(offer => (offer.time, offer.vehicle))
-  claim every offer in result {
-    any candidate in old candidates { candidate.vehicle == offer.vehicle }
+  proved require @waves.has_tree() and (not has_given_up or @dijkstra.has_tree())
+  proved require every candidate in candidates {
+    tree = if has_given_up { @dijkstra.tree } else { @waves.tree }
+    tree.reaches(candidate.junction, candidate.time)
+      and is_traceable(map, tree, candidate.junction, goal)
+      and is_traceable(map, @waves.tree, candidate.junction, goal)
   }
 
-  candidates.sort_by(candidate => (candidate.time, candidate.vehicle))
-  best = candidates.first_items(wanted)
+  claim result.size == candidates.size
+  claim every at, candidate in candidates { result[at].is_for(candidate, map, goal) }
 
-  // Without this step, the proof of the offers' order takes a long search.
-  prove best.is_sorted_by(candidate => (candidate.time, candidate.vehicle))
-  best.map(candidate => Offer {
-    vehicle: candidate.vehicle,
-    time: candidate.time,
-    route: route_of(candidate),
-  })
+  var offers = List<Offer>()
+  offers.reserve(candidates.size)
+  for at, candidate in candidates {
+    invariant offers.size == at and every k in 0..at { offers[k].is_for(candidates[k], map, goal) }
+
+    // The two searches may break a tie differently. A route that the waves had settled before they
+    // gave up is kept, so that asking for more vehicles doesn't change it.
+    route = if not has_given_up or @waves.has_settled(candidate) {
+      @tracer.route(map, candidate.junction, goal, @waves)
+    } else {
+      @tracer.route(map, candidate.junction, goal, @dijkstra)
+    }
+
+    offers.push(Offer { vehicle: candidate.vehicle, time: candidate.time, route })
+  }
+
+  offers
+}
+
+spec fn Offer.is_for(self, candidate: Candidate, map: RoadMap, goal: Junction) -> Bool {
+  @vehicle == candidate.vehicle
+    and @time == candidate.time
+    and @route.leads(map, candidate.junction, goal)
+    and @route.time_on(map) <= @time
 }
 
 // Describes the latest search, which helps in choosing a hash limit.

@@ -30,6 +30,7 @@ import ./packed { Width, low_bits }
 import ./ranking { Candidate, are_distinct, are_in_order, keep_best, outranks }
 import ./roads { RoadMap, ports_are_paired }
 import ./route_tree { RouteTree, Way }
+import ./routes { Signposts }
 import ./rows { keep_marked, row_size }
 import ./scratch { HashLimit }
 import ./searches { Incident, Spread, add_candidates, is_answer, none_is_missed }
@@ -58,7 +59,7 @@ pub type WaveSearch {
   annexes_reached: Int = 0,
   // The least time in the queue. Every quicker node has its final route, even if the search gives
   // up.
-  pub readonly earliest: Int = 0,
+  earliest: Int = 0,
   pub readonly tree: ProofOnly<RouteTree> = proof_only(RouteTree.empty(0)),
 }
 
@@ -74,8 +75,24 @@ pub fn WaveSearch.spread(self) -> Spread {
   Spread { junctions_reached: @table.size - @annexes_reached, storage: @table.storage }
 }
 
-// Returns the lane by which the quickest route leaves a node that's on a candidate's route.
-pub fn WaveSearch.lane_out_of(self, node: Node) -> Lane { lane_in(@label_of(node)) }
+pub WaveSearch is Signposts {
+  spec fn route_tree(self) -> RouteTree {
+    if @has_tree() { @tree } else { RouteTree.empty(0) }
+  }
+
+  fn lane_out_of(self, node: Node) -> Lane {
+    claim if @route_tree().ways.get(node) is some(way) { result == way.lane }
+
+    lane_in(@label_of(node))
+  }
+}
+
+// Whether a search that gave up had already settled a vehicle that Dijkstra's then found.
+pub fn WaveSearch.has_settled(self, candidate: Candidate) -> Bool {
+  claim if result and @has_tree() { @tree.reaches(candidate.junction, candidate.time) }
+
+  candidate.time < @earliest and time_in(@label_of(candidate.junction)) == candidate.time
+}
 
 fn WaveSearch.label_of(self, node: Node) -> Label {
   require node < node_limit

@@ -84,3 +84,24 @@ spec fn Availability.count(self, needs: Equipment) -> Int {
 spec fn count_covering(counts: [MapEntry<Equipment, Int>], needs: Equipment) -> Int {
   counts.sum(entry => if covers(entry.key, needs) { entry.value } else { 0 })
 }
+
+// With as many different suitable vehicles as the fleet has, none is left out.
+internal proof fn are_all_suitable(fleet: Fleet, needs: Equipment, numbers: [Int]) {
+  require numbers.all_distinct(number => number), numbers.size >= fleet.suitable_count(needs)
+  require every number in numbers {
+    Int.min_value() <= number <= Int.max_value() and fleet.may_offer(number, needs)
+  }
+
+  claim every number: Int {
+    if fleet.may_offer(number, needs) { numbers.has(number) }
+  }
+
+  suitable = fleet.members
+    .filter(member => member.vehicle.can_answer(needs))
+    .map(member => member.vehicle.number)
+  prove every number: Int {
+    if fleet.may_offer(number, needs) { suitable.has(number) }
+  }
+
+  pigeonhole(numbers, number => number, suitable)
+}
