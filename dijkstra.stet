@@ -48,9 +48,8 @@ pub fn Dijkstra.search(
   var candidates = List<Candidate>(), latest_useful = unreached
   spec var now = 0
   loop {
-    invariant @is_sound(map.network, now)
-      and @has_expanded_all(map.network, none)
-      and @linked.is_empty()
+    // Each settled node has been expanded, and its vehicles have been met.
+    invariant @is_sound(map.network, now) and @has_expanded_all(map.network, none)
     invariant are_met(candidates, @tree, @settled, fleet, incident)
     invariant latest_useful == unreached or (candidates.size >= wanted and now <= latest_useful)
 
@@ -60,7 +59,6 @@ pub fn Dijkstra.search(
     loop {
       invariant @is_sound(map.network, now) and @is_due(map.network, node, now)
       invariant are_met(candidates, @tree, @settled.without(node), fleet, incident)
-      invariant latest_useful == unreached or (candidates.size >= wanted and now <= latest_useful)
 
       if fleet.has_available_at(node) {
         add_candidates(edit candidates, fleet, incident, node, entry.time)
@@ -69,7 +67,6 @@ pub fn Dijkstra.search(
 
       prove are_met(candidates, @tree, @settled, fleet, incident)
       @expand(map, node, entry.time)
-      prove are_met(candidates, @tree, @settled, fleet, incident)
       node = @next_linked(proof_only(map.network), proof_only(now)) else break
     }
   }

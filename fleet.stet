@@ -202,6 +202,12 @@ pub fn Fleet.remove(edit self, number: Int) fails FleetError {
     @available.add(edit @members, place)
   }
 
+  // The last member is no longer in the indexes. This step saves the proof a long search.
+  prove every needs: Equipment {
+    @available.count(needs) + Int(@members[last].vehicle.can_answer(needs))
+      == count_answering(@members, needs)
+  }
+
   @members.pop()
 }
 

@@ -89,7 +89,6 @@ fn Frontier.sift_up(edit self, edit scratch: ScratchTable, start: Size, entry: E
   var gap = start
   while gap > 0 {
     invariant @has_gap(scratch, gap, entry) and is_above_children(@entries, gap, entry.time)
-    invariant scratch.has_same_routes(old scratch)
 
     parent = (gap - 1) / arity
     if @entries[parent].time <= entry.time { break }
@@ -109,7 +108,6 @@ fn Frontier.sift_down(edit self, edit scratch: ScratchTable, entry: Entry) {
   while arity * gap + 1 < @entries.size {
     invariant @has_gap(scratch, gap, entry)
       and (gap == 0 or @entries[parent_of(gap)].time <= entry.time)
-    invariant scratch.has_same_routes(old scratch)
 
     child = @quickest_from(arity * gap + 1)
     if entry.time <= @entries[child].time { break }

@@ -99,12 +99,7 @@ fn Slots.erase(edit self, used: [u32]) {
   proved require @uses_only(used)
   claim @is_empty()
 
-  for at, index in used {
-    invariant every i, word in @words { word == 0 or word == (old @words)[i] }
-    invariant every k in 0..at { @words.get(used[k]) == 0 }
-
-    @words[index] = 0
-  }
+  for index in used { @words[index] = 0 }
 
   @indexes = proof_only(SpecMap())
 }
@@ -134,7 +129,6 @@ inline fn Slots.locate(self, label: Label) -> u64 {
   var index = @home(label)
   spec home = index
   while @is_current(@words[index]) and node_in(@words[index]) != node_in(label) {
-    invariant index < @words.size
     invariant every at, word in @words {
       if is_passed(home, at, index) { @is_current(word) and node_in(word) != node_in(label) }
     }
@@ -166,7 +160,6 @@ fn Slots.fill_from(edit self, hashed: Slots, edit used: List<u32>) {
   claim @uses_only(used)
 
   for index, word in hashed.words {
-    invariant @is_array() and @uses_only(used)
     invariant every at, moved in @words {
       if @is_current(moved) { node_in(moved) == at }
     }

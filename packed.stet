@@ -2,8 +2,6 @@
 
 part proofs/packed
 
-import lemmas
-
 pub type Width = Int where 0 <= it <= 63
 
 pub type PackedNumbers { width: Width, words: List<u64> }
@@ -42,7 +40,6 @@ pub fn PackedNumbers.fill_in(edit self, index: Size, value: u64) {
   prove every other: Size {
     if other != index { @value(other) == (old self).value(other) }
   } by {
-    numbers_are_apart(index, other, @width)
     leaves_alone(old @words, @words, index * @width, @width, value, other * @width)
   }
 }

@@ -69,10 +69,6 @@ pub fn PortPlan.new(junction_count: u32, roads: [Road]) -> PortPlan {
   }
 
   for junction, count in road_ends {
-    invariant plan.lanes_left.size == junction_count
-    invariant every later in junction..junction_count { plan.lanes_left[later] == 0 }
-    invariant every hub in plan.hubs { hub.junction < junction }
-
     if junction % 64 == 0 { plan.blocks.push(HubBlock { hubs_before: plan.hubs.size }) }
     if count > lane_count {
       plan.add_hub(u32(junction), count)
@@ -118,8 +114,6 @@ pub fn PortPlan.link_annexes(self, edit network: Network) {
   }
 
   for at, hub in @hubs {
-    invariant network.nodes.size == @node_count and network.time_width == old network.time_width
-    invariant has_only_links(network, @owners)
     invariant every port: Port {
       network.is_unused(port) or (@is_in_hub_before(node_of(port), at) and not @is_spare(port))
     }

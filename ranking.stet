@@ -48,7 +48,6 @@ fn sort_without_repeats(edit candidates: List<Candidate>) {
   prove are_in_order(candidates) and repeats_are_exact(candidates)
   candidates.dedup()
   prove are_in_order(candidates) and repeats_are_exact(candidates)
-  proof repeats_are_neighbors(candidates)
 }
 
 pub spec fn Candidate.is_no_worse(self, time: Int, number: Int) -> Bool {

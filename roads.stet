@@ -111,7 +111,6 @@ pub fn RoadMap.new(junction_count: Int, roads: [Road]) -> RoadMap fails MapError
   plan.link_annexes(edit network)
   spec owners = plan.owners
   for number, road in roads {
-    invariant plan.owners == owners and longest_time < 1 << network.time_width
     invariant every port: Port {
       if plan.is_spare(port) { network.is_unused(port) }
     }
@@ -120,7 +119,6 @@ pub fn RoadMap.new(junction_count: Int, roads: [Road]) -> RoadMap fails MapError
       if later >= number { arrival_ports.value(later) == 0 }
     }
 
-    invariant are_joined(network, owners, junction_count)
     invariant every k in 0..number {
       holds_road(network, owners, arrival_ports.value(k), k, roads[k], true)
     }

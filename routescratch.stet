@@ -114,7 +114,6 @@ pub fn Workspace.nearest(
 
   // Looking for more vehicles than there are would search the whole map.
   wanted = fleet.count_suitable(incident.needs, count)
-  proof if wanted == 0 and count > 0 { vehicles.are_all_suitable(fleet, incident.needs, []) }
   if wanted == 0 { return [] }
 
   by_waves = @waves.search(map, fleet, incident, wanted)
@@ -125,10 +124,12 @@ pub fn Workspace.nearest(
   offers = @offers_for(candidates, map, incident.junction, has_given_up)
   @waves.finish()
 
+  // If the fleet's size cut the search short, every suitable vehicle has been found.
   proof if candidates.size == wanted < count {
     vehicles.are_all_suitable(fleet, incident.needs, candidates.map(candidate => candidate.vehicle))
   }
 
+  // A route takes no longer than its offer says, and no route is quicker, so the two are equal.
   prove every offer in offers {
     can_come(map, fleet, incident, offer.vehicle, offer.route)
       and accounts_for(candidates, wanted, offer.route.time_on(map), offer.vehicle)

@@ -125,8 +125,6 @@ pub fn ScratchTable.move_to_direct(edit self, junction_count: Size) {
   if @spare.size < junction_count { @spare = List.filled(junction_count, Slot {}) }
   spec var moved = SpecMap<Junction, u32>()
   for index, slot in @slots {
-    invariant every other in @spare { other.generation <= @generation }
-    invariant are_indexed(@spare, @generation, moved) and are_direct(@spare, @generation)
     invariant every junction: Junction {
       if @indexes.get(junction) is some(at) and at < index {
         moved.get(junction) == junction and @spare[junction] == @slots[at]
@@ -216,7 +214,6 @@ fn ScratchTable.locate(self, junction: Junction) -> u32 {
   var index = Int((u64(junction) *% hash_multiplier) >> @hash_shift)
   spec home = home_of(junction, @hash_shift)
   while @slots[index].generation == @generation and @slots[index].junction != junction {
-    invariant 0 <= index < @slots.size and 0 <= home < @slots.size
     invariant every at, slot in @slots {
       if is_passed(home, at, index) { slot.generation == @generation and slot.junction != junction }
     }

@@ -57,8 +57,6 @@ pub fn WaveQueue.make_room(edit self, more: Size) -> Bool {
   claim every label: Label { @has(label) == (old self).has(label) }
 
   while @free_count < more {
-    invariant every label: Label { @has(label) == (old self).has(label) }
-
     if @labels.size == position_count { return false }
     @add_block()
   }
@@ -78,9 +76,6 @@ fn WaveQueue.add_block(edit self) {
   @free.copy_items(0, block_size, @free_count)
   for offset in 0..block_size { @free[offset] = u16(start + block_size - 1 - offset) }
   @free_count += block_size
-  prove every at in 0..@free_count {
-    @free[at] == if at < block_size { @labels.size - 1 - at } else { (old @free)[at - block_size] }
-  }
 }
 
 // Call `make_room` first.
@@ -167,7 +162,6 @@ inline fn scan_block(block: [Label], limit: Label, edit least: [Label; row_size]
     }
 
     invariant every at in 0..row_size * row { least[at % row_size] <= block[at] }
-    invariant every k in 0..row_size { least[k] <= (old least)[k] }
 
     due = with_row(due, row, scan_row(block, row_size * row, limit, edit least))
   }
@@ -208,7 +202,6 @@ inline fn WaveQueue.take_due(edit self, start: Size, due: u64, edit wave: List<L
       if has_bit(left, k) { has_bit(due, k) }
     }
 
-    invariant are_free(@labels, @free, @free_count) and are_unused(@labels, @free, @most_used)
     invariant has_moved(old @labels, @labels, old wave, wave, start, due, left)
 
     position = start + masks.first_set_bit(left)

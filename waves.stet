@@ -50,6 +50,7 @@ const thin_wave = 4
 pub type WaveSearch {
   table: LabelTable,
   queue: WaveQueue = WaveQueue.new(),
+  // The labels that were last taken from the queue.
   wave: List<Label> = [],
   // The labels that the latest wave led to, and a bit for each that may be an improvement.
   steps: List<Label> = List.filled(row_size, u64(0)),
@@ -129,6 +130,7 @@ pub fn WaveSearch.search(
   // The queue as it was before the latest wave was taken.
   spec var queue = @queue
   loop {
+    // Every label stands for a real route, and no way into an expanded node has been dropped.
     invariant @is_sound(map.network) and are_valid(@tree, map.network, @steps, step_count)
     invariant has_tried(@tree, @queue, map.network, @steps, step_count)
     invariant are_reached(candidates, @tree, fleet, incident)
@@ -139,7 +141,6 @@ pub fn WaveSearch.search(
     if not @queue.make_room(lane_count * wave_size) { return none }
     @improve(map, step_count)
     spec queue = @queue
-    prove has_tried(@tree, queue, map.network, [], 0)
     prove are_met(candidates, @tree, queue, fleet, incident, wanted)
 
     // A thin wave costs more than any work that a wider one might waste.
@@ -168,6 +169,7 @@ pub fn WaveSearch.search(
     step_count = @keep_promising(wave_size)
   }
 
+  // Nothing useful was still waiting, so every node that matters has been expanded.
   prove every label: Label {
     if queue.has(label) { time_in(label) > latest_useful }
   }
@@ -235,9 +237,6 @@ simd fn WaveSearch.expand(
 
   simd512.enable()
   least = try @queue.take_below(new_label(0, horizon + 1), edit @wave)
-  prove every label in @wave {
-    time_in(label) <= horizon and is_known(@tree, network, label)
-  }
 
   prove every node: Node {
     expanded_at(@tree, @queue, node) == expanded_at(@tree, old @queue, node) or any label in @wave {
@@ -264,7 +263,6 @@ inline fn WaveSearch.write_steps(edit self, network: Network, fleet: Fleet) {
   @occupied.clear()
   fields = arc_fields(network.node_width, network.time_width)
   for at, label in @wave {
-    invariant are_valid(@tree, network, @steps, lane_count * at)
     invariant every k in 0..at { is_noted(@occupied, fleet, node_in(@wave[k])) }
     invariant every k in 0..at { has_steps_from(network, @wave[k], @steps, lane_count * at) }
 
@@ -297,9 +295,6 @@ inline fn write_steps_from(
   arcs = network.nodes[node_in(label)]
   edit next = steps[start..start + lane_count]
   for k in 0..lane_count { next[k] = step_by(arcs[k], fields, label) }
-  prove every lane: Lane {
-    steps[start + lane] == step_by(network.arc_at(port_of(node_in(label), lane)), fields, label)
-  }
 
   prove every lane: Lane { is_step_from(network, label, lane, steps[start + lane]) } by {
     step_follows_arc(network, label, lane)
@@ -328,9 +323,6 @@ fn WaveSearch.keep_promising(edit self, wave_size: Size) -> Size {
 
   // Trying a step twice is harmless, so the last row is filled out with copies.
   if written < steps.size { steps.copy_items(written - lane_count, written, lane_count) }
-  prove every at, step in steps {
-    step == (old @steps)[if at < written { at } else { at - lane_count }]
-  }
 
   @marks.grow_to(row_count, 0)
   @table.mark_promising(steps, edit @marks[..row_count])
@@ -346,7 +338,6 @@ simd fn WaveSearch.improve(edit self, map: RoadMap, step_count: Size) {
   @table.make_room(step_count, map.network.nodes.size)
   for at in 0..step_count {
     invariant @is_sound(map.network) and @has_improved(old @tree, old @queue)
-    invariant every k in 0..at { @tree.reaches(node_in(@steps[k]), time_in(@steps[k])) }
 
     @try_step(map, @steps[at])
   }
@@ -397,11 +388,7 @@ fn WaveSearch.meet_vehicles(
   claim are_reached(candidates, @tree, fleet, incident) and extends(candidates, old candidates)
   claim every node in @occupied { has_all_at(candidates, fleet, incident, node) }
 
-  for at, junction in @occupied {
-    invariant are_reached(candidates, @tree, fleet, incident)
-      and extends(candidates, old candidates)
-    invariant every k in 0..at { has_all_at(candidates, fleet, incident, @occupied[k]) }
-
+  for junction in @occupied {
     add_candidates(edit candidates, fleet, incident, junction, time_in(@label_of(junction)))
   }
 }
@@ -432,20 +419,7 @@ fn WaveSearch.rank(self, edit candidates: List<Candidate>, wanted: Size) {
   }
 
   for at in 0..candidates.size {
-    invariant candidates.size == old candidates.size
-    invariant every k, met in old candidates {
-      if k < at { is_updated(candidates[k], met, @tree) } else { candidates[k] == met }
-    }
-
     candidates[at].time = time_in(@label_of(candidates[at].junction))
-  }
-
-  prove every time: Int {
-    every number: Int {
-      if outranks(old candidates, wanted, time, number) {
-        outranks(candidates, wanted, time, number)
-      }
-    }
   }
 
   keep_best(edit candidates, wanted)

@@ -99,9 +99,6 @@ internal proof fn are_all_suitable(fleet: Fleet, needs: Equipment, numbers: [Int
   suitable = fleet.members
     .filter(member => member.vehicle.can_answer(needs))
     .map(member => member.vehicle.number)
-  prove every number: Int {
-    if fleet.may_offer(number, needs) { suitable.has(number) }
-  }
 
   pigeonhole(numbers, number => number, suitable)
 }

@@ -71,15 +71,5 @@ pub spec fn Frontier.has_followed(self, before: Frontier) -> Bool {
 
 proof fn first_is_least(entries: [Entry]) {
   require is_heap(entries, -1)
-  claim every at in 0..entries.size { entries[0].time <= entries[at].time } by {
-    climbs(entries, at)
-  }
-}
-
-proof fn climbs(entries: [Entry], at: Int) {
-  require is_heap(entries, -1), 0 <= at < entries.size
-  decreases at
-  claim entries[0].time <= entries[at].time
-
-  if at > 0 { climbs(entries, parent_of(at)) }
+  claim every at in 0..entries.size { entries[0].time <= entries[at].time }
 }

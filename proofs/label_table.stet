@@ -83,8 +83,6 @@ pub spec fn LabelTable.is_place_for(self, index: Int, node: Node) -> Bool {
 proof fn home_in_array(node: Node, size: u64) {
   require node < size, (size & (size - 1)) == 0
   claim home_of(node, size, 1, 0) == node
-
-  prove (u64(node) & (size - 1)) == node by bits
 }
 
 proof fn rules_out_fairly(table: LabelTable, label: Label, index: u64) {
@@ -96,7 +94,6 @@ proof fn rules_out_fairly(table: LabelTable, label: Label, index: u64) {
     or is_no_improvement(table.entries, label)
 
   compares_fields(label, table.slots.words[index], stamp)
-  unfold table.slots.entry(node_in(label))
 }
 
 proof fn compares_fields(label: Label, word: u64, stamp: u64) {

@@ -50,8 +50,6 @@ proof fn road_unpacks(
   prove (tail >> time_width) == (road >> 32) by bits
   prove low_bits(arc, 32) == (low_bits(road, 32) | u64(node_of(far))) by bits
   number_rejoins(number, node_of(far), node_width)
-  prove ((arc & open_bit) != 0) == (flags != 0)
-    and ((arc & drivable_bit) != 0) == (flags != 0) by bits
 }
 
 proof fn number_rejoins(number: u32, node: Node, node_width: FieldWidth) {
@@ -74,11 +72,6 @@ proof fn link_unpacks(far: Port, node_width: FieldWidth, time_width: FieldWidth)
   require node_of(far) < 1 << node_width
 
   claim unpack(arc, 0, node_width, time_width) == link_to(far)
-
-  prove tail_of(arc, 0) == 0 and (arc & open_bit) != 0 and (arc & drivable_bit) == 0 by bits
-  prove low_bits(arc, node_width) == node_of(far) by bits
-  prove (arc >> lane_shift) % lane_count == far % lane_count by bits
-  prove road_of(arc, 0, node_width, time_width) == 0 by bits
 }
 
 proof fn open_bit_is_apart(
@@ -92,7 +85,6 @@ proof fn open_bit_is_apart(
   claim unpack(arc | open_bit, overflow, node_width, time_width) == End { ..end, is_open: true }
   claim unpack(arc & ~open_bit, overflow, node_width, time_width) == End { ..end, is_open: false }
 
-  same_fields(arc, arc | open_bit, node_width)
   same_fields(arc, arc & ~open_bit, node_width)
 }
 

@@ -25,21 +25,6 @@ spec fn is_written(before: [u64], after: [u64], bit: Int, value: u64) -> Bool {
       .with_item_at(word + 1, before[word + 1] | high_part(value, bit % 64))
 }
 
-proof fn numbers_are_apart(a: Int, b: Int, width: Width) {
-  require a != b
-  claim a * width + width <= b * width or b * width + width <= a * width
-}
-
-proof fn bit_of_field(low: u64, high: u64, shift: Width, width: Width, k: Width) {
-  claim has_bit(field(low, high, shift, width), k)
-    == (k < width
-      and if shift + k < 64 {
-        has_bit(low, shift + k)
-      } else {
-        has_bit(high, shift + k - 64)
-      }) by bits
-}
-
 proof fn bit_of_parts(word: u64, value: u64, shift: Width, width: Width, k: Width) {
   require (value >> width) == 0
   claim if k < shift or k >= shift + width {
@@ -74,14 +59,15 @@ proof fn leaves_alone(before: [u64], after: [u64], bit: Int, width: Width, value
   prove every k in 0..64 {
     has_bit(number_at(after, other, width), k) == has_bit(number_at(before, other, width), k)
   } by {
-    bit_of_field(before[word], before[word + 1], other % 64, width, k)
-    bit_of_field(after[word], after[word + 1], other % 64, width, k)
-    if other % 64 + k < 64 {
-      bit_of_parts(before[word], value, bit % 64, width, other % 64 + k)
-    } else {
+    if other % 64 + k >= 64 {
       bit_of_parts(before[word + 1], value, bit % 64, width, other % 64 + k - 64)
     }
   }
 
-  lemmas.same_bits_are_equal(number_at(after, other, width), number_at(before, other, width))
+  same_bits_are_equal(number_at(after, other, width), number_at(before, other, width))
+}
+
+proof fn same_bits_are_equal(a: u64, b: u64) {
+  require every k in 0..64 { has_bit(a, k) == has_bit(b, k) }
+  claim a == b by bits
 }

@@ -1,10 +1,6 @@
-part of ranking
+// Why sorting the candidates never makes the best of them worse.
 
-proof fn repeats_are_neighbors(sorted: [Candidate]) {
-  require are_in_order(sorted), repeats_are_exact(sorted)
-  require every at in 1..sorted.size { sorted[at] != sorted[at - 1] }
-  claim are_distinct(sorted)
-}
+part of ranking
 
 // Otherwise `wanted` different vehicles would fit in the places before the last one that's wanted.
 proof fn still_outranks(

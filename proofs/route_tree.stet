@@ -19,20 +19,8 @@ proof fn reaches_along(map: RoadMap, tree: RouteTree, route: Route, at: Int) {
   reaches_along(map, tree, route, at + 1)
   entrance = map.entrance(route.roads[at], route.junctions[at], route.junctions[at + 1])
   end = map.network.end(entrance)
-  prove time_from(map, route, at) == time_from(map, route, at + 1) + end.time
   annex_is_as_near(map, tree, node_of(entrance), time_from(map, route, at + 1))
-  crosses(map.network, tree, entrance, time_from(map, route, at + 1))
   annex_is_as_near(map, tree, node_of(end.far), time_from(map, route, at))
-}
-
-proof fn crosses(network: Network, tree: RouteTree, port: Port, time: Int) {
-  spec end = network.end(port)
-
-  require tree.is_settled(network, time), end.is_open
-
-  claim if tree.reaches(node_of(port), time) { tree.reaches(node_of(end.far), time + end.time) }
-
-  prove port_of(node_of(port), port % lane_count) == port
 }
 
 // Links take no time, so all of a junction's nodes are equally near.
@@ -41,12 +29,8 @@ proof fn annex_is_as_near(map: RoadMap, tree: RouteTree, node: Node, time: Int) 
   decreases node
   claim tree.reaches(node, time) == tree.reaches(u32(map.owner(node)), time)
 
-  annex_is_attached(map, node)
   if node < map.junction_count { return }
   port = port_of(node, 0)
   far = map.network.end(port).far
-  open_port_is_drivable(map, port)
-  crosses(map.network, tree, port, time)
-  crosses(map.network, tree, far, time)
   annex_is_as_near(map, tree, node_of(far), time)
 }

@@ -199,7 +199,6 @@ proof fn step_follows_arc(network: Network, label: Label, lane: Lane) {
 
   end_is_in_arc(network, port)
   masked_arc_is_label(arc, network.node_width, network.time_width)
-  times_add(label, arc & fields)
 }
 
 proof fn masked_arc_is_label(arc: Arc, node_width: Width, time_width: Width) {
@@ -210,17 +209,6 @@ proof fn masked_arc_is_label(arc: Arc, node_width: Width, time_width: Width) {
   claim is_unstamped(masked) and node_in(masked) == low_bits(arc, node_width) by bits
   claim lane_in(masked) == (arc >> lane_shift) % lane_count by bits
   claim time_in(masked) == low_bits(arc >> time_shift, time_width) by bits
-}
-
-proof fn times_add(label: Label, other: Label) {
-  spec sum = (label & time_bits) +% other
-
-  require is_unstamped(other), time_in(label) + time_in(other) < time_limit
-
-  claim is_unstamped(sum)
-    and node_in(sum) == node_in(other)
-    and lane_in(sum) == lane_in(other) by bits
-  claim time_in(sum) == time_in(label) + time_in(other) by bits
 }
 
 proof fn step_is_valid(tree: RouteTree, network: Network, label: Label, lane: Lane, step: Label) {
