@@ -62,8 +62,9 @@ fn time_to_fill_an_array() -> Duration {
 fn main() {
   fill_time = time_to_fill_an_array()
 
-  // A time that doesn't fit a label gets Dijkstra's search.
-  for road_time in [u32(1), u32.max_value()] {
+  // The search by waves crosses the whole map with the first time, and leaves the second to
+  // Dijkstra's.
+  for road_time in [u32(50), u32.max_value()] {
     scene = Scene.new(road_time)
     for hash_limit in [16, default_hash_limit] {
       for search, time in scene.time_short_searches(hash_limit) {
