@@ -7,6 +7,12 @@
   give the street as two one-way roads. A junction is closed by closing its roads.
 - **Can a vehicle or an incident be partway along a road?** Here both are always at a junction, and
   turning costs nothing.
+- **What's a short search?** Here it's one that stays in the hash table, or reaches no more than one
+  in 256 of the map's junctions.
+- **Are these two exceptions to rule 6 acceptable?** With a low hash limit, a short search may be the
+  first to move to the array, and so reserves it. That takes about a millisecond, once, since only
+  the pages that it touches are supplied. And once in 2^32 - 1 uses, Dijkstra's search frees its
+  array, which the next move reserves again.
 
 ## Rules that must always hold
 1. The travel time that I'm given is exactly the shortest on the map, whether the search stayed in
@@ -31,5 +37,6 @@
 - A search may run a few roads past the last vehicle that it needs, and `last_spread` counts those
   junctions too. If it started again with Dijkstra's search, only that one is described.
 - A workspace clears its hash table once in 511 searches, as its generation number wraps. A search
-  that moves to the array counts as two, and erases just the slots that it used there before it
-  returns. Dijkstra's search wraps after 2^32 - 1 uses, and then frees its own array.
+  that moves to the array counts as two.
+- A short search that moves to the array erases just the slots that it used there. Every 511th wide
+  one clears the array before it returns.

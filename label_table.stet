@@ -4,8 +4,9 @@
 // with a slot for every node. But a slot here is one word, which is the label stamped with the
 // generation.
 //
-// That leaves the generation only nine bits, and a wrap has to clear every slot. So only the hash
-// table's generation advances. The array is emptied by erasing just the slots that a search used.
+// That leaves the generation only nine bits, and a wrap has to clear every slot. So only a wide
+// search advances the array's generation. After a short one, just the slots that it used are
+// erased.
 
 part proofs/label_table
 
@@ -39,6 +40,9 @@ const first_multiplier: u32 = 0x9e37_79b9
 // How many collisions beyond its allowance a new multiplier may cause, and a well-tried one.
 const starting_credit = 100
 const most_credit = 20_000
+
+// A search is short if it uses no more than one in this many of the array's slots.
+const slots_per_short_node = 256
 
 // Either storage. The array is a hash table whose hash is the node's own number, so one loop serves
 // both.
@@ -114,6 +118,8 @@ fn stamped(word: u64, stamp: u64) -> u64 {
   (word & ~generation_bits) | stamp
 }
 
+fn Slots.short_limit(self) -> Size { @words.size / slots_per_short_node }
+
 fn Slots.is_current(self, word: u64) -> Bool { (word & generation_bits) == @stamp }
 
 // Returns the first slot to try for the label's node.
@@ -185,10 +191,10 @@ pub type LabelTable {
   // The storage that's in use, and the other. They're swapped on a move.
   slots: Slots,
   spare: Slots,
-  // The array's slots that are in use.
+  // The first `size` of these are the array's used slots. A wide search outgrows the list.
   to_erase: List<u32> = [],
   // How many nodes this search has reached.
-  pub readonly size: Int = 0,
+  pub readonly size: Size = 0,
   collision_credit: Int = starting_credit,
   // What the table holds, whichever storage that's in.
   pub readonly entries: ProofOnly<Entries> = proof_only(SpecMap()),
@@ -197,7 +203,7 @@ pub type LabelTable {
   claim if @storage is :hashed {
     @spare.is_array() and @spare.is_empty()
   } else {
-    @slots.is_array() and @slots.uses_only(@to_erase)
+    @slots.is_array() and (@size > @to_erase.size or @slots.uses_only(@to_erase[..@size]))
   }
 
 // Tests pass a small `last_generation`, to make the number wrap soon.
@@ -222,7 +228,12 @@ pub fn LabelTable.reset(edit self) {
   claim never allocates
 
   if @storage is :direct {
-    @slots.erase(@to_erase)
+    if @size <= @to_erase.size {
+      @slots.erase(@to_erase[..@size])
+    } else {
+      @slots.advance(@last_generation)
+    }
+
     @to_erase.clear()
     swap(edit @slots, edit @spare)
     @storage = :hashed
@@ -257,6 +268,11 @@ pub fn LabelTable.make_room(edit self, more: Size, node_count: Size) {
   claim identical(@entries, old @entries) and @size == old @size
 
   if @storage is :hashed and @size + more > @hash_limit { @move_to_direct(node_count) }
+
+  // Growing the list here keeps a call out of the hot loop that adds nodes.
+  if @storage is :direct and @size <= @to_erase.size {
+    @to_erase.grow_to(min(@size + more, @slots.short_limit()), 0)
+  }
 }
 
 fn LabelTable.move_to_direct(edit self, node_count: Size) {
@@ -264,6 +280,7 @@ fn LabelTable.move_to_direct(edit self, node_count: Size) {
 
   if @spare.words.size < node_count { @spare = Slots.direct(node_count) }
   @spare.fill_from(@slots, edit @to_erase)
+  if @to_erase.size != @size { panic("each node was counted when it was added") }
   swap(edit @slots, edit @spare)
   @storage = :direct
 }
@@ -307,7 +324,7 @@ pub inline fn LabelTable.add(edit self, index: u64, label: Label, position: Posi
   proved require @is_place_for(index, node_in(label))
   claim identical(@entries, (old @entries).with_entry(node_in(label), Entry.of(label, position)))
 
-  if @storage is :direct { @to_erase.push(u32(index)) }
+  if @size < @to_erase.size { @to_erase[@size] = u32(index) }
   @slots.put(index, label, position)
   @entries = proof_only(@entries.with_entry(node_in(label), Entry.of(label, position)))
   @size += 1

@@ -16,9 +16,25 @@ test "nodes that collide in the last slot carry on from the first" {
   expect table.storage is :hashed and table.find(u32(colliding[4])) is none
 }
 
-test "a reset writes nothing to the hash table, and only the used slots of the array" {
+test "a reset empties both storages without writing to them" {
   var table = LabelTable.new(1)
   table.put(new_label(9, 50))
+  table.put(new_label(8, 60))
+  (array, hashed) = (copy table.slots.words, copy table.spare.words)
+
+  table.reset()
+  expect table.find(9) is none and table.slots.words == hashed
+  table.make_room(2, node_count)
+  expect table.find(each(8, 9)) is none and table.slots.words == array
+}
+
+// On a map this large, a search of up to 8 nodes is short.
+const large_node_count = 8 * slots_per_short_node
+
+test "after a short search, a reset erases only the array's used slots" {
+  var table = LabelTable.new(1)
+  table.put(new_label(9, 50))
+  table.make_room(1, large_node_count)
   table.put(new_label(8, 60))
   hashed = copy table.spare.words
 
@@ -29,9 +45,24 @@ test "a reset writes nothing to the hash table, and only the used slots of the a
   table.reset()
   expect table.find(9) is none and table.slots.words == hashed
   for _ in 0..2 * max_generation + 2 {
-    table.make_room(2, node_count)
+    table.make_room(2, large_node_count)
     expect table.find(8) is none and table.find(9) is none and table.slots.words[3] == marker
     table.put(new_label(8, 60))
+    table.reset()
+  }
+}
+
+test "nothing is left in the array by short and wide searches in turn" {
+  var table = LabelTable.new(each(0, 4), each(1, 2, 3))
+  for size in [7, 9, 8, 9, 9, 8, 20, 1, 9, 8] {
+    for node in u32(0)..u32(size) {
+      table.make_room(1, large_node_count)
+      table.put(new_label(node, 50))
+    }
+
+    table.reset()
+    table.make_room(5, large_node_count)
+    for node in u32(0)..node_count { expect table.find(node) is none }
     table.reset()
   }
 }
