@@ -86,25 +86,49 @@ A search stops once it has enough vehicles, or all of the suitable ones. If it n
 off by closures, it visits every junction that leads to the incident before it gives up.
 
 ## What's proved
-These hold for every call that returns.
+These hold for every call that returns. They're about the roads, closures and vehicles as you gave
+them, and they cover both searches, both storages, and any earlier use of the workspace.
+
+Of `nearest` (routescratch.stet):
 - A vehicle that's offered is in the fleet, isn't busy, and has all of the equipment that's needed.
-- There are no more offers than were asked for, and they're in order of their stated times and then
-  of vehicle number.
+  None is offered twice.
+- Its route leads from where it is to the incident, in just the stated time. The route uses no closed
+  road, and never goes the wrong way along a one-way street.
+- No route that it could drive is quicker.
+- A suitable vehicle that can get there is left out only if there are `count` offers, and each is
+  quicker, or ties and has a lower number.
+- There are no more offers than were asked for, and they're in order of time and then of number.
 - A search fails just when the incident is off the map, or the fleet was made for a map of another
   size.
-- In both searches' tables, advancing the generation leaves no slot in use, in the hash table or in
-  the array, even when the number wraps.
+
+Those allow only one list of vehicles and times, so neither an earlier search nor the hash limit can
+change it.
+
+Of the parts:
+- A map has the roads that it was built from, and closing or reopening one changes no other.
+- Each change to the fleet does what it says to one vehicle, and leaves the others alone. The fleet's
+  indexes always match its vehicles.
+- In both searches' tables, a move to the array keeps every time and queue position, and adds none.
+- A reset leaves no slot in use, in the hash table or in the array, even when the generation wraps.
+
+To read the proof, start at route_tree.stet and searches.stet. Each module's invariants and lemmas
+are in the file of the same name in proofs/.
+
+## What's checked at run time
+Nothing proves that a call returns. Indexes and sums that the compiler can't prove safe are checked
+as it runs, and so are a few facts that the proofs use, such as that a junction has a port left for
+each of its roads, and that the array has a slot for each node. A bug there would panic.
 
 ## What's only tested
-- The times are exactly the shortest, whichever storage is in use.
-- No nearer vehicle is missed, none is offered twice, and a tie for the last place goes to the lower
-  number.
-- Each route can be driven in its stated time, allowing for closures and one-way streets.
-- A used workspace gives the same offers and routes as a new one, and a vehicle's route doesn't depend
-  on the hash limit or on `count`.
+- Every call ends, and doesn't panic.
+- A route passes no junction twice.
+- The choice among equally quick routes doesn't depend on earlier searches, the hash limit or `count`
+  (tests/ties.tests).
+- A short search doesn't pay for the size of the map. test/short_search.stet times 2,200 in a row on
+  four million junctions, with a search of the whole map halfway through. NOTES.md has two exceptions.
+- What `last_spread` reports, which error a call fails with, and when Dijkstra's search takes over.
 
-Those are compared with a slow model (tests/model.tests) on random small maps, with a generation
-number that wraps every few searches, and tests/ties.tests checks the choice of route. waves.tests
-compares the two searches. test/large_map.stet checks the first three on four million junctions, and
-on maps of unusual shapes. Indexes and sums that the compiler can't prove safe are checked at run
-time, except that the search by waves checks its times against their limit once for each wave.
+The tests also cover what's proved, in case a claim is wrong. Searches are compared with a slow model
+(tests/model.tests) on random small maps, with a generation number that wraps every few searches, and
+waves.tests compares the two searches. test/large_map.stet tries four million junctions and maps of
+unusual shapes, and test/node_limit.stet tries maps on each side of 2^25 nodes.
