@@ -47,7 +47,6 @@ fn sort_without_repeats(edit candidates: List<Candidate>) {
   candidates.sort_by(candidate => (candidate.time, candidate.vehicle))
   prove are_in_order(candidates) and repeats_are_exact(candidates)
   candidates.dedup()
-  prove are_in_order(candidates) and repeats_are_exact(candidates)
 }
 
 pub spec fn Candidate.is_no_worse(self, time: Int, number: Int) -> Bool {

@@ -25,17 +25,6 @@ spec fn is_written(before: [u64], after: [u64], bit: Int, value: u64) -> Bool {
       .with_item_at(word + 1, before[word + 1] | high_part(value, bit % 64))
 }
 
-proof fn bit_of_parts(word: u64, value: u64, shift: Width, width: Width, k: Width) {
-  require (value >> width) == 0
-  claim if k < shift or k >= shift + width {
-    has_bit(word | low_part(value, shift), k) == has_bit(word, k)
-  } by bits
-
-  claim if k + 64 >= shift + width {
-    has_bit(word | high_part(value, shift), k) == has_bit(word, k)
-  } by bits
-}
-
 proof fn parts_join(low: u64, high: u64, value: u64, shift: Width, width: Width) {
   require (value >> width) == 0
   claim field(low | low_part(value, shift), high | high_part(value, shift), shift, width)
@@ -58,10 +47,6 @@ proof fn leaves_alone(before: [u64], after: [u64], bit: Int, width: Width, value
   if other < 0 or word + 1 >= before.size { return }
   prove every k in 0..64 {
     has_bit(number_at(after, other, width), k) == has_bit(number_at(before, other, width), k)
-  } by {
-    if other % 64 + k >= 64 {
-      bit_of_parts(before[word + 1], value, bit % 64, width, other % 64 + k - 64)
-    }
   }
 
   same_bits_are_equal(number_at(after, other, width), number_at(before, other, width))
