@@ -14,6 +14,10 @@ fn expect_agreement(map: RoadMap, fleet: Fleet, incident: Incident, wanted: Size
   expect hashing.search(map, fleet, incident, wanted) == found
 
   expected = plain.search(map, fleet, incident, wanted).sorted_by(one => (one.time, one.vehicle))
+
+  // Dijkstra's search reaches only what the answer needs. This holds even if the waves gave up.
+  expect moving.spread().junctions_reached <= 5000 + 20 * plain.spread().junctions_reached
+
   candidates = found else return false
   expect candidates == expected.first_items(wanted)
   true
@@ -49,6 +53,26 @@ test "it agrees with Dijkstra's search or gives up, on maps of every shape" (
 ) {
   var rng = random.new(seed)
   _ = random_search(edit rng, shape.city(edit rng, 12))
+}
+
+// The slow roads make the waves wide, and the quick ones make them many.
+test "it doesn't spread through a city of any shape that's beyond its vehicle" (
+  seed: Int,
+  shape: Shape,
+) {
+  var rng = random.new(seed)
+  var roads = shape.city(edit rng, 110).roads
+  (first, length, quick) = (110 * 110, 20 + rng.below(100), rng.below(30))
+  slow = length * quick + (1 << rng.below(24))
+  roads.push(road(first, rng.below(first), slow))
+  for at in first..first + length {
+    roads.push(road(at, at + 1, quick))
+    for _ in 0..1 + rng.below(2) { roads.push(road(at, at + length + 1, slow)) }
+  }
+
+  city = City { map: RoadMap.new(first + 2 * length + 1, roads), roads }
+  fleet = city.fleet_of([Vehicle { number: 1, junction: u32(first + length) }])
+  _ = expect_agreement(city.map, fleet, Incident { junction: u32(first) }, 1)
 }
 
 test "a vehicle that's met too early is offered once, with its quicker time" {
