@@ -7,7 +7,7 @@
 // exact.
 //
 // It gives up if the times or the queue outgrow their fields, or if the map's shape makes it waste
-// too much work.
+// too much work or spread too far ahead.
 //
 // The order of the waves decides some ties between routes. So that order, and the point of giving
 // up, must depend only on the map and the incident's junction. They mustn't depend on how many
@@ -26,6 +26,7 @@ import ./network {
   Arc, Lane, Network, Node, end_is_in_arc, lane_count, lane_shift, node_of, open_bit, port_of,
   time_shift,
 }
+import ./overshoot { Overshoot }
 import ./packed { Width, low_bits }
 import ./ranking { Candidate, are_distinct, are_in_order, keep_best, outranks }
 import ./roads { RoadMap, ports_are_paired }
@@ -122,7 +123,7 @@ pub fn WaveSearch.search(
 
   proof ports_are_paired(map)
   @steps[0] = new_label(incident.junction, 0)
-  var step_count = 1, wave_size = 1, work = 0
+  var step_count = 1, wave_size = 1, work = 0, overshoot = Overshoot.new()
   var width = typical_time(map.network, incident.junction)
   var candidates = List<Candidate>(), latest_useful = Int.max_value()
   var ranked_count = 0, next_ranking = 0
@@ -145,12 +146,16 @@ pub fn WaveSearch.search(
 
     // A thin wave costs more than any work that a wider one might waste.
     reach = if wave_size < thin_wave { 2 * width } else { width }
-    (least, taken) = @expand(map.network, fleet, min(@earliest + reach, latest_safe)) else break
+    horizon = min(@earliest + reach, latest_safe)
+    (least, taken) = @expand(map.network, fleet, horizon) else break
     (@earliest, wave_size) = (time_in(least), taken)
     if @earliest > latest_useful { break }
 
     work += work_per_wave + wave_size + @queue.capacity() / positions_per_work
     if @earliest > latest_safe or work > work_to_start + work_per_node * @table.size { return none }
+
+    overshoot.note_wave(@earliest, horizon, @table.size)
+    if not overshoot.allows(@table.size) { return none }
 
     // Ranking a great many vehicles is put off until the search has done as much other work.
     @meet_vehicles(fleet, incident, edit candidates)

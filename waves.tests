@@ -47,6 +47,11 @@ test "it finishes, and agrees with Dijkstra's search, on towns with main roads" 
   expect random_search(edit rng, City { map: RoadMap.new(900, roads), roads })
 }
 
+test "it finishes a search across a region that's far larger than its first allowance" {
+  var rng = random.new(1)
+  expect search_across(150 * 150, Region.new(edit rng, 150).roads(edit rng))
+}
+
 test "it agrees with Dijkstra's search or gives up, on maps of every shape" (
   seed: Int,
   shape: Shape,

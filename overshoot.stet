@@ -1,0 +1,44 @@
+// Tells when a search by waves has reached far more nodes than its answer is known to need.
+//
+// A wave's width is a guess. If it's much too wide, the waves spread through nodes that are farther
+// than any vehicle that's wanted. Only once the queue's least time has passed a wave's horizon is
+// it certain that Dijkstra's search would have expanded that wave too.
+
+// A search may reach this many nodes, and this many more for each that's known to be needed.
+const nodes_to_start = 1000
+const nodes_per_needed = 4
+
+// How many nodes some waves had reached, and the farthest of their horizons.
+data Checkpoint { reached: Size = 0, horizon: Int = 0 }
+
+pub type Overshoot {
+  needed: Size = 0,
+  unconfirmed: Checkpoint = Checkpoint {},
+  farthest_horizon: Int = 0,
+}
+
+pub fn Overshoot.new() -> Overshoot { Overshoot {} }
+
+// Call this as each wave is taken, with the number of nodes that the earlier ones reached.
+pub fn Overshoot.note_wave(edit self, earliest: Int, horizon: Int, reached: Size) {
+  if earliest >= @unconfirmed.horizon {
+    @needed = @unconfirmed.reached
+    @unconfirmed = Checkpoint { reached, horizon: @farthest_horizon }
+  }
+
+  @farthest_horizon = max(@farthest_horizon, horizon)
+}
+
+pub fn Overshoot.allows(self, reached: Size) -> Bool {
+  reached <= nodes_to_start + nodes_per_needed * @needed
+}
+
+test "nodes are needed only once the least time has passed every horizon that led to them" {
+  var overshoot = Overshoot.new()
+  overshoot.note_wave(0, 900, 1)
+  overshoot.note_wave(10, 20, 500)
+  overshoot.note_wave(899, 910, 700)
+  expect overshoot.needed == 1
+  overshoot.note_wave(900, 920, 800)
+  expect overshoot.needed == 500
+}
