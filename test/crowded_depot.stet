@@ -1,0 +1,72 @@
+// Checks that a search doesn't go through a depot's vehicles for each quicker route that it finds.
+import random
+import routescratch { Incident, Road, RoadMap, Vehicle, Workspace }
+import ../bench/city { City }
+import ../bench/shapes { Shape }
+
+const side = 300
+const turn_count = 1024
+const depot = side * side + 2 * turn_count
+const junction_count = depot + 2 * turn_count
+const vehicle_count = 20_000
+
+// No route takes this road, but its time doesn't fit a label, so its map gets Dijkstra's search.
+const slowest_loop = Road { from: 0, to: 0, time: 0xffff_ffff }
+
+data TooSlow { problem: Text }
+
+fn one_way(from: Int, to: Int, time: Int) -> Road {
+  Road { from: u32(from), to: u32(to), time: u32(time), is_one_way: true }
+}
+
+// A quick road runs into a grid's last junction. The depot can join it at any turn, through a tree
+// of roads that take no time, and each turn gives a quicker route than the one nearer the grid.
+fn roads_from_depot() -> List<Road> {
+  var rng = random.new(1)
+  var roads = Shape.equal_times.city(edit rng, side).roads
+  for branch in 1..2 * turn_count - 1 {
+    roads.push(one_way(depot + (branch - 1) / 2, depot + branch, 0))
+  }
+
+  for at in 0..turn_count {
+    turn = side * side - 1 + 2 * at
+    roads.extend([one_way(turn + 2, turn + 1, 1), one_way(turn + 1, turn, 1)])
+    roads.push(one_way(depot + turn_count - 1 + at, turn, 1_000_000 - 3 * at))
+
+    // This makes the waves wide enough to take the road from the depot at once.
+    roads.push(one_way(turn + 1, turn + 1, 4_000_000))
+  }
+
+  roads
+}
+
+// The machine may stall, so this is the best of a few searches.
+fn time_search(roads: [Road], vehicles: [Vehicle], needs: u64, count: Size) -> Duration {
+  city = City { map: RoadMap.new(junction_count, roads), roads }
+  fleet = city.fleet_of(vehicles)
+  var workspace = Workspace.new(), best = 24h
+  for _ in 0..3 {
+    start = Clock.monotonic()
+    offers = workspace.nearest(city.map, fleet, Incident { junction: 0, needs }, count)
+    best = min(best, Clock.monotonic() - start)
+    if offers.size != count { panic("every vehicle can reach the grid") }
+  }
+
+  best
+}
+
+fn check_search(vehicles: [Vehicle], needs: u64, count: Size) {
+  roads = roads_from_depot()
+  time = time_search(roads, vehicles, needs, count)
+  plain_time = time_search(roads + [slowest_loop], vehicles, needs, count)
+  if time > plain_time * 10 {
+    fail TooSlow { problem: "a search took {time}, and Dijkstra's took {plain_time}" }
+  }
+}
+
+fn main() {
+  var rng = random.new(1)
+  var vehicles = List.filled_by(vehicle_count, number => Vehicle { number, junction: depot })
+  rng.shuffle(edit vehicles)
+  check_search(vehicles, 0, 1)
+}
