@@ -1,14 +1,13 @@
 // Checks that a search doesn't go through a depot's vehicles for each quicker route that it finds.
-import random
+import random { Rng }
 import routescratch { Incident, Road, RoadMap, Vehicle, Workspace }
-import ../bench/city { City }
+import ../bench/city { City, incubator }
 import ../bench/shapes { Shape }
 
 const side = 300
 const turn_count = 1024
 const depot = side * side + 2 * turn_count
 const junction_count = depot + 2 * turn_count
-const vehicle_count = 20_000
 
 // No route takes this road, but its time doesn't fit a label, so its map gets Dijkstra's search.
 const slowest_loop = Road { from: 0, to: 0, time: 0xffff_ffff }
@@ -41,13 +40,13 @@ fn roads_from_depot() -> List<Road> {
 }
 
 // The machine may stall, so this is the best of a few searches.
-fn time_search(roads: [Road], vehicles: [Vehicle], needs: u64, count: Size) -> Duration {
+fn time_search(roads: [Road], vehicles: [Vehicle], count: Size) -> Duration {
   city = City { map: RoadMap.new(junction_count, roads), roads }
   fleet = city.fleet_of(vehicles)
   var workspace = Workspace.new(), best = 24h
   for _ in 0..3 {
     start = Clock.monotonic()
-    offers = workspace.nearest(city.map, fleet, Incident { junction: 0, needs }, count)
+    offers = workspace.nearest(city.map, fleet, Incident { junction: 0, needs: incubator }, count)
     best = min(best, Clock.monotonic() - start)
     if offers.size != count { panic("every vehicle can reach the grid") }
   }
@@ -55,18 +54,33 @@ fn time_search(roads: [Road], vehicles: [Vehicle], needs: u64, count: Size) -> D
   best
 }
 
-fn check_search(vehicles: [Vehicle], needs: u64, count: Size) {
-  roads = roads_from_depot()
-  time = time_search(roads, vehicles, needs, count)
-  plain_time = time_search(roads + [slowest_loop], vehicles, needs, count)
-  if time > plain_time * 10 {
-    fail TooSlow { problem: "a search took {time}, and Dijkstra's took {plain_time}" }
-  }
+// The vehicles share the tree's first junctions, in no order. Only `equipped` have an incubator.
+fn crowd(edit rng: Rng, size: Size, junctions: Size, equipped: Size) -> List<Vehicle> {
+  var vehicles = List.filled_by(size, number => Vehicle {
+    number,
+    junction: u32(depot + rng.below(junctions)),
+    equipment: if number < equipped { incubator } else { 0 },
+  })
+
+  rng.shuffle(edit vehicles)
+  vehicles
 }
 
 fn main() {
   var rng = random.new(1)
-  var vehicles = List.filled_by(vehicle_count, number => Vehicle { number, junction: depot })
-  rng.shuffle(edit vehicles)
-  check_search(vehicles, 0, 1)
+  roads = roads_from_depot()
+  plain_roads = roads + [slowest_loop]
+  for (size, junctions) in [(20_000, 1), (200_000, 1), (200_000, 3)] {
+    for (equipped, count) in [(1, 1), (size, 1), (size, 500)] {
+      vehicles = crowd(edit rng, size, junctions, equipped)
+      time = time_search(roads, vehicles, count)
+      plain_time = time_search(plain_roads, vehicles, count)
+      if time > plain_time * 10 {
+        fail TooSlow {
+          problem: "finding {count} of {equipped} suitable vehicles among {size} took {time}, "
+            + "and Dijkstra's search took {plain_time}",
+        }
+      }
+    }
+  }
 }
