@@ -249,6 +249,14 @@ internal fn Fleet.has_available_at(self, junction: Junction) -> Bool {
   @available.junctions.has(junction)
 }
 
+// How many vehicles `suitable_at` has to look at.
+internal fn Fleet.count_available_at(self, junction: Junction) -> Int {
+  first = @available.rings.get(junction) else return 0
+  var count = 1, place = @members[first].next
+  while place != first { (count, place) = (count + 1, @members[place].next) }
+  count
+}
+
 // Returns the numbers of the vehicles at a junction that can answer, in no particular order.
 internal fn Fleet.suitable_at(self, junction: Junction, needs: Equipment) -> List<Int> {
   claim every number in result { @may_offer_at(number, needs, junction) }

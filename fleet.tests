@@ -82,6 +82,7 @@ fn expect_agreement(fleet: Fleet, model: [Vehicle]) {
       expect fleet.suitable_at(junction, needs).sorted() == here.sorted()
       if needs == 0 {
         expect fleet.has_available_at(junction) == not here.is_empty()
+        expect fleet.count_available_at(junction) == here.size
       }
     }
   }

@@ -10,8 +10,8 @@
 // too much work or spread too far ahead.
 //
 // The order of the waves decides some ties between routes. So that order, and the point of giving
-// up, must depend only on the map and the incident's junction. They mustn't depend on how many
-// vehicles are wanted, or on `step_count`, which varies with the table's collisions.
+// up, must depend only on the map, the fleet and the incident's junction. They mustn't depend on
+// how many vehicles are wanted, or on `step_count`, which varies with the table's collisions.
 
 part proofs/waves
 
@@ -40,6 +40,7 @@ import ./wave_queue { WaveQueue }
 // Work is counted in expansions of a node, and these are rough rates for a wave's other costs.
 const work_per_wave = 2
 const positions_per_work = 128
+const vehicles_per_work = 2
 
 // With more work than this for each node that's been reached, Dijkstra's search would be quicker.
 const work_per_node = 3
@@ -152,6 +153,7 @@ pub fn WaveSearch.search(
     if @earliest > latest_useful { break }
 
     work += work_per_wave + wave_size + @queue.capacity() / positions_per_work
+    work += @occupied.sum(junction => fleet.count_available_at(junction)) / vehicles_per_work
     if @earliest > latest_safe or work > work_to_start + work_per_node * @table.size { return none }
 
     overshoot.note_wave(@earliest, horizon, @table.size)
