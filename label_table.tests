@@ -52,6 +52,18 @@ test "after a short search, a reset erases only the array's used slots" {
   }
 }
 
+test "searches of one node don't clear a hash table that has room for a whole map" {
+  var table = LabelTable.new(1_000_000)
+  marker = new_label(3, 70)
+  table.slots.words[3] = marker
+  for _ in 0..max_generation + 2 {
+    table.put(new_label(8, 60))
+    table.reset()
+  }
+
+  expect table.slots.words[3] == marker
+}
+
 test "nothing is left in the array by short and wide searches in turn" {
   var table = LabelTable.new(each(0, 4), each(1, 2, 3))
   for size in [7, 9, 8, 9, 9, 8, 20, 1, 9, 8] {
