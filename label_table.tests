@@ -1,3 +1,4 @@
+import random
 import ./labels { new_label, time_in }
 
 const node_count = 24
@@ -62,6 +63,38 @@ test "searches of one node don't clear a hash table that has room for a whole ma
   }
 
   expect table.slots.words[3] == marker
+}
+
+// Resets the table, and says whether that cleared a storage of over half a megabyte.
+fn LabelTable.reset_clears_much(edit self) -> Bool {
+  marked = Int(@slots.mark_if_large()) + Int(@spare.mark_if_large())
+  @reset()
+  Int(@slots.words.has(lane_bits)) + Int(@spare.words.has(lane_bits)) < marked
+}
+
+// The mark has no stamp, so its slot is still empty.
+fn Slots.mark_if_large(edit self) -> Bool {
+  if @words.size <= 65_536 { return false }
+  index = @words.find_where(word => not @is_current(word)) else panic("a slot is empty")
+  @words[index] = lane_bits
+  true
+}
+
+test "a short search clears nothing large and leaves nothing, whatever the hash limit" (seed: Int) {
+  var rng = random.new(seed)
+  var table = LabelTable.new((1 << rng.below(19)) + rng.below(3) - 1, 1 + rng.below(2))
+  map_size = 1 << 17
+  for _ in 0..4 {
+    nodes = Set.of(List.filled_by(1 << rng.below(12), _ => u32(rng.below(map_size))))
+    for node in nodes {
+      table.make_room(1, map_size)
+      table.put(new_label(node, 50))
+    }
+
+    has_cleared = table.reset_clears_much()
+    expect nodes.size > map_size / 256 or not has_cleared
+    expect nodes.all(node => table.find(node) is none)
+  }
 }
 
 test "nothing is left in the array by short and wide searches in turn" {

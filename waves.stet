@@ -206,6 +206,8 @@ fn WaveSearch.start(edit self, goal: Node) {
 
 // Call this once the routes have been read, so that the next search doesn't pay for a wide one.
 pub fn WaveSearch.finish(edit self) {
+  claim @table.size == 0
+
   if @table.storage is :direct { @table.reset() }
 }
 
