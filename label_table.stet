@@ -5,8 +5,8 @@
 // generation.
 //
 // That leaves the generation only nine bits, and a wrap has to clear every slot. So only a wide
-// search advances the array's generation. After a short one, just the slots that it used are
-// erased.
+// search advances the generation of the array, or of a hash table that its caller made large. After
+// a short one, just the slots that it used are erased.
 
 part proofs/label_table
 
@@ -41,8 +41,11 @@ const first_multiplier: u32 = 0x9e37_79b9
 const starting_credit = 100
 const most_credit = 20_000
 
-// A search is short if it uses no more than one in this many of the array's slots.
+// A search is short if it uses no more than one in this many of its storage's slots.
 const slots_per_short_node = 256
+
+// A hash table with up to this many slots is quick enough for any search to clear.
+const small_table_size = 65_536
 
 // Either storage. The array is a hash table whose hash is the node's own number, so one loop serves
 // both.
@@ -191,7 +194,8 @@ pub type LabelTable {
   // The storage that's in use, and the other. They're swapped on a move.
   slots: Slots,
   spare: Slots,
-  // The first `size` of these are the array's used slots. A wide search outgrows the list.
+  // The first `size` of these are the used slots. A wide search outgrows the list, and a small hash
+  // table keeps none.
   to_erase: List<u32> = [],
   // How many nodes this search has reached.
   pub readonly size: Size = 0,
@@ -203,8 +207,9 @@ pub type LabelTable {
   claim if @storage is :hashed {
     @spare.is_array() and @spare.is_empty()
   } else {
-    @slots.is_array() and (@size > @to_erase.size or @slots.uses_only(@to_erase[..@size]))
+    @slots.is_array()
   }
+  claim @size > @to_erase.size or @slots.uses_only(@to_erase[..@size])
 
 // Tests pass a small `last_generation`, to make the number wrap soon.
 pub fn LabelTable.new(
@@ -227,19 +232,19 @@ pub fn LabelTable.reset(edit self) {
   claim @slots.is_empty() and @spare.is_empty()
   claim never allocates
 
-  if @storage is :direct {
-    if @size <= @to_erase.size {
-      @slots.erase(@to_erase[..@size])
-    } else {
-      @slots.advance(@last_generation)
-    }
-
-    @to_erase.clear()
-    swap(edit @slots, edit @spare)
-    @storage = :hashed
+  if @size <= @to_erase.size {
+    @slots.erase(@to_erase[..@size])
+  } else {
+    @slots.advance(@last_generation)
   }
 
-  @slots.advance(@last_generation)
+  if @storage is :direct {
+    swap(edit @slots, edit @spare)
+    @storage = :hashed
+    @slots.advance(@last_generation)
+  }
+
+  @to_erase.clear()
   @entries = proof_only(SpecMap())
   @review_multiplier()
   @size = 0
@@ -270,7 +275,8 @@ pub fn LabelTable.make_room(edit self, more: Size, node_count: Size) {
   if @storage is :hashed and @size + more > @hash_limit { @move_to_direct(node_count) }
 
   // Growing the list here keeps a call out of the hot loop that adds nodes.
-  if @storage is :direct and @size <= @to_erase.size {
+  is_slow_to_clear = @storage is :direct or @slots.words.size > small_table_size
+  if is_slow_to_clear and @size <= @to_erase.size {
     @to_erase.grow_to(min(@size + more, @slots.short_limit()), 0)
   }
 }
@@ -279,6 +285,7 @@ fn LabelTable.move_to_direct(edit self, node_count: Size) {
   proved require @storage is :hashed
 
   if @spare.words.size < node_count { @spare = Slots.direct(node_count) }
+  @to_erase.clear()
   @spare.fill_from(@slots, edit @to_erase)
   if @to_erase.size != @size { panic("each node was counted when it was added") }
   swap(edit @slots, edit @spare)

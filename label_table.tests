@@ -124,12 +124,17 @@ test "a node doesn't come back when the generation wraps" {
 }
 
 test "searches that stay in the hash table never clear the array" {
-  var table = LabelTable.new(0)
+  var table = LabelTable.new(1)
   table.put(new_label(9, 50))
+  table.put(new_label(8, 60))
   table.slots.words[3] = new_label(3, 70)
   table.reset()
   array = copy table.spare
-  for _ in 0..max_generation + 2 { table.reset() }
+  for _ in 0..max_generation + 2 {
+    table.put(new_label(9, 50))
+    table.reset()
+  }
+
   expect table.spare.words == array.words and table.spare.positions == array.positions
   expect table.spare.stamp == array.stamp and array.words[3] == new_label(3, 70)
 }

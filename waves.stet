@@ -208,7 +208,7 @@ fn WaveSearch.start(edit self, goal: Node) {
 pub fn WaveSearch.finish(edit self) {
   claim @table.size == 0
 
-  if @table.storage is :direct { @table.reset() }
+  @table.reset()
 }
 
 // Returns the time of one of a node's two middling roads, so that an odd one out doesn't count.
