@@ -272,6 +272,9 @@ pub fn LabelTable.make_room(edit self, more: Size, node_count: Size) {
   claim every node: Node { @slots.entry(node) == (old @slots).entry(node) }
   claim identical(@entries, old @entries) and @size == old @size
 
+  // It stays in the hash table just as long as the nodes fit.
+  claim (@storage is :hashed) == ((old @storage) is :hashed and @size + more <= @hash_limit)
+
   if @storage is :hashed and @size + more > @hash_limit { @move_to_direct(node_count) }
 
   // Growing the list here keeps a call out of the hot loop that adds nodes.

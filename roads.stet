@@ -141,7 +141,11 @@ pub fn RoadMap.new(junction_count: Int, roads: [Road]) -> RoadMap fails MapError
   }
 }
 
-pub fn RoadMap.road_count(self) -> Size { @total_roads }
+pub fn RoadMap.road_count(self) -> Size {
+  claim result == @roads.size
+
+  @total_roads
+}
 
 // Closes a road in both directions. Closures aren't counted, so one `reopen` undoes any number.
 pub fn RoadMap.close(edit self, road: Int) fails MapError {
