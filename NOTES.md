@@ -7,12 +7,17 @@
   give the street as two one-way roads. A junction is closed by closing its roads.
 - **Can a vehicle or an incident be partway along a road?** Here both are always at a junction, and
   turning costs nothing.
-- **What's a short search?** Here it's one that stays in the hash table, or reaches no more than one
-  in 256 of the map's junctions.
+- **What's a short search?** Here it's one that reaches no more than one in 256 of the map's
+  junctions, or stays in a small hash table, which is one with a limit of up to 32,768. A junction
+  counts once more for every two roads past its fourth.
 - **Are these two exceptions to rule 6 acceptable?** With a low hash limit, a short search may be the
-  first to move to the array, and so reserves it. That takes about a millisecond, once, since only
-  the pages that it touches are supplied. And once in 2^32 - 1 uses, Dijkstra's search frees its
-  array, which the next move reserves again.
+  first to move to the array, and so reserves it and waits for the pages that it touches. On four
+  million junctions that takes 1 to 15 ms, once, and is worst if neighbors have scattered numbers. A
+  large hash table's pages are supplied in the same way. The alternative is to make a workspace for
+  one map, and pay for all of its memory then. Second, once in 2^32 - 1 uses, Dijkstra's search
+  clears its hash table and frees its array, which the next move reserves again.
+- **Should a caller be able to limit the travel time?** Here there's no limit, so a search for a
+  vehicle that closures have cut off covers all of the map that leads to the incident, every time.
 
 ## Rules that must always hold
 1. The travel time that I'm given is exactly the shortest on the map, whether the search stayed in
@@ -34,9 +39,9 @@
 - A vehicle's number is any Int, and any number of vehicles may wait at one junction.
 - A search moves to the array before it tries roads that could take it past the hash limit, so it may
   move a little early. A junction with over four roads takes more than one slot.
-- A search may run a few roads past the last vehicle that it needs, and `last_spread` counts those
-  junctions too. If it started again with Dijkstra's search, only that one is described.
-- A workspace clears its hash table once in 511 searches, as its generation number wraps. A search
-  that moves to the array counts as two.
-- A short search that moves to the array erases just the slots that it used there. Every 511th wide
-  one clears the array before it returns.
+- A search may run past the last vehicle that it needs, and `last_spread` counts those junctions too.
+  That's usually by a few roads. At worst it reaches about 16 times the junctions that it needs, and
+  4,000 more. If it started again with Dijkstra's search, only that one is described.
+- A workspace clears a small hash table once in 511 searches, as its generation number wraps.
+- In the array or a large hash table, a search that uses up to one in 256 of the slots erases just
+  those. Every 511th wider one clears them all before it returns.

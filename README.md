@@ -76,14 +76,18 @@ slower on a road map, takes over in these cases:
   37 and 74 hours.
 - The map has over 2^25 junctions, counting one more for every two roads past a junction's fourth.
 - Tens of thousands of junctions are queued at once, or the waves are wasting too much work.
+- The waves reach far more junctions than the answer needs, or meet far more vehicles than junctions.
 
 A map takes about 35 bytes a junction, even one with no roads, and as much again for every two roads
 past its fourth. A road adds about 3 bytes. A workspace starts at 1.1 MB. Its first wide search
 allocates 10 bytes for each junction of the map, with their number rounded up to a power of two, and
 later ones reuse that. If Dijkstra's search spreads widely, it allocates another 24 bytes for each.
+A new workspace reserves 68 bytes times its hash limit, which is first rounded up to a power of two.
+So the largest limit, 2^29, stops the program unless the system will promise it 37 GB.
 
 A search stops once it has enough vehicles, or all of the suitable ones. If it needs one that's cut
-off by closures, it visits every junction that leads to the incident before it gives up.
+off by closures, it visits every junction that leads to the incident before it gives up. Counting the
+suitable vehicles may go through every different set of equipment in the fleet, at a few ns each.
 
 ## What's proved
 These hold for every call that returns. They're about the roads, closures and vehicles as you gave
@@ -126,6 +130,8 @@ each of its roads, and that the array has a slot for each node. A bug there woul
   (tests/ties.tests).
 - A short search doesn't pay for the size of the map. test/short_search.stet times 2,200 in a row on
   four million junctions, with a search of the whole map halfway through. NOTES.md has two exceptions.
+- The waves don't reach far more junctions than Dijkstra's search would (waves.tests), or take far
+  longer at a crowded depot (test/crowded_depot.stet).
 - What `last_spread` reports, which error a call fails with, and when Dijkstra's search takes over.
 
 The tests also cover what's proved, in case a claim is wrong. Searches are compared with a slow model
