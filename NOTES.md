@@ -1,23 +1,7 @@
 # Notes
 
 ## Open questions
-- **What makes a vehicle suitable?** SPEC.md doesn't say. Here a vehicle carries up to 64 kinds of
-  equipment, one bit for each, and is suitable if it has every kind that the incident needs.
-- **What can be closed?** Here it's a whole road, in both directions. To close one direction alone,
-  give the street as two one-way roads. A junction is closed by closing its roads.
-- **Can a vehicle or an incident be partway along a road?** Here both are always at a junction, and
-  turning costs nothing.
-- **What's a short search?** Here it's one that reaches no more than one in 256 of the map's
-  junctions, or stays in a small hash table, which is one with a limit of up to 32,768. A junction
-  counts once more for every two roads past its fourth.
-- **Are these two exceptions to rule 6 acceptable?** With a low hash limit, a short search may be the
-  first to move to the array, and so reserves it and waits for the pages that it touches. On four
-  million junctions that takes 1 to 15 ms, once, and is worst if neighbors have scattered numbers. A
-  large hash table's pages are supplied in the same way. The alternative is to make a workspace for
-  one map, and pay for all of its memory then. Second, once in 2^32 - 1 uses, Dijkstra's search
-  clears its hash table and frees its array, which the next move reserves again.
-- **Should a caller be able to limit the travel time?** Here there's no limit, so a search for a
-  vehicle that closures have cut off covers all of the map that leads to the incident, every time.
+None.
 
 ## Rules that must always hold
 1. The travel time that I'm given is exactly the shortest on the map, whether the search stayed in
@@ -25,13 +9,35 @@
 2. I can drive the route that I'm given. It leads from the vehicle to the incident in the stated
    time, uses no closed road, and never goes the wrong way along a one-way street.
 3. I'm never offered a busy or unsuitable vehicle, or the same vehicle twice.
-4. No suitable vehicle is passed over for one that's farther away, and a tie goes to the lower
-   vehicle number.
+4. No suitable vehicle that can arrive by the deadline is passed over for one that arrives later, or
+   that ties and has a higher number.
 5. An earlier search never changes my answer, even when the generation number wraps.
 6. A short search doesn't pay for the size of the map: it neither clears nor allocates anything
-   that large.
+   that large. There are two exceptions:
+   - With a low hash limit, a short search may be the first to move to the array, and so reserves it
+     and waits for the pages that it touches. On four million junctions that takes 1 to 15 ms, once.
+     A large hash table's pages are supplied in the same way.
+   - Once in 2^32 - 1 uses, Dijkstra's search clears its hash table and frees its array, which the
+     next move reserves again.
+7. Every offer's arrival is exactly its vehicle's delay plus its shortest travel time, and is never
+   past the deadline.
+8. A near deadline keeps a search short, even when a suitable vehicle is cut off.
 
 ## Other rules
+- A vehicle carries up to 64 kinds of equipment, one bit for each, and is suitable if it has every
+  kind that the incident needs.
+- A closure is of a whole road, in both directions. To close one direction alone, give the street as
+  two one-way roads. A junction is closed by closing its roads.
+- Vehicles and incidents are always at junctions, and turning costs nothing.
+- A short search is one that reaches no more than one in 256 of the map's junctions, or stays in a
+  small hash table, which is one with a limit of up to 32,768. A junction counts once more for every
+  two roads past its fourth.
+- Moving a vehicle, or making it busy or free, keeps its delay. Replacing it doesn't.
+- A deadline is the only limit on travel time. It only cuts the list short: the offers that remain,
+  routes included, are those that I'd get without it.
+- A search needs no junction whose travel time is past the deadline, or past the last offer's arrival
+  once it has enough, or past that of the farthest suitable vehicle. One that ties with the least of
+  those still counts as needed, so a search crosses all roads that take no time from there.
 - Of several equally quick routes, any may be given. The same map, closures, fleet and incident
   always give the same one, whatever the hash limit is and however many vehicles are asked for.
 - Closures aren't counted: closing a road twice and reopening it once leaves it open.
@@ -39,7 +45,7 @@
 - A vehicle's number is any Int, and any number of vehicles may wait at one junction.
 - A search moves to the array before it tries roads that could take it past the hash limit, so it may
   move a little early. A junction with over four roads takes more than one slot.
-- A search may run past the last vehicle that it needs, and `last_spread` counts those junctions too.
+- A search may run past the junctions that it needs, and `last_spread` counts the others too.
   That's usually by a few roads. At worst it reaches about 16 times the junctions that it needs, and
   4,000 more. If it started again with Dijkstra's search, only that one is described.
 - A workspace clears a small hash table once in 511 searches, as its generation number wraps.
