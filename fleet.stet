@@ -13,6 +13,8 @@ pub data Vehicle {
   junction: Junction,
   equipment: Equipment = 0,
   is_busy: Bool = false,
+  // How long it takes to set off, in the roads' unit.
+  delay: u32 = 0,
 }
 
 // Whether the vehicle may be offered for an incident with these needs.
@@ -234,6 +236,17 @@ pub fn Fleet.set_busy(edit self, number: Int, is_busy: Bool) fails FleetError {
 
   vehicle = @get(number) else fail :no_such_vehicle(number)
   @put(Vehicle { ..vehicle, is_busy })
+}
+
+pub fn Fleet.set_delay(edit self, number: Int, delay: u32) fails FleetError {
+  claim fails == ((old self).get(number) is none)
+  claim if (old self).get(number) is some(before) { @get(number) == Vehicle { ..before, delay } }
+  claim every other: Int {
+    (succeeds and other == number) or @get(other) == (old self).get(other)
+  }
+
+  vehicle = @get(number) else fail :no_such_vehicle(number)
+  @put(Vehicle { ..vehicle, delay })
 }
 
 // A quick test that spares most junctions a call of `suitable_at`.

@@ -7,6 +7,19 @@ test "a vehicle needs all of the equipment, and may have more" {
   expect not Vehicle { ..vehicle, is_busy: true }.can_answer(0)
 }
 
+test "a delay is 0 unless it's given, and lasts until it's changed or the vehicle is replaced" {
+  var fleet = empty_fleet()
+  fleet.put(Vehicle { number: 1, junction: 2, delay: 4_294_967_295 })
+  fleet.move_to(1, 0)
+  fleet.set_busy(1, true)
+  fleet.set_busy(1, false)
+  expect fleet.get(1)?.delay == 4_294_967_295
+  fleet.set_delay(1, 50)
+  expect fleet.get(1) == Vehicle { number: 1, junction: 0, delay: 50 }
+  fleet.put(Vehicle { number: 1, junction: 0 })
+  expect fleet.get(1)?.delay == 0
+}
+
 test "a change that's refused leaves the fleet as it was" {
   var fleet = empty_fleet()
   fleet.put(Vehicle { number: 1, junction: 2 })
@@ -16,6 +29,7 @@ test "a change that's refused leaves the fleet as it was" {
   expect fleet.move_to(1, 3) fails :no_such_junction(3)
   expect fleet.move_to(2, 0) fails :no_such_vehicle(2)
   expect fleet.set_busy(2, true) fails :no_such_vehicle(2)
+  expect fleet.set_delay(2, 5) fails :no_such_vehicle(2)
   expect fleet.remove(2) fails :no_such_vehicle(2)
   expect fleet.members.map(fields_of) == before.members.map(fields_of)
   expect fleet.places == before.places and fleet.available == before.available
@@ -34,14 +48,20 @@ test "each error says what was wrong" {
 
 // With so few values, steps often name the same vehicle or junction.
 type Few = u8 where it < 3
-type Step = put(Few, Few, Few, Bool) | remove(Few) | move_to(Few, Few) | set_busy(Few, Bool)
+
+type Step =
+  | put(Few, Few, Few, Bool, u32)
+  | remove(Few)
+  | move_to(Few, Few)
+  | set_busy(Few, Bool)
+  | set_delay(Few, u32)
 
 test "the indexes agree with a plain list of vehicles" (steps: List<Step>) {
   var fleet = empty_fleet(), model = List<Vehicle>()
   for step in steps {
     match step {
-      :put(number, junction, equipment, is_busy) => {
-        vehicle = Vehicle { number, junction, equipment, is_busy }
+      :put(number, junction, equipment, is_busy, delay) => {
+        vehicle = Vehicle { number, junction, equipment, is_busy, delay }
         fleet.put(vehicle)
         model.retain(other => other.number != number)
         model.push(vehicle)
@@ -59,6 +79,11 @@ test "the indexes agree with a plain list of vehicles" (steps: List<Step>) {
           is some(at) {
         fleet.set_busy(number, is_busy)
         model[at].is_busy = is_busy
+      }
+      :set_delay(number, delay) => if model.find_where(other => other.number == number)
+          is some(at) {
+        fleet.set_delay(number, delay)
+        model[at].delay = delay
       }
     }
 
