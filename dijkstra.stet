@@ -2,6 +2,7 @@
 
 part proofs/dijkstra
 
+import ./cutoff { Cutoff }
 import ./fleet { Fleet }
 import ./frontier { Entry, Frontier }
 import ./network { Lane, Network, Node, Port, lane_count, node_of, port_of }
@@ -10,7 +11,9 @@ import ./roads { RoadMap, open_port_is_drivable }
 import ./route_tree { RouteTree, Way }
 import ./routes { Signposts }
 import ./scratch { HashLimit, ScratchTable, unreached }
-import ./searches { Incident, Spread, add_candidates, is_answer, none_is_missed }
+import ./searches {
+  Incident, Spread, accounts_for, add_candidates, is_answer, is_suitable, none_is_missed,
+}
 
 pub type Dijkstra {
   scratch: ScratchTable,
@@ -32,8 +35,8 @@ pub fn Dijkstra.spread(self) -> Spread {
   Spread { junctions_reached: @scratch.size - @annexes_reached, storage: @scratch.storage }
 }
 
-// Runs Dijkstra's algorithm against the direction of travel. It returns the `wanted` nearest
-// vehicles, once it has met all that tie with the last, since any of those may have a lower number.
+// Runs Dijkstra's algorithm against the direction of travel. It returns the `wanted` first to
+// arrive, once it has met all that tie with the last, since any of those may have a lower number.
 pub fn Dijkstra.search(
   edit self,
   map: RoadMap,
@@ -45,35 +48,40 @@ pub fn Dijkstra.search(
   claim is_answer(result, @tree, map, fleet, incident, wanted) and @has_tree()
 
   @start(map, incident.junction)
-  var candidates = List<Candidate>(), latest_useful = unreached
+  var candidates = List<Candidate>(), cutoff = Cutoff.new(wanted), work = 0
   spec var now = 0
   loop {
     // Each settled node has been expanded, and its vehicles have been met.
     invariant @is_sound(map.network, now) and @has_expanded_all(map.network, none)
-    invariant are_met(candidates, @tree, @settled, fleet, incident)
-    invariant latest_useful == unreached or (candidates.size >= wanted and now <= latest_useful)
+    invariant are_met(candidates, @tree, @settled, fleet, incident, wanted)
+    invariant cutoff.latest_useful == unreached
+      or outranks(candidates, wanted, cutoff.latest_useful, Int.max_value())
 
-    entry = @next_queued(proof_only(map.network), proof_only(now), latest_useful) else break
+    entry = @next_queued(proof_only(map.network), proof_only(now), cutoff.latest_useful) else break
     spec now = entry.time
     var node = entry.junction
     loop {
       invariant @is_sound(map.network, now) and @is_due(map.network, node, now)
-      invariant are_met(candidates, @tree, @settled.without(node), fleet, incident)
+      invariant are_met(candidates, @tree, @settled.without(node), fleet, incident, wanted)
 
       if fleet.has_available_at(node) {
         add_candidates(edit candidates, fleet, incident, node, entry.time)
-        if candidates.size >= wanted { latest_useful = entry.time }
       }
 
-      prove are_met(candidates, @tree, @settled, fleet, incident)
+      prove are_met(candidates, @tree, @settled, fleet, incident, wanted)
+      work += 1
       @expand(map, node, entry.time)
       node = @next_linked(proof_only(map.network), proof_only(now)) else break
     }
+
+    if cutoff.is_due(candidates, work) {
+      keep_best(edit candidates, wanted)
+      cutoff.note_ranking(candidates, work)
+    }
   }
 
-  prove latest_useful == unreached or outranks(candidates, wanted, latest_useful, Int.max_value())
   keep_best(edit candidates, wanted)
-  proof none_is_missed(candidates, @tree, map, fleet, incident, wanted, latest_useful)
+  proof none_is_missed(candidates, @tree, map, fleet, incident, wanted, cutoff.latest_useful)
   candidates
 }
 

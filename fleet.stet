@@ -270,23 +270,29 @@ internal fn Fleet.count_available_at(self, junction: Junction) -> Int {
   count
 }
 
-// Returns the numbers of the vehicles at a junction that can answer, in no particular order.
-internal fn Fleet.suitable_at(self, junction: Junction, needs: Equipment) -> List<Int> {
-  claim every number in result { @may_offer_at(number, needs, junction) }
-  claim every number: Int {
-    if @may_offer_at(number, needs, junction) { result.has(number) }
+// Returns the vehicles at a junction that can answer, in no particular order.
+internal fn Fleet.suitable_at(self, junction: Junction, needs: Equipment) -> List<Vehicle> {
+  claim every vehicle in result {
+    @may_offer_at(vehicle.number, needs, junction) and vehicle.delay == @delay_of(vehicle.number)
   }
 
-  claim result.all_distinct(number => number)
+  claim every number: Int {
+    if @may_offer_at(number, needs, junction) {
+      any vehicle in result { vehicle.number == number }
+    }
+  }
+
+  claim result.all_distinct(vehicle => vehicle.number)
 
   first = @available.rings.get(junction) else return []
-  var suitable = List<Int>(), place = first
+  var suitable = List<Vehicle>(), place = first
   loop {
     invariant is_in_ring(@members, place, junction)
-    invariant suitable.all_distinct(number => number)
-    invariant every number in suitable {
-      @may_offer_at(number, needs, junction)
-        and @places.get(number) is some(at)
+    invariant suitable.all_distinct(vehicle => vehicle.number)
+    invariant every vehicle in suitable {
+      @may_offer_at(vehicle.number, needs, junction)
+        and vehicle.delay == @delay_of(vehicle.number)
+        and @places.get(vehicle.number) is some(at)
         and is_before(@members[at], @members[place])
     }
 
@@ -294,12 +300,12 @@ internal fn Fleet.suitable_at(self, junction: Junction, needs: Equipment) -> Lis
       if member.vehicle.junction == junction
           and member.vehicle.can_answer(needs)
           and is_before(member, @members[place]) {
-        suitable.has(member.vehicle.number)
+        suitable.has(member.vehicle)
       }
     }
 
     Member { vehicle, next, .. } = @members[place]
-    if vehicle.can_answer(needs) { suitable.push(vehicle.number) }
+    if vehicle.can_answer(needs) { suitable.push(vehicle) }
     if next == first { return suitable }
     place = next
   }
@@ -342,4 +348,11 @@ pub spec fn Fleet.junction_if_suitable(self, number: Int, needs: Equipment) -> J
 
 pub spec fn Fleet.may_offer_at(self, number: Int, needs: Equipment, junction: Junction) -> Bool {
   @junction_if_suitable(number, needs) == junction
+}
+
+// The vehicle's delay, or 0 if the fleet has no such vehicle.
+pub spec fn Fleet.delay_of(self, number: Int) -> u32 {
+  opaque
+
+  @get(number)?.delay else 0
 }

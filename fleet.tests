@@ -103,8 +103,9 @@ fn expect_agreement(fleet: Fleet, model: [Vehicle]) {
     }
 
     for junction in u32(0)..3 {
-      here = suitable.filter(vehicle => vehicle.junction == junction).map(vehicle => vehicle.number)
-      expect fleet.suitable_at(junction, needs).sorted() == here.sorted()
+      here = suitable.filter(vehicle => vehicle.junction == junction)
+      expect fleet.suitable_at(junction, needs).sorted_by(vehicle => vehicle.number)
+        == here.sorted_by(vehicle => vehicle.number)
       if needs == 0 {
         expect fleet.has_available_at(junction) == not here.is_empty()
         expect fleet.count_available_at(junction) == here.size

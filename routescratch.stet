@@ -1,4 +1,4 @@
-// Finds the nearest available ambulances on a large road map, with their routes.
+// Finds the available ambulances that can arrive first on a large road map, with their routes.
 //
 // A Workspace searches backward from the incident, and is meant to be reused. A short search costs
 // only as much as the junctions that it visits, however large the map is.
@@ -35,7 +35,14 @@ pub const default_hash_limit = 16_384
 
 const no_spread = Spread { junctions_reached: 0, storage: :hashed }
 
-pub data Offer { vehicle: Int, time: Int, route: Route }
+// `time` is the travel time along the route, which the vehicle starts after its `delay`.
+pub data Offer { vehicle: Int, time: Int, route: Route, delay: u32 = 0 }
+
+pub fn Offer.arrival(self) -> Int {
+  claim result == @delay + @time
+
+  @time + @delay
+}
 
 pub type SearchError = no_such_junction(Junction) | fleet_is_for_another_map
 
@@ -64,8 +71,8 @@ pub fn Workspace.new(hash_limit: HashLimit = default_hash_limit) -> Workspace {
   Workspace { waves: WaveSearch.new(hash_limit), dijkstra: Dijkstra.new(hash_limit) }
 }
 
-// Returns the `count` nearest vehicles that can answer the incident, in order of time and then of
-// number. It returns fewer if no more can get there.
+// Of the vehicles that can answer the incident, returns the `count` that arrive first, in order of
+// arrival and then of number. It returns fewer if no more can get there.
 pub fn Workspace.nearest(
   edit self,
   map: RoadMap,
@@ -77,10 +84,16 @@ pub fn Workspace.nearest(
     == (incident.junction >= map.junction_count or fleet.junction_count != map.junction_count)
   claim if succeeds { result.size <= count }
   claim if succeeds {
-    every offer in result { fleet.may_offer(offer.vehicle, incident.needs) }
+    every offer in result {
+      fleet.may_offer(offer.vehicle, incident.needs)
+        and offer.delay == fleet.get(offer.vehicle)?.delay
+    }
   }
 
-  claim if succeeds { result.is_sorted_by(offer => (offer.time, offer.vehicle)) }
+  claim if succeeds {
+    result.is_sorted_by(offer => (offer.delay + offer.time, offer.vehicle))
+  }
+
   claim if succeeds { result.all_distinct(offer => offer.vehicle) }
 
   // Each vehicle can drive its route to the incident, in just the stated time.
@@ -92,15 +105,17 @@ pub fn Workspace.nearest(
   }
 
   // Take any suitable vehicle, and any route that it could drive. Either it's offered with a time
-  // that's no longer, or there are `count` offers and each is quicker or ties with a lower number.
+  // that's no longer, or there are `count` offers and each is sooner or ties with a lower number.
   claim if succeeds {
     every number: Int {
       every route: Route {
         time = route.time_on(map)
+        arrival = fleet.delay_of(number) + time
         if can_come(map, fleet, incident, number, route) {
           (any offer in result { offer.vehicle == number and offer.time <= time })
             or (result.size == count and every offer in result {
-              offer.time < time or (offer.time == time and offer.vehicle < number)
+              offer.delay + offer.time < arrival
+                or (offer.delay + offer.time == arrival and offer.vehicle < number)
             })
         }
       }
@@ -132,7 +147,7 @@ pub fn Workspace.nearest(
   // A route takes no longer than its offer says, and no route is quicker, so the two are equal.
   prove every offer in offers {
     can_come(map, fleet, incident, offer.vehicle, offer.route)
-      and accounts_for(candidates, wanted, offer.route.time_on(map), offer.vehicle)
+      and accounts_for(candidates, wanted, offer.route.time_on(map) + offer.delay, offer.vehicle)
   }
 
   offers
@@ -169,7 +184,12 @@ fn Workspace.offers_for(
       @tracer.route(map, candidate.junction, goal, @dijkstra)
     }
 
-    offers.push(Offer { vehicle: candidate.vehicle, time: candidate.time, route })
+    offers.push(Offer {
+      vehicle: candidate.vehicle,
+      time: candidate.time,
+      route,
+      delay: candidate.delay,
+    })
   }
 
   offers
@@ -178,6 +198,7 @@ fn Workspace.offers_for(
 spec fn Offer.is_for(self, candidate: Candidate, map: RoadMap, goal: Junction) -> Bool {
   @vehicle == candidate.vehicle
     and @time == candidate.time
+    and @delay == candidate.delay
     and @route.leads(map, candidate.junction, goal)
     and @route.time_on(map) <= @time
 }

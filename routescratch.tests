@@ -44,9 +44,11 @@ fn wrapping_workspace(hash_limit: HashLimit, last_generation: u32) -> Workspace 
 const slowest_loop = Road { from: 0, to: 0, time: 0xffff_ffff }
 
 // Short times make many ties, and the longest make totals that overflow a u32.
+fn random_time_limit(edit rng: Rng) -> Int { [2, 4, 100, 1 << 32][rng.below(4)] }
+
 fn random_trial(edit rng: Rng) -> Trial {
   junction_count = 1 + rng.below(40)
-  time_limit = [2, 4, 100, 1 << 32][rng.below(4)]
+  time_limit = random_time_limit(edit rng)
   var streets = List.filled_by(rng.below(3 * junction_count), _ => Road {
     from: u32(rng.below(junction_count)),
     to: u32(rng.below(junction_count)),
@@ -60,12 +62,15 @@ fn random_trial(edit rng: Rng) -> Trial {
   trial
 }
 
+// Half of them have no delay.
 fn random_vehicle(edit rng: Rng, junction_count: Size) -> Vehicle {
+  delay_limit = if rng.chance(0.5) { 1 } else { random_time_limit(edit rng) }
   Vehicle {
     number: rng.below(12) - 2,
     junction: u32(rng.below(junction_count)),
     equipment: u64(rng.below(4)),
     is_busy: rng.chance(0.2),
+    delay: u32(rng.below(delay_limit)),
   }
 }
 

@@ -27,10 +27,15 @@ pub spec fn is_answer(
     and tree.is_sound(map.network)
     and tree.goal == incident.junction
     and (every candidate in found {
-      fleet.may_offer_at(candidate.vehicle, incident.needs, candidate.junction)
-        and tree.reaches(candidate.junction, candidate.time)
+      is_suitable(candidate, fleet, incident) and tree.reaches(candidate.junction, candidate.time)
     })
     and misses_none(found, map, fleet, incident, wanted)
+}
+
+// Whether the candidate may be offered, and has its vehicle's junction and delay.
+pub spec fn is_suitable(candidate: Candidate, fleet: Fleet, incident: Incident) -> Bool {
+  fleet.may_offer_at(candidate.vehicle, incident.needs, candidate.junction)
+    and candidate.delay == fleet.delay_of(candidate.vehicle)
 }
 
 pub spec fn misses_none(
@@ -45,7 +50,7 @@ pub spec fn misses_none(
   every number: Int {
     every route: Route {
       if can_come(map, fleet, incident, number, route) {
-        accounts_for(found, wanted, route.time_on(map), number)
+        accounts_for(found, wanted, route.time_on(map) + fleet.delay_of(number), number)
       }
     }
   }
@@ -63,14 +68,15 @@ pub spec fn can_come(
     and route.leads(map, start, incident.junction)
 }
 
-// Whether a vehicle that takes this long was found, and no slower, or else wasn't good enough.
-pub spec fn accounts_for(found: [Candidate], wanted: Size, time: Int, number: Int) -> Bool {
-  (any candidate in found { candidate.vehicle == number and candidate.time <= time })
-    or outranks(found, wanted, time, number)
+// Whether a vehicle that arrives then was found, and no later, or else wasn't good enough.
+pub spec fn accounts_for(found: [Candidate], wanted: Size, arrival: Int, number: Int) -> Bool {
+  (any candidate in found {
+    candidate.vehicle == number and candidate.time + candidate.delay <= arrival
+  }) or outranks(found, wanted, arrival, number)
 }
 
-// A search may stop once it has settled everything up to a time within which it has enough
-// vehicles.
+// A search may stop once it has settled everything up to a time by which enough vehicles
+// arrive.
 pub proof fn none_is_missed(
   found: [Candidate],
   tree: RouteTree,
@@ -86,7 +92,7 @@ pub proof fn none_is_missed(
     if fleet.junction_if_suitable(number, incident.needs) is some(start)
         and tree.ways.get(start) is some(way)
         and way.time <= limit {
-      accounts_for(found, wanted, way.time, number)
+      accounts_for(found, wanted, way.time + fleet.delay_of(number), number)
     }
   }
 
@@ -95,7 +101,7 @@ pub proof fn none_is_missed(
   prove every number: Int {
     every route: Route {
       if can_come(map, fleet, incident, number, route) {
-        accounts_for(found, wanted, route.time_on(map), number)
+        accounts_for(found, wanted, route.time_on(map) + fleet.delay_of(number), number)
       }
     }
   } by {
@@ -120,7 +126,7 @@ pub fn add_candidates(
     added = candidates[at]
     added.time == time
       and added.junction == junction
-      and fleet.may_offer_at(added.vehicle, incident.needs, junction)
+      and is_suitable(added, fleet, incident)
       and every earlier in start..at { candidates[earlier].vehicle != added.vehicle }
   }
 
@@ -133,8 +139,13 @@ pub fn add_candidates(
   suitable = fleet.suitable_at(junction, incident.needs)
   for at, vehicle in suitable {
     invariant candidates
-      == old candidates + suitable[..at].map(each => Candidate { vehicle: each, time, junction })
+      == old candidates + suitable[..at].map(each => Candidate {
+        vehicle: each.number,
+        time,
+        junction,
+        delay: each.delay,
+      })
 
-    candidates.push(Candidate { vehicle, time, junction })
+    candidates.push(Candidate { vehicle: vehicle.number, time, junction, delay: vehicle.delay })
   }
 }

@@ -3,19 +3,20 @@
 // A wave is every queued node whose time is within about one road of the least. Its nodes don't
 // wait for each other, so their reads of memory overlap and their arcs are tried eight at a time. A
 // few are expanded too early, and are queued again when a quicker route turns up. The search goes
-// on until nothing in the queue is as quick as the last vehicle wanted, so the times are still
-// exact.
+// on until nothing in the queue is quick enough to matter, so the times are still exact.
 //
 // It gives up if the times or the queue outgrow their fields, or if the map's shape makes it waste
 // too much work or spread too far ahead.
 //
 // The order of the waves decides some ties between routes. So that order, and the point of giving
 // up, must depend only on the map, the fleet and the incident's junction. They mustn't depend on
-// how many vehicles are wanted, or on `step_count`, which varies with the table's collisions.
+// how many vehicles are wanted, or on their delays, or on `step_count`, which varies with the
+// table's collisions.
 
 part proofs/waves
 
 import cpu/simd512
+import ./cutoff { Cutoff }
 import ./fleet { Fleet }
 import ./label_table { Entries, LabelTable }
 import ./labels {
@@ -34,7 +35,7 @@ import ./route_tree { RouteTree, Way }
 import ./routes { Signposts }
 import ./rows { keep_marked, row_size }
 import ./scratch { HashLimit }
-import ./searches { Incident, Spread, add_candidates, is_answer, none_is_missed }
+import ./searches { Incident, Spread, add_candidates, is_answer, is_suitable, none_is_missed }
 import ./wave_queue { WaveQueue }
 
 // Work is counted in expansions of a node, and these are rough rates for a wave's other costs.
@@ -104,7 +105,7 @@ fn WaveSearch.label_of(self, node: Node) -> Label {
   @table.find(node) else panic("the node has been reached")
 }
 
-// Returns the `wanted` nearest vehicles, or none if it gives up.
+// Returns the `wanted` first to arrive, or none if it gives up.
 pub fn WaveSearch.search(
   edit self,
   map: RoadMap,
@@ -126,8 +127,7 @@ pub fn WaveSearch.search(
   @steps[0] = new_label(incident.junction, 0)
   var step_count = 1, wave_size = 1, work = 0, overshoot = Overshoot.new()
   var width = typical_time(map.network, incident.junction)
-  var candidates = List<Candidate>(), latest_useful = Int.max_value()
-  var ranked_count = 0, next_ranking = 0
+  var candidates = List<Candidate>(), cutoff = Cutoff.new(wanted)
 
   // The queue as it was before the latest wave was taken.
   spec var queue = @queue
@@ -137,8 +137,8 @@ pub fn WaveSearch.search(
     invariant has_tried(@tree, @queue, map.network, @steps, step_count)
     invariant are_reached(candidates, @tree, fleet, incident)
     invariant are_met(candidates, @tree, @queue, fleet, incident, wanted)
-    invariant latest_useful == Int.max_value()
-      or outranks(candidates, wanted, latest_useful, Int.max_value())
+    invariant cutoff.latest_useful == Int.max_value()
+      or outranks(candidates, wanted, cutoff.latest_useful, Int.max_value())
 
     if not @queue.make_room(lane_count * wave_size) { return none }
     @improve(map, step_count)
@@ -150,7 +150,7 @@ pub fn WaveSearch.search(
     horizon = min(@earliest + reach, latest_safe)
     (least, taken) = @expand(map.network, fleet, horizon) else break
     (@earliest, wave_size) = (time_in(least), taken)
-    if @earliest > latest_useful { break }
+    if @earliest > cutoff.latest_useful { break }
 
     work += work_per_wave + wave_size + @queue.capacity() / positions_per_work
     work += @occupied.sum(junction => fleet.count_available_at(junction)) / vehicles_per_work
@@ -159,13 +159,11 @@ pub fn WaveSearch.search(
     overshoot.note_wave(@earliest, horizon, @table.size)
     if not overshoot.allows(@table.size) { return none }
 
-    // Ranking a great many vehicles is put off until the search has done as much other work.
     @meet_vehicles(fleet, incident, edit candidates)
     prove are_met(candidates, @tree, @queue, fleet, incident, wanted)
-    if candidates.size > max(ranked_count, wanted - 1) and work >= next_ranking {
+    if cutoff.is_due(candidates, work) {
       @rank(edit candidates, wanted)
-      (ranked_count, next_ranking) = (candidates.size, work + wanted)
-      if ranked_count == wanted { latest_useful = candidates[wanted - 1].time }
+      cutoff.note_ranking(candidates, work)
     }
 
     // Roads are longer in some parts of a map, so the width is a running mean of nearby ones.
@@ -178,18 +176,18 @@ pub fn WaveSearch.search(
 
   // Nothing useful was still waiting, so every node that matters has been expanded.
   prove every label: Label {
-    if queue.has(label) { time_in(label) > latest_useful }
+    if queue.has(label) { time_in(label) > cutoff.latest_useful }
   }
 
   prove every node: Node {
-    if @tree.ways.get(node) is some(way) and way.time <= latest_useful {
+    if @tree.ways.get(node) is some(way) and way.time <= cutoff.latest_useful {
       expanded_at(@tree, queue, node) == way.time
     }
   }
 
   @rank(edit candidates, wanted)
   prove are_met(candidates, @tree, queue, fleet, incident, wanted)
-  proof none_is_missed(candidates, @tree, map, fleet, incident, wanted, latest_useful)
+  proof none_is_missed(candidates, @tree, map, fleet, incident, wanted, cutoff.latest_useful)
   candidates
 }
 
@@ -407,7 +405,9 @@ fn WaveSearch.meet_vehicles(
 fn WaveSearch.rank(self, edit candidates: List<Candidate>, wanted: Size) {
   proved require @has_tree() and every met in candidates { @tree.reaches(met.junction, met.time) }
   proved require every a in candidates {
-    every b in candidates { a.vehicle != b.vehicle or a.junction == b.junction }
+    every b in candidates {
+      a.vehicle != b.vehicle or (a.junction == b.junction and a.delay == b.delay)
+    }
   }
 
   claim candidates.size <= wanted and are_in_order(candidates) and are_distinct(candidates)
@@ -416,13 +416,14 @@ fn WaveSearch.rank(self, edit candidates: List<Candidate>, wanted: Size) {
   }
 
   claim every met in old candidates {
-    @tree.ways.get(met.junction) is some(way) and is_met(candidates, wanted, way.time, met.vehicle)
+    @tree.ways.get(met.junction) is some(way)
+      and is_met(candidates, wanted, way.time + met.delay, met.vehicle)
   }
 
-  claim every time: Int {
+  claim every arrival: Int {
     every number: Int {
-      if outranks(old candidates, wanted, time, number) {
-        outranks(candidates, wanted, time, number)
+      if outranks(old candidates, wanted, arrival, number) {
+        outranks(candidates, wanted, arrival, number)
       }
     }
   }

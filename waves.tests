@@ -1,6 +1,6 @@
 // Compares the search by waves with Dijkstra's, on maps that are too large for the slow model.
 import random { Rng }
-import ./bench/city { City }
+import ./bench/city { City, add_delays }
 import ./bench/region { Region }
 import ./bench/shapes { Shape }
 import ./dijkstra { Dijkstra }
@@ -13,7 +13,8 @@ fn expect_agreement(map: RoadMap, fleet: Fleet, incident: Incident, wanted: Size
   found = moving.search(map, fleet, incident, wanted)
   expect hashing.search(map, fleet, incident, wanted) == found
 
-  expected = plain.search(map, fleet, incident, wanted).sorted_by(one => (one.time, one.vehicle))
+  expected =
+    plain.search(map, fleet, incident, wanted).sorted_by(one => (one.arrival(), one.vehicle))
 
   // Dijkstra's search reaches only what the answer needs. This holds even if the waves gave up.
   expect moving.spread().junctions_reached <= 5000 + 20 * plain.spread().junctions_reached
@@ -24,7 +25,9 @@ fn expect_agreement(map: RoadMap, fleet: Fleet, incident: Incident, wanted: Size
 }
 
 fn random_search(edit rng: Rng, city: City) -> Bool {
-  fleet = city.fleet_of(city.random_vehicles(edit rng, 1 + rng.below(40)))
+  var vehicles = city.random_vehicles(edit rng, 1 + rng.below(40))
+  if rng.chance(0.5) { add_delays(edit rng, edit vehicles, 1 << rng.below(33)) }
+  fleet = city.fleet_of(vehicles)
   incident = Incident { junction: city.random_junction(edit rng), needs: u64(rng.below(2)) }
   expect_agreement(city.map, fleet, incident, 1 + rng.below(6))
 }

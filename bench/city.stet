@@ -37,6 +37,13 @@ pub fn City.random_vehicles(self, edit rng: Rng, count: Size) -> List<Vehicle> {
   })
 }
 
+// A third are on the road, a third are at a station, and a third are on call and take the longest.
+pub fn add_delays(edit rng: Rng, edit vehicles: [Vehicle], limit: Int) {
+  for edit vehicle in vehicles {
+    vehicle.delay = u32([0, rng.below(limit) / 2, limit - 1][rng.below(3)])
+  }
+}
+
 pub fn City.fleet_of(self, vehicles: [Vehicle]) -> Fleet {
   var fleet = Fleet.new(@map)
   for vehicle in vehicles { fleet.put(vehicle) }

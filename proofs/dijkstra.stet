@@ -58,24 +58,27 @@ spec fn Dijkstra.has_grown_from(self, before: RouteTree) -> Bool {
   }
 }
 
-// Whether the candidates are just the suitable vehicles at these nodes, with their times.
+// Whether the candidates are the suitable vehicles at these nodes, with their times, apart from
+// any that have been beaten.
 spec fn are_met(
   candidates: [Candidate],
   tree: RouteTree,
   nodes: SpecSet<Node>,
   fleet: Fleet,
   incident: Incident,
+  wanted: Size,
 ) -> Bool {
   are_distinct(candidates)
     and (every candidate in candidates {
-      fleet.may_offer_at(candidate.vehicle, incident.needs, candidate.junction)
+      is_suitable(candidate, fleet, incident)
         and nodes.has(candidate.junction)
         and tree.ways.get(candidate.junction)?.time == candidate.time
     })
     and every number: Int {
       if fleet.junction_if_suitable(number, incident.needs) is some(junction)
           and nodes.has(junction) {
-        any candidate in candidates { candidate.vehicle == number }
+        tree.ways.get(junction) is some(way)
+          and accounts_for(candidates, wanted, way.time + fleet.delay_of(number), number)
       }
     }
 }

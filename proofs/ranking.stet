@@ -7,16 +7,16 @@ proof fn still_outranks(
   met: [Candidate],
   sorted: [Candidate],
   wanted: Size,
-  time: Int,
+  arrival: Int,
   number: Int,
 ) {
   require are_in_order(sorted),
     are_distinct(sorted),
     every candidate in met { sorted.has(candidate) }
-  require outranks(met, wanted, time, number)
-  claim outranks(sorted, wanted, time, number)
+  require outranks(met, wanted, arrival, number)
+  claim outranks(sorted, wanted, arrival, number)
 
-  if wanted == 0 or (wanted <= sorted.size and sorted[wanted - 1].is_no_worse(time, number)) {
+  if wanted == 0 or (wanted <= sorted.size and sorted[wanted - 1].is_no_worse(arrival, number)) {
     return
   }
 

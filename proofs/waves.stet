@@ -142,8 +142,7 @@ spec fn are_reached(
   incident: Incident,
 ) -> Bool {
   every candidate in candidates {
-    fleet.may_offer_at(candidate.vehicle, incident.needs, candidate.junction)
-      and tree.reaches(candidate.junction, candidate.time)
+    is_suitable(candidate, fleet, incident) and tree.reaches(candidate.junction, candidate.time)
   }
 }
 
@@ -151,8 +150,8 @@ spec fn has_vehicle(candidates: [Candidate], number: Int) -> Bool {
   any candidate in candidates { candidate.vehicle == number }
 }
 
-spec fn is_met(candidates: [Candidate], wanted: Size, time: Int, number: Int) -> Bool {
-  has_vehicle(candidates, number) or outranks(candidates, wanted, time, number)
+spec fn is_met(candidates: [Candidate], wanted: Size, arrival: Int, number: Int) -> Bool {
+  has_vehicle(candidates, number) or outranks(candidates, wanted, arrival, number)
 }
 
 // Whether each suitable vehicle at an expanded node is a candidate, or has been beaten.
@@ -167,7 +166,7 @@ spec fn are_met(
   every number: Int {
     if fleet.junction_if_suitable(number, incident.needs) is some(node)
         and expanded_at(tree, queue, node) is some(time) {
-      is_met(candidates, wanted, time, number)
+      is_met(candidates, wanted, time + fleet.delay_of(number), number)
     }
   }
 }
@@ -185,6 +184,7 @@ spec fn extends(now: [Candidate], before: [Candidate]) -> Bool {
 spec fn is_updated(now: Candidate, before: Candidate, tree: RouteTree) -> Bool {
   now.vehicle == before.vehicle
     and now.junction == before.junction
+    and now.delay == before.delay
     and tree.ways.get(now.junction)?.time == now.time
 }
 

@@ -20,3 +20,48 @@ test "a search along a quick road doesn't cover a city that's far beyond its veh
   expect workspace.nearest(map, fleet, Incident { junction: first })[0].time == 4500
   expect workspace.last_spread().junctions_reached < 5000
 }
+
+const side = 201
+const middle = side * side / 2
+
+// This junction has no roads.
+const island = side * side
+
+// A grid of roads that each take 10. A test that calls this runs once with each search, since the
+// loop's time doesn't fit a label.
+fn grid() -> RoadMap {
+  var rng = random.new(1)
+  var roads = Shape.equal_times.city(edit rng, side).roads.map(road => Road { ..road, time: 10 })
+  if each(false, true) { roads.push(Road { from: 0, to: 0, time: 0xffff_ffff }) }
+  RoadMap.new(island + 1, roads)
+}
+
+// Returns the offers' vehicles, and expects the search to reach no more than the junctions that are
+// within this many roads of the middle.
+fn search_within(roads: Int, map: RoadMap, fleet: Fleet, count: Size) -> List<Int> {
+  var workspace = Workspace.new()
+  offers = workspace.nearest(map, fleet, Incident { junction: middle }, count)
+  expect workspace.last_spread().junctions_reached <= 2 * roads * (roads + 1) + 1
+  offers.map(offer => offer.vehicle)
+}
+
+test "a search stops at the last arrival, when a sooner vehicle replaces one that it met first" {
+  map = grid()
+  var fleet = Fleet.new(map)
+  fleet.put(Vehicle { number: 1, junction: middle, delay: 1_000_000 })
+  fleet.put(Vehicle { number: 2, junction: middle + 5, delay: 30 })
+  fleet.put(Vehicle { number: 3, junction: island })
+  expect search_within(9, map, fleet, 1) == [2]
+}
+
+test "a search stops soon, even if a great many vehicles replace as many others" {
+  map = grid()
+  var fleet = Fleet.new(map)
+  for number in 0..5000 {
+    fleet.put(Vehicle { number, junction: middle + 5 })
+    fleet.put(Vehicle { number: 5000 + number, junction: middle + 4, delay: 1_000_000 })
+  }
+
+  fleet.put(Vehicle { number: -1, junction: island })
+  expect search_within(9, map, fleet, 5000) == List.filled_by(5000, number => number)
+}

@@ -35,12 +35,15 @@ fn World.times_to(self, goal: u32) -> List<Int?> {
   times
 }
 
-// Every vehicle that could be offered, as (time, number), with the best first.
-fn World.ranking(self, incident: Incident) -> List<(Int, Int)> {
+// Every vehicle that could be offered, as (arrival, number, travel time), with the best first.
+fn World.ranking(self, incident: Incident) -> List<(Int, Int, Int)> {
   times = @times_to(incident.junction)
   @vehicles
     .filter(vehicle => not vehicle.is_busy and (incident.needs & ~vehicle.equipment) == 0)
-    .filter_map(vehicle => (try times[vehicle.junction], vehicle.number))
+    .filter_map(vehicle => {
+      time = try times[vehicle.junction]
+      (vehicle.delay + time, vehicle.number, time)
+    })
     .sorted()
 }
 
@@ -57,6 +60,7 @@ fn World.expect_drivable(self, offer: Offer, goal: u32) {
 }
 
 pub fn World.expect_nearest(self, offers: [Offer], incident: Incident, count: Size) {
-  expect offers.map(offer => (offer.time, offer.vehicle)) == @ranking(incident).first_items(count)
+  expect offers.map(offer => (offer.arrival(), offer.vehicle, offer.time))
+    == @ranking(incident).first_items(count)
   for offer in offers { @expect_drivable(offer, incident.junction) }
 }

@@ -1,7 +1,7 @@
 // Of several equally quick routes, the same one has to be chosen every time.
 import random
 import routescratch { Incident, Road, RoadMap, Workspace }
-import ../bench/city { City }
+import ../bench/city { City, add_delays }
 
 test "a route depends on neither the hash limit, nor the count, nor earlier searches" (seed: Int) {
   var rng = random.new(seed)
@@ -14,7 +14,9 @@ test "a route depends on neither the hash limit, nor the count, nor earlier sear
   })
 
   city = City { map: RoadMap.new(400, roads), roads }
-  fleet = city.fleet_of(city.random_vehicles(edit rng, 30))
+  var vehicles = city.random_vehicles(edit rng, 30)
+  if rng.chance(0.5) { add_delays(edit rng, edit vehicles, 20 * unit) }
+  fleet = city.fleet_of(vehicles)
   incident = Incident { junction: city.random_junction(edit rng) }
   var direct = Workspace.new(0), crowded = Workspace.new(256)
   expected = direct.nearest(city.map, fleet, incident, 30)

@@ -1,0 +1,38 @@
+// Tells a search how far it has to go, from the vehicles that it has met.
+//
+// A vehicle that's farther away may set off sooner, so meeting enough of them doesn't end a search.
+// But none can arrive before its travel time, so the last one's arrival is as far as it has to go.
+
+import ./ranking { Candidate, are_distinct, are_in_order, outranks }
+
+pub type Cutoff {
+  pub readonly wanted: Size,
+  // No junction with a longer travel time than this can change the answer.
+  pub readonly latest_useful: Int = Int.max_value(),
+  ranked_count: Size = 0,
+  next_ranking: Int = 0,
+}
+
+pub fn Cutoff.new(wanted: Size) -> Cutoff { Cutoff { wanted } }
+
+// Whether it's time to rank the candidates. `work` counts expansions of a node, or their like.
+pub inline fn Cutoff.is_due(self, candidates: [Candidate], work: Int) -> Bool {
+  candidates.size > @ranked_count and candidates.size >= @wanted and work >= @next_ranking
+}
+
+// Call this with what `keep_best` left.
+pub fn Cutoff.note_ranking(edit self, best: [Candidate], work: Int) {
+  proved require are_in_order(best) and are_distinct(best)
+  claim @wanted == old @wanted
+  claim @latest_useful == old @latest_useful
+    or outranks(best, @wanted, @latest_useful, Int.max_value())
+
+  if best.size == @wanted {
+    @latest_useful = min(@latest_useful, best[@wanted - 1].arrival())
+  }
+
+  // Ranking a great many vehicles again is put off until the search has done as much other work, or
+  // has doubled.
+  @ranked_count = best.size
+  @next_ranking = work + min(@wanted, work)
+}

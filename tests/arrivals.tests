@@ -1,0 +1,77 @@
+// Cases with delays and deadlines, worked out by hand.
+import routescratch { Fleet, Incident, Offer, Road, RoadMap, Vehicle, Workspace }
+
+// No route takes this road, but its time doesn't fit a label, so its map gets Dijkstra's search.
+const slowest_loop = Road { from: 0, to: 0, time: 0xffff_ffff }
+
+data Scene { map: RoadMap, fleet: Fleet }
+
+// A test that calls this runs once with each search.
+fn town() -> Scene {
+  var roads: List<Road> = [
+    Road { from: 0, to: 1, time: 60 },
+    Road { from: 1, to: 2, time: 30, is_one_way: true },
+    Road { from: 0, to: 2, time: 100 },
+    Road { from: 2, to: 3, time: 40 },
+  ]
+
+  if each(false, true) { roads.push(slowest_loop) }
+  map = RoadMap.new(4, roads)
+  var fleet = Fleet.new(map)
+  fleet.put(Vehicle { number: 7, junction: 0 })
+  fleet.put(Vehicle { number: 8, junction: 1, delay: 90 })
+  fleet.put(Vehicle { number: 9, junction: 3, delay: 60 })
+  Scene { map, fleet }
+}
+
+// The incident is at junction 2.
+fn Scene.offers(self, count: Size) -> List<Offer> {
+  var workspace = Workspace.new(64)
+  workspace.nearest(@map, @fleet, Incident { junction: 2 }, count)
+}
+
+// Gives each offer's vehicle, travel time and arrival.
+fn summary(offers: [Offer]) -> List<(Int, Int, Int)> {
+  offers.map(offer => (offer.vehicle, offer.time, offer.arrival()))
+}
+
+test "the farthest vehicle is offered first if it arrives first" {
+  scene = town()
+  expect summary(scene.offers(3)) == [(7, 90, 90), (9, 40, 100), (8, 30, 120)]
+  expect scene.offers(3)[0].route.junctions == [0, 1, 2]
+  expect summary(scene.offers(1)) == [(7, 90, 90)]
+}
+
+test "a tie in arrival goes to the lower number, whatever the travel times" {
+  var scene = town()
+  scene.fleet.set_delay(8, 60)
+  expect summary(scene.offers(2)) == [(7, 90, 90), (8, 30, 90)]
+  expect summary(scene.offers(1)) == [(7, 90, 90)]
+  scene.fleet.set_delay(8, 59)
+  expect summary(scene.offers(1)) == [(8, 30, 89)]
+  expect scene.fleet.set_delay(99, 0) fails :no_such_vehicle(99)
+}
+
+test "a vehicle is offered with its delay after it has moved and been busy" {
+  var scene = town()
+  scene.fleet.put(Vehicle { number: 1, junction: 2, delay: 50 })
+  scene.fleet.put(Vehicle { number: 2, junction: 2, is_busy: true })
+  scene.fleet.put(Vehicle { number: 3, junction: 2 })
+
+  scene.fleet.move_to(1, 3)
+  scene.fleet.set_busy(1, true)
+  scene.fleet.set_busy(1, false)
+  expect scene.fleet.get(1)?.delay == 50
+  expect summary(scene.offers(3)) == [(3, 0, 0), (1, 40, 90), (7, 90, 90)]
+}
+
+test "the longest delay can be added to a route of the longest roads" {
+  longest = u32.max_value()
+  map = RoadMap.new(3, [
+    Road { from: 0, to: 1, time: longest },
+    Road { from: 1, to: 2, time: longest },
+  ])
+  var scene = Scene { fleet: Fleet.new(map), map }
+  scene.fleet.put(Vehicle { number: 1, junction: 0, delay: longest })
+  expect summary(scene.offers(1)) == [(1, 8_589_934_590, 12_884_901_885)]
+}
