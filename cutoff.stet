@@ -2,8 +2,16 @@
 //
 // A vehicle that's farther away may set off sooner, so meeting enough of them doesn't end a search.
 // But none can arrive before its travel time, so the last one's arrival is as far as it has to go.
+// Nor does it have to go past the farthest suitable vehicle.
 
+import ./fleet { Fleet }
 import ./ranking { Candidate, are_distinct, are_in_order, outranks }
+import ./roll_call { RollCall }
+import ./route_tree { RouteTree }
+import ./searches { Incident, is_suitable, reaches_all }
+
+// This many vehicles of a roll call can be read in the time that it takes to expand a node.
+const roll_per_work = 16
 
 pub type Cutoff {
   pub readonly wanted: Size,
@@ -11,6 +19,7 @@ pub type Cutoff {
   pub readonly latest_useful: Int = Int.max_value(),
   ranked_count: Size = 0,
   next_ranking: Int = 0,
+  pub readonly roll: RollCall = RollCall.new(),
 }
 
 pub fn Cutoff.new(wanted: Size) -> Cutoff { Cutoff { wanted } }
@@ -18,6 +27,30 @@ pub fn Cutoff.new(wanted: Size) -> Cutoff { Cutoff { wanted } }
 // Whether it's time to rank the candidates. `work` counts expansions of a node, or their like.
 pub inline fn Cutoff.is_due(self, candidates: [Candidate], work: Int) -> Bool {
   candidates.size > @ranked_count and candidates.size >= @wanted and work >= @next_ranking
+}
+
+// Call this just before `keep_best`, which forgets the vehicles that are beaten.
+pub fn Cutoff.call_roll(
+  edit self,
+  candidates: [Candidate],
+  fleet: Fleet,
+  incident: Incident,
+  tree: ProofOnly<RouteTree>,
+) {
+  proved require @roll.is_sound(tree, fleet, incident)
+  proved require every met in candidates {
+    is_suitable(met, fleet, incident) and tree.reaches(met.junction, met.time)
+  }
+
+  claim @wanted == old @wanted and @roll.is_sound(tree, fleet, incident)
+  claim @latest_useful == old @latest_useful or reaches_all(tree, fleet, incident, @latest_useful)
+
+  // If none has a delay, any that's beaten is as far away as the last arrival, so it can't end the
+  // search sooner.
+  if candidates.all(candidate => candidate.delay == 0) { return }
+  if @roll.note(candidates, fleet, incident, tree) is some(longest) {
+    @latest_useful = min(@latest_useful, longest)
+  }
 }
 
 // Call this with what `keep_best` left.
@@ -34,5 +67,5 @@ pub fn Cutoff.note_ranking(edit self, best: [Candidate], work: Int) {
   // Ranking a great many vehicles again is put off until the search has done as much other work, or
   // has doubled.
   @ranked_count = best.size
-  @next_ranking = work + min(@wanted, work)
+  @next_ranking = work + min(@wanted + @roll.size() / roll_per_work, work)
 }

@@ -6,13 +6,14 @@ import ./cutoff { Cutoff }
 import ./fleet { Fleet }
 import ./frontier { Entry, Frontier }
 import ./network { Lane, Network, Node, Port, lane_count, node_of, port_of }
-import ./ranking { Candidate, are_distinct, keep_best, outranks }
+import ./ranking { Candidate, are_distinct, keep_best }
 import ./roads { RoadMap, open_port_is_drivable }
 import ./route_tree { RouteTree, Way }
 import ./routes { Signposts }
 import ./scratch { HashLimit, ScratchTable, unreached }
 import ./searches {
-  Incident, Spread, accounts_for, add_candidates, is_answer, is_suitable, none_is_missed,
+  Incident, Spread, accounts_for, add_candidates, is_answer, is_far_enough, is_suitable,
+  none_is_missed,
 }
 
 pub type Dijkstra {
@@ -54,8 +55,8 @@ pub fn Dijkstra.search(
     // Each settled node has been expanded, and its vehicles have been met.
     invariant @is_sound(map.network, now) and @has_expanded_all(map.network, none)
     invariant are_met(candidates, @tree, @settled, fleet, incident, wanted)
-    invariant cutoff.latest_useful == unreached
-      or outranks(candidates, wanted, cutoff.latest_useful, Int.max_value())
+    invariant cutoff.wanted == wanted and cutoff.roll.is_sound(@tree, fleet, incident)
+    invariant is_far_enough(candidates, @tree, fleet, incident, wanted, cutoff.latest_useful)
 
     entry = @next_queued(proof_only(map.network), proof_only(now), cutoff.latest_useful) else break
     spec now = entry.time
@@ -75,6 +76,7 @@ pub fn Dijkstra.search(
     }
 
     if cutoff.is_due(candidates, work) {
+      cutoff.call_roll(candidates, fleet, incident, @tree)
       keep_best(edit candidates, wanted)
       cutoff.note_ranking(candidates, work)
     }

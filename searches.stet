@@ -75,8 +75,30 @@ pub spec fn accounts_for(found: [Candidate], wanted: Size, arrival: Int, number:
   }) or outranks(found, wanted, arrival, number)
 }
 
-// A search may stop once it has settled everything up to a time by which enough vehicles
-// arrive.
+// Whether every suitable vehicle is known to be within this travel time.
+pub spec fn reaches_all(tree: RouteTree, fleet: Fleet, incident: Incident, time: Int) -> Bool {
+  every number: Int {
+    if fleet.junction_if_suitable(number, incident.needs) is some(start) {
+      tree.reaches(start, time)
+    }
+  }
+}
+
+// Whether no junction past this travel time can change the answer.
+pub spec fn is_far_enough(
+  found: [Candidate],
+  tree: RouteTree,
+  fleet: Fleet,
+  incident: Incident,
+  wanted: Size,
+  limit: Int,
+) -> Bool {
+  limit == Int.max_value()
+    or outranks(found, wanted, limit, Int.max_value())
+    or reaches_all(tree, fleet, incident, limit)
+}
+
+// A search may stop once it has settled everything up to a limit that's far enough.
 pub proof fn none_is_missed(
   found: [Candidate],
   tree: RouteTree,
@@ -87,7 +109,7 @@ pub proof fn none_is_missed(
   limit: Int,
 ) {
   require tree.goal == incident.junction, tree.is_settled(map.network, limit)
-  require limit == Int.max_value() or outranks(found, wanted, limit, Int.max_value())
+  require is_far_enough(found, tree, fleet, incident, wanted, limit)
   require every number: Int {
     if fleet.junction_if_suitable(number, incident.needs) is some(start)
         and tree.ways.get(start) is some(way)

@@ -35,7 +35,9 @@ import ./route_tree { RouteTree, Way }
 import ./routes { Signposts }
 import ./rows { keep_marked, row_size }
 import ./scratch { HashLimit }
-import ./searches { Incident, Spread, add_candidates, is_answer, is_suitable, none_is_missed }
+import ./searches {
+  Incident, Spread, add_candidates, is_answer, is_far_enough, is_suitable, none_is_missed,
+}
 import ./wave_queue { WaveQueue }
 
 // Work is counted in expansions of a node, and these are rough rates for a wave's other costs.
@@ -137,8 +139,8 @@ pub fn WaveSearch.search(
     invariant has_tried(@tree, @queue, map.network, @steps, step_count)
     invariant are_reached(candidates, @tree, fleet, incident)
     invariant are_met(candidates, @tree, @queue, fleet, incident, wanted)
-    invariant cutoff.latest_useful == Int.max_value()
-      or outranks(candidates, wanted, cutoff.latest_useful, Int.max_value())
+    invariant cutoff.wanted == wanted and cutoff.roll.is_sound(@tree, fleet, incident)
+    invariant is_far_enough(candidates, @tree, fleet, incident, wanted, cutoff.latest_useful)
 
     if not @queue.make_room(lane_count * wave_size) { return none }
     @improve(map, step_count)
@@ -162,6 +164,7 @@ pub fn WaveSearch.search(
     @meet_vehicles(fleet, incident, edit candidates)
     prove are_met(candidates, @tree, @queue, fleet, incident, wanted)
     if cutoff.is_due(candidates, work) {
+      cutoff.call_roll(candidates, fleet, incident, @tree)
       @rank(edit candidates, wanted)
       cutoff.note_ranking(candidates, work)
     }

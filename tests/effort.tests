@@ -65,3 +65,29 @@ test "a search stops soon, even if a great many vehicles replace as many others"
   fleet.put(Vehicle { number: -1, junction: island })
   expect search_within(9, map, fleet, 5000) == List.filled_by(5000, number => number)
 }
+
+test "a search doesn't wait out the delays once it has met every suitable vehicle" {
+  map = grid()
+  var fleet = Fleet.new(map)
+  for number in 1..=8 {
+    delay = if number == 8 { each(u32(0), 1_000_000) } else { 1_000_000 }
+    fleet.put(Vehicle { number, junction: u32(middle + 9 - number), delay })
+  }
+
+  fleet.put(Vehicle { number: 9, junction: island, is_busy: true })
+  count = each(2, 7, 8, 9)
+  expect search_within(9, map, fleet, count) == [8, 7, 6, 5, 4, 3, 2, 1].first_items(count)
+}
+
+test "a search stops at a delayed vehicle's shortest travel time, and not the first that it finds" {
+  // The slow roads make the first wave wide enough to meet the vehicle by one of them.
+  slow = Road { from: 0, to: 4, time: 900 }
+  roads =
+    [slow, slow] + List.filled_by(1000, at => Road { from: u32(at), to: u32(at + 1), time: 1 })
+  map = RoadMap.new(1001, roads)
+  var fleet = Fleet.new(map), workspace = Workspace.new()
+  fleet.put(Vehicle { number: 1, junction: 4, delay: 2_000_000 })
+  fleet.put(Vehicle { number: 2, junction: 1, delay: 1_000_000 })
+  expect workspace.nearest(map, fleet, Incident { junction: 0 })[0].vehicle == 2
+  expect workspace.last_spread().junctions_reached < 20
+}
