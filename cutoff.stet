@@ -2,7 +2,7 @@
 //
 // A vehicle that's farther away may set off sooner, so meeting enough of them doesn't end a search.
 // But none can arrive before its travel time, so the last one's arrival is as far as it has to go.
-// Nor does it have to go past the farthest suitable vehicle.
+// Nor does it have to go past the deadline, or past the farthest suitable vehicle.
 
 import ./fleet { Fleet }
 import ./ranking { Candidate, are_distinct, are_in_order, outranks }
@@ -16,13 +16,15 @@ const roll_per_work = 16
 pub type Cutoff {
   pub readonly wanted: Size,
   // No junction with a longer travel time than this can change the answer.
-  pub readonly latest_useful: Int = Int.max_value(),
+  pub readonly latest_useful: Int,
   ranked_count: Size = 0,
   next_ranking: Int = 0,
   pub readonly roll: RollCall = RollCall.new(),
 }
 
-pub fn Cutoff.new(wanted: Size) -> Cutoff { Cutoff { wanted } }
+pub fn Cutoff.new(incident: Incident, wanted: Size) -> Cutoff {
+  Cutoff { wanted, latest_useful: incident.deadline?.time else Int.max_value() }
+}
 
 // Whether it's time to rank the candidates. `work` counts expansions of a node, or their like.
 pub inline fn Cutoff.is_due(self, candidates: [Candidate], work: Int) -> Bool {

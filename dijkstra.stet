@@ -49,7 +49,7 @@ pub fn Dijkstra.search(
   claim is_answer(result, @tree, map, fleet, incident, wanted) and @has_tree()
 
   @start(map, incident.junction)
-  var candidates = List<Candidate>(), cutoff = Cutoff.new(wanted), work = 0
+  var candidates = List<Candidate>(), cutoff = Cutoff.new(incident, wanted), work = 0
   spec var now = 0
   loop {
     // Each settled node has been expanded, and its vehicles have been met.

@@ -11,7 +11,7 @@ import ./ranking { Candidate }
 import ./roads
 import ./routes { RouteTracer, is_traceable }
 import ./scratch
-import ./searches { accounts_for, can_come }
+import ./searches { accounts_for, can_come, drop_late }
 import ./waves { WaveSearch }
 
 pub type Junction = roads.Junction
@@ -28,6 +28,8 @@ pub type HashLimit = scratch.HashLimit
 pub type Storage = scratch.Storage
 
 pub type Incident = searches.Incident
+pub type Deadline = searches.Deadline
+pub type DeadlineError = searches.DeadlineError
 pub type Spread = searches.Spread
 pub type Route = routes.Route
 
@@ -72,7 +74,7 @@ pub fn Workspace.new(hash_limit: HashLimit = default_hash_limit) -> Workspace {
 }
 
 // Of the vehicles that can answer the incident, returns the `count` that arrive first, in order of
-// arrival and then of number. It returns fewer if no more can get there.
+// arrival and then of number. It returns fewer if no more can get there by the deadline.
 pub fn Workspace.nearest(
   edit self,
   map: RoadMap,
@@ -90,6 +92,10 @@ pub fn Workspace.nearest(
     }
   }
 
+  claim if succeeds and incident.deadline is some(deadline) {
+    every offer in result { offer.delay + offer.time <= deadline.time }
+  }
+
   claim if succeeds {
     result.is_sorted_by(offer => (offer.delay + offer.time, offer.vehicle))
   }
@@ -104,14 +110,15 @@ pub fn Workspace.nearest(
     }
   }
 
-  // Take any suitable vehicle, and any route that it could drive. Either it's offered with a time
-  // that's no longer, or there are `count` offers and each is sooner or ties with a lower number.
+  // Take any suitable vehicle, and any route that it could drive by the deadline. Either it's
+  // offered with a time that's no longer, or there are `count` offers and each arrives sooner or
+  // ties with a lower number.
   claim if succeeds {
     every number: Int {
       every route: Route {
         time = route.time_on(map)
         arrival = fleet.delay_of(number) + time
-        if can_come(map, fleet, incident, number, route) {
+        if can_come(map, fleet, incident, number, route) and incident.is_in_time(arrival) {
           (any offer in result { offer.vehicle == number and offer.time <= time })
             or (result.size == count and every offer in result {
               offer.delay + offer.time < arrival
@@ -133,7 +140,8 @@ pub fn Workspace.nearest(
 
   by_waves = @waves.search(map, fleet, incident, wanted)
   has_given_up = by_waves is none
-  candidates = by_waves else @dijkstra.search(map, fleet, incident, wanted)
+  var candidates = by_waves else @dijkstra.search(map, fleet, incident, wanted)
+  drop_late(edit candidates, incident)
   @spread = if has_given_up { @dijkstra.spread() } else { @waves.spread() }
 
   offers = @offers_for(candidates, map, incident.junction, has_given_up)

@@ -33,6 +33,17 @@ fn Trial.check_search(self, edit workspace: Workspace, incident: Incident, count
   expect unused.nearest(@map, @fleet, incident, count) == offers
 }
 
+// Tries deadlines on each side of every arrival.
+fn Trial.check_deadlines(self, edit workspace: Workspace, incident: Incident, count: Size) {
+  offers = workspace.nearest(@map, @fleet, incident, count)
+  for time in offers.flat_map(offer => [max(offer.arrival() - 1, 0), offer.arrival()]) {
+    urgent = Incident { ..incident, deadline: Deadline.new(time) }
+    in_time = workspace.nearest(@map, @fleet, urgent, count)
+    @world.expect_nearest(in_time, urgent, count)
+    expect in_time == offers.filter(offer => offer.arrival() <= time)
+  }
+}
+
 fn wrapping_workspace(hash_limit: HashLimit, last_generation: u32) -> Workspace {
   Workspace {
     waves: WaveSearch.new(hash_limit, last_generation),
@@ -85,6 +96,7 @@ test "one workspace agrees with the model as maps, closures and vehicles change"
       if trial.map.road_count() > 0 { trial.toggle_closure(rng.below(trial.map.road_count())) }
       incident = Incident { junction: u32(rng.below(junction_count)), needs: u64(rng.below(4)) }
       trial.check_search(edit workspace, incident, rng.below(7))
+      trial.check_deadlines(edit workspace, incident, rng.below(7))
     }
   }
 }

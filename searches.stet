@@ -7,12 +7,38 @@ import ./route_tree { RouteTree, no_route_is_quicker }
 import ./routes { Route }
 import ./scratch { Storage }
 
-pub data Incident { junction: Junction, needs: Equipment = 0 }
+// The latest arrival that's of use, in the roads' unit.
+pub data Deadline { time: Int } where time >= 0
+
+pub type DeadlineError = negative(Int)
+
+DeadlineError is Shown {
+  fn text(self) -> Text {
+    match self {
+      :negative(time) => "the deadline {time} is negative"
+    }
+  }
+}
+
+pub fn Deadline.new(time: Int) -> Deadline fails DeadlineError {
+  claim fails == (time < 0)
+  claim if succeeds { result.time == time }
+
+  if time < 0 { fail :negative(time) }
+  Deadline { time }
+}
+
+pub data Incident { junction: Junction, needs: Equipment = 0, deadline: Deadline? = none }
+
+pub spec fn Incident.is_in_time(self, arrival: Int) -> Bool {
+  if @deadline is some(deadline) { arrival <= deadline.time } else { true }
+}
 
 // How far a search spread, and which storage it ended in.
 pub data Spread { junctions_reached: Size, storage: Storage }
 
 // What each search is proved to give: the best `wanted` vehicles, and a tree that has their routes.
+// Those past the deadline are still to be dropped, and needn't be the best.
 pub spec fn is_answer(
   found: [Candidate],
   tree: RouteTree,
@@ -49,8 +75,9 @@ pub spec fn misses_none(
 
   every number: Int {
     every route: Route {
-      if can_come(map, fleet, incident, number, route) {
-        accounts_for(found, wanted, route.time_on(map) + fleet.delay_of(number), number)
+      arrival = route.time_on(map) + fleet.delay_of(number)
+      if can_come(map, fleet, incident, number, route) and incident.is_in_time(arrival) {
+        accounts_for(found, wanted, arrival, number)
       }
     }
   }
@@ -94,6 +121,7 @@ pub spec fn is_far_enough(
   limit: Int,
 ) -> Bool {
   limit == Int.max_value()
+    or not incident.is_in_time(limit + 1)
     or outranks(found, wanted, limit, Int.max_value())
     or reaches_all(tree, fleet, incident, limit)
 }
@@ -122,14 +150,29 @@ pub proof fn none_is_missed(
 
   prove every number: Int {
     every route: Route {
-      if can_come(map, fleet, incident, number, route) {
-        accounts_for(found, wanted, route.time_on(map) + fleet.delay_of(number), number)
+      arrival = route.time_on(map) + fleet.delay_of(number)
+      if can_come(map, fleet, incident, number, route) and incident.is_in_time(arrival) {
+        accounts_for(found, wanted, arrival, number)
       }
     }
   } by {
     if limit == Int.max_value() or route.time_on(map) <= limit {
       no_route_is_quicker(map, tree, route, route.junctions[0])
     }
+  }
+}
+
+// Cuts the list short at the deadline.
+pub fn drop_late(edit found: List<Candidate>, incident: Incident) {
+  proved require are_in_order(found)
+  claim found.size <= old found.size and found == (old found)[..found.size]
+  claim every at, candidate in old found {
+    (at < found.size) == incident.is_in_time(candidate.time + candidate.delay)
+  }
+
+  deadline = incident.deadline else return
+  if found.find_where(candidate => candidate.arrival() > deadline.time) is some(first_late) {
+    found.truncate(first_late)
   }
 }
 

@@ -10,8 +10,8 @@
 //
 // The order of the waves decides some ties between routes. So that order, and the point of giving
 // up, must depend only on the map, the fleet and the incident's junction. They mustn't depend on
-// how many vehicles are wanted, or on their delays, or on `step_count`, which varies with the
-// table's collisions.
+// how many vehicles are wanted, on their delays, on the deadline, or on `step_count`, which varies
+// with the table's collisions.
 
 part proofs/waves
 
@@ -129,7 +129,7 @@ pub fn WaveSearch.search(
   @steps[0] = new_label(incident.junction, 0)
   var step_count = 1, wave_size = 1, work = 0, overshoot = Overshoot.new()
   var width = typical_time(map.network, incident.junction)
-  var candidates = List<Candidate>(), cutoff = Cutoff.new(wanted)
+  var candidates = List<Candidate>(), cutoff = Cutoff.new(incident, wanted)
 
   // The queue as it was before the latest wave was taken.
   spec var queue = @queue

@@ -6,6 +6,7 @@ import ./bench/shapes { Shape }
 import ./dijkstra { Dijkstra }
 import ./fleet { Vehicle }
 import ./roads { Road }
+import ./searches { Deadline, drop_late }
 
 // Returns whether the search by waves finished. It has to do the same with any hash limit.
 fn expect_agreement(map: RoadMap, fleet: Fleet, incident: Incident, wanted: Size) -> Bool {
@@ -13,13 +14,15 @@ fn expect_agreement(map: RoadMap, fleet: Fleet, incident: Incident, wanted: Size
   found = moving.search(map, fleet, incident, wanted)
   expect hashing.search(map, fleet, incident, wanted) == found
 
-  expected =
+  var expected =
     plain.search(map, fleet, incident, wanted).sorted_by(one => (one.arrival(), one.vehicle))
 
   // Dijkstra's search reaches only what the answer needs. This holds even if the waves gave up.
   expect moving.spread().junctions_reached <= 5000 + 20 * plain.spread().junctions_reached
 
-  candidates = found else return false
+  var candidates = found else return false
+  drop_late(edit candidates, incident)
+  drop_late(edit expected, incident)
   expect candidates == expected.first_items(wanted)
   true
 }
@@ -28,7 +31,8 @@ fn random_search(edit rng: Rng, city: City) -> Bool {
   var vehicles = city.random_vehicles(edit rng, 1 + rng.below(40))
   if rng.chance(0.5) { add_delays(edit rng, edit vehicles, 1 << rng.below(33)) }
   fleet = city.fleet_of(vehicles)
-  incident = Incident { junction: city.random_junction(edit rng), needs: u64(rng.below(2)) }
+  var incident = Incident { junction: city.random_junction(edit rng), needs: u64(rng.below(2)) }
+  if rng.chance(0.3) { incident.deadline = Deadline.new(1 << rng.below(34)) }
   expect_agreement(city.map, fleet, incident, 1 + rng.below(6))
 }
 
@@ -81,6 +85,10 @@ test "it doesn't spread through a city of any shape that's beyond its vehicle" (
   city = City { map: RoadMap.new(first + 2 * length + 1, roads), roads }
   fleet = city.fleet_of([Vehicle { number: 1, junction: u32(first + length) }])
   _ = expect_agreement(city.map, fleet, Incident { junction: u32(first) }, 1)
+
+  // Nor does it if it's a deadline that ends the search.
+  urgent = Incident { junction: u32(first), deadline: Deadline.new(length * quick / 2) }
+  _ = expect_agreement(city.map, fleet, urgent, 1)
 }
 
 test "a vehicle that's met too early is offered once, with its quicker time" {

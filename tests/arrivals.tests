@@ -1,5 +1,7 @@
 // Cases with delays and deadlines, worked out by hand.
-import routescratch { Fleet, Incident, Offer, Road, RoadMap, Vehicle, Workspace }
+import routescratch {
+  Deadline, DeadlineError, Fleet, Incident, Offer, Road, RoadMap, Vehicle, Workspace,
+}
 
 // No route takes this road, but its time doesn't fit a label, so its map gets Dijkstra's search.
 const slowest_loop = Road { from: 0, to: 0, time: 0xffff_ffff }
@@ -25,9 +27,9 @@ fn town() -> Scene {
 }
 
 // The incident is at junction 2.
-fn Scene.offers(self, count: Size) -> List<Offer> {
+fn Scene.offers(self, count: Size, deadline: Deadline? = none) -> List<Offer> {
   var workspace = Workspace.new(64)
-  workspace.nearest(@map, @fleet, Incident { junction: 2 }, count)
+  workspace.nearest(@map, @fleet, Incident { junction: 2, deadline }, count)
 }
 
 // Gives each offer's vehicle, travel time and arrival.
@@ -52,11 +54,34 @@ test "a tie in arrival goes to the lower number, whatever the travel times" {
   expect scene.fleet.set_delay(99, 0) fails :no_such_vehicle(99)
 }
 
-test "a vehicle is offered with its delay after it has moved and been busy" {
+test "a vehicle that arrives exactly at the deadline is offered, and a later one isn't" {
+  scene = town()
+  expect summary(scene.offers(10, Deadline.new(100))) == [(7, 90, 90), (9, 40, 100)]
+  expect summary(scene.offers(10, Deadline.new(99))) == [(7, 90, 90)]
+  expect scene.offers(10, Deadline.new(89)).is_empty()
+  expect scene.offers(10, Deadline.new(Int.max_value())) == scene.offers(10)
+}
+
+test "a negative deadline is refused" {
+  expect Deadline.new(-1) fails :negative(-1)
+  expect "{DeadlineError.negative(-1)}" == "the deadline -1 is negative"
+}
+
+test "a closure can make a vehicle miss the deadline" {
+  var scene = town()
+  scene.map.close(1)
+  offers = scene.offers(3, Deadline.new(250))
+  expect summary(offers) == [(7, 100, 100), (9, 40, 100), (8, 160, 250)]
+  expect offers[2].route.junctions == [1, 0, 2]
+  expect scene.offers(3, Deadline.new(249)) == offers[..2]
+}
+
+test "a delay counts at the incident's own junction, and after a vehicle has moved and been busy" {
   var scene = town()
   scene.fleet.put(Vehicle { number: 1, junction: 2, delay: 50 })
   scene.fleet.put(Vehicle { number: 2, junction: 2, is_busy: true })
   scene.fleet.put(Vehicle { number: 3, junction: 2 })
+  expect summary(scene.offers(10, Deadline.new(0))) == [(3, 0, 0)]
 
   scene.fleet.move_to(1, 3)
   scene.fleet.set_busy(1, true)
@@ -74,4 +99,6 @@ test "the longest delay can be added to a route of the longest roads" {
   var scene = Scene { fleet: Fleet.new(map), map }
   scene.fleet.put(Vehicle { number: 1, junction: 0, delay: longest })
   expect summary(scene.offers(1)) == [(1, 8_589_934_590, 12_884_901_885)]
+  expect scene.offers(1, Deadline.new(12_884_901_885)) == scene.offers(1)
+  expect scene.offers(1, Deadline.new(12_884_901_884)).is_empty()
 }

@@ -1,6 +1,6 @@
 // A search should do little more than its answer needs.
 import random
-import routescratch { Fleet, Incident, Road, RoadMap, Vehicle, Workspace }
+import routescratch { Deadline, Fleet, Incident, Road, RoadMap, Vehicle, Workspace }
 import ../bench/shapes { Shape }
 
 test "a search along a quick road doesn't cover a city that's far beyond its vehicle" {
@@ -38,9 +38,15 @@ fn grid() -> RoadMap {
 
 // Returns the offers' vehicles, and expects the search to reach no more than the junctions that are
 // within this many roads of the middle.
-fn search_within(roads: Int, map: RoadMap, fleet: Fleet, count: Size) -> List<Int> {
+fn search_within(
+  roads: Int,
+  map: RoadMap,
+  fleet: Fleet,
+  count: Size,
+  deadline: Deadline? = none,
+) -> List<Int> {
   var workspace = Workspace.new()
-  offers = workspace.nearest(map, fleet, Incident { junction: middle }, count)
+  offers = workspace.nearest(map, fleet, Incident { junction: middle, deadline }, count)
   expect workspace.last_spread().junctions_reached <= 2 * roads * (roads + 1) + 1
   offers.map(offer => offer.vehicle)
 }
@@ -90,4 +96,12 @@ test "a search stops at a delayed vehicle's shortest travel time, and not the fi
   fleet.put(Vehicle { number: 2, junction: 1, delay: 1_000_000 })
   expect workspace.nearest(map, fleet, Incident { junction: 0 })[0].vehicle == 2
   expect workspace.last_spread().junctions_reached < 20
+}
+
+test "a near deadline keeps a search short, even when a suitable vehicle is cut off" {
+  map = grid()
+  var fleet = Fleet.new(map)
+  fleet.put(Vehicle { number: 1, junction: island })
+  fleet.put(Vehicle { number: 2, junction: middle + 1, delay: 1_000_000 })
+  expect search_within(21, map, fleet, each(1, 2), Deadline.new(200)).is_empty()
 }

@@ -44,6 +44,7 @@ fn World.ranking(self, incident: Incident) -> List<(Int, Int, Int)> {
       time = try times[vehicle.junction]
       (vehicle.delay + time, vehicle.number, time)
     })
+    .filter(((arrival, _, _)) => arrival <= (incident.deadline?.time else arrival))
     .sorted()
 }
 

@@ -1,9 +1,9 @@
 // Of several equally quick routes, the same one has to be chosen every time.
 import random
-import routescratch { Incident, Road, RoadMap, Workspace }
+import routescratch { Deadline, Incident, Road, RoadMap, Workspace }
 import ../bench/city { City, add_delays }
 
-test "a route depends on neither the hash limit, nor the count, nor earlier searches" (seed: Int) {
+test "a route depends on no hash limit, count, deadline or earlier search" (seed: Int) {
   var rng = random.new(seed)
 
   // With the larger unit, times outgrow a label partway through the longer searches.
@@ -22,5 +22,10 @@ test "a route depends on neither the hash limit, nor the count, nor earlier sear
   expected = direct.nearest(city.map, fleet, incident, 30)
   for count in [30, 1, 4, 12, 30] {
     expect crowded.nearest(city.map, fleet, incident, count) == expected.first_items(count)
+
+    time = rng.below(50 * unit)
+    urgent = Incident { ..incident, deadline: Deadline.new(time) }
+    expect crowded.nearest(city.map, fleet, urgent, count)
+      == expected.first_items(count).filter(offer => offer.arrival() <= time)
   }
 }
