@@ -25,22 +25,29 @@ pub fn PlainSearch.set_vehicles(edit self, vehicles: [Vehicle]) {
   @vehicles_at = vehicles.group_by(vehicle => vehicle.junction)
 }
 
-// Returns (time, number) for each of the nearest vehicles.
+// Returns (arrival, number) for each of the first vehicles to arrive.
 pub fn PlainSearch.nearest(edit self, incident: Incident, count: Size) -> List<(Int, Int)> {
   require count > 0
 
+  deadline = incident.deadline?.time else Int.max_value()
   @times.fill(Int.max_value())
   @times[incident.junction] = 0
   var queue = Heap<(Int, u32)>(), found = List<(Int, Int)>()
   queue.push((0, incident.junction), is_sooner)
   while queue.pop(is_sooner) is some((time, junction)) {
     if time > @times[junction] { continue }
+    if time > deadline { break }
     if found.size >= count and time > found[count - 1].0 { break }
     if @vehicles_at.get(junction) is some(vehicles) {
       for vehicle in vehicles {
         is_equipped = (incident.needs & ~vehicle.equipment) == 0
-        if is_equipped and not vehicle.is_busy { found.push((time, vehicle.number)) }
+        arrival = vehicle.delay + time
+        if is_equipped and not vehicle.is_busy and arrival <= deadline {
+          found.push((arrival, vehicle.number))
+        }
       }
+
+      found.sort()
     }
 
     for (from, road_time) in @ways_in[junction] {
@@ -50,7 +57,6 @@ pub fn PlainSearch.nearest(edit self, incident: Incident, count: Size) -> List<(
     }
   }
 
-  found.sort()
   found.truncate(count)
   found
 }

@@ -1,7 +1,7 @@
 // Runs the built package on large maps, and compares it with a plain search.
 import random { Rng }
-import routescratch { Incident, Offer, RoadMap, Storage, Vehicle, Workspace }
-import ../bench/city { City, incubator }
+import routescratch { Deadline, Incident, Offer, RoadMap, Storage, Vehicle, Workspace }
+import ../bench/city { City, add_delays, incubator }
 import ../bench/plain { PlainSearch }
 import ../bench/region { Region }
 import ../bench/shapes { Shape }
@@ -28,23 +28,30 @@ fn check_route(city: City, vehicles: [Vehicle], incident: Incident, offer: Offer
 }
 
 // Each round is a fleet's size, a number of searches, and how many vehicles each asks for. It
-// returns the storages that the searches ended in.
+// returns the storages that the searches ended in. With a `delay_limit`, the vehicles have delays,
+// and every other incident has a deadline.
 fn check_city(
   edit rng: Rng,
   edit workspace: Workspace,
   city: City,
   rounds: [(Int, Int, Int)],
+  delay_limit: Int? = none,
 ) -> Set<Storage> {
   var plain = PlainSearch.new(city), storages = Set<Storage>()
   for (fleet_size, searches, count) in rounds {
-    vehicles = city.random_vehicles(edit rng, fleet_size)
+    var vehicles = city.random_vehicles(edit rng, fleet_size)
+    if delay_limit is some(limit) { add_delays(edit rng, edit vehicles, limit) }
     fleet = city.fleet_of(vehicles)
     plain.set_vehicles(vehicles)
     for search in 0..searches {
       needs: u64 = if search % 4 == 3 { incubator } else { 0 }
-      incident = Incident { junction: city.random_junction(edit rng), needs }
+      var incident = Incident { junction: city.random_junction(edit rng), needs }
+      if delay_limit is some(limit) and search % 2 == 1 {
+        incident.deadline = Deadline.new(rng.below(2 * limit))
+      }
+
       offers = workspace.nearest(city.map, fleet, incident, count)
-      if offers.map(offer => (offer.time, offer.vehicle)) != plain.nearest(incident, count) {
+      if offers.map(offer => (offer.arrival(), offer.vehicle)) != plain.nearest(incident, count) {
         fail Mismatch { problem: "the searches disagree at junction {incident.junction}" }
       }
 
@@ -61,19 +68,26 @@ fn main() {
 
   // The last of these asks for every vehicle, so it crosses nearly the whole map.
   rounds = [(20_000, 1000, 3), (200, 20, 3), (200, 1, 200)]
-  storages = check_city(edit rng, edit workspace, City.new(edit rng, 2000), rounds)
+  grid = City.new(edit rng, 2000)
+  storages = check_city(edit rng, edit workspace, grid, rounds)
   if storages.size != 2 {
     fail Mismatch { problem: "only one kind of storage was tried" }
   }
+
+  _ = check_city(edit rng, edit workspace, grid, [(20_000, 200, 3), (200, 1, 200)], 300)
 
   // With main roads, the search by waves expands many junctions more than once.
   roads = Region.new(edit rng, 500).roads(edit rng)
   towns = City { map: RoadMap.new(500 * 500, roads), roads }
   _ = check_city(edit rng, edit workspace, towns, [(1200, 1000, 3), (200, 1, 200)])
+  _ = check_city(edit rng, edit workspace, towns, [(1200, 1000, 3), (200, 2, 200)], 300_000)
 
   // These are large enough to make it give up for each of its reasons, including a full queue.
   for shape in Shape.all {
     city = shape.city(edit rng, 300)
     _ = check_city(edit rng, edit workspace, city, [(300, 12, 3), (50, 1, 50)])
+    for delay_limit in [1000, 1 << 32] {
+      _ = check_city(edit rng, edit workspace, city, [(300, 6, 3), (50, 2, 30)], delay_limit)
+    }
   }
 }
