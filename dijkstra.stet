@@ -55,14 +55,17 @@ pub fn Dijkstra.search(
     // Each settled node has been expanded, and its vehicles have been met.
     invariant @is_sound(map.network, now) and @has_expanded_all(map.network, none)
     invariant are_met(candidates, @tree, @settled, fleet, incident, wanted)
+    invariant @tree.goal == incident.junction
     invariant cutoff.wanted == wanted and cutoff.roll.is_sound(@tree, fleet, incident)
     invariant is_far_enough(candidates, @tree, fleet, incident, wanted, cutoff.latest_useful)
 
     entry = @next_queued(proof_only(map.network), proof_only(now), cutoff.latest_useful) else break
     spec now = entry.time
+    spec tree = @tree
     var node = entry.junction
     loop {
       invariant @is_sound(map.network, now) and @is_due(map.network, node, now)
+      invariant @tree.improves_on(tree)
       invariant are_met(candidates, @tree, @settled.without(node), fleet, incident, wanted)
 
       if fleet.has_available_at(node) {
@@ -83,6 +86,7 @@ pub fn Dijkstra.search(
   }
 
   keep_best(edit candidates, wanted)
+  prove are_met(candidates, @tree, @settled, fleet, incident, wanted)
   proof none_is_missed(candidates, @tree, map, fleet, incident, wanted, cutoff.latest_useful)
   candidates
 }
@@ -116,8 +120,12 @@ inline fn Dijkstra.next_queued(
       and entry.time <= latest_useful
       and @is_due(network, entry.junction, entry.time)
       and @has_settled(entry.junction, old @settled)
-    none =>
-      @tree.is_settled(network, latest_useful) and @has_tree() and identical(@settled, old @settled)
+    none => @tree.is_settled(network, latest_useful)
+      and @has_tree()
+      and identical(@settled, old @settled)
+      and every node: Node {
+        if @tree.reaches(node, latest_useful) { @settled.has(node) }
+      }
   }
 
   entry = try @frontier.pop(edit @scratch)

@@ -1,6 +1,6 @@
 // Tells when a search has met every suitable vehicle, and so needn't wait out their delays.
 
-import ./fleet { Fleet }
+import ./fleet { Fleet, are_all_suitable }
 import ./ranking { Candidate }
 import ./route_tree { RouteTree }
 import ./searches { Incident, is_suitable, reaches_all }
@@ -42,9 +42,8 @@ pub fn RollCall.note(
   }
 
   if @times.size < @suitable_count { return none }
-  var longest = 0
-  for _, time in @times { longest = max(longest, time) }
-  longest
+  proof are_all_suitable(fleet, incident.needs, @times.keys())
+  @times.values().max()
 }
 
 pub spec fn RollCall.is_sound(self, tree: RouteTree, fleet: Fleet, incident: Incident) -> Bool {

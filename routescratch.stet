@@ -46,6 +46,11 @@ pub fn Offer.arrival(self) -> Int {
   @time + @delay
 }
 
+// Whether it arrives sooner than this, or ties and has a lower number.
+pub spec fn Offer.beats(self, arrival: Int, number: Int) -> Bool {
+  @delay + @time < arrival or (@delay + @time == arrival and @vehicle < number)
+}
+
 pub type SearchError = no_such_junction(Junction) | fleet_is_for_another_map
 
 SearchError is Shown {
@@ -97,7 +102,9 @@ pub fn Workspace.nearest(
   }
 
   claim if succeeds {
-    result.is_sorted_by(offer => (offer.delay + offer.time, offer.vehicle))
+    every at, later in result {
+      every earlier in result[..at] { earlier.beats(later.delay + later.time, later.vehicle) }
+    }
   }
 
   claim if succeeds { result.all_distinct(offer => offer.vehicle) }
@@ -120,10 +127,7 @@ pub fn Workspace.nearest(
         arrival = fleet.delay_of(number) + time
         if can_come(map, fleet, incident, number, route) and incident.is_in_time(arrival) {
           (any offer in result { offer.vehicle == number and offer.time <= time })
-            or (result.size == count and every offer in result {
-              offer.delay + offer.time < arrival
-                or (offer.delay + offer.time == arrival and offer.vehicle < number)
-            })
+            or (result.size == count and every offer in result { offer.beats(arrival, number) })
         }
       }
     }
