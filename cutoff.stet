@@ -17,18 +17,19 @@ pub type Cutoff {
   pub readonly wanted: Size,
   // No junction with a longer travel time than this can change the answer.
   pub readonly latest_useful: Int,
-  ranked_count: Size = 0,
-  next_ranking: Int = 0,
+  // The next ranking waits for this many candidates, and this much work.
+  due_count: Int,
+  due_work: Int = 0,
   pub readonly roll: RollCall = RollCall.new(),
 }
 
 pub fn Cutoff.new(incident: Incident, wanted: Size) -> Cutoff {
-  Cutoff { wanted, latest_useful: incident.deadline?.time else Int.max_value() }
+  Cutoff { wanted, due_count: wanted, latest_useful: incident.deadline?.time else Int.max_value() }
 }
 
 // Whether it's time to rank the candidates. `work` counts expansions of a node, or their like.
 pub inline fn Cutoff.is_due(self, candidates: [Candidate], work: Int) -> Bool {
-  candidates.size > @ranked_count and candidates.size >= @wanted and work >= @next_ranking
+  candidates.size >= @due_count and work >= @due_work
 }
 
 // Call this just before `keep_best`, which forgets the vehicles that are beaten.
@@ -68,6 +69,6 @@ pub fn Cutoff.note_ranking(edit self, best: [Candidate], work: Int) {
 
   // Ranking a great many vehicles again is put off until the search has done as much other work, or
   // has doubled.
-  @ranked_count = best.size
-  @next_ranking = work + min(@wanted + @roll.size() / roll_per_work, work)
+  @due_count = max(best.size + 1, @wanted)
+  @due_work = work + min(@wanted + @roll.size() / roll_per_work, work)
 }

@@ -2,11 +2,12 @@
 
 part proofs/dijkstra
 
+import hint
 import ./cutoff { Cutoff }
 import ./fleet { Fleet }
 import ./frontier { Entry, Frontier }
 import ./network { Lane, Network, Node, Port, lane_count, node_of, port_of }
-import ./ranking { Candidate, are_distinct, keep_best }
+import ./ranking { Candidate, are_distinct, are_in_order, keep_best, outranks, still_outranks }
 import ./roads { RoadMap, open_port_is_drivable }
 import ./route_tree { RouteTree, Way }
 import ./routes { Signposts }
@@ -58,37 +59,68 @@ pub fn Dijkstra.search(
     invariant @tree.goal == incident.junction
     invariant cutoff.wanted == wanted and cutoff.roll.is_sound(@tree, fleet, incident)
     invariant is_far_enough(candidates, @tree, fleet, incident, wanted, cutoff.latest_useful)
+    invariant @linked.is_empty() or now > cutoff.latest_useful
 
     entry = @next_queued(proof_only(map.network), proof_only(now), cutoff.latest_useful) else break
     spec now = entry.time
-    spec tree = @tree
     var node = entry.junction
     loop {
       invariant @is_sound(map.network, now) and @is_due(map.network, node, now)
-      invariant @tree.improves_on(tree)
       invariant are_met(candidates, @tree, @settled.without(node), fleet, incident, wanted)
+      invariant @tree.goal == incident.junction
+      invariant cutoff.wanted == wanted and cutoff.roll.is_sound(@tree, fleet, incident)
+      invariant is_far_enough(candidates, @tree, fleet, incident, wanted, cutoff.latest_useful)
 
       if fleet.has_available_at(node) {
+        hint.cold_path()
         add_candidates(edit candidates, fleet, incident, node, entry.time)
       }
 
       prove are_met(candidates, @tree, @settled, fleet, incident, wanted)
       work += 1
       @expand(map, node, entry.time)
+      if cutoff.is_due(candidates, work) {
+        hint.cold_path()
+        cutoff.call_roll(candidates, fleet, incident, @tree)
+        @rank(edit candidates, fleet, incident, wanted)
+        cutoff.note_ranking(candidates, work)
+
+        // A ranking that was put off may show that the rest of a large junction isn't needed.
+        if entry.time > cutoff.latest_useful { break }
+      }
+
       node = @next_linked(proof_only(map.network), proof_only(now)) else break
     }
+  }
 
-    if cutoff.is_due(candidates, work) {
-      cutoff.call_roll(candidates, fleet, incident, @tree)
-      keep_best(edit candidates, wanted)
-      cutoff.note_ranking(candidates, work)
+  @rank(edit candidates, fleet, incident, wanted)
+  proof none_is_missed(candidates, @tree, map, fleet, incident, wanted, cutoff.latest_useful)
+  candidates
+}
+
+// Keeps the best candidates, in order.
+fn Dijkstra.rank(
+  self,
+  edit candidates: List<Candidate>,
+  fleet: Fleet,
+  incident: Incident,
+  wanted: Size,
+) {
+  proved require are_met(candidates, @tree, @settled, fleet, incident, wanted)
+  claim are_met(candidates, @tree, @settled, fleet, incident, wanted)
+  claim candidates.size <= wanted and are_in_order(candidates)
+  claim every arrival: Int {
+    if outranks(old candidates, wanted, arrival, Int.max_value()) {
+      outranks(candidates, wanted, arrival, Int.max_value())
     }
   }
 
   keep_best(edit candidates, wanted)
-  prove are_met(candidates, @tree, @settled, fleet, incident, wanted)
-  proof none_is_missed(candidates, @tree, map, fleet, incident, wanted, cutoff.latest_useful)
-  candidates
+  prove every number: Int {
+    is_met(candidates, @tree, @settled, fleet, incident, wanted, number)
+  } by {
+    stays_met(old candidates, candidates, @tree, @settled, fleet, incident, wanted, number)
+  }
 }
 
 fn Dijkstra.start(edit self, map: RoadMap, goal: Node) {
@@ -114,7 +146,8 @@ inline fn Dijkstra.next_queued(
   now: ProofOnly<Int>,
   latest_useful: Int,
 ) -> Entry? {
-  proved require @is_sound(network, now) and @has_expanded_all(network, none) and @linked.is_empty()
+  proved require @is_sound(network, now) and @has_expanded_all(network, none)
+  proved require @linked.is_empty() or now > latest_useful
   claim match result {
     some(entry) => @is_sound(network, entry.time)
       and entry.time <= latest_useful

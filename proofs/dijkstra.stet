@@ -75,10 +75,48 @@ spec fn are_met(
         and tree.ways.get(candidate.junction)?.time == candidate.time
     })
     and every number: Int {
-      if fleet.junction_if_suitable(number, incident.needs) is some(junction)
-          and nodes.has(junction) {
-        tree.ways.get(junction) is some(way)
-          and accounts_for(candidates, wanted, way.time + fleet.delay_of(number), number)
-      }
+      is_met(candidates, tree, nodes, fleet, incident, wanted, number)
     }
+}
+
+spec fn is_met(
+  candidates: [Candidate],
+  tree: RouteTree,
+  nodes: SpecSet<Node>,
+  fleet: Fleet,
+  incident: Incident,
+  wanted: Size,
+  number: Int,
+) -> Bool {
+  if fleet.junction_if_suitable(number, incident.needs) is some(junction) and nodes.has(junction) {
+    tree.ways.get(junction) is some(way)
+      and accounts_for(candidates, wanted, way.time + fleet.delay_of(number), number)
+  } else {
+    true
+  }
+}
+
+// A vehicle that `keep_best` drops has been beaten, and one that was beaten still is.
+proof fn stays_met(
+  met: [Candidate],
+  kept: [Candidate],
+  tree: RouteTree,
+  nodes: SpecSet<Node>,
+  fleet: Fleet,
+  incident: Incident,
+  wanted: Size,
+  number: Int,
+) {
+  require is_met(met, tree, nodes, fleet, incident, wanted, number)
+  require every one in met {
+    kept.has(one) or outranks(kept, wanted, one.time + one.delay, one.vehicle)
+  }
+
+  require are_in_order(kept), are_distinct(kept)
+  claim is_met(kept, tree, nodes, fleet, incident, wanted, number)
+
+  junction = fleet.junction_if_suitable(number, incident.needs) else return
+  way = tree.ways.get(junction) else return
+  arrival = way.time + fleet.delay_of(number)
+  if outranks(met, wanted, arrival, number) { still_outranks(met, kept, wanted, arrival, number) }
 }

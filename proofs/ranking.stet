@@ -3,16 +3,18 @@
 part of ranking
 
 // Otherwise `wanted` different vehicles would fit in the places before the last one that's wanted.
-proof fn still_outranks(
+pub proof fn still_outranks(
   met: [Candidate],
   sorted: [Candidate],
   wanted: Size,
   arrival: Int,
   number: Int,
 ) {
-  require are_in_order(sorted),
-    are_distinct(sorted),
-    every candidate in met { sorted.has(candidate) }
+  require are_in_order(sorted), are_distinct(sorted)
+  require every one in met {
+    sorted.has(one) or outranks(sorted, wanted, one.time + one.delay, one.vehicle)
+  }
+
   require outranks(met, wanted, arrival, number)
   claim outranks(sorted, wanted, arrival, number)
 

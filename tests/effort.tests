@@ -105,3 +105,22 @@ test "a near deadline keeps a search short, even when a suitable vehicle is cut 
   fleet.put(Vehicle { number: 2, junction: middle + 1, delay: 1_000_000 })
   expect search_within(21, map, fleet, each(1, 2), Deadline.new(200)).is_empty()
 }
+
+test "a search doesn't try all of the roads at a large junction just past the last arrival" {
+  var roads = List.filled_by(5, at => Road { from: u32(at), to: u32(at + 1), time: 10 })
+  for to in u32(6)..20_000 { roads.push(Road { from: 5, to, time: 10 }) }
+  if each(false, true) { roads.push(Road { from: 0, to: 0, time: 0xffff_ffff }) }
+  map = RoadMap.new(20_000, roads)
+
+  // The last two replace the first two, before it's time to rank them all again.
+  var fleet = Fleet.new(map), workspace = Workspace.new()
+  for number in 0..2 {
+    fleet.put(Vehicle { number, junction: 3, delay: 1000 })
+    fleet.put(Vehicle { number: number + 2, junction: 4 })
+  }
+
+  fleet.put(Vehicle { number: 4, junction: 19_999 })
+  offers = workspace.nearest(map, fleet, Incident { junction: 0 }, 2)
+  expect offers.map(offer => offer.vehicle) == [2, 3]
+  expect workspace.last_spread().junctions_reached < 100
+}
