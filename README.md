@@ -1,6 +1,6 @@
 # routescratch
-A Stet package that finds the nearest available ambulances on a road map with millions of junctions,
-and gives their routes. It's for a simulator that runs thousands of short searches.
+A Stet package that finds the available ambulances that can arrive first, on a road map with millions
+of junctions, and gives their routes. It's for a simulator that runs thousands of short searches.
 
 A search runs backward from the incident. It keeps travel times and queue positions in a small hash
 table, which is emptied by advancing a generation number, so nothing the size of the map is cleared.
@@ -13,7 +13,7 @@ map, it starts again with Dijkstra's search (dijkstra.stet), which has a table o
 Add it to your project with `stet add DIR dispatch/routescratch`, where DIR is this folder.
 
 ```stet
-import dispatch/routescratch { Fleet, Incident, Road, RoadMap, Vehicle, Workspace }
+import dispatch/routescratch { Deadline, Fleet, Incident, Road, RoadMap, Vehicle, Workspace }
 
 fn main() {
   var map = RoadMap.new(3, [
@@ -26,11 +26,19 @@ fn main() {
   var fleet = Fleet.new(map)
   fleet.put(Vehicle { number: 7, junction: 0 })
   fleet.put(Vehicle { number: 8, junction: 1, is_busy: true })
+  fleet.put(Vehicle { number: 9, junction: 1, delay: 70 })  // It's nearer, but sets off later.
+  fleet.put(Vehicle { number: 10, junction: 2 })
+  fleet.set_delay(10, 300)  // Now it can't make the deadline.
 
   var workspace = Workspace.new()  // Make one, and use it for every search.
-  for offer in workspace.nearest(map, fleet, Incident { junction: 2 }, 3) {
-    // Prints "7 takes 90 by [0, 1, 2]".
-    Console.print("{offer.vehicle} takes {offer.time} by {offer.route.junctions}")
+  incident = Incident { junction: 2, deadline: Deadline.new(120) }
+  for offer in workspace.nearest(map, fleet, incident, 3) {
+    // Prints "7 drives 90 and arrives at 90, by [0, 1, 2]",
+    // and then "9 drives 30 and arrives at 100, by [1, 2]".
+    Console.print(
+      "{offer.vehicle} drives {offer.time} and arrives at {offer.arrival()}, "
+        + "by {offer.route.junctions}"
+    )
   }
 }
 ```
@@ -42,10 +50,12 @@ demo/main.stet is a longer example. Build it with `stet build demo/main.stet -o 
 | `RoadMap.new(junction_count, roads)` | Builds a map. Junctions are numbered from 0. A road's time is a u32 in any unit, and may be 0. |
 | `map.close(road)`, `reopen`, `is_closed` | Closes or reopens a road, in both directions and in constant time. |
 | `Fleet.new(map)` | Makes an empty fleet. |
-| `fleet.put(vehicle)` | Adds a vehicle, or replaces the one with its number. Its `equipment` is 64 bits, whose meanings you choose. |
-| `fleet.move_to(number, junction)`, `set_busy`, `remove`, `get` | Changes or reads one vehicle. |
+| `fleet.put(vehicle)` | Adds a vehicle, or replaces the one with its number. Its `equipment` is 64 bits, whose meanings you choose. Its `delay` before it sets off is a u32 in the roads' unit, and is 0 unless given. |
+| `fleet.move_to(number, junction)`, `set_busy`, `set_delay`, `remove`, `get` | Changes or reads one vehicle. |
+| `Deadline.new(time)` | Makes the latest arrival for an incident's optional `deadline`. It fails if the time is negative. |
 | `Workspace.new(hash_limit = 16_384)` | Makes a workspace, which hashes up to that many junctions in a search. It works with any map. |
-| `workspace.nearest(map, fleet, incident, count = 1)` | Returns up to `count` offers, by time and then by vehicle number. A vehicle must be free, able to get there, and have every bit of `incident.needs`. |
+| `workspace.nearest(map, fleet, incident, count = 1)` | Returns up to `count` offers, by arrival and then by vehicle number. A vehicle must be free, able to get there by any deadline, and have every bit of `incident.needs`. |
+| `offer.arrival()` | Adds `offer.delay` to `offer.time`, which is the shortest travel time. |
 | `workspace.last_spread()` | Says how many junctions the latest search reached, and which storage it ended in. |
 
 A junction, road or vehicle that doesn't exist makes a call fail and change nothing, except that
@@ -85,9 +95,12 @@ later ones reuse that. If Dijkstra's search spreads widely, it allocates another
 A new workspace reserves 68 bytes times its hash limit, which is first rounded up to a power of two.
 So the largest limit, 2^29, stops the program unless the system will promise it 37 GB.
 
-A search stops once it has enough vehicles, or all of the suitable ones. If it needs one that's cut
-off by closures, it visits every junction that leads to the incident before it gives up. Counting the
-suitable vehicles may go through every different set of equipment in the fleet, at a few ns each.
+A search stops when its travel time passes the deadline, or the last arrival once it has enough
+vehicles, or when it has found all of the suitable ones. So delays make it go farther: with delays of
+up to five minutes, a search on bench/dispatch.stet's map takes about 60% longer. With no deadline, if
+it needs a vehicle that's cut off by closures, it visits every junction that leads to the incident.
+Counting the suitable vehicles may go through every different set of equipment in the fleet, at a few
+ns each. With delays it counts again whenever the number that it has met doubles.
 
 ## What's proved
 These hold for every call that returns. They're about the roads, closures and vehicles as you gave
@@ -99,16 +112,18 @@ Of `nearest` (routescratch.stet):
 - Its route leads from where it is to the incident, in just the stated time. The route uses no closed
   road, and never goes the wrong way along a one-way street.
 - No route that it could drive is quicker.
-- A suitable vehicle that can get there is left out only if there are `count` offers, and each is
-  quicker, or ties and has a lower number.
-- There are no more offers than were asked for, and they're in order of time and then of number.
+- Its arrival is exactly its vehicle's delay plus that time, and isn't past the deadline.
+- A suitable vehicle that can arrive by the deadline is left out only if there are `count` offers,
+  and each arrives sooner, or ties and has a lower number.
+- There are no more offers than were asked for, and they're in order of arrival and then of number.
 - A search fails just when the incident is off the map, or the fleet was made for a map of another
   size.
 
 Those allow only one list of vehicles and times, so neither an earlier search nor the hash limit can
-change it.
+change it, and a deadline only cuts it short.
 
 Of the parts:
+- `Deadline.new` fails just when the time is negative, and otherwise keeps it.
 - A map has the roads that it was built from, and closing or reopening one changes no other.
 - Each change to the fleet does what it says to one vehicle, and leaves the others alone. The fleet's
   indexes always match its vehicles.
@@ -126,8 +141,10 @@ each of its roads, and that the array has a slot for each node. A bug there woul
 ## What's only tested
 - Every call ends, and doesn't panic.
 - A route passes no junction twice.
-- The choice among equally quick routes doesn't depend on earlier searches, the hash limit or `count`
-  (tests/ties.tests).
+- The choice among equally quick routes doesn't depend on earlier searches, the hash limit, `count` or
+  the deadline (tests/ties.tests).
+- A search stops where it should, in spite of a cut-off vehicle or long delays (tests/effort.tests,
+  and test/wide_grid.stet on four million junctions).
 - A short search doesn't pay for the size of the map. test/short_search.stet times 2,200 in a row on
   four million junctions, with a search of the whole map halfway through. NOTES.md has two exceptions.
 - The waves don't reach far more junctions than Dijkstra's search would (waves.tests), or take far
