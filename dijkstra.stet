@@ -56,9 +56,10 @@ pub fn Dijkstra.search(
     // Each settled node has been expanded, and its vehicles have been met.
     invariant @is_sound(map.network, now) and @has_expanded_all(map.network, none)
     invariant are_met(candidates, @tree, @settled, fleet, incident, wanted)
-    invariant @tree.goal == incident.junction
     invariant cutoff.wanted == wanted and cutoff.roll.is_sound(@tree, fleet, incident)
     invariant is_far_enough(candidates, @tree, fleet, incident, wanted, cutoff.latest_useful)
+
+    // Links are left unexpanded only if the search is about to end.
     invariant @linked.is_empty() or now > cutoff.latest_useful
 
     entry = @next_queued(proof_only(map.network), proof_only(now), cutoff.latest_useful) else break

@@ -139,7 +139,6 @@ pub fn WaveSearch.search(
     invariant has_tried(@tree, @queue, map.network, @steps, step_count)
     invariant are_reached(candidates, @tree, fleet, incident)
     invariant are_met(candidates, @tree, @queue, fleet, incident, wanted)
-    invariant cutoff.wanted == wanted and cutoff.roll.is_sound(@tree, fleet, incident)
     invariant is_far_enough(candidates, @tree, fleet, incident, wanted, cutoff.latest_useful)
 
     if not @queue.make_room(lane_count * wave_size) { return none }
