@@ -2,7 +2,6 @@
 
 part proofs/dijkstra
 
-import hint
 import ./cutoff { Cutoff }
 import ./fleet { Fleet }
 import ./frontier { Entry, Frontier }
@@ -73,7 +72,6 @@ pub fn Dijkstra.search(
       invariant is_far_enough(candidates, @tree, fleet, incident, wanted, cutoff.latest_useful)
 
       if fleet.has_available_at(node) {
-        hint.cold_path()
         add_candidates(edit candidates, fleet, incident, node, entry.time)
       }
 
@@ -81,7 +79,6 @@ pub fn Dijkstra.search(
       work += 1
       @expand(map, node, entry.time)
       if cutoff.is_due(candidates, work) {
-        hint.cold_path()
         cutoff.call_roll(candidates, fleet, incident, @tree)
         @rank(edit candidates, fleet, incident, wanted)
         cutoff.note_ranking(candidates, work)
@@ -245,7 +242,7 @@ inline fn Dijkstra.try_port(edit self, map: RoadMap, port: Port, now: Int) {
   }
 }
 
-fn Dijkstra.make_room(edit self, map: RoadMap, more: Size) {
+inline fn Dijkstra.make_room(edit self, map: RoadMap, more: Size) {
   proved require @frontier.is_sound(@scratch)
   claim @frontier.is_sound(@scratch) and identical(@frontier.times, old @frontier.times)
   claim every node: Node { @scratch.label_of(node) == (old @scratch).label_of(node) }
