@@ -22,12 +22,20 @@ None.
 7. Every offer's arrival is exactly its vehicle's delay plus its shortest travel time, and is never
    past the deadline.
 8. A near deadline keeps a search short, even when a suitable vehicle is cut off.
+9. Setting a road's time changes no other road.
+10. Setting a road's time never opens or closes a road, or changes which way one may be driven.
 
 ## Other rules
 - A vehicle carries up to 64 kinds of equipment, one bit for each, and is suitable if it has every
   kind that the incident needs.
 - A closure is of a whole road, in both directions. To close one direction alone, give the street as
   two one-way roads. A junction is closed by closing its roads.
+- A road's time can be set to any u32. It applies in each direction that the road may be driven, from
+  the next search until it's set again. To slow one direction alone, use two one-way roads.
+- A closed road's time can be set and read. It stays closed, and has that time when it reopens. Even
+  the longest time doesn't close a road.
+- Setting a time costs about as much as closing a road. At most once in a map's life, a time that's
+  too long for the map's packing makes that call repack the whole map, which then takes more memory.
 - Vehicles and incidents are always at junctions, and turning costs nothing.
 - A short search is one that reaches no more than one in 256 of the map's junctions, or stays in a
   small hash table, which is one with a limit of up to 32,768. A junction counts once more for every
