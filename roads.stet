@@ -174,6 +174,13 @@ pub fn RoadMap.is_closed(self, road: Int) -> Bool fails MapError {
   not @network.is_open(@arrival_port(road))
 }
 
+// Returns the time that a road takes when it's open.
+pub fn RoadMap.time_of(self, road: Int) -> u32 fails MapError {
+  claim if 0 <= road < @roads.size { succeeds and result == @roads[road].time } else { fails }
+
+  @network.time(@arrival_port(road))
+}
+
 fn RoadMap.arrival_port(self, road: Int) -> Port fails MapError {
   if not 0 <= road < @total_roads { fail :no_such_road(road) }
   Int(@arrival_ports.get(road))

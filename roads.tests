@@ -47,6 +47,12 @@ test "a closure stops both directions of one road until it's reopened" {
   expect_unchanged(map)
 }
 
+test "a road's time can be read, whether it's open or closed" {
+  var map = small_map()
+  map.close(each(0, 1))
+  expect map.time_of(0) == 5 and map.time_of(1) == 7
+}
+
 test "a junction keeps all of its roads, however many annexes they take" {
   count = each(3..20)
   hubs: [u32; 3] = [1, 63, 64]
@@ -78,6 +84,7 @@ test "a road that doesn't exist is refused" {
   expect map.close(road) fails :no_such_road(_)
   expect map.reopen(road) fails :no_such_road(_)
   expect map.is_closed(road) fails :no_such_road(_)
+  expect map.time_of(road) fails :no_such_road(_)
   expect_unchanged(map)
 }
 
