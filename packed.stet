@@ -32,15 +32,31 @@ pub fn PackedNumbers.fill_in(edit self, index: Size, value: u64) {
   claim if (old self).value(index) == 0 { @value(index) == value }
   claim every other: Size { other == index or @value(other) == (old self).value(other) }
 
-  (word, shift) = @locate(index)
-  @words[word] |= value <<% shift
-  @words[word + 1] |= (value >> 1) >> (63 - shift)
+  @flip(index, value)
+}
 
-  proof reads_back(old @words, @words, index * @width, @width, value)
+pub fn PackedNumbers.set(edit self, index: Size, value: u64) {
+  claim @value(index) == value
+  claim every other: Size { other == index or @value(other) == (old self).value(other) }
+
+  @flip(index, @get(index) ^ value)
+}
+
+// Inverts these bits of a number.
+inline fn PackedNumbers.flip(edit self, index: Size, bits: u64) {
+  require (bits >> @width) == 0
+  claim @value(index) == ((old self).value(index) ^ bits)
+  claim every other: Size { other == index or @value(other) == (old self).value(other) }
+
+  (word, shift) = @locate(index)
+  @words[word] ^= bits <<% shift
+  @words[word + 1] ^= (bits >> 1) >> (63 - shift)
+
+  proof reads_back(old @words, @words, index * @width, @width, bits)
   prove every other: Size {
     if other != index { @value(other) == (old self).value(other) }
   } by {
-    leaves_alone(old @words, @words, index * @width, @width, value, other * @width)
+    leaves_alone(old @words, @words, index * @width, @width, bits, other * @width)
   }
 }
 

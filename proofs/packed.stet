@@ -21,19 +21,19 @@ spec fn is_written(before: [u64], after: [u64], bit: Int, value: u64) -> Bool {
   0 <= bit
     and word + 1 < before.size
     and after == before
-      .with_item_at(word, before[word] | low_part(value, bit % 64))
-      .with_item_at(word + 1, before[word + 1] | high_part(value, bit % 64))
+      .with_item_at(word, before[word] ^ low_part(value, bit % 64))
+      .with_item_at(word + 1, before[word + 1] ^ high_part(value, bit % 64))
 }
 
 proof fn parts_join(low: u64, high: u64, value: u64, shift: Width, width: Width) {
   require (value >> width) == 0
-  claim field(low | low_part(value, shift), high | high_part(value, shift), shift, width)
-    == (field(low, high, shift, width) | value) by bits
+  claim field(low ^ low_part(value, shift), high ^ high_part(value, shift), shift, width)
+    == (field(low, high, shift, width) ^ value) by bits
 }
 
 proof fn reads_back(before: [u64], after: [u64], bit: Int, width: Width, value: u64) {
   require is_written(before, after, bit, value), (value >> width) == 0
-  claim number_at(after, bit, width) == (number_at(before, bit, width) | value)
+  claim number_at(after, bit, width) == (number_at(before, bit, width) ^ value)
 
   parts_join(before[bit / 64], before[bit / 64 + 1], value, bit % 64, width)
 }
