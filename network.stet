@@ -46,14 +46,26 @@ pub type Network {
   // For each port, the bits that didn't fit at the top of its arc.
   overflow: PackedNumbers,
   pub readonly node_width: FieldWidth,
+  // Every time fits in this many bits.
   pub readonly time_width: FieldWidth,
+  // A time has this many to grow into, before the rest of its road's number.
+  time_room: FieldWidth,
 }
+  claim @time_width <= @time_room
   // A node's number takes as many bits as it needs, and no more.
   claim @nodes.size <= 1 << @node_width
   claim @node_width == 0 or 1 << (@node_width - 1) < @nodes.size
 
 // What a port holds, unpacked for claims.
-pub spec data End { far: Int, time: Int, road: Int, is_open: Bool, is_drivable: Bool }
+pub spec data End {
+  far: Int,
+  time: Int,
+  road: Int,
+  is_open: Bool,
+  is_drivable: Bool,
+  // Whether the time's room has only zeros past `time_width`.
+  is_padded: Bool = true,
+}
 
 pub spec fn End.is_link(self) -> Bool { @is_open and not @is_drivable }
 
@@ -70,7 +82,7 @@ pub spec fn Network.end(self, port: Int) -> End {
     and 0 <= result.time < 1 << @time_width
     and result.road >= 0
 
-  unpack(@arc_at(port), @overflow.value(port), @node_width, @time_width)
+  unpack(@arc_at(port), @overflow.value(port), @node_width, @time_width, @time_room)
 }
 
 pub spec fn Network.is_unused(self, port: Int) -> Bool {
@@ -89,12 +101,14 @@ pub fn Network.new(node_count: u32, road_count: u32, longest_time: u32) -> Netwo
   node_width = (max(node_count, 1) - 1).bit_width()
   time_width = longest_time.bit_width()
   rest_of_road = max(road_count.bit_width() - (32 - node_width), 0)
-  overflow_width = max(time_width + rest_of_road - tail_width, 0)
+  time_room = max(time_width, tail_width - rest_of_road)
+  overflow_width = time_room + rest_of_road - tail_width
   Network {
     nodes: List.filled(node_count, [u64(0); lane_count]),
     overflow: PackedNumbers.new(lane_count * Int(node_count), overflow_width),
     node_width,
     time_width,
+    time_room,
   }
 }
 
@@ -120,22 +134,22 @@ pub inline fn Network.add_road(
   }
 
   road = u64(number) << @node_width
-  tail = ((road >> 32) << @time_width) | u64(time)
+  tail = ((road >> 32) << @time_room) | u64(time)
   shared = (tail <<% time_shift) | low_bits(road, 32)
   passable = open_bit | drivable_bit
   backward = if is_one_way { 0 } else { passable }
   @fill_in(to, shared | arc_from(from) | passable, tail >> tail_width)
   @fill_in(from, shared | arc_from(to) | backward, tail >> tail_width)
   proof if time < 1 << @time_width {
-    road_unpacks(from, number, time, passable, @node_width, @time_width)
-    road_unpacks(to, number, time, backward, @node_width, @time_width)
+    road_unpacks(from, number, time, passable, @node_width, @time_width, @time_room)
+    road_unpacks(to, number, time, backward, @node_width, @time_width, @time_room)
   }
 }
 
 inline fn Network.fill_in(edit self, port: Port, arc: Arc, overflow: u64) {
   claim port < @port_count() and @differs_only_at(old self, port, port)
   claim if (old self).is_unused(port) {
-    @end(port) == unpack(arc, overflow, @node_width, @time_width)
+    @end(port) == unpack(arc, overflow, @node_width, @time_width, @time_room)
   }
 
   @set_arc(port, arc)
@@ -151,8 +165,8 @@ pub fn Network.add_link(edit self, a: Port, b: Port) {
 
   @set_arc(a, arc_from(b) | open_bit)
   @set_arc(b, arc_from(a) | open_bit)
-  proof link_unpacks(a, @node_width, @time_width)
-  proof link_unpacks(b, @node_width, @time_width)
+  proof link_unpacks(a, @node_width, @time_width, @time_room)
+  proof link_unpacks(b, @node_width, @time_width, @time_room)
 }
 
 fn arc_from(far: Port) -> Arc { u64(node_of(far)) | (u64(far % lane_count) << lane_shift) }
@@ -201,7 +215,7 @@ pub inline fn Network.time(self, port: Port) -> u32 {
 pub inline fn Network.road(self, port: Port) -> Int {
   claim result == @end(port).road
 
-  Int((((@tail(port) >> @time_width) << 32) | low_bits(@arc(port), 32)) >> @node_width)
+  Int((((@tail(port) >> @time_room) << 32) | low_bits(@arc(port), 32)) >> @node_width)
 }
 
 inline fn Network.tail(self, port: Port) -> u64 {
@@ -235,8 +249,74 @@ fn Network.set_end_open(edit self, port: Port, is_open: Bool) {
     port,
     if is_open and (arc & drivable_bit) != 0 { arc | open_bit } else { arc & ~open_bit },
   )
-  proof open_bit_is_apart(arc, @overflow.value(port), @node_width, @time_width)
+  proof open_bit_is_apart(arc, @overflow.value(port), @node_width, @time_width, @time_room)
 }
+
+// Gives both ends of the road at a port a new time, which has to fit in `time_width`.
+pub fn Network.set_time(edit self, port: Port, time: u32) {
+  spec far = (old self).end(port).far
+
+  require time < 1 << @time_width
+
+  claim @differs_only_at(old self, port, far)
+  claim @end(port) == (old self).end(port).timed(time)
+  claim @end(far) == (old self).end(far).timed(time)
+
+  far_end = @far_end(port)
+  @set_end_time(port, time)
+  @set_end_time(far_end, time)
+}
+
+fn Network.set_end_time(edit self, port: Port, time: u32) {
+  proved require time < 1 << @time_width
+  claim @differs_only_at(old self, port, port)
+  claim @end(port) == (old self).end(port).timed(time)
+
+  tail = ((@tail(port) >> @time_room) << @time_room) | u64(time)
+  @set_arc(port, with_tail(@arc(port), tail))
+  @overflow.set(port, tail >> tail_width)
+}
+
+// The bits of the tail that don't fit are left for `overflow`.
+fn with_tail(arc: Arc, tail: u64) -> Arc { low_bits(arc, time_shift) | (tail <<% time_shift) }
+
+// Call this before setting a time that needs more bits. It takes constant time, except for the one
+// call that first outgrows `time_room`.
+pub fn Network.set_time_width(edit self, width: FieldWidth) {
+  claim @time_width == width and @nodes.size == old @nodes.size
+  claim every port: Port {
+    before = (old self).end(port)
+    @end(port).is_open == before.is_open
+      and @end(port).is_drivable == before.is_drivable
+      and if before.is_padded and before.time < 1 << width { @end(port) == before }
+  }
+
+  if width > @time_room { @make_room_for_any_time() }
+  @time_width = width
+}
+
+// Moves the rest of every road's number up, past the longest possible time.
+fn Network.make_room_for_any_time(edit self) {
+  claim @time_room == 32 and @nodes.size == old @nodes.size
+  claim every port: Port { @end(port) == (old self).end(port) }
+
+  port_count = lane_count * @nodes.size
+  var overflow = PackedNumbers.new(port_count, @overflow.width + 32 - @time_room)
+  for port in 0..port_count {
+    tail = spread_out(@tail(port), @time_room)
+    @set_arc(port, with_tail(@arc(port), tail))
+    overflow.fill_in(port, tail >> tail_width)
+  }
+
+  @overflow = overflow
+  @time_room = 32
+}
+
+fn spread_out(tail: u64, time_room: FieldWidth) -> u64 {
+  ((tail >> time_room) << 32) | low_bits(tail, time_room)
+}
+
+pub spec fn End.timed(self, time: Int) -> End { End { ..self, time, is_padded: true } }
 
 pub spec fn End.opened(self, is_open: Bool) -> End {
   End { ..self, is_open: is_open and @is_drivable }

@@ -15,6 +15,37 @@ test "a road reads back from both ends, however many bits its number and time ta
   expect not network.is_open(port_of(0, each(0, 2)))
 }
 
+test "a time can grow and shrink by any number of bits, and nothing else changes" {
+  number = each(u32(1), 0x55_5555, 0x7fff_fffe)
+  first_time = each(u32(0), 9, 600_000, 0x1000_0000)
+  last_node = each(u32(1), 1023, 20_000)
+  (from, to) = (port_of(0, 1), port_of(last_node, 3))
+  var network = Network.new(last_node + 1, number + 1, first_time)
+  network.add_road(from, to, number, first_time, true)
+  network.add_road(from + 1, to - 1, number - 1, first_time, false)
+  network.set_open(to - 1, false)
+  network.add_link(from - 1, to - 2)
+
+  for step in 0..=64 {
+    time = u32(low_bits(u64.max_value(), min(step, 64 - step)))
+    network.set_time_width(max(network.time_width, time.bit_width()))
+    network.set_time(to, time)
+
+    expect network.far_end(from) == to and network.far_end(to) == from
+    expect network.is_open(to) and not network.is_open(from)
+    for port in [from, to] {
+      expect network.road(port) == number and network.time(port) == time
+    }
+
+    for port in [from + 1, to - 1] {
+      expect network.road(port) == number - 1 and network.time(port) == first_time
+      expect not network.is_open(port)
+    }
+
+    for port in [from - 1, to - 2] { expect network.is_link(port) and network.time(port) == 0 }
+  }
+}
+
 test "reopening a one-way road doesn't open the wrong way" {
   var network = Network.new(2, 1, 9)
   network.add_road(0, 4, 0, 9, true)

@@ -4,7 +4,7 @@ part proofs/packed
 
 pub type Width = Int where 0 <= it <= 63
 
-pub type PackedNumbers { width: Width, words: List<u64> }
+pub type PackedNumbers { pub readonly width: Width, words: List<u64> }
 
 // Makes `count` zeros.
 pub fn PackedNumbers.new(count: Size, width: Width) -> PackedNumbers {

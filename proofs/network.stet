@@ -8,20 +8,27 @@ pub spec fn Network.arc_at(self, port: Int) -> Arc {
 
 spec fn tail_of(arc: Arc, overflow: u64) -> u64 { (overflow <<% tail_width) | (arc >> time_shift) }
 
-spec fn road_of(arc: Arc, tail: u64, node_width: FieldWidth, time_width: FieldWidth) -> u64 {
-  (((tail >> time_width) <<% 32) | low_bits(arc, 32)) >> node_width
+spec fn road_of(arc: Arc, tail: u64, node_width: FieldWidth, time_room: FieldWidth) -> u64 {
+  (((tail >> time_room) <<% 32) | low_bits(arc, 32)) >> node_width
 }
 
-spec fn unpack(arc: Arc, overflow: u64, node_width: FieldWidth, time_width: FieldWidth) -> End {
+spec fn unpack(
+  arc: Arc,
+  overflow: u64,
+  node_width: FieldWidth,
+  time_width: FieldWidth,
+  time_room: FieldWidth,
+) -> End {
   opaque
 
   tail = tail_of(arc, overflow)
   End {
     far: lane_count * low_bits(arc, node_width) + (arc >> lane_shift) % lane_count,
     time: low_bits(tail, time_width),
-    road: road_of(arc, tail, node_width, time_width),
+    road: road_of(arc, tail, node_width, time_room),
     is_open: (arc & open_bit) != 0,
     is_drivable: (arc & drivable_bit) != 0,
+    is_padded: low_bits(tail, time_room) == low_bits(tail, time_width),
   }
 }
 
@@ -32,22 +39,24 @@ proof fn road_unpacks(
   flags: Arc,
   node_width: FieldWidth,
   time_width: FieldWidth,
+  time_room: FieldWidth,
 ) {
   spec road = u64(number) <<% node_width
-  spec tail = ((road >> 32) <<% time_width) | u64(time)
+  spec tail = ((road >> 32) <<% time_room) | u64(time)
   spec arc = (tail <<% time_shift) | low_bits(road, 32) | arc_from(far) | flags
 
-  require node_of(far) < 1 << node_width, time < 1 << time_width
+  require node_of(far) < 1 << node_width, time < 1 << time_width, time_width <= time_room
   require flags == 0 or flags == (open_bit | drivable_bit)
 
-  claim unpack(arc, tail >> tail_width, node_width, time_width)
+  claim unpack(arc, tail >> tail_width, node_width, time_width, time_room)
     == End { far, time, road: number, is_open: flags != 0, is_drivable: flags != 0 }
 
   prove tail_of(arc, tail >> tail_width) == tail by bits
   prove low_bits(arc, node_width) == node_of(far) by bits
   prove (arc >> lane_shift) % lane_count == far % lane_count by bits
   prove low_bits(tail, time_width) == time by bits
-  prove (tail >> time_width) == (road >> 32) by bits
+  prove low_bits(tail, time_room) == time by bits
+  prove (tail >> time_room) == (road >> 32) by bits
   prove low_bits(arc, 32) == (low_bits(road, 32) | u64(node_of(far))) by bits
   number_rejoins(number, node_of(far), node_width)
 }
@@ -66,12 +75,17 @@ proof fn short_time_fits(arc: Arc, overflow: u64, width: FieldWidth) {
   } by bits
 }
 
-proof fn link_unpacks(far: Port, node_width: FieldWidth, time_width: FieldWidth) {
+proof fn link_unpacks(
+  far: Port,
+  node_width: FieldWidth,
+  time_width: FieldWidth,
+  time_room: FieldWidth,
+) {
   spec arc = arc_from(far) | open_bit
 
   require node_of(far) < 1 << node_width
 
-  claim unpack(arc, 0, node_width, time_width) == link_to(far)
+  claim unpack(arc, 0, node_width, time_width, time_room) == link_to(far)
 }
 
 proof fn open_bit_is_apart(
@@ -79,11 +93,14 @@ proof fn open_bit_is_apart(
   overflow: u64,
   node_width: FieldWidth,
   time_width: FieldWidth,
+  time_room: FieldWidth,
 ) {
-  spec end = unpack(arc, overflow, node_width, time_width)
+  spec end = unpack(arc, overflow, node_width, time_width, time_room)
 
-  claim unpack(arc | open_bit, overflow, node_width, time_width) == End { ..end, is_open: true }
-  claim unpack(arc & ~open_bit, overflow, node_width, time_width) == End { ..end, is_open: false }
+  claim unpack(arc | open_bit, overflow, node_width, time_width, time_room)
+    == End { ..end, is_open: true }
+  claim unpack(arc & ~open_bit, overflow, node_width, time_width, time_room)
+    == End { ..end, is_open: false }
 
   same_fields(arc, arc & ~open_bit, node_width)
 }
