@@ -1,4 +1,4 @@
-// The road map, with its one-way streets and closures.
+// The road map, with its one-way streets, closures and changing times.
 
 part proofs/roads
 
@@ -62,9 +62,8 @@ pub type RoadMap {
     )
   }
   claim has_nothing_else(@network, @owners, @arrival_ports, @total_roads)
-  claim every method {
-    @roads == old @roads and @junction_count == old @junction_count
-  }
+  claim every method { @junction_count == old @junction_count }
+  claim every method except [set_time] { @roads == old @roads }
 
 // Whether a vehicle may take this road from one junction to the other.
 pub spec fn RoadMap.can_drive(self, number: Int, from: Int, to: Int) -> Bool {
@@ -172,6 +171,33 @@ pub fn RoadMap.is_closed(self, road: Int) -> Bool fails MapError {
   claim if 0 <= road < @roads.size { succeeds and result == @closed.has(road) } else { fails }
 
   not @network.is_open(@arrival_port(road))
+}
+
+// Changes a road's time, in each direction that it may be driven. A closed road stays closed.
+pub fn RoadMap.set_time(edit self, road: Int, time: u32) fails MapError {
+  spec before = old @roads
+
+  claim succeeds == (0 <= road < before.size)
+  claim if fails { identical(self, old self) }
+  claim if succeeds {
+    @roads == before.with_item_at(road, Road { ..before[road], time })
+  }
+
+  // No other road changes, and none is opened, closed or turned around.
+  claim every other: Int { other == road or @roads.get(other) == before.get(other) }
+  claim identical(@closed, old @closed)
+  claim every number: Int {
+    every from: Int {
+      every to: Int {
+        @can_drive(number, from, to) == (old self).can_drive(number, from, to)
+      }
+    }
+  }
+
+  port = @arrival_port(road)
+  @network.set_time_width(max(@network.time_width, time.bit_width()))
+  @network.set_time(port, time)
+  @roads = proof_only(@roads.with_item_at(road, Road { ..@roads[road], time }))
 }
 
 // Returns the time that a road takes when it's open.

@@ -84,6 +84,7 @@ test "a road that doesn't exist is refused" {
   expect map.close(road) fails :no_such_road(_)
   expect map.reopen(road) fails :no_such_road(_)
   expect map.is_closed(road) fails :no_such_road(_)
+  expect map.set_time(road, u32.max_value()) fails :no_such_road(_)
   expect map.time_of(road) fails :no_such_road(_)
   expect_unchanged(map)
 }

@@ -24,6 +24,15 @@ fn Trial.toggle_closure(edit self, road: Int) {
   @map.close(road)
 }
 
+fn Trial.set_time(edit self, road: Int, time: u32) {
+  @world.roads[road].time = time
+  @map.set_time(road, time)
+  for number, street in @world.roads {
+    expect @map.time_of(number) == street.time
+    expect @map.is_closed(number) == @world.closed.has(number)
+  }
+}
+
 // A workspace that has been used must give just what a new one does, down to the choice of route.
 fn Trial.check_search(self, edit workspace: Workspace, incident: Incident, count: Size) {
   offers = workspace.nearest(@map, @fleet, incident, count)
@@ -98,6 +107,19 @@ test "one workspace agrees with the model as maps, closures and vehicles change"
       trial.check_search(edit workspace, incident, rng.below(7))
       trial.check_deadlines(edit workspace, incident, rng.below(7))
     }
+  }
+}
+
+test "one workspace agrees with the model as times rise and fall" (seed: Int) {
+  var rng = random.new(seed), trial = random_trial(edit rng)
+  var workspace = wrapping_workspace(rng.below(32), u32(1 + rng.below(5)))
+  road_count = trial.map.road_count()
+  for _ in 0..min(3 * road_count, 30) {
+    trial.toggle_closure(rng.below(road_count))
+    trial.set_time(rng.below(road_count), u32(rng.below(1 << rng.below(33))))
+    incident = Incident { junction: u32(rng.below(trial.map.junction_count)) }
+    trial.check_search(edit workspace, incident, rng.below(7))
+    trial.check_deadlines(edit workspace, incident, rng.below(7))
   }
 }
 
