@@ -280,8 +280,8 @@ fn Network.set_end_time(edit self, port: Port, time: u32) {
 // The bits of the tail that don't fit are left for `overflow`.
 fn with_tail(arc: Arc, tail: u64) -> Arc { low_bits(arc, time_shift) | (tail <<% time_shift) }
 
-// Call this before setting a time that needs more bits. It takes constant time, except for the one
-// call that first outgrows `time_room`.
+// A time that doesn't fit the new width has to be set again. This takes constant time, except for
+// the one call that first outgrows `time_room`.
 pub fn Network.set_time_width(edit self, width: FieldWidth) {
   claim @time_width == width and @nodes.size == old @nodes.size
   claim every port: Port {

@@ -28,7 +28,7 @@ test "a time can grow and shrink by any number of bits, and nothing else changes
 
   for step in 0..=64 {
     time = u32(low_bits(u64.max_value(), min(step, 64 - step)))
-    network.set_time_width(max(network.time_width, time.bit_width()))
+    network.set_time_width(max(first_time, time).bit_width())
     network.set_time(to, time)
 
     expect network.far_end(from) == to and network.far_end(to) == from

@@ -42,6 +42,9 @@ pub type RoadMap {
   total_roads: Size,
   // The port at each road's `to` end, where even a one-way road comes in.
   arrival_ports: PackedNumbers,
+  // How many roads have a time of each number of bits. The waves go less far the wider the widest
+  // is, so this lets them recover when a long jam clears.
+  width_counts: [u32; 33],
   // The map as its caller described it, which is what claims are about.
   pub readonly roads: ProofOnly<List<Road>>,
   pub readonly closed: ProofOnly<SpecSet<Int>> = proof_only(SpecSet()),
@@ -62,6 +65,7 @@ pub type RoadMap {
     )
   }
   claim has_nothing_else(@network, @owners, @arrival_ports, @total_roads)
+  claim count_widths(@width_counts, @roads)
   claim every method { @junction_count == old @junction_count }
   claim every method except [set_time] { @roads == old @roads }
 
@@ -91,7 +95,7 @@ pub fn RoadMap.new(junction_count: Int, roads: [Road]) -> RoadMap fails MapError
 
   if not 0 <= junction_count <= max_junctions { fail :bad_junction_count(junction_count) }
   if roads.size > max_roads { fail :too_many_roads(roads.size) }
-  var longest_time: u32 = 0
+  var longest_time: u32 = 0, width_counts = [u32(0); 33]
   for at, road in roads {
     invariant every k in 0..at {
       roads[k].time <= longest_time
@@ -99,9 +103,12 @@ pub fn RoadMap.new(junction_count: Int, roads: [Road]) -> RoadMap fails MapError
         and roads[k].to < junction_count
     }
 
+    invariant count_widths(width_counts, roads[..at])
+
     highest = max(road.from, road.to)
     if highest >= junction_count { fail :no_such_junction(highest) }
     longest_time = max(longest_time, road.time)
+    width_counts[road.time.bit_width()] += 1
   }
 
   var plan = PortPlan.new(u32(junction_count), roads)
@@ -135,6 +142,7 @@ pub fn RoadMap.new(junction_count: Int, roads: [Road]) -> RoadMap fails MapError
     network,
     total_roads: roads.size,
     arrival_ports,
+    width_counts,
     roads: proof_only(roads),
     owners: plan.owners,
   }
@@ -195,9 +203,14 @@ pub fn RoadMap.set_time(edit self, road: Int, time: u32) fails MapError {
   }
 
   port = @arrival_port(road)
-  @network.set_time_width(max(@network.time_width, time.bit_width()))
-  @network.set_time(port, time)
+  @width_counts[@network.time(port).bit_width()] -= 1
+  @width_counts[time.bit_width()] += 1
   @roads = proof_only(@roads.with_item_at(road, Road { ..@roads[road], time }))
+
+  var width = max(@network.time_width, time.bit_width())
+  while @width_counts[width] == 0 { width -= 1 }
+  @network.set_time_width(width)
+  @network.set_time(port, time)
 }
 
 // Returns the time that a road takes when it's open.

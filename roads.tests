@@ -53,6 +53,19 @@ test "a road's time can be read, whether it's open or closed" {
   expect map.time_of(0) == 5 and map.time_of(1) == 7
 }
 
+test "times read back as set, and take just the bits that the longest needs" (
+  changes: List<(Bool, u32)>,
+) {
+  var map = small_map(), times: [u32; 2] = [5, 7]
+  for (is_second, time) in changes + [(false, 0), (true, 0)] {
+    times[Int(is_second)] = time
+    map.set_time(Int(is_second), time)
+    expect map.network.time_width == max(times[0], times[1]).bit_width()
+    expect ways_into(map, 0) == [(0, 1, Int(times[0]))] and ways_into(map, 2).is_empty()
+    expect ways_into(map, 1) == [(0, 0, Int(times[0])), (1, 2, Int(times[1]))]
+  }
+}
+
 test "a junction keeps all of its roads, however many annexes they take" {
   count = each(3..20)
   hubs: [u32; 3] = [1, 63, 64]

@@ -110,3 +110,17 @@ test "it gives up if it keeps scanning a long queue for a few nodes" {
   teeth = List.filled_by(2000, at => road(2 * at, 2 * at + 1, 1_000_000))
   expect not search_across(4001, spine + teeth)
 }
+
+test "it takes over again once the last road that was too slow for it has cleared" {
+  slowest = u32.max_value()
+  var map = RoadMap.new(3, [road(0, 1, 5), road(1, 2, each(5, Int(slowest)))])
+  var fleet = Fleet.new(map)
+  fleet.put(Vehicle { number: 1, junction: 2 })
+  incident = Incident { junction: 0 }
+  map.set_time(0, slowest)
+  map.set_time(1, slowest)
+  map.set_time(0, 6)
+  expect not expect_agreement(map, fleet, incident, 1)
+  map.set_time(1, 7)
+  expect expect_agreement(map, fleet, incident, 1)
+}

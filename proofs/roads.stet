@@ -49,6 +49,10 @@ spec fn has_nothing_else(
   }
 }
 
+spec fn count_widths(counts: [u32; 33], roads: [Road]) -> Bool {
+  every width, count in counts { count == roads.count(road => road.time.bit_width() == width) }
+}
+
 // The port by which a road comes in to `to`.
 internal spec fn RoadMap.entrance(self, road: Int, from: Junction, to: Junction) -> Int {
   opaque
