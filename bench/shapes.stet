@@ -42,7 +42,7 @@ fn road(from: Int, to: Int, time: Int) -> Road {
   Road { from: u32(from), to: u32(to), time: u32(time) }
 }
 
-fn grid(side: Size, next_time: fn() -> Int) -> List<Road> {
+pub fn grid(side: Size, next_time: fn() -> Int) -> List<Road> {
   var roads = List<Road>()
   for at in 0..side * side {
     if at % side + 1 < side { roads.push(road(at, at + 1, next_time())) }

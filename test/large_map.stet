@@ -63,6 +63,15 @@ fn check_city(
   storages
 }
 
+// Gives a third of the roads, always the same ones, new times below the limit.
+fn change_traffic(edit rng: Rng, edit city: City, time_limit: Int) {
+  for number in 0..city.roads.size by 3 {
+    time = u32(rng.below(time_limit))
+    city.roads[number].time = time
+    city.map.set_time(number, time)
+  }
+}
+
 fn main() {
   var rng = random.new(1), workspace = Workspace.new()
 
@@ -78,9 +87,15 @@ fn main() {
 
   // With main roads, the search by waves expands many junctions more than once.
   roads = Region.new(edit rng, 500).roads(edit rng)
-  towns = City { map: RoadMap.new(500 * 500, roads), roads }
+  var towns = City { map: RoadMap.new(500 * 500, roads), roads }
   _ = check_city(edit rng, edit workspace, towns, [(1200, 1000, 3), (200, 1, 200)])
   _ = check_city(edit rng, edit workspace, towns, [(1200, 1000, 3), (200, 2, 200)], 300_000)
+
+  // This map has enough roads that their numbers have to move to make room for the longest times.
+  for time_limit in [1 << 22, 1 << 32, 100_000] {
+    change_traffic(edit rng, edit towns, time_limit)
+    _ = check_city(edit rng, edit workspace, towns, [(1200, 50, 3), (200, 1, 200)])
+  }
 
   // These are large enough to make it give up for each of its reasons, including a full queue.
   for shape in Shape.all {
