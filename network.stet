@@ -267,21 +267,20 @@ pub fn Network.set_time(edit self, port: Port, time: u32) {
   @set_end_time(far_end, time)
 }
 
-fn Network.set_end_time(edit self, port: Port, time: u32) {
+inline fn Network.set_end_time(edit self, port: Port, time: u32) {
   proved require time < 1 << @time_width
   claim @differs_only_at(old self, port, port)
   claim @end(port) == (old self).end(port).timed(time)
 
-  tail = ((@tail(port) >> @time_room) << @time_room) | u64(time)
-  @set_arc(port, with_tail(@arc(port), tail))
-  @overflow.set(port, tail >> tail_width)
+  change = u64(@time(port) ^ time)
+  @set_arc(port, @arc(port) ^ (change <<% time_shift))
+
+  // Nearly every change is within the arc, which saves a write to another part of memory.
+  if (change >> tail_width) != 0 { @overflow.flip(port, change >> tail_width) }
 }
 
-// The bits of the tail that don't fit are left for `overflow`.
-fn with_tail(arc: Arc, tail: u64) -> Arc { low_bits(arc, time_shift) | (tail <<% time_shift) }
-
-// A time that doesn't fit the new width has to be set again. This takes constant time, except for
-// the one call that first outgrows `time_room`.
+// Every time has to fit the new width. This takes constant time, except for the one call that first
+// outgrows `time_room`.
 pub fn Network.set_time_width(edit self, width: FieldWidth) {
   claim @time_width == width and @nodes.size == old @nodes.size
   claim every port: Port {
@@ -316,7 +315,10 @@ fn spread_out(tail: u64, time_room: FieldWidth) -> u64 {
   ((tail >> time_room) << 32) | low_bits(tail, time_room)
 }
 
-pub spec fn End.timed(self, time: Int) -> End { End { ..self, time, is_padded: true } }
+// The bits of the tail that don't fit are left for `overflow`.
+fn with_tail(arc: Arc, tail: u64) -> Arc { low_bits(arc, time_shift) | (tail <<% time_shift) }
+
+pub spec fn End.timed(self, time: Int) -> End { End { ..self, time } }
 
 pub spec fn End.opened(self, is_open: Bool) -> End {
   End { ..self, is_open: is_open and @is_drivable }

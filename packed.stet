@@ -35,15 +35,8 @@ pub fn PackedNumbers.fill_in(edit self, index: Size, value: u64) {
   @flip(index, value)
 }
 
-pub fn PackedNumbers.set(edit self, index: Size, value: u64) {
-  claim @value(index) == value
-  claim every other: Size { other == index or @value(other) == (old self).value(other) }
-
-  @flip(index, @get(index) ^ value)
-}
-
 // Inverts these bits of a number.
-inline fn PackedNumbers.flip(edit self, index: Size, bits: u64) {
+pub inline fn PackedNumbers.flip(edit self, index: Size, bits: u64) {
   require (bits >> @width) == 0
   claim @value(index) == ((old self).value(index) ^ bits)
   claim every other: Size { other == index or @value(other) == (old self).value(other) }

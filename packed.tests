@@ -12,7 +12,7 @@ test "numbers of every width read back, whatever order they're written in" {
   for index, number in numbers { expect packed.get(index) == number }
 }
 
-test "a number of any width can be set again, without disturbing the others" {
+test "a number of any width can be flipped to any other, without disturbing the rest" {
   width = each(0..=63)
   largest = low_bits(u64.max_value(), width)
   var rng = random.new(width), numbers = List.filled(70, u64(0))
@@ -20,7 +20,7 @@ test "a number of any width can be set again, without disturbing the others" {
   for _ in 0..300 {
     index = rng.below(numbers.size)
     numbers[index] = [0, largest, rng.next() & largest][rng.below(3)]
-    packed.set(index, numbers[index])
+    packed.flip(index, packed.get(index) ^ numbers[index])
     expect List.filled_by(numbers.size, at => packed.get(at)) == numbers
   }
 }

@@ -205,12 +205,14 @@ pub fn RoadMap.set_time(edit self, road: Int, time: u32) fails MapError {
   port = @arrival_port(road)
   @width_counts[@network.time(port).bit_width()] -= 1
   @width_counts[time.bit_width()] += 1
-  @roads = proof_only(@roads.with_item_at(road, Road { ..@roads[road], time }))
-
   var width = max(@network.time_width, time.bit_width())
-  while @width_counts[width] == 0 { width -= 1 }
   @network.set_time_width(width)
   @network.set_time(port, time)
+  @roads = proof_only(@roads.with_item_at(road, Road { ..@roads[road], time }))
+
+  // The time that it had may have been the only one of the widest.
+  while @width_counts[width] == 0 { width -= 1 }
+  @network.set_time_width(width)
 }
 
 // Returns the time that a road takes when it's open.
