@@ -52,6 +52,9 @@ pub type Network {
   time_room: FieldWidth,
 }
   claim @time_width <= @time_room
+  claim every port: Port {
+    port < lane_count * @nodes.size or @overflow.value(port) == 0
+  }
   // A node's number takes as many bits as it needs, and no more.
   claim @nodes.size <= 1 << @node_width
   claim @node_width == 0 or 1 << (@node_width - 1) < @nodes.size
@@ -277,21 +280,35 @@ inline fn Network.set_end_time(edit self, port: Port, time: u32) {
 
   // Nearly every change is within the arc, which saves a write to another part of memory.
   if (change >> tail_width) != 0 { @overflow.flip(port, change >> tail_width) }
+  proof time_is_apart(
+    (old self).arc_at(port),
+    (old @overflow).value(port),
+    time,
+    @node_width,
+    @time_width,
+    @time_room,
+  )
 }
 
 // Every time has to fit the new width. This takes constant time, except for the one call that first
 // outgrows `time_room`.
 pub fn Network.set_time_width(edit self, width: FieldWidth) {
   claim @time_width == width and @nodes.size == old @nodes.size
-  claim every port: Port {
-    before = (old self).end(port)
-    @end(port).is_open == before.is_open
-      and @end(port).is_drivable == before.is_drivable
-      and if before.is_padded and before.time < 1 << width { @end(port) == before }
-  }
+  claim every port: Port { @end(port).is_resized((old self).end(port), width) }
 
   if width > @time_room { @make_room_for_any_time() }
+  spec roomy = self
   @time_width = width
+  prove every port: Port { @end(port).is_resized(roomy.end(port), width) } by {
+    padding_is_apart(
+      @arc_at(port),
+      @overflow.value(port),
+      width,
+      @node_width,
+      roomy.time_width,
+      @time_room,
+    )
+  }
 }
 
 // Moves the rest of every road's number up, past the longest possible time.
@@ -302,7 +319,22 @@ fn Network.make_room_for_any_time(edit self) {
   port_count = lane_count * @nodes.size
   var overflow = PackedNumbers.new(port_count, @overflow.width + 32 - @time_room)
   for port in 0..port_count {
+    invariant every at: Port {
+      if at < port {
+        unpack(@arc_at(at), overflow.value(at), @node_width, @time_width, 32) == (old self).end(at)
+      } else {
+        @arc_at(at) == (old self).arc_at(at) and overflow.value(at) == 0
+      }
+    }
+
     tail = spread_out(@tail(port), @time_room)
+    proof moved_road_unpacks(
+      @arc_at(port),
+      @overflow.value(port),
+      @node_width,
+      @time_width,
+      @time_room,
+    )
     @set_arc(port, with_tail(@arc(port), tail))
     overflow.fill_in(port, tail >> tail_width)
   }
@@ -317,6 +349,13 @@ fn spread_out(tail: u64, time_room: FieldWidth) -> u64 {
 
 // The bits of the tail that don't fit are left for `overflow`.
 fn with_tail(arc: Arc, tail: u64) -> Arc { low_bits(arc, time_shift) | (tail <<% time_shift) }
+
+// Whether it's as open and drivable as before, and wholly the same if its time fits the new width.
+pub spec fn End.is_resized(self, before: End, width: FieldWidth) -> Bool {
+  @is_open == before.is_open
+    and @is_drivable == before.is_drivable
+    and (self == before or not before.is_padded or before.time >= 1 << width)
+}
 
 pub spec fn End.timed(self, time: Int) -> End { End { ..self, time } }
 

@@ -211,7 +211,13 @@ pub fn RoadMap.set_time(edit self, road: Int, time: u32) fails MapError {
   @roads = proof_only(@roads.with_item_at(road, Road { ..@roads[road], time }))
 
   // The time that it had may have been the only one of the widest.
-  while @width_counts[width] == 0 { width -= 1 }
+  while @width_counts[width] == 0 {
+    invariant every street in @roads { street.time.bit_width() <= width }
+
+    width -= 1
+  }
+
+  prove every street in @roads { street.time < 1 << width }
   @network.set_time_width(width)
 }
 

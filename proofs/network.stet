@@ -113,6 +113,83 @@ proof fn same_fields(a: Arc, b: Arc, node_width: FieldWidth) {
   claim (a & drivable_bit) == (b & drivable_bit) by bits
 }
 
+proof fn time_is_apart(
+  arc: Arc,
+  overflow: u64,
+  time: u32,
+  node_width: FieldWidth,
+  time_width: FieldWidth,
+  time_room: FieldWidth,
+) {
+  spec end = unpack(arc, overflow, node_width, time_width, time_room)
+  spec tail = tail_of(arc, overflow)
+  spec change = u64(u32(low_bits(tail, time_width)) ^ time)
+  spec new_arc = arc ^ (change <<% time_shift)
+  spec new_overflow = overflow ^ (change >> tail_width)
+
+  require time < 1 << time_width, time_width <= time_room
+
+  claim end.time == low_bits(tail, time_width)
+  claim unpack(new_arc, new_overflow, node_width, time_width, time_room) == end.timed(time)
+
+  prove tail_of(new_arc, new_overflow) == (tail ^ change) by bits
+  prove low_bits(tail ^ change, time_width) == time by bits
+  prove ((tail ^ change) >> time_room) == (tail >> time_room) by bits
+  prove (low_bits(tail ^ change, time_room) == time)
+    == (low_bits(tail, time_room) == low_bits(tail, time_width)) by bits
+  same_head(arc, new_arc, node_width)
+}
+
+proof fn padding_is_apart(
+  arc: Arc,
+  overflow: u64,
+  new_width: FieldWidth,
+  node_width: FieldWidth,
+  time_width: FieldWidth,
+  time_room: FieldWidth,
+) {
+  spec tail = tail_of(arc, overflow)
+
+  require new_width <= time_room
+
+  claim unpack(arc, overflow, node_width, new_width, time_room)
+    .is_resized(unpack(arc, overflow, node_width, time_width, time_room), new_width)
+
+  prove if low_bits(tail, time_room) < 1 << new_width {
+    low_bits(tail, new_width) == low_bits(tail, time_room)
+  } by bits
+}
+
+proof fn moved_road_unpacks(
+  arc: Arc,
+  overflow: u64,
+  node_width: FieldWidth,
+  time_width: FieldWidth,
+  time_room: FieldWidth,
+) {
+  spec tail = tail_of(arc, overflow)
+  spec moved = ((tail >> time_room) <<% 32) | low_bits(tail, time_room)
+
+  require time_width <= time_room, (tail >> time_room) < 1 << 32
+
+  claim unpack(with_tail(arc, moved), moved >> tail_width, node_width, time_width, 32)
+    == unpack(arc, overflow, node_width, time_width, time_room)
+
+  prove tail_of(with_tail(arc, moved), moved >> tail_width) == moved by bits
+  prove low_bits(moved, time_width) == low_bits(tail, time_width) by bits
+  prove low_bits(moved, 32) == low_bits(tail, time_room) by bits
+  prove (moved >> 32) == (tail >> time_room) by bits
+  same_head(arc, with_tail(arc, moved), node_width)
+}
+
+proof fn same_head(a: Arc, b: Arc, node_width: FieldWidth) {
+  require low_bits(a, time_shift) == low_bits(b, time_shift)
+  claim low_bits(a, node_width) == low_bits(b, node_width)
+    and low_bits(a, 32) == low_bits(b, 32) by bits
+  claim (a >> lane_shift) % lane_count == (b >> lane_shift) % lane_count by bits
+  claim (a & open_bit) == (b & open_bit) and (a & drivable_bit) == (b & drivable_bit) by bits
+}
+
 // For code that reads an arc's bits itself.
 pub proof fn end_is_in_arc(network: Network, port: Port) {
   spec arc = network.arc_at(port)
