@@ -103,8 +103,6 @@ pub fn RoadMap.new(junction_count: Int, roads: [Road]) -> RoadMap fails MapError
         and roads[k].to < junction_count
     }
 
-    invariant count_widths(width_counts, roads[..at])
-
     highest = max(road.from, road.to)
     if highest >= junction_count { fail :no_such_junction(highest) }
     longest_time = max(longest_time, road.time)

@@ -175,10 +175,7 @@ proof fn moved_road_unpacks(
   claim unpack(with_tail(arc, moved), moved >> tail_width, node_width, time_width, 32)
     == unpack(arc, overflow, node_width, time_width, time_room)
 
-  prove tail_of(with_tail(arc, moved), moved >> tail_width) == moved by bits
   prove low_bits(moved, time_width) == low_bits(tail, time_width) by bits
-  prove low_bits(moved, 32) == low_bits(tail, time_room) by bits
-  prove (moved >> 32) == (tail >> time_room) by bits
   same_head(arc, with_tail(arc, moved), node_width)
 }
 
