@@ -40,6 +40,10 @@ fn main() {
         + "by {offer.route.junctions}"
     )
   }
+
+  map.set_time(0, map.time_of(0) + 20)  // Traffic slows road 0, from the next search on.
+  offers = workspace.nearest(map, fleet, incident, 3)
+  Console.print("{offers.map(offer => offer.vehicle)}")  // Prints "[9, 7]".
 }
 ```
 
@@ -49,6 +53,7 @@ demo/main.stet is a longer example. Build it with `stet build demo/main.stet -o 
 |-|-|
 | `RoadMap.new(junction_count, roads)` | Builds a map. Junctions are numbered from 0. A road's time is a u32 in any unit, and may be 0. |
 | `map.close(road)`, `reopen`, `is_closed` | Closes or reopens a road, in both directions and in constant time. |
+| `map.set_time(road, time)`, `time_of` | Sets or reads a road's time, which is the same in each direction that it may be driven. A closed road stays closed. Fleets and workspaces go on working with the map. |
 | `Fleet.new(map)` | Makes an empty fleet. |
 | `fleet.put(vehicle)` | Adds a vehicle, or replaces the one with its number. Its `equipment` is 64 bits, whose meanings you choose. Its `delay` before it sets off is a u32 in the roads' unit, and is 0 unless given. |
 | `fleet.move_to(number, junction)`, `set_busy`, `set_delay`, `remove`, `get` | Changes or reads one vehicle. |
@@ -83,7 +88,7 @@ The package is tuned for junctions of up to four roads. bench/unusual.stet times
 as a line or a star, which gain nothing from waves. Dijkstra's search, which is about four times
 slower on a road map, takes over in these cases:
 - Some road's time is 2^27 or more, or a search gets near a time of 2^28. In milliseconds, those are
-  37 and 74 hours.
+  37 and 74 hours. The waves come back once every such road has been set to a shorter time.
 - The map has over 2^25 junctions, counting one more for every two roads past a junction's fourth.
 - Tens of thousands of junctions are queued at once, or the waves are wasting too much work.
 - The waves reach far more junctions than the answer needs, or meet far more vehicles than junctions.
@@ -95,6 +100,11 @@ later ones reuse that. If Dijkstra's search spreads widely, it allocates another
 A new workspace reserves 68 bytes times its hash limit, which is first rounded up to a power of two.
 So the largest limit, 2^29, stops the program unless the system will promise it 37 GB.
 
+On bench/dispatch.stet's map, setting a random road's time takes under 0.2 µs, and closing one takes
+about 0.1 µs. A map packs its times into the bits that its longest needs, and any that are spare. The
+first time that outgrows those makes room for any u32, so it happens at most once in a map's life. On
+four million junctions that call takes about 0.2 s, and adds up to 9 bytes a junction.
+
 A search stops when its travel time passes the deadline, or the last arrival once it has enough
 vehicles, or when it has found all of the suitable ones. So delays make it go farther: with delays of
 up to five minutes, a search on bench/dispatch.stet's map takes about 60% longer. With no deadline, if
@@ -103,8 +113,8 @@ Counting the suitable vehicles may go through every different set of equipment i
 ns each. With delays it counts again whenever the number that it has met doubles.
 
 ## What's proved
-These hold for every call that returns. They're about the roads, closures and vehicles as you gave
-them, and they cover both searches, both storages, and any earlier use of the workspace.
+These hold for every call that returns. They're about the roads, times, closures and vehicles as you
+last gave them, and they cover both searches, both storages, and any earlier use of the workspace.
 
 Of `nearest` (routescratch.stet):
 - A vehicle that's offered is in the fleet, isn't busy, and has all of the equipment that's needed.
@@ -125,6 +135,9 @@ change it, and a deadline only cuts it short.
 Of the parts:
 - `Deadline.new` fails just when the time is negative, and otherwise keeps it.
 - A map has the roads that it was built from, and closing or reopening one changes no other.
+- `set_time` gives one road its new time, and `time_of` returns it. Setting a time changes no other
+  road, opens or closes none, and doesn't change which way one may be driven. Both calls fail just
+  when there's no such road, and then change nothing.
 - Each change to the fleet does what it says to one vehicle, and leaves the others alone. The fleet's
   indexes always match its vehicles.
 - In both searches' tables, a move to the array keeps every time and queue position, and adds none.
@@ -147,6 +160,8 @@ each of its roads, and that the array has a slot for each node. A bug there woul
   and test/wide_grid.stet on four million junctions).
 - A short search doesn't pay for the size of the map. test/short_search.stet times 2,200 in a row on
   four million junctions, with a search of the whole map halfway through. NOTES.md has two exceptions.
+- Setting times is quick: test/traffic.stet sets 100,000 on four million junctions in under a second,
+  even if that repacks the map.
 - The waves don't reach far more junctions than Dijkstra's search would (waves.tests), or take far
   longer at a crowded depot (test/crowded_depot.stet).
 - What `last_spread` reports, which error a call fails with, and when Dijkstra's search takes over.
