@@ -114,7 +114,8 @@ ns each. With delays it counts again whenever the number that it has met doubles
 
 ## What's proved
 These hold for every call that returns. They're about the roads, times, closures and vehicles as you
-last gave them, and they cover both searches, both storages, and any earlier use of the workspace.
+last gave them. They hold for the waves and for Dijkstra's search, in the hash table and in the array,
+whatever the workspace was used for before.
 
 Of `nearest` (routescratch.stet):
 - A vehicle that's offered is in the fleet, isn't busy, and has all of the equipment that's needed.
@@ -129,19 +130,22 @@ Of `nearest` (routescratch.stet):
 - A search fails just when the incident is off the map, or the fleet was made for a map of another
   size.
 
-Those allow only one list of vehicles and times, so neither an earlier search nor the hash limit can
-change it, and a deadline only cuts it short.
+So an earlier search or the hash limit can't change which vehicles are offered, their order or their
+times, and a deadline only cuts the list short. Which of several equally quick routes you get is only
+tested.
 
-Of the parts:
+Of deadlines, maps, fleets and workspaces:
 - `Deadline.new` fails just when the time is negative, and otherwise keeps it.
-- A map has the roads that it was built from, and closing or reopening one changes no other.
+- A new map has the roads that it was built from, all open. `close` and `reopen` act on the road that
+  you name, and change no other.
 - `set_time` gives one road its new time, and `time_of` returns it. Setting a time changes no other
   road, opens or closes none, and doesn't change which way one may be driven. Both calls fail just
   when there's no such road, and then change nothing.
 - Each change to the fleet does what it says to one vehicle, and leaves the others alone. The fleet's
-  indexes always match its vehicles.
-- In both searches' tables, a move to the array keeps every time and queue position, and adds none.
-- A reset leaves no slot in use, in the hash table or in the array, even when the generation wraps.
+  record of where its free vehicles are is always up to date.
+- When a search moves from the hash table to the array, it keeps every travel time and queue position,
+  and adds none.
+- Each search starts with an empty hash table and array, even when the generation number wraps.
 
 To read the proof, start at route_tree.stet and searches.stet. Each module's invariants and lemmas
 are in the file of the same name in proofs/.
