@@ -51,3 +51,54 @@ All of it but the demo and the benchmark ran from a separate project that had ad
   slowest roads, and changed times on maps on each side of 2^25 junctions.
 - The README's example and the demo run. bench/dispatch.stet gives the same offers and routes as
   before `set_time` was added. Both versions took about 10 s here, where the README says 6 s.
+
+## 2027-01-08, second review, of d01747e
+I found no wrong offer, time or route, and no panic. There's one bug, in speed. The code hasn't
+changed since the review above, so its bug and its three gaps still stand.
+
+### Bug: in a reused workspace, a search now and then takes hundreds of times as long
+How long a search takes depends on how many came before it. At worst, one took three and a half
+minutes in place of 0.15 s. The stalls are rare, and their answers were right. I saw them only on maps
+whose junctions are numbered in no geographic order, as they might be by a database's ids. It took a
+raised hash limit to make one last over a second.
+
+- Input: a square grid of two-way roads that each take 10. Its junctions are numbered by shuffling
+  the list 0, 1, 2 … with `random.new(1).shuffle`, and reading it row by row. Going row by row, each
+  junction adds its road to the right, and then its road down. The incident is at column and row
+  side / 2, and the only vehicle is some blocks to its right. One new workspace makes every search,
+  with a count of 1 and no deadline.
+  1. The side is 2,000, and the hash limit is 1,048,576. Search 32,595 times with the vehicle 180
+     blocks away. Then put it 700 blocks away, and search twice more.
+  2. With that map and limit, search 1,700 times with the vehicle 700 blocks away.
+  3. The side is 200, and the hash limit is the default. Search 100,000 times with the vehicle 80
+     blocks away.
+- Right answer: a search should take about as long as it does in a new workspace, since it reaches the
+  same junctions. SPEC.md says that nothing carries over between searches, and README.md says to make
+  one workspace and use it for all. Neither README.md nor NOTES.md warns of stalls.
+- What it did:
+
+  | Input | Junctions reached | In a new workspace | In the reused one |
+  |-:|-:|-:|-|
+  | 1 | 984,205 | 0.15 s | Search 32,596 took 214 s. The same search, straight after, took 0.11 s. |
+  | 2 | 984,205 | 0.14 s | Search 1,408 took 1.9 s, and search 1,699 took 6.9 s. |
+  | 3 | 13,285 | 1.1 ms | Search 13,839 took 0.29 s, 36,929 took 0.32 s, and 90,687 took 0.52 s. |
+
+  A busy machine doesn't explain it: search 32,596 was slow on both maps, and the next was quick. With
+  the default limit, input 1's slowest search took 0.15 s. With a limit of 0, input 3's took 5 ms.
+
+### What I tried
+All of it ran from separate projects that had added the package.
+- I timed each search of long runs in one workspace, with the default hash limit and with 1,048,576.
+  Grids of nine widths that were numbered by rows had no such stall. Nor did grids numbered by tiles,
+  in Z-order, or by rows with a tenth of the junctions missing.
+- I copied maps, fleets and used workspaces, and changed the copies apart or put one back over
+  another. Between searches came removals, failed calls, and changes of time that repack the map.
+  Counts went up to 2^56, deadlines to the largest Int, and equipment to its 64th bit. All 2.4 million
+  searches, on maps of up to 512 junctions, matched a plain model of my own. A fleet rebuilt in
+  another order, with a new workspace, always gave the same routes.
+- The same comparison passed in a build without AVX-512 (720,000 searches), and in WebAssembly under
+  Node (180,000).
+- On four million junctions, a workspace's first short search took at most 17 ms, by either search and
+  with either numbering. That's near the 1 to 15 ms in NOTES.md.
+- The README's example passes `stet release` in a caller's project, and prints what it says. That
+  release took three minutes, as it proved the package's claims again.
