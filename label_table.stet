@@ -132,10 +132,17 @@ inline fn Slots.home(self, label: Label) -> u64 {
   (((label & node_bits) * u64(@multiplier)) >> @shift) & u64(@words.size - 1)
 }
 
+// Returns the slot to try for the label's node, once this many have had other nodes.
+inline fn Slots.slot_to_try(self, label: Label, tries: Int) -> u64 {
+  require tries > 0
+
+  (@home(label) + u64(tries)) & u64(@words.size - 1)
+}
+
 inline fn Slots.locate(self, label: Label) -> u64 {
   claim @is_place_for(result, node_in(label))
 
-  var index = @home(label)
+  var index = @home(label), tries = 0
   spec home = index
   while @is_current(@words[index]) and node_in(@words[index]) != node_in(label) {
     invariant every at, word in @words {
@@ -143,7 +150,8 @@ inline fn Slots.locate(self, label: Label) -> u64 {
     }
 
     proof next_slot(index, u64(@words.size))
-    index = (index + 1) & u64(@words.size - 1)
+    tries += 1
+    index = @slot_to_try(label, tries)
   }
 
   index

@@ -1,4 +1,4 @@
-import random
+import random { Rng }
 import ./labels { new_label, time_in }
 
 const node_count = 24
@@ -161,6 +161,50 @@ test "a multiplier is kept while it suits the numbering, and replaced if it does
   for row in 0..300 { table.put(u64(row * 46_368)) }
   table.reset()
   expect table.slots.multiplier != first_multiplier and table.find(46_368) is none
+}
+
+// The nodes that one search might reach.
+type Numbering = in_order | by_rows | evenly_spaced | shuffled
+
+fn Numbering.nodes(self, edit rng: Rng, count: Size) -> Set<Int> {
+  (side, gap) = (count.isqrt(), 1 + rng.below(1 << rng.below(14)))
+  Set.of(List.filled_by(count, at => match self {
+    :in_order => at
+    :by_rows => at / side * (side + gap) + at % side
+    :evenly_spaced => at * gap
+    :shuffled => rng.below(count * gap)
+  }))
+}
+
+// Earlier searches may leave any odd multiplier. The worst are near a simple fraction of 2^32.
+fn random_multiplier(edit rng: Rng) -> u32 {
+  parts = 1 + rng.below(1 << rng.below(13))
+  u32.wrap((rng.below(parts) << 32) / parts + rng.below(1 << rng.below(33))) | 1
+}
+
+fn Slots.count_tries(self, label: Label) -> Int {
+  var index = @home(label), tries = 1
+  while node_in(@words[index]) != node_in(label) or not @is_current(@words[index]) {
+    index = @slot_to_try(label, tries)
+    tries += 1
+  }
+
+  expect index == @locate(label)
+  tries
+}
+
+test "nodes are found in a few tries each, with any multiplier and any numbering" (
+  seed: Int,
+  numbering: Numbering,
+) {
+  var rng = random.new(seed)
+  limit = 64 << rng.below(6)
+  var table = LabelTable.new(limit)
+  table.slots.multiplier = random_multiplier(edit rng)
+  nodes = numbering.nodes(edit rng, limit)
+  for node in nodes { table.put(u64(node)) }
+  expect table.storage is :hashed
+  expect nodes.keys().sum(node => table.slots.count_tries(u64(node))) <= 6 * nodes.size
 }
 
 type SmallNode = u8 where it < node_count
