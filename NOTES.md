@@ -24,6 +24,9 @@ None.
 8. A near deadline keeps a search short, even when a suitable vehicle is cut off.
 9. Setting a road's time changes no other road.
 10. Setting a road's time never opens or closes a road, or changes which way one may be driven.
+11. Earlier searches never make a later one stall, however my junctions are numbered. They choose its
+    hash, and the worst choice makes it take about three times as long as in a new workspace. The
+    clearing that these notes describe is the only other cost that they pass on.
 
 ## Other rules
 - A vehicle carries up to 64 kinds of equipment, one bit for each, and is suitable if it has every

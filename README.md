@@ -164,6 +164,8 @@ each of its roads, and that the array has a slot for each node. A bug there woul
   and test/wide_grid.stet on four million junctions).
 - A short search doesn't pay for the size of the map. test/short_search.stet times 2,200 in a row on
   four million junctions, with a search of the whole map halfway through. NOTES.md has two exceptions.
+- Earlier searches don't make a later one stall. test/reused_workspace.stet times 14,000 in a row on a
+  shuffled grid, and label_table.tests counts probes with the worst hashes that they could leave.
 - Setting times is quick: test/traffic.stet sets 100,000 on four million junctions in under a second,
   even if that repacks the map.
 - The waves don't reach far more junctions than Dijkstra's search would (waves.tests), or take far

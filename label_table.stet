@@ -1,8 +1,7 @@
 // The best label and the queue position of each node that a search by waves has reached.
 //
-// It works as scratch.stet's table does: a small hash table with linear probing, and then an array
-// with a slot for every node. But a slot here is one word, which is the label stamped with the
-// generation.
+// It works as scratch.stet's table does: a small hash table, and then an array with a slot for
+// every node. But a slot here is one word, which is the label stamped with the generation.
 //
 // That leaves the generation only nine bits, and a wrap has to clear every slot. So only a wide
 // search advances the generation of the array, or of a hash table that its caller made large. After
@@ -16,7 +15,6 @@ import ./labels {
   Label, generation_bits, lane_bits, node_bits, node_in, node_limit, is_unstamped, time_in,
 }
 import ./network { Node }
-import ./probing { is_passed, next_slot }
 import ./rows { bits_where, is_marked, row_size }
 import ./scratch { HashLimit, Storage }
 
@@ -36,6 +34,12 @@ pub type Generation = Int where 1 <= it <= max_generation
 
 // 2^32 divided by the golden ratio. The hash multiplies by this, or by one of its powers.
 const first_multiplier: u32 = 0x9e37_79b9
+
+// The same for 2^64, which the second hash always uses.
+const scatter_multiplier: u64 = 0x9e37_79b9_7f4a_7c15
+
+// A probe starts with this many slots in a row, which are usually in one line of the cache.
+const near_tries = 4
 
 // How many collisions beyond its allowance a new multiplier may cause, and a well-tried one.
 const starting_credit = 100
@@ -133,23 +137,40 @@ inline fn Slots.home(self, label: Label) -> u64 {
 }
 
 // Returns the slot to try for the label's node, once this many have had other nodes.
+//
+// Earlier searches choose the multiplier, and each one crowds the nodes of some numbering together.
+// So a probe only tries a few slots from its home, and then goes where a second hash sends it. The
+// worst multiplier then costs each node those few tries, however large the crowd is.
 inline fn Slots.slot_to_try(self, label: Label, tries: Int) -> u64 {
   require tries > 0
+  claim result == @tried(node_in(label), tries)
 
-  (@home(label) + u64(tries)) & u64(@words.size - 1)
+  index = if tries < near_tries {
+    @home(label) + u64(tries)
+  } else {
+    scatter(node_in(label), tries)
+  }
+
+  index & u64(@words.size - 1)
+}
+
+// A hash that keeps no pattern of the nodes' numbers. As `tries` grows, it comes to every slot.
+inline fn scatter(node: Node, tries: Int) -> u64 {
+  mixed = (u64(node) ^ (u64(tries) *% scatter_multiplier)) *% scatter_multiplier
+  ((mixed ^ (mixed >> 32)) *% scatter_multiplier) >> 32
 }
 
 inline fn Slots.locate(self, label: Label) -> u64 {
   claim @is_place_for(result, node_in(label))
 
   var index = @home(label), tries = 0
-  spec home = index
   while @is_current(@words[index]) and node_in(@words[index]) != node_in(label) {
-    invariant every at, word in @words {
-      if is_passed(home, at, index) { @is_current(word) and node_in(word) != node_in(label) }
+    invariant tries >= 0 and index == @tried(node_in(label), tries)
+    invariant every earlier in 0..tries {
+      word = @words[@tried(node_in(label), earlier)]
+      @is_current(word) and node_in(word) != node_in(label)
     }
 
-    proof next_slot(index, u64(@words.size))
     tries += 1
     index = @slot_to_try(label, tries)
   }

@@ -13,7 +13,8 @@ test "nodes that collide in the last slot carry on from the first" {
   var table = LabelTable.new(4)
   colliding = List.filled_by(100, node => u64(node)).filter(node => table.locate(node) == 7)
   for node in colliding[..4] { table.put(node) }
-  expect colliding[..5].map(node => table.locate(node)) == [7, 0, 1, 2, 3]
+  expect colliding[..4].map(node => table.locate(node)) == [7, 0, 1, 2]
+  expect 3 <= table.locate(colliding[4]) < 7
   expect table.storage is :hashed and table.find(u32(colliding[4])) is none
 }
 
@@ -215,9 +216,13 @@ type Step = put(SmallNode, u8, Position) | reset
 test "it agrees with a Map that's cleared" (
   limit: SmallLimit,
   last: LastGeneration,
+  is_crowded: Bool,
   steps: List<Step>,
 ) {
   var table = LabelTable.new(limit, last), model = Map<Node, (Int, Position)>()
+
+  // This one gives every node the same home.
+  if is_crowded { table.slots.multiplier = 1 }
   for step in steps {
     match step {
       :put(node, time, position) => {

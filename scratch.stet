@@ -8,7 +8,6 @@
 
 part proofs/scratch
 
-import ./probing { is_passed, next_slot }
 import ./roads { Junction }
 
 // The most junctions that the hash table may hold. The bound lets a u32 number its slots.

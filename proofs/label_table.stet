@@ -11,6 +11,42 @@ spec fn home_of(node: Node, size: Int, multiplier: u32, shift: Int) -> Int {
   ((Int(node) * multiplier) >> shift) & (size - 1)
 }
 
+// The slot that a probe for the node is at, after this many tries.
+spec fn slot_tried(node: Node, tries: Int, size: Int, multiplier: u32, shift: Int) -> Int {
+  opaque
+
+  require size > 0, 0 <= shift < 32
+  claim 0 <= result < size
+
+  home = home_of(node, size, multiplier, shift)
+  if not 0 < tries <= Int.max_value() { return home }
+  (if tries < near_tries { home + tries } else { Int(scatter(node, tries)) }) & (size - 1)
+}
+
+spec fn Slots.tried(self, node: Node, tries: Int) -> Int {
+  slot_tried(node, tries, @words.size, @multiplier, @shift)
+}
+
+// Whether a probe for the node comes to this slot, and meets no empty one before it.
+spec fn comes_to(
+  words: [u64],
+  stamp: u64,
+  multiplier: u32,
+  shift: Int,
+  node: Node,
+  index: Int,
+) -> Bool {
+  require words.size > 0, 0 <= shift < 32
+
+  any tries: Int {
+    tries >= 0
+      and slot_tried(node, tries, words.size, multiplier, shift) == index
+      and every earlier in 0..tries {
+        (words[slot_tried(node, earlier, words.size, multiplier, shift)] & generation_bits) == stamp
+      }
+  }
+}
+
 spec fn are_indexed(words: [u64], stamp: u64, indexes: SpecMap<Node, Size>) -> Bool {
   (every at, word in words {
     if (word & generation_bits) == stamp {
@@ -27,12 +63,9 @@ spec fn are_indexed(words: [u64], stamp: u64, indexes: SpecMap<Node, Size>) -> B
 spec fn have_no_gaps(words: [u64], stamp: u64, multiplier: u32, shift: Int) -> Bool {
   require 0 <= shift < 32
 
-  every end, word in words {
-    every at, other in words {
-      home = home_of(node_in(word), words.size, multiplier, shift)
-      if (word & generation_bits) == stamp and is_passed(home, at, end) {
-        (other & generation_bits) == stamp
-      }
+  every at, word in words {
+    if (word & generation_bits) == stamp {
+      comes_to(words, stamp, multiplier, shift, node_in(word), at)
     }
   }
 }
@@ -64,10 +97,9 @@ spec fn Slots.entry(self, node: Node) -> Entry? {
 // Whether this is the node's slot, or else it has none and this is the empty one where it belongs.
 spec fn Slots.is_place_for(self, index: Int, node: Node) -> Bool {
   if @indexes.get(node) is some(at) { return at == index }
-  home = home_of(node, @words.size, @multiplier, @shift)
-  0 <= index < @words.size and not @is_current(@words[index]) and every at, word in @words {
-    if is_passed(home, at, index) { @is_current(word) }
-  }
+  0 <= index < @words.size
+    and not @is_current(@words[index])
+    and comes_to(@words, @stamp, @multiplier, @shift, node, index)
 }
 
 pub spec fn LabelTable.entry_at(self, index: Int) -> Entry? {

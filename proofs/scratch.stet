@@ -10,6 +10,16 @@ spec fn home_of(junction: Junction, shift: Int) -> Int {
   Int((u64(junction) *% hash_multiplier) >> shift)
 }
 
+// Whether a probe passes `at` on its way from `start` to `end`, which may be round the table's end.
+spec fn is_passed(start: Int, at: Int, end: Int) -> Bool {
+  if start <= end { start <= at < end } else { start <= at or at < end }
+}
+
+proof fn next_slot(index: u64, size: u64) {
+  require index < size, (size & (size - 1)) == 0
+  claim ((index + 1) & (size - 1)) == if index + 1 == size { 0 } else { index + 1 } by bits
+}
+
 spec fn are_indexed(slots: [Slot], generation: u32, indexes: SpecMap<Junction, u32>) -> Bool {
   (every at, slot in slots {
     if slot.generation == generation { indexes.get(slot.junction) is some(index) and index == at }
