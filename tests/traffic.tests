@@ -105,3 +105,29 @@ test "a road can take far longer than any that the map was built with" {
   expect scene.times() == [60, 30, 100, u32(time)]
   expect summary(scene.offers()) == [(7, 90, 90), (8, 30, 120), (9, time, 60 + time)]
 }
+
+test "the slowest roads are driven in their full times" {
+  slowest = u32.max_value()
+  first_time = each(slowest, 1)
+  var map = RoadMap.new(4, [
+    Road { from: 0, to: 1, time: 60 },
+    Road { from: 1, to: 2, time: first_time },
+    Road { from: 2, to: 3, time: first_time },
+  ])
+
+  if first_time != slowest {
+    for road in 1..=2 { map.set_time(road, slowest) }
+  }
+
+  var scene = Scene { fleet: Fleet.new(map), map, workspace: Workspace.new() }
+  for (number, junction) in [(7, 0), (8, 2), (9, 3)] {
+    scene.fleet.put(Vehicle { number, junction: u32(junction) })
+  }
+
+  all = [(7, 60, 60), (8, 4_294_967_295, 4_294_967_295), (9, 8_589_934_590, 8_589_934_590)]
+  expect summary(scene.offers(1)) == all
+  expect summary(scene.offers(1, Deadline.new(4_294_967_295))) == all[..2]
+  expect summary(scene.offers(1, Deadline.new(4_294_967_294))) == all[..1]
+  scene.map.close(1)
+  expect summary(scene.offers(1)) == all[..1]
+}
