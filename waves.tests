@@ -124,3 +124,31 @@ test "it takes over again once the last road that was too slow for it has cleare
   map.set_time(1, 7)
   expect expect_agreement(map, fleet, incident, 1)
 }
+
+test "roads that it doesn't come to can be as slow as any, and it searches just as before" (
+  seed: Int,
+  shape: Shape,
+) {
+  // With the largest units, a search gets near the end of a label's time.
+  var rng = random.new(seed), roads = shape.city(edit rng, 16).roads
+  unit = 1 << rng.below(21)
+  for edit street in roads { street.time = u32(street.time % 64 * unit) }
+  city = City { map: RoadMap.new(256, roads), roads }
+  fleet = city.fleet_of(city.random_vehicles(edit rng, 1 + rng.below(40)))
+  incident = Incident { junction: city.random_junction(edit rng) }
+  var usual = WaveSearch.new(64), search = WaveSearch.new(64), changed = copy city.map
+  found = usual.search(city.map, fleet, incident, 1) else return
+
+  nodes = List.filled_by(city.map.network.nodes.size, at => u32(at))
+  reached = nodes.filter_map(node => usual.table.find(node).map(_ => city.map.junction_of(node)))
+  for number, edit street in roads {
+    if reached.has(street.from) or reached.has(street.to) or rng.chance(0.5) { continue }
+    street.time = u32.max_value() >> rng.below(5)
+    changed.set_time(number, street.time)
+    if rng.chance(0.5) { changed.close(number) }
+  }
+
+  for map in [changed, RoadMap.new(256, roads)] {
+    expect search.search(map, fleet, incident, 1) == found and search.spread() == usual.spread()
+  }
+}
