@@ -27,6 +27,8 @@ None.
 11. Earlier searches never make a later one stall, however my junctions are numbered. They choose its
     hash, and the worst choice makes it take about three times as long as in a new workspace. The
     clearing that these notes describe is the only other cost that they pass on.
+12. A very slow road, of 2^27 or more, costs next to nothing to a search that never comes to it, and
+    gives exact times to one that does.
 
 ## Other rules
 - A vehicle carries up to 64 kinds of equipment, one bit for each, and is suitable if it has every

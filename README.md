@@ -87,8 +87,9 @@ bench/main.stet finds the three nearest vehicles on a grid of four million junct
 The package is tuned for junctions of up to four roads. bench/unusual.stet times other shapes, such
 as a line or a star, which gain nothing from waves. Dijkstra's search, which is about four times
 slower on a road map, takes over in these cases:
-- Some road's time is 2^27 or more, or a search gets near a time of 2^28. In milliseconds, those are
-  37 and 74 hours. The waves come back once every such road has been set to a shorter time.
+- A search comes to an open road whose time is 2^27 or more, or gets near a time of 2^28. In
+  milliseconds, those are 37 and 74 hours. Searches that don't come to such a road stay quick, so
+  close a blocked road if nothing should drive it.
 - The map has over 2^25 junctions, counting one more for every two roads past a junction's fourth.
 - Tens of thousands of junctions are queued at once, or the waves are wasting too much work.
 - The waves reach far more junctions than the answer needs, or meet far more vehicles than junctions.
@@ -166,6 +167,8 @@ each of its roads, and that the array has a slot for each node. A bug there woul
   four million junctions, with a search of the whole map halfway through. NOTES.md has two exceptions.
 - Earlier searches don't make a later one stall. test/reused_workspace.stet times 14,000 in a row on a
   shuffled grid, and label_table.tests counts probes with the worst hashes that they could leave.
+- A very slow road doesn't slow the searches that never come to it (test/blocked_road.stet on four
+  million junctions, and waves.tests).
 - Setting times is quick: test/traffic.stet sets 100,000 on four million junctions in under a second,
   even if that repacks the map.
 - The waves don't reach far more junctions than Dijkstra's search would (waves.tests), or take far

@@ -30,7 +30,7 @@ pub fn node_of(port: Port) -> Node { u32(port / lane_count) }
 //   bit 32          set if the way can be taken now
 //   bit 33          set if it's a road that may be driven this way, when it isn't closed
 //   bits 34 and 35  the far lane
-//   bits 36 to 63   the time and then the rest of the road's number, as far as they fit
+//   bits 36 to 63   the packed time and then the rest of the road's number, as far as they fit
 pub type Arc = u64
 
 pub const open_bit: Arc = 1 << 32
@@ -39,7 +39,32 @@ pub const lane_shift = 34
 pub const time_shift = lane_shift + lane_width
 const tail_width = 64 - time_shift
 
+// A road is slow if its time takes more bits than this. Such a time is packed with an extra bit
+// that says so, at the top of the arc, so that no other road's time needs a read of `overflow`.
+pub const quick_width = tail_width - 1
+const slow_bit: u64 = 1 << quick_width
+
+// Any time can be packed in this many bits.
+const widest_room = 33
+
 type FieldWidth = Int where 0 <= it <= 32
+type RoomWidth = Int where 0 <= it <= widest_room
+
+fn pack_time(time: u32) -> u64 {
+  high = u64(time) >> quick_width
+  if high == 0 {
+    u64(time)
+  } else {
+    (high << tail_width) | slow_bit | low_bits(time, quick_width)
+  }
+}
+
+fn unpack_time(tail: u64, time_width: FieldWidth) -> u64 {
+  high = if (tail & slow_bit) == 0 { 0 } else { tail >> tail_width }
+  low_bits((high << quick_width) | low_bits(tail, quick_width), time_width)
+}
+
+fn packed_width(time_width: FieldWidth) -> RoomWidth { time_width + Int(time_width > quick_width) }
 
 pub type Network {
   pub readonly nodes: List<[Arc; lane_count]>,
@@ -48,10 +73,10 @@ pub type Network {
   pub readonly node_width: FieldWidth,
   // Every time fits in this many bits.
   pub readonly time_width: FieldWidth,
-  // A time has this many to grow into, before the rest of its road's number.
-  time_room: FieldWidth,
+  // A packed time has this many to grow into, before the rest of its road's number.
+  time_room: RoomWidth,
 }
-  claim @time_width <= @time_room
+  claim packed_width(@time_width) <= @time_room
   claim every port: Port {
     port < lane_count * @nodes.size or @overflow.value(port) == 0
   }
@@ -66,7 +91,7 @@ pub spec data End {
   road: Int,
   is_open: Bool,
   is_drivable: Bool,
-  // Whether the time's room has only zeros past `time_width`.
+  // Whether the time's room has just the packed time, and then zeros.
   is_padded: Bool = true,
 }
 
@@ -104,7 +129,7 @@ pub fn Network.new(node_count: u32, road_count: u32, longest_time: u32) -> Netwo
   node_width = (max(node_count, 1) - 1).bit_width()
   time_width = longest_time.bit_width()
   rest_of_road = max(road_count.bit_width() - (32 - node_width), 0)
-  time_room = max(time_width, tail_width - rest_of_road)
+  time_room = max(packed_width(time_width), tail_width - rest_of_road)
   overflow_width = time_room + rest_of_road - tail_width
   Network {
     nodes: List.filled(node_count, [u64(0); lane_count]),
@@ -137,7 +162,7 @@ pub inline fn Network.add_road(
   }
 
   road = u64(number) << @node_width
-  tail = ((road >> 32) << @time_room) | u64(time)
+  tail = ((road >> 32) << @time_room) | pack_time(time)
   shared = (tail <<% time_shift) | low_bits(road, 32)
   passable = open_bit | drivable_bit
   backward = if is_one_way { 0 } else { passable }
@@ -208,10 +233,41 @@ pub inline fn Network.far_end(self, port: Port) -> Port {
 pub inline fn Network.time(self, port: Port) -> u32 {
   claim result == @end(port).time
 
-  // Nearly every map's times fit in its arcs, which saves a read from another part of memory.
-  tail = if @time_width <= tail_width { @arc(port) >> time_shift } else { @tail(port) }
-  proof short_time_fits(@arc_at(port), @overflow.value(port), @time_width)
-  u32(low_bits(tail, @time_width))
+  // Nearly every time fits in its arc, which saves a read from another part of memory.
+  in_arc = @arc(port) >> time_shift
+  proof quick_time_fits(@arc_at(port), @overflow.value(port), @time_width)
+  if @time_width <= quick_width or in_arc < slow_bit { return u32(low_bits(in_arc, @time_width)) }
+  u32(unpack_time(@tail(port), @time_width))
+}
+
+// Whether the time of each open way into the node is sure to fit in this many bits. That reads only
+// the node.
+pub inline fn Network.times_fit(self, node: Node, width: FieldWidth) -> Bool {
+  require width <= quick_width
+  claim if result { @has_times_within(node, width) }
+
+  arcs = @nodes[node]
+  var widest: Arc = 0
+  for k in 0..lane_count {
+    widest |= if (arcs[k] & open_bit) != 0 { arcs[k] } else { 0 }
+  }
+
+  prove every lane: Lane {
+    if (widest >> time_shift) < 1 << width and @end(port_of(node, lane)).is_open {
+      @end(port_of(node, lane)).time < 1 << width
+    }
+  } by {
+    quick_time_fits(arcs[lane], @overflow.value(port_of(node, lane)), @time_width)
+  }
+
+  (widest >> time_shift) < 1 << width
+}
+
+pub spec fn Network.has_times_within(self, node: Node, width: FieldWidth) -> Bool {
+  every lane: Lane {
+    end = @end(port_of(node, lane))
+    if end.is_open { end.time < 1 << width }
+  }
 }
 
 // Returns the number of the road at a port that has one.
@@ -260,6 +316,7 @@ pub fn Network.set_time(edit self, port: Port, time: u32) {
   spec far = (old self).end(port).far
 
   require time < 1 << @time_width
+  proved require @end(port).is_padded and @end(@end(port).far).is_padded
 
   claim @differs_only_at(old self, port, far)
   claim @end(port) == (old self).end(port).timed(time)
@@ -271,11 +328,11 @@ pub fn Network.set_time(edit self, port: Port, time: u32) {
 }
 
 inline fn Network.set_end_time(edit self, port: Port, time: u32) {
-  proved require time < 1 << @time_width
+  proved require time < 1 << @time_width and @end(port).is_padded
   claim @differs_only_at(old self, port, port)
   claim @end(port) == (old self).end(port).timed(time)
 
-  change = u64(@time(port) ^ time)
+  change = pack_time(@time(port)) ^ pack_time(time)
   @set_arc(port, @arc(port) ^ (change <<% time_shift))
 
   // Nearly every change is within the arc, which saves a write to another part of memory.
@@ -296,7 +353,7 @@ pub fn Network.set_time_width(edit self, width: FieldWidth) {
   claim @time_width == width and @nodes.size == old @nodes.size
   claim every port: Port { @end(port).is_resized((old self).end(port), width) }
 
-  if width > @time_room { @make_room_for_any_time() }
+  if packed_width(width) > @time_room { @make_room_for_any_time() }
   spec roomy = self
   @time_width = width
   prove every port: Port { @end(port).is_resized(roomy.end(port), width) } by {
@@ -313,15 +370,16 @@ pub fn Network.set_time_width(edit self, width: FieldWidth) {
 
 // Moves the rest of every road's number up, past the longest possible time.
 fn Network.make_room_for_any_time(edit self) {
-  claim @time_room == 32 and @nodes.size == old @nodes.size
+  claim @time_room == widest_room and @nodes.size == old @nodes.size
   claim every port: Port { @end(port) == (old self).end(port) }
 
   port_count = lane_count * @nodes.size
-  var overflow = PackedNumbers.new(port_count, @overflow.width + 32 - @time_room)
+  var overflow = PackedNumbers.new(port_count, @overflow.width + widest_room - @time_room)
   for port in 0..port_count {
     invariant every at: Port {
       if at < port {
-        unpack(@arc_at(at), overflow.value(at), @node_width, @time_width, 32) == (old self).end(at)
+        unpack(@arc_at(at), overflow.value(at), @node_width, @time_width, widest_room)
+          == (old self).end(at)
       } else {
         @arc_at(at) == (old self).arc_at(at) and overflow.value(at) == 0
       }
@@ -340,11 +398,11 @@ fn Network.make_room_for_any_time(edit self) {
   }
 
   @overflow = overflow
-  @time_room = 32
+  @time_room = widest_room
 }
 
-fn spread_out(tail: u64, time_room: FieldWidth) -> u64 {
-  ((tail >> time_room) << 32) | low_bits(tail, time_room)
+fn spread_out(tail: u64, time_room: RoomWidth) -> u64 {
+  ((tail >> time_room) << widest_room) | low_bits(tail, time_room)
 }
 
 // The bits of the tail that don't fit are left for `overflow`.

@@ -1,6 +1,6 @@
 test "a road reads back from both ends, however many bits its number and time take" {
   number = each(u32(0), 1, 0x55_5555, 0x7fff_fffe)
-  time = each(u32(0), 600_000, 0xfff_ffff, 0x1000_0000, 0xffff_ffff)
+  time = each(u32(0), 600_000, 0x7ff_ffff, 0x800_0000, 0xfff_ffff, 0x1000_0000, 0xffff_ffff)
   last_node = each(u32(0), 1, 4, 1023)
   (from, to) = (port_of(0, 1), port_of(last_node, 3))
   var network = Network.new(last_node + 1, number + 1, time)

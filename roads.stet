@@ -2,7 +2,7 @@
 
 part proofs/roads
 
-import ./network { End, Network, Node, Port, lane_count, node_of, port_of }
+import ./network { End, Network, Node, Port, lane_count, node_of, port_of, quick_width }
 import ./packed { PackedNumbers }
 import ./ports { PortPlan, is_attached, is_sound_link }
 
@@ -229,6 +229,15 @@ pub fn RoadMap.time_of(self, road: Int) -> u32 fails MapError {
 fn RoadMap.arrival_port(self, road: Int) -> Port fails MapError {
   if not 0 <= road < @total_roads { fail :no_such_road(road) }
   Int(@arrival_ports.get(road))
+}
+
+// Returns how many bits the longest time takes, leaving out those of slow roads.
+internal fn RoadMap.quick_time_width(self) -> Int {
+  claim 0 <= result <= quick_width
+
+  var width = min(@network.time_width, quick_width)
+  while width > 0 and @width_counts[width] == 0 { width -= 1 }
+  width
 }
 
 internal fn RoadMap.is_annex(self, node: Node) -> Bool { node >= @junction_count }

@@ -60,8 +60,8 @@ fn wrapping_workspace(hash_limit: HashLimit, last_generation: u32) -> Workspace 
   }
 }
 
-// No route takes this road, but its time doesn't fit a label, so its map gets Dijkstra's search.
-const slowest_loop = Road { from: 0, to: 0, time: 0xffff_ffff }
+// No route takes this road, but its time doesn't fit a label, so a search from there is Dijkstra's.
+fn slowest_loop(at: Int) -> Road { Road { from: u32(at), to: u32(at), time: 0xffff_ffff } }
 
 // Short times make many ties, and the longest make totals that overflow a u32.
 fn random_time_limit(edit rng: Rng) -> Int { [2, 4, 100, 1 << 32][rng.below(4)] }
@@ -76,7 +76,9 @@ fn random_trial(edit rng: Rng) -> Trial {
     is_one_way: rng.chance(0.4),
   })
 
-  if rng.chance(0.25) { streets.push(slowest_loop) }
+  // With a loop at every junction, every search is Dijkstra's. With one, some searches come to it.
+  loop_count = [0, 0, 1, junction_count][rng.below(4)]
+  streets.append(List.filled_by(loop_count, slowest_loop))
   var trial = Trial.new(junction_count, streets)
   for _ in 0..8 { trial.put(random_vehicle(edit rng, junction_count)) }
   trial
@@ -147,7 +149,7 @@ test "it agrees with the model on every map of three junctions with times of 0 o
       }
     }
 
-    if has_slowest_loop { streets.push(slowest_loop) }
+    if has_slowest_loop { streets.push(slowest_loop(0)) }
     var trial = Trial.new(3, streets)
     trial.put(Vehicle { number: 2, junction: 1 })
     trial.put(Vehicle { number: 1, junction: 2 })

@@ -5,8 +5,8 @@
 // few are expanded too early, and are queued again when a quicker route turns up. The search goes
 // on until nothing in the queue is quick enough to matter, so the times are still exact.
 //
-// It gives up if the times or the queue outgrow their fields, or if the map's shape makes it waste
-// too much work or spread too far ahead.
+// It gives up if it comes to an open road that's too slow for a label, if the times or the queue
+// outgrow their fields, or if the map's shape makes it waste too much work or spread too far ahead.
 //
 // The order of the waves decides some ties between routes. So that order, and the point of giving
 // up, must depend only on the map, the fleet and the incident's junction. They mustn't depend on
@@ -25,7 +25,7 @@ import ./labels {
 }
 import ./network {
   Arc, Lane, Network, Node, end_is_in_arc, lane_count, lane_shift, node_of, open_bit, port_of,
-  time_shift,
+  quick_width, time_shift,
 }
 import ./overshoot { Overshoot }
 import ./packed { Width, low_bits }
@@ -121,9 +121,11 @@ pub fn WaveSearch.search(
 
   @start(incident.junction)
 
-  // Any road's time can be added to this without overflowing a label.
-  latest_safe = time_limit - 1 - (1 << map.network.time_width)
-  if latest_safe < 0 or map.network.nodes.size > node_limit { return none }
+  if map.network.nodes.size > node_limit { return none }
+
+  // Any time but a slow road's can be added to this without overflowing a label.
+  time_width = map.quick_time_width()
+  latest_safe = time_limit - 1 - (1 << time_width)
 
   proof ports_are_paired(map)
   @steps[0] = new_label(incident.junction, 0)
@@ -149,9 +151,10 @@ pub fn WaveSearch.search(
     // A thin wave costs more than any work that a wider one might waste.
     reach = if wave_size < thin_wave { 2 * width } else { width }
     horizon = min(@earliest + reach, latest_safe)
-    (least, taken) = @expand(map.network, fleet, horizon) else break
-    (@earliest, wave_size) = (time_in(least), taken)
+    (least, taken) = @expand(map.network, fleet, horizon, time_width) else break
+    @earliest = time_in(least)
     if @earliest > cutoff.latest_useful { break }
+    wave_size = taken else return none
 
     work += work_per_wave + wave_size + @queue.capacity() / positions_per_work
     work += @occupied.sum(junction => fleet.count_available_at(junction)) / vehicles_per_work
@@ -219,14 +222,17 @@ fn typical_time(network: Network, node: Node) -> Int {
 }
 
 // Takes the next wave from the queue, and writes four steps for each of its nodes. It returns the
-// least label that the queue had and the size of the wave, or none if the queue was empty.
+// least label that the queue had and the size of the wave, or none if the queue was empty. The size
+// is none, and no steps are written, if the wave comes to a time that's wider than `time_width`.
 simd fn WaveSearch.expand(
   edit self,
   network: Network,
   fleet: Fleet,
   horizon: Int,
-) -> (Label, Size)? {
-  proved require @is_sound(network) and is_safe(network, horizon)
+  time_width: Int,
+) -> (Label, Size?)? {
+  proved require @is_sound(network) and network.is_paired() and network.nodes.size <= node_limit
+  proved require 0 <= time_width <= quick_width and horizon + (1 << time_width) < time_limit
   proved require has_tried(@tree, @queue, network, [], 0)
   claim @is_sound(network)
   claim every label: Label {
@@ -235,7 +241,7 @@ simd fn WaveSearch.expand(
     }
   }
 
-  claim if result is some((_, size)) {
+  claim if result is some((_, some(size))) {
     are_valid(@tree, network, @steps, lane_count * size)
       and has_tried(@tree, @queue, network, @steps, lane_count * size)
       and every node: Node {
@@ -246,6 +252,10 @@ simd fn WaveSearch.expand(
 
   simd512.enable()
   least = try @queue.take_below(new_label(0, horizon + 1), edit @wave)
+  if time_width < network.time_width
+      and not @wave.all(label => network.times_fit(node_in(label), time_width)) {
+    return (least, none)
+  }
 
   prove every node: Node {
     expanded_at(@tree, @queue, node) == expanded_at(@tree, old @queue, node) or any label in @wave {
@@ -259,7 +269,7 @@ simd fn WaveSearch.expand(
 
 inline fn WaveSearch.write_steps(edit self, network: Network, fleet: Fleet) {
   proved require every label in @wave {
-    is_safe(network, time_in(label)) and is_known(@tree, network, label)
+    is_safe(network, label) and is_known(@tree, network, label)
   }
 
   claim are_valid(@tree, network, @steps, lane_count * @wave.size)
@@ -280,11 +290,11 @@ inline fn WaveSearch.write_steps(edit self, network: Network, fleet: Fleet) {
   }
 }
 
-// A mask that leaves an arc's far node, far lane and time, without its road's number.
+// A mask that leaves an arc's far node, far lane and quick time, without its road's number.
 fn arc_fields(node_width: Width, time_width: Width) -> Arc {
   low_bits(u64.max_value(), node_width)
     | lane_bits
-    | (low_bits(u64.max_value(), time_width) <<% time_shift)
+    | (low_bits(u64.max_value(), min(time_width, quick_width)) <<% time_shift)
 }
 
 inline fn write_steps_from(
@@ -296,7 +306,7 @@ inline fn write_steps_from(
   tree: ProofOnly<RouteTree>,
 ) {
   proved require fields == arc_fields(network.node_width, network.time_width)
-  proved require is_safe(network, time_in(label)) and is_known(tree, network, label)
+  proved require is_safe(network, label) and is_known(tree, network, label)
   claim start + lane_count <= steps.size and every at in 0..start { steps[at] == (old steps)[at] }
   claim every at in start..start + lane_count { is_valid(tree, network, steps[at]) }
   claim has_steps_from(network, label, steps, start + lane_count)

@@ -125,6 +125,17 @@ test "it takes over again once the last road that was too slow for it has cleare
   expect expect_agreement(map, fleet, incident, 1)
 }
 
+test "a slow road beside it stops it only if that's open and leads toward the incident" {
+  slow = Road { from: 0, to: 2, time: each(u32(1 << 27), 1 << 28, 1 << 31, 0xffff_ffff) }
+  expect not search_across(4, [road(0, 3, 5), slow])
+  expect search_across(4, [road(0, 3, 5), Road { ..slow, is_one_way: true }])
+
+  var map = RoadMap.new(4, [road(0, 3, 5), slow]), fleet = Fleet.new(map)
+  fleet.put(Vehicle { number: 1, junction: 3 })
+  map.close(1)
+  expect expect_agreement(map, fleet, Incident { junction: 0 }, 1)
+}
+
 test "roads that it doesn't come to can be as slow as any, and it searches just as before" (
   seed: Int,
   shape: Shape,

@@ -8,7 +8,7 @@ pub spec fn Network.arc_at(self, port: Int) -> Arc {
 
 spec fn tail_of(arc: Arc, overflow: u64) -> u64 { (overflow <<% tail_width) | (arc >> time_shift) }
 
-spec fn road_of(arc: Arc, tail: u64, node_width: FieldWidth, time_room: FieldWidth) -> u64 {
+spec fn road_of(arc: Arc, tail: u64, node_width: FieldWidth, time_room: RoomWidth) -> u64 {
   (((tail >> time_room) <<% 32) | low_bits(arc, 32)) >> node_width
 }
 
@@ -17,19 +17,40 @@ spec fn unpack(
   overflow: u64,
   node_width: FieldWidth,
   time_width: FieldWidth,
-  time_room: FieldWidth,
+  time_room: RoomWidth,
 ) -> End {
   opaque
 
   tail = tail_of(arc, overflow)
   End {
     far: lane_count * low_bits(arc, node_width) + (arc >> lane_shift) % lane_count,
-    time: low_bits(tail, time_width),
+    time: unpack_time(tail, time_width),
     road: road_of(arc, tail, node_width, time_room),
     is_open: (arc & open_bit) != 0,
     is_drivable: (arc & drivable_bit) != 0,
-    is_padded: low_bits(tail, time_room) == low_bits(tail, time_width),
+    is_padded: low_bits(tail, time_room) == pack_time(u32(unpack_time(tail, time_width))),
   }
+}
+
+proof fn packed_time_fits(time: u32, time_width: FieldWidth, time_room: RoomWidth) {
+  require time < 1 << time_width, packed_width(time_width) <= time_room
+  claim (pack_time(time) >> time_room) == 0 by bits
+}
+
+proof fn time_unpacks(tail: u64, time: u32, time_width: FieldWidth, time_room: RoomWidth) {
+  require packed_width(time_width) <= time_room
+  claim if time < 1 << time_width and low_bits(tail, time_room) == pack_time(time) {
+    unpack_time(tail, time_width) == time
+  } by bits
+}
+
+proof fn room_is_apart(tail: u64, packed: u64, time_room: RoomWidth) {
+  spec changed = tail ^ (low_bits(tail, time_room) ^ packed)
+
+  require (packed >> time_room) == 0
+
+  claim low_bits(changed, time_room) == packed by bits
+  claim (changed >> time_room) == (tail >> time_room) by bits
 }
 
 proof fn road_unpacks(
@@ -39,13 +60,16 @@ proof fn road_unpacks(
   flags: Arc,
   node_width: FieldWidth,
   time_width: FieldWidth,
-  time_room: FieldWidth,
+  time_room: RoomWidth,
 ) {
   spec road = u64(number) <<% node_width
-  spec tail = ((road >> 32) <<% time_room) | u64(time)
+  spec tail = ((road >> 32) <<% time_room) | pack_time(time)
   spec arc = (tail <<% time_shift) | low_bits(road, 32) | arc_from(far) | flags
 
-  require node_of(far) < 1 << node_width, time < 1 << time_width, time_width <= time_room
+  require node_of(far) < 1 << node_width,
+    time < 1 << time_width,
+    packed_width(time_width) <= time_room
+  require (road >> 32) < 1 << (64 - time_room)
   require flags == 0 or flags == (open_bit | drivable_bit)
 
   claim unpack(arc, tail >> tail_width, node_width, time_width, time_room)
@@ -54,11 +78,19 @@ proof fn road_unpacks(
   prove tail_of(arc, tail >> tail_width) == tail by bits
   prove low_bits(arc, node_width) == node_of(far) by bits
   prove (arc >> lane_shift) % lane_count == far % lane_count by bits
-  prove low_bits(tail, time_width) == time by bits
-  prove low_bits(tail, time_room) == time by bits
-  prove (tail >> time_room) == (road >> 32) by bits
+  packed_time_fits(time, time_width, time_room)
+  tail_splits(road >> 32, pack_time(time), time_room)
+  time_unpacks(tail, time, time_width, time_room)
   prove low_bits(arc, 32) == (low_bits(road, 32) | u64(node_of(far))) by bits
   number_rejoins(number, node_of(far), node_width)
+}
+
+proof fn tail_splits(rest: u64, packed: u64, time_room: RoomWidth) {
+  spec tail = (rest <<% time_room) | packed
+
+  require rest < 1 << (64 - time_room), (packed >> time_room) == 0
+
+  claim low_bits(tail, time_room) == packed and (tail >> time_room) == rest by bits
 }
 
 proof fn number_rejoins(number: u32, node: Node, node_width: FieldWidth) {
@@ -69,17 +101,21 @@ proof fn number_rejoins(number: u32, node: Node, node_width: FieldWidth) {
   claim ((((road >> 32) <<% 32) | (low_bits(road, 32) | u64(node))) >> node_width) == number by bits
 }
 
-proof fn short_time_fits(arc: Arc, overflow: u64, width: FieldWidth) {
-  claim if width <= tail_width {
-    low_bits(tail_of(arc, overflow), width) == low_bits(arc >> time_shift, width)
+proof fn quick_time_fits(arc: Arc, overflow: u64, width: FieldWidth) {
+  spec time = unpack_time(tail_of(arc, overflow), width)
+
+  claim if width <= quick_width or (arc >> time_shift) < slow_bit {
+    time == low_bits(arc >> time_shift, width)
   } by bits
+
+  claim if time < slow_bit { time == low_bits(arc >> time_shift, min(width, quick_width)) } by bits
 }
 
 proof fn link_unpacks(
   far: Port,
   node_width: FieldWidth,
   time_width: FieldWidth,
-  time_room: FieldWidth,
+  time_room: RoomWidth,
 ) {
   spec arc = arc_from(far) | open_bit
 
@@ -93,7 +129,7 @@ proof fn open_bit_is_apart(
   overflow: u64,
   node_width: FieldWidth,
   time_width: FieldWidth,
-  time_room: FieldWidth,
+  time_room: RoomWidth,
 ) {
   spec end = unpack(arc, overflow, node_width, time_width, time_room)
 
@@ -119,24 +155,23 @@ proof fn time_is_apart(
   time: u32,
   node_width: FieldWidth,
   time_width: FieldWidth,
-  time_room: FieldWidth,
+  time_room: RoomWidth,
 ) {
   spec end = unpack(arc, overflow, node_width, time_width, time_room)
   spec tail = tail_of(arc, overflow)
-  spec change = u64(u32(low_bits(tail, time_width)) ^ time)
+  spec change = pack_time(u32(unpack_time(tail, time_width))) ^ pack_time(time)
   spec new_arc = arc ^ (change <<% time_shift)
   spec new_overflow = overflow ^ (change >> tail_width)
 
-  require time < 1 << time_width, time_width <= time_room
+  require time < 1 << time_width, packed_width(time_width) <= time_room, end.is_padded
 
-  claim end.time == low_bits(tail, time_width)
+  claim end.time == unpack_time(tail, time_width)
   claim unpack(new_arc, new_overflow, node_width, time_width, time_room) == end.timed(time)
 
   prove tail_of(new_arc, new_overflow) == (tail ^ change) by bits
-  prove low_bits(tail ^ change, time_width) == time by bits
-  prove ((tail ^ change) >> time_room) == (tail >> time_room) by bits
-  prove (low_bits(tail ^ change, time_room) == time)
-    == (low_bits(tail, time_room) == low_bits(tail, time_width)) by bits
+  packed_time_fits(time, time_width, time_room)
+  room_is_apart(tail, pack_time(time), time_room)
+  time_unpacks(tail ^ change, time, time_width, time_room)
   same_head(arc, new_arc, node_width)
 }
 
@@ -146,18 +181,16 @@ proof fn padding_is_apart(
   new_width: FieldWidth,
   node_width: FieldWidth,
   time_width: FieldWidth,
-  time_room: FieldWidth,
+  time_room: RoomWidth,
 ) {
   spec tail = tail_of(arc, overflow)
 
-  require new_width <= time_room
+  require packed_width(new_width) <= time_room
 
   claim unpack(arc, overflow, node_width, new_width, time_room)
     .is_resized(unpack(arc, overflow, node_width, time_width, time_room), new_width)
 
-  prove if low_bits(tail, time_room) < 1 << new_width {
-    low_bits(tail, new_width) == low_bits(tail, time_room)
-  } by bits
+  time_unpacks(tail, u32(unpack_time(tail, time_width)), new_width, time_room)
 }
 
 proof fn moved_road_unpacks(
@@ -165,17 +198,17 @@ proof fn moved_road_unpacks(
   overflow: u64,
   node_width: FieldWidth,
   time_width: FieldWidth,
-  time_room: FieldWidth,
+  time_room: RoomWidth,
 ) {
   spec tail = tail_of(arc, overflow)
-  spec moved = ((tail >> time_room) <<% 32) | low_bits(tail, time_room)
+  spec moved = ((tail >> time_room) <<% widest_room) | low_bits(tail, time_room)
 
-  require time_width <= time_room, (tail >> time_room) < 1 << 32
+  require packed_width(time_width) <= time_room, (tail >> time_room) < 1 << (64 - widest_room)
 
-  claim unpack(with_tail(arc, moved), moved >> tail_width, node_width, time_width, 32)
+  claim unpack(with_tail(arc, moved), moved >> tail_width, node_width, time_width, widest_room)
     == unpack(arc, overflow, node_width, time_width, time_room)
 
-  prove low_bits(moved, time_width) == low_bits(tail, time_width) by bits
+  prove unpack_time(moved, time_width) == unpack_time(tail, time_width) by bits
   same_head(arc, with_tail(arc, moved), node_width)
 }
 
@@ -192,13 +225,13 @@ pub proof fn end_is_in_arc(network: Network, port: Port) {
   spec arc = network.arc_at(port)
   spec end = network.end(port)
 
-  require network.time_width <= tail_width
-
   claim end.is_open == ((arc & open_bit) != 0)
   claim end.far == lane_count * low_bits(arc, network.node_width) + (arc >> lane_shift) % lane_count
-  claim end.time == low_bits(arc >> time_shift, network.time_width)
+  claim if end.time < 1 << quick_width {
+    end.time == low_bits(arc >> time_shift, min(network.time_width, quick_width))
+  }
 
-  short_time_fits(arc, network.overflow.value(port), network.time_width)
+  quick_time_fits(arc, network.overflow.value(port), network.time_width)
 }
 
 // Whether the far end of each open port leads back to it.

@@ -85,11 +85,14 @@ spec fn has_tried(
   }
 }
 
-// Whether a label of this time can be extended by any arc, with no field overflowing.
-spec fn is_safe(network: Network, time: Int) -> Bool {
-  network.is_paired()
-    and network.nodes.size <= node_limit
-    and max(time, 0) + (1 << network.time_width) < time_limit
+// Whether the label can be extended by each open arc of its node, with no field overflowing.
+spec fn is_safe(network: Network, label: Label) -> Bool {
+  network.is_paired() and network.nodes.size <= node_limit and every lane: Lane {
+    end = network.end(port_of(node_in(label), lane))
+    if end.is_open {
+      end.time < 1 << quick_width and time_in(label) + end.time < time_limit
+    }
+  }
 }
 
 spec fn is_step_from(network: Network, label: Label, lane: Lane, step: Label) -> Bool {
@@ -193,7 +196,7 @@ proof fn step_follows_arc(network: Network, label: Label, lane: Lane) {
   spec arc = network.arc_at(port)
   spec fields = arc_fields(network.node_width, network.time_width)
 
-  require is_safe(network, time_in(label))
+  require is_safe(network, label)
 
   claim is_step_from(network, label, lane, step_by(arc, fields, label))
 
@@ -204,11 +207,11 @@ proof fn step_follows_arc(network: Network, label: Label, lane: Lane) {
 proof fn masked_arc_is_label(arc: Arc, node_width: Width, time_width: Width) {
   spec masked = arc & arc_fields(node_width, time_width)
 
-  require 1 << node_width <= node_limit, 1 << time_width <= time_limit
+  require 1 << node_width <= node_limit
 
   claim is_unstamped(masked) and node_in(masked) == low_bits(arc, node_width) by bits
   claim lane_in(masked) == (arc >> lane_shift) % lane_count by bits
-  claim time_in(masked) == low_bits(arc >> time_shift, time_width) by bits
+  claim time_in(masked) == low_bits(arc >> time_shift, min(time_width, quick_width)) by bits
 }
 
 proof fn step_is_valid(tree: RouteTree, network: Network, label: Label, lane: Lane, step: Label) {

@@ -9,7 +9,7 @@ const turn_count = 1024
 const depot = side * side + 2 * turn_count
 const junction_count = depot + 2 * turn_count
 
-// No route takes this road, but its time doesn't fit a label, so its map gets Dijkstra's search.
+// No route takes this road, but its time doesn't fit a label, so a search from there is Dijkstra's.
 const slowest_loop = Road { from: 0, to: 0, time: 0xffff_ffff }
 
 data TooSlow { problem: Text }

@@ -7,8 +7,8 @@ const middle = side * side / 2 + side / 2
 // This junction has no roads.
 const island = side * side
 
-// No route takes this road, but its time doesn't fit a label, so its map gets Dijkstra's search.
-const slowest_loop = Road { from: 0, to: 0, time: 0xffff_ffff }
+// No route takes this road, but its time doesn't fit a label, so a search from there is Dijkstra's.
+const slowest_loop = Road { from: middle, to: middle, time: 0xffff_ffff }
 
 data Mismatch { problem: Text }
 

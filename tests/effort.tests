@@ -32,7 +32,10 @@ const island = side * side
 fn grid() -> RoadMap {
   var rng = random.new(1)
   var roads = Shape.equal_times.city(edit rng, side).roads.map(road => Road { ..road, time: 10 })
-  if each(false, true) { roads.push(Road { from: 0, to: 0, time: 0xffff_ffff }) }
+  if each(false, true) {
+    roads.push(Road { from: middle, to: middle, time: 0xffff_ffff })
+  }
+
   RoadMap.new(island + 1, roads)
 }
 

@@ -9,9 +9,12 @@ test "a route depends on no hash limit, count, deadline or earlier search" (seed
   // With the larger unit, times outgrow a label partway through the longer searches.
   unit = [1, 1 << 24][rng.below(2)]
   quickest = rng.below(2)
-  roads = City.new(edit rng, 20).roads.map(road => {
+  var roads = City.new(edit rng, 20).roads.map(road => {
     Road { ..road, time: u32(unit * (quickest + rng.below(2 - quickest) + rng.below(2))) }
   })
+
+  // The longer searches also start again if they come to one of these.
+  for _ in 0..max(rng.below(8) - 3, 0) { roads[rng.below(roads.size)].time = u32.max_value() }
 
   city = City { map: RoadMap.new(400, roads), roads }
   var vehicles = city.random_vehicles(edit rng, 30)
