@@ -1,6 +1,7 @@
 // Compares searches with tests/model.tests. These tests are here because they reach inside a
 // Workspace, to make its generation number wrap after only a few searches.
 import random { Rng }
+import sim
 import ./tests/model { World }
 
 // The same world, as the model and as the package see it.
@@ -157,4 +158,16 @@ test "it agrees with the model on every map of three junctions with times of 0 o
       trial.check_search(edit workspace, Incident { junction: 0 }, count)
     }
   }
+}
+
+test "the largest hash limit gives a working workspace, in under 4 GB" {
+  var trial = Trial.new(2, [Road { from: 0, to: 1, time: 10 }]), offers = List<Offer>()
+  trial.put(Vehicle { number: 1, junction: 1 })
+  reserved = sim.bytes_allocated(() => {
+    var workspace = Workspace.new(536_870_912)
+    offers = workspace.nearest(trial.map, trial.fleet, Incident { junction: 0 })
+  })
+
+  expect reserved < 4_000_000_000
+  expect offers == [Offer { vehicle: 1, time: 10, route: Route { junctions: [1, 0], roads: [0] } }]
 }
