@@ -10,7 +10,7 @@ import ./ranking { Candidate, are_distinct, are_in_order, keep_best, outranks, s
 import ./roads { RoadMap, open_port_is_drivable }
 import ./route_tree { RouteTree, Way }
 import ./routes { Signposts }
-import ./scratch { HashLimit, ScratchTable, unreached }
+import ./scratch { TableLimit, ScratchTable, unreached }
 import ./searches {
   Incident, Spread, accounts_for, add_candidates, is_answer, is_far_enough, is_suitable,
   none_is_missed,
@@ -28,7 +28,7 @@ pub type Dijkstra {
 }
 
 // Tests pass a small `last_generation`, to make the number wrap soon.
-pub fn Dijkstra.new(hash_limit: HashLimit, last_generation: u32 = 0xffff_ffff) -> Dijkstra {
+pub fn Dijkstra.new(hash_limit: TableLimit, last_generation: u32 = 0xffff_ffff) -> Dijkstra {
   Dijkstra { scratch: ScratchTable.new(hash_limit, last_generation), frontier: Frontier.new() }
 }
 

@@ -16,7 +16,7 @@ import ./labels {
 }
 import ./network { Node }
 import ./rows { bits_where, is_marked, row_size }
-import ./scratch { HashLimit, Storage }
+import ./scratch { TableLimit, Storage }
 
 pub type Position = u16
 
@@ -83,7 +83,7 @@ fn Slots.new(width: Int, multiplier: u32, shift: Int) -> Slots {
 }
 
 // It stays at most half full, so probes are short and always end at an empty slot.
-fn Slots.hashed(limit: HashLimit) -> Slots {
+fn Slots.hashed(limit: TableLimit) -> Slots {
   width = u64(max(2 * limit - 1, 1)).bit_width()
   Slots.new(width, first_multiplier, 32 - width)
 }
@@ -217,7 +217,7 @@ fn Slots.fill_from(edit self, hashed: Slots, edit used: List<u32>) {
 }
 
 pub type LabelTable {
-  hash_limit: HashLimit,
+  hash_limit: TableLimit,
   last_generation: Generation,
   pub readonly storage: Storage = :hashed,
   // The storage that's in use, and the other. They're swapped on a move.
@@ -242,7 +242,7 @@ pub type LabelTable {
 
 // Tests pass a small `last_generation`, to make the number wrap soon.
 pub fn LabelTable.new(
-  hash_limit: HashLimit,
+  hash_limit: TableLimit,
   last_generation: Generation = max_generation,
 ) -> LabelTable {
   LabelTable {

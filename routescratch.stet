@@ -24,7 +24,8 @@ pub type Vehicle = vehicles.Vehicle
 pub type Fleet = vehicles.Fleet
 pub type FleetError = vehicles.FleetError
 
-pub type HashLimit = scratch.HashLimit
+// The most junctions that a caller lets a search hash.
+pub type HashLimit = Int where 0 <= it <= 1 << 29
 pub type Storage = scratch.Storage
 
 pub type Incident = searches.Incident

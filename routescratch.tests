@@ -54,7 +54,7 @@ fn Trial.check_deadlines(self, edit workspace: Workspace, incident: Incident, co
   }
 }
 
-fn wrapping_workspace(hash_limit: HashLimit, last_generation: u32) -> Workspace {
+fn wrapping_workspace(hash_limit: scratch.TableLimit, last_generation: u32) -> Workspace {
   Workspace {
     waves: WaveSearch.new(hash_limit, last_generation),
     dijkstra: Dijkstra.new(hash_limit, last_generation),
@@ -170,4 +170,8 @@ test "the largest hash limit gives a working workspace, in under 4 GB" {
 
   expect reserved < 4_000_000_000
   expect offers == [Offer { vehicle: 1, time: 10, route: Route { junctions: [1, 0], roads: [0] } }]
+}
+
+test "every hash limit gives a workspace of under 100 MB" (hash_limit: HashLimit) {
+  expect sim.bytes_allocated(() => { _ = Workspace.new(hash_limit) }) < 100_000_000
 }

@@ -10,8 +10,12 @@ part proofs/scratch
 
 import ./roads { Junction }
 
-// The most junctions that the hash table may hold. The bound lets a u32 number its slots.
-pub type HashLimit = Int where 0 <= it <= 1 << 29
+// A hash table is reserved in full before any map is known, so it needs a ceiling. At this one, a
+// workspace's two tables take 71 MB.
+pub const most_hashed = 1 << 20
+
+// The most junctions that a hash table may hold.
+pub type TableLimit = Int where 0 <= it <= most_hashed
 
 // The time of a junction from which no route is known yet. Every real time is less.
 pub const unreached = Int.max_value()
@@ -39,7 +43,7 @@ pub data Label {
 type Slot { label: Label = Label { time: 0 }, junction: Junction = 0, generation: u32 = never_used }
 
 pub type ScratchTable {
-  hash_limit: HashLimit,
+  hash_limit: TableLimit,
   // Keeps the top bits of a hash, as many as it takes to number the hash table's slots.
   hash_shift: Int where 33 <= it <= 63,
   last_generation: u32 where it > never_used,
@@ -69,7 +73,10 @@ pub type ScratchTable {
   }
 
 // Tests pass a small `last_generation`, to make the number wrap soon.
-pub fn ScratchTable.new(hash_limit: HashLimit, last_generation: u32 = 0xffff_ffff) -> ScratchTable {
+pub fn ScratchTable.new(
+  hash_limit: TableLimit,
+  last_generation: u32 = 0xffff_ffff,
+) -> ScratchTable {
   // The table stays at most half full, so probes are short and always end at an empty slot.
   bits = u64(max(2 * hash_limit - 1, 1)).bit_width()
   ScratchTable {

@@ -34,7 +34,7 @@ import ./roads { RoadMap, ports_are_paired }
 import ./route_tree { RouteTree, Way }
 import ./routes { Signposts }
 import ./rows { keep_marked, row_size }
-import ./scratch { HashLimit }
+import ./scratch { TableLimit }
 import ./searches {
   Incident, Spread, add_candidates, is_answer, is_far_enough, is_suitable, none_is_missed,
 }
@@ -71,7 +71,7 @@ pub type WaveSearch {
 
 // Tests pass a small `last_generation`, to make the number wrap soon.
 pub fn WaveSearch.new(
-  hash_limit: HashLimit,
+  hash_limit: TableLimit,
   last_generation: label_table.Generation = label_table.max_generation,
 ) -> WaveSearch {
   WaveSearch { table: LabelTable.new(hash_limit, last_generation) }
