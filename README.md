@@ -58,7 +58,7 @@ demo/main.stet is a longer example. Build it with `stet build demo/main.stet -o 
 | `fleet.put(vehicle)` | Adds a vehicle, or replaces the one with its number. Its `equipment` is 64 bits, whose meanings you choose. Its `delay` before it sets off is a u32 in the roads' unit, and is 0 unless given. |
 | `fleet.move_to(number, junction)`, `set_busy`, `set_delay`, `remove`, `get` | Changes or reads one vehicle. |
 | `Deadline.new(time)` | Makes the latest arrival for an incident's optional `deadline`. It fails if the time is negative. |
-| `Workspace.new(hash_limit = 16_384)` | Makes a workspace, which hashes up to that many junctions in a search. It works with any map. |
+| `Workspace.new(hash_limit = 16_384)` | Makes a workspace, which hashes up to that many junctions in a search. The limit may be from 0 to 2^29, but no search hashes over 1,048,576. It works with any map. |
 | `workspace.nearest(map, fleet, incident, count = 1)` | Returns up to `count` offers, by arrival and then by vehicle number. A vehicle must be free, able to get there by any deadline, and have every bit of `incident.needs`. |
 | `offer.arrival()` | Adds `offer.delay` to `offer.time`, which is the shortest travel time. |
 | `workspace.last_spread()` | Says how many junctions the latest search reached, and which storage it ended in. |
@@ -99,7 +99,7 @@ past its fourth. A road adds about 3 bytes. A workspace starts at 1.1 MB. Its fi
 allocates 10 bytes for each junction of the map, with their number rounded up to a power of two, and
 later ones reuse that. If Dijkstra's search spreads widely, it allocates another 24 bytes for each.
 A new workspace reserves 68 bytes times its hash limit, which is first rounded up to a power of two.
-So the largest limit, 2^29, stops the program unless the system will promise it 37 GB.
+A limit over 1,048,576 acts as that ceiling, so a new workspace never reserves over 72 MB.
 
 On bench/dispatch.stet's map, setting a random road's time takes under 0.2 µs, and closing one takes
 about 0.1 µs. A map packs its times into the bits that its longest needs, and any that are spare. If
@@ -169,6 +169,7 @@ each of its roads, and that the array has a slot for each node. A bug there woul
   shuffled grid, and label_table.tests counts probes with the worst hashes that they could leave.
 - A very slow road doesn't slow the searches that never come to it (test/blocked_road.stet on four
   million junctions, and waves.tests).
+- Every hash limit gives a workspace of under 100 MB (routescratch.tests).
 - Setting times is quick: test/traffic.stet sets 100,000 on four million junctions in under a second,
   even if that repacks the map.
 - The waves don't reach far more junctions than Dijkstra's search would (waves.tests), or take far

@@ -73,10 +73,11 @@ pub type Workspace {
   spread: Spread = no_spread,
 }
 
-// A search moves to the array when it may be about to reach more than `hash_limit` junctions. The
-// limit affects speed and memory, and never the answer.
+// A search moves to the array when it may be about to reach more than `hash_limit` junctions, or
+// than 1,048,576 if that's less. The limit affects speed and memory, and never the answer.
 pub fn Workspace.new(hash_limit: HashLimit = default_hash_limit) -> Workspace {
-  Workspace { waves: WaveSearch.new(hash_limit), dijkstra: Dijkstra.new(hash_limit) }
+  limit = min(hash_limit, scratch.most_hashed)
+  Workspace { waves: WaveSearch.new(limit), dijkstra: Dijkstra.new(limit) }
 }
 
 // Of the vehicles that can answer the incident, returns the `count` that arrive first, in order of
