@@ -48,6 +48,30 @@ fn World.ranking(self, incident: Incident) -> List<(Int, Int, Int)> {
     .sorted()
 }
 
+// How many junctions a search needs, by the rules in NOTES.md. A large one counts several times.
+pub fn World.count_needed(self, incident: Incident, count: Size) -> Int {
+  times = @times_to(incident.junction)
+  farthest = @vehicles
+    .filter(vehicle => not vehicle.is_busy and (incident.needs & ~vehicle.equipment) == 0)
+    .map(vehicle => times[vehicle.junction] else Int.max_value())
+    .max() else return 0
+
+  var limit = min(farthest, incident.deadline?.time else farthest)
+  if @ranking(incident).get(count - 1) is some((arrival, _, _)) { limit = min(limit, arrival) }
+
+  var road_ends = List.filled(@junction_count, 0), needed = 0
+  for road in @roads {
+    road_ends[road.from] += 1
+    road_ends[road.to] += 1
+  }
+
+  for junction, ends in road_ends {
+    if times[junction] is some(time) and time <= limit { needed += 1 + max(ends - 4, 0).ceil_div(2) }
+  }
+
+  needed
+}
+
 // Several routes may be equally quick, so this drives the one that was offered.
 fn World.expect_drivable(self, offer: Offer, goal: u32) {
   junctions = offer.route.junctions

@@ -1,0 +1,63 @@
+// No search may reach more junctions than NOTES.md allows, whatever the map's shape.
+import routescratch { Deadline, Fleet, Incident, Offer, Road, RoadMap, Vehicle, Workspace }
+import ./model { World }
+
+fn road(from: Int, to: Int, time: Int) -> Road {
+  Road { from: u32(from), to: u32(to), time: u32(time) }
+}
+
+// Returns the offers, and how many junctions they needed.
+fn search_within_bound(world: World, incident: Incident, count: Size) -> (List<Offer>, Int) {
+  map = RoadMap.new(world.junction_count, world.roads)
+  var fleet = Fleet.new(map), workspace = Workspace.new()
+  for vehicle in world.vehicles { fleet.put(vehicle) }
+  offers = workspace.nearest(map, fleet, incident, count)
+  needed = world.count_needed(incident, count)
+  expect workspace.last_spread().junctions_reached <= 16 * needed + 4000
+  (offers, needed)
+}
+
+test "a search keeps to its bound when wide waves meet a bushy tree" {
+  roads = List.filled_by(88_572, at => road(at / 3, at + 1, if at + 1 < 1093 { 1 } else { 1000 }))
+    + List.filled_by(100, at => road(if at == 0 { 0 } else { 88_572 + at }, 88_573 + at, 10))
+    + List.filled_by(50, at => road(88_623 + at, 88_623 + at, 1_000_000))
+  vehicle = Vehicle { number: 1, junction: 88_625 }
+  world = World { junction_count: 88_673, roads, closed: Set(), vehicles: [vehicle] }
+  (offers, needed) = search_within_bound(world, Incident { junction: 0 }, 1)
+  expect offers.map(offer => offer.time) == [530] and needed == 1146
+}
+
+test "a search keeps to its bound at a junction with a million roads" {
+  set_time_limit(120s)
+  roads = List.filled_by(1_000_000, at => road(0, at + 1, 10))
+  vehicle = Vehicle { number: 1, junction: 0 }
+  world = World { junction_count: 1_000_001, roads, closed: Set(), vehicles: [vehicle] }
+  incident = Incident { junction: 0, deadline: Deadline.new(0) }
+  (offers, needed) = search_within_bound(world, incident, 1)
+  expect offers.map(offer => offer.time) == [0] and needed == 499_999
+}
+
+// Adds a level to a tree that grows from junction 0. The last level began at `start`.
+fn add_level(edit roads: List<Road>, edit start: Int, branches: Int, time: Int) {
+  end = roads.size + 1
+  for parent in start..end {
+    for _ in 0..branches { roads.push(road(parent, roads.size + 1, time)) }
+  }
+
+  start = end
+}
+
+// These are at the incident, but set off too late to beat any other.
+fn crowd(size: Size) -> List<Vehicle> {
+  List.filled_by(size, number => Vehicle { number, junction: 0, delay: 1_000_000 })
+}
+
+test "a search keeps to its bound when it has put off ranking a crowd of vehicles" {
+  var roads = List<Road>(), start = 0
+  for branches in [3, 3, 2, 3, 3, 3, 3, 3] { add_level(edit roads, edit start, branches, 100) }
+  roads.push(road(0, roads.size + 1, 1))
+  vehicles = crowd(1900) + [Vehicle { number: -1, junction: u32(roads.size) }]
+  world = World { junction_count: roads.size + 1, roads, closed: Set(), vehicles }
+  (offers, needed) = search_within_bound(world, Incident { junction: 0 }, 1900)
+  expect offers[0].vehicle == -1 and needed == 2
+}
