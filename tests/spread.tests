@@ -1,4 +1,5 @@
 // No search may reach more junctions than NOTES.md allows, whatever the map's shape.
+import random
 import routescratch { Deadline, Fleet, Incident, Offer, Road, RoadMap, Vehicle, Workspace }
 import ./model { World }
 
@@ -60,4 +61,38 @@ test "a search keeps to its bound when it has put off ranking a crowd of vehicle
   world = World { junction_count: roads.size + 1, roads, closed: Set(), vehicles }
   (offers, needed) = search_within_bound(world, Incident { junction: 0 }, 1900)
   expect offers[0].vehicle == -1 and needed == 2
+}
+
+// A search spreads fastest through a tree. Its levels' times make the waves too wide or too narrow,
+// and a line beside it puts a vehicle at any distance.
+test "a search keeps to its bound in any tree, with any crowd, count and deadline" (seed: Int) {
+  var rng = random.new(seed), roads = List<Road>(), start = 0, time = 10.pow(rng.below(3))
+  while roads.size < 5000 {
+    if rng.chance(0.3) { time = [0, 1, 10, 100, 1000][rng.below(5)] }
+    add_level(edit roads, edit start, if rng.chance(0.8) { 3 } else { 1 + rng.below(5) }, time)
+  }
+
+  (first, pace) = (roads.size + 1, 1 + rng.below(10))
+  for at in 0..[1, 1, 5, 60][rng.below(4)] {
+    roads.push(road(if at == 0 { 0 } else { roads.size }, roads.size + 1, pace))
+  }
+
+  // A loop widens the waves, or with the longest time, leaves the search to Dijkstra's.
+  last = roads.size
+  for at in first..=last {
+    if rng.chance(0.1) {
+      roads.push(road(at, at, [1_000_000, 0xffff_ffff][rng.below(2)]))
+    }
+  }
+
+  var vehicles = crowd([0, rng.below(4000), 1900][rng.below(3)])
+  var incident = Incident { junction: 0 }
+  count = [1, max(vehicles.size, 1), vehicles.size + 1][rng.below(3)]
+  vehicles.push(Vehicle { number: -1, junction: u32(last), delay: u32(rng.below(2) * 1000) })
+  if rng.chance(0.2) {
+    incident.deadline = Deadline.new(rng.below(1 << rng.below(22)))
+  }
+
+  world = World { junction_count: last + 1, roads, closed: Set(), vehicles }
+  _ = search_within_bound(world, incident, count)
 }
