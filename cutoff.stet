@@ -32,6 +32,9 @@ pub inline fn Cutoff.is_due(self, candidates: [Candidate], work: Int) -> Bool {
   candidates.size >= @due_count and work >= @due_work
 }
 
+// Stops putting off the next ranking.
+pub fn Cutoff.hurry(edit self) { @due_work = 0 }
+
 // Call this just before `keep_best`, which forgets the vehicles that are beaten.
 pub fn Cutoff.call_roll(
   edit self,

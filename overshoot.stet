@@ -15,6 +15,8 @@ pub type Overshoot {
   needed: Size = 0,
   unconfirmed: Checkpoint = Checkpoint {},
   farthest_horizon: Int = 0,
+  // What `needed` was when the vehicles were last sure to have been ranked.
+  needed_when_ranked: Size = 0,
 }
 
 pub fn Overshoot.new() -> Overshoot { Overshoot {} }
@@ -29,9 +31,17 @@ pub fn Overshoot.note_wave(edit self, earliest: Int, horizon: Int, reached: Size
   @farthest_horizon = max(@farthest_horizon, horizon)
 }
 
-pub fn Overshoot.allows(self, reached: Size) -> Bool {
-  reached <= nodes_to_start + nodes_per_needed * @needed
+pub fn Overshoot.allows(self, reached: Size) -> Bool { reached <= allowance(@needed) }
+
+// Whether the search has to rank the vehicles that it has met before it goes on. While that's put
+// off, it may be past the last one that's wanted, and so be counting nodes that aren't needed.
+pub fn Overshoot.calls_for_ranking(edit self, reached: Size) -> Bool {
+  if reached <= allowance(@needed_when_ranked) { return false }
+  @needed_when_ranked = @needed
+  true
 }
+
+fn allowance(needed: Size) -> Int { nodes_to_start + nodes_per_needed * needed }
 
 test "nodes are needed only once the least time has passed every horizon that led to them" {
   var overshoot = Overshoot.new()

@@ -162,6 +162,7 @@ pub fn WaveSearch.search(
 
     overshoot.note_wave(@earliest, horizon, @table.size)
     if not overshoot.allows(@table.size) { return none }
+    if overshoot.calls_for_ranking(@table.size) { cutoff.hurry() }
 
     @meet_vehicles(fleet, incident, edit candidates)
     prove are_met(candidates, @tree, @queue, fleet, incident, wanted)
@@ -169,6 +170,11 @@ pub fn WaveSearch.search(
       cutoff.call_roll(candidates, fleet, incident, @tree)
       @rank(edit candidates, wanted)
       cutoff.note_ranking(candidates, work)
+
+      // A ranking that was put off may show that this wave isn't needed.
+      prove are_met(candidates, @tree, @queue, fleet, incident, wanted)
+      prove are_met(candidates, @tree, queue, fleet, incident, wanted)
+      if @earliest > cutoff.latest_useful { break }
     }
 
     // Roads are longer in some parts of a map, so the width is a running mean of nearby ones.
@@ -238,6 +244,12 @@ simd fn WaveSearch.expand(
   claim every label: Label {
     if (old @queue).has(label) {
       result is some((first, _)) and time_in(first) <= time_in(label)
+    }
+  }
+
+  claim every node: Node {
+    if expanded_at(@tree, old @queue, node) is some(time) {
+      expanded_at(@tree, @queue, node) == time
     }
   }
 

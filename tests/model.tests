@@ -52,9 +52,10 @@ fn World.ranking(self, incident: Incident) -> List<(Int, Int, Int)> {
 pub fn World.count_needed(self, incident: Incident, count: Size) -> Int {
   times = @times_to(incident.junction)
   farthest = @vehicles
-    .filter(vehicle => not vehicle.is_busy and (incident.needs & ~vehicle.equipment) == 0)
-    .map(vehicle => times[vehicle.junction] else Int.max_value())
-    .max() else return 0
+      .filter(vehicle => not vehicle.is_busy and (incident.needs & ~vehicle.equipment) == 0)
+      .map(vehicle => times[vehicle.junction] else Int.max_value())
+      .max()
+    else return 0
 
   var limit = min(farthest, incident.deadline?.time else farthest)
   if @ranking(incident).get(count - 1) is some((arrival, _, _)) { limit = min(limit, arrival) }
@@ -66,7 +67,9 @@ pub fn World.count_needed(self, incident: Incident, count: Size) -> Int {
   }
 
   for junction, ends in road_ends {
-    if times[junction] is some(time) and time <= limit { needed += 1 + max(ends - 4, 0).ceil_div(2) }
+    if times[junction] is some(time) and time <= limit {
+      needed += 1 + max(ends - 4, 0).ceil_div(2)
+    }
   }
 
   needed
