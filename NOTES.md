@@ -29,6 +29,14 @@ None.
     clearing that these notes describe is the only other cost that they pass on.
 12. A very slow road, of 2^27 or more, costs next to nothing to a search that never comes to it, and
     gives exact times to one that does.
+13. On any map, a search that needs n junctions reaches at most 36n + 3,026. A large junction counts
+    several times in n, as it does for a short search. If it starts again with Dijkstra's search, that
+    reaches at most 6n + 2 of its own. The figures come from three steps:
+    - A junction that counts once has up to four roads, so the n and their neighbors are at most 3n + 2.
+    - The waves may run ahead to four times as many, and 1,000 more.
+    - Their last wave may add the neighbors of all of those, which triples it again.
+
+    Dijkstra's search may expand 2n junctions before it ranks its vehicles, and reaches their neighbors.
 
 ## Other rules
 - A vehicle carries up to 64 kinds of equipment, one bit for each, and is suitable if it has every
@@ -44,7 +52,8 @@ None.
 - Vehicles and incidents are always at junctions, and turning costs nothing.
 - A short search is one that reaches no more than one in 256 of the map's junctions, or stays in a
   small hash table, which is one with a limit of up to 32,768. A junction counts once more for every
-  two roads past its fourth.
+  two roads past its fourth, rounded up. Closed and one-way roads count, and a road to itself counts
+  twice.
 - Moving a vehicle, or making it busy or free, keeps its delay. Replacing it doesn't.
 - A deadline is the only limit on travel time. It only cuts the list short: the offers that remain,
   routes included, are those that I'd get without it.
@@ -59,8 +68,8 @@ None.
 - A search moves to the array before it tries roads that could take it past the hash limit, so it may
   move a little early. A junction with over four roads takes more than one slot.
 - A search may run past the junctions that it needs, and `last_spread` counts the others too.
-  That's usually by a few roads. At worst it reaches about 16 times the junctions that it needs, and
-  4,000 more. If it started again with Dijkstra's search, only that one is described.
+  That's usually by a few roads, and rule 13 gives the worst. If it started again with Dijkstra's
+  search, only that one is described.
 - A workspace clears a small hash table once in 511 searches, as its generation number wraps.
 - In the array or a large hash table, a search that uses up to one in 256 of the slots erases just
   those. Every 511th wider one clears them all before it returns.

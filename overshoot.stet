@@ -3,6 +3,10 @@
 // A wave's width is a guess. If it's much too wide, the waves spread through nodes that are farther
 // than any vehicle that's wanted. Only once the queue's least time has passed a wave's horizon is
 // it certain that Dijkstra's search would have expanded that wave too.
+//
+// That gives the bound in NOTES.md. A node has four ports, so expanding n nodes that are joined up
+// reaches at most 3n + 2. If the answer needs n nodes, `needed` is at most that, since it includes
+// their neighbors. So the allowance is at most 12n + 1,008, and one more wave reaches 36n + 3,026.
 
 // A search may reach this many nodes, and this many more for each that's known to be needed.
 const nodes_to_start = 1000

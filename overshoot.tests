@@ -1,7 +1,9 @@
 // No search may reach more junctions than NOTES.md allows, whatever the map's shape.
 import random
-import routescratch { Deadline, Fleet, Incident, Offer, Road, RoadMap, Vehicle, Workspace }
-import ./model { World }
+import ./routescratch { Deadline, Fleet, Incident, Offer, Road, RoadMap, Vehicle, Workspace }
+import ./dijkstra { Dijkstra }
+import ./waves { WaveSearch }
+import ./tests/model { World }
 
 fn road(from: Int, to: Int, time: Int) -> Road {
   Road { from: u32(from), to: u32(to), time: u32(time) }
@@ -14,7 +16,15 @@ fn search_within_bound(world: World, incident: Incident, count: Size) -> (List<O
   for vehicle in world.vehicles { fleet.put(vehicle) }
   offers = workspace.nearest(map, fleet, incident, count)
   needed = world.count_needed(incident, count)
-  expect workspace.last_spread().junctions_reached <= 16 * needed + 4000
+  expect workspace.last_spread().junctions_reached <= 36 * needed + 3026
+
+  // That leaves out waves that gave up, so each search is also tried alone.
+  var by_waves = WaveSearch.new(64), plain = Dijkstra.new(64)
+  wanted = fleet.count_suitable(incident.needs, count)
+  _ = by_waves.search(map, fleet, incident, wanted)
+  _ = plain.search(map, fleet, incident, wanted)
+  expect by_waves.spread().junctions_reached <= 36 * needed + 3026
+  expect plain.spread().junctions_reached <= 6 * needed + 2
   (offers, needed)
 }
 
