@@ -104,7 +104,7 @@ A limit over 1,048,576 acts as that ceiling, so a new workspace never reserves o
 On bench/dispatch.stet's map, setting a random road's time takes under 0.2 µs, and closing one takes
 about 0.1 µs. A map packs its times into the bits that its longest needs, and any that are spare. If
 a new time doesn't fit, `set_time` repacks the map with room for any u32, so it never does so twice.
-On four million junctions that call takes about 0.2 s, and adds up to 9 bytes a junction.
+On four million junctions that call takes about 0.2 s, and adds about 9 bytes a junction.
 
 A search stops when its travel time passes the deadline, or the last arrival once it has enough
 vehicles, or when it has found all of the suitable ones. So delays make it go farther: with delays of
