@@ -256,8 +256,6 @@ pub inline fn Network.times_fit(self, node: Node, width: FieldWidth) -> Bool {
     if (widest >> time_shift) < 1 << width and @end(port_of(node, lane)).is_open {
       @end(port_of(node, lane)).time < 1 << width
     }
-  } by {
-    quick_time_fits(arcs[lane], @overflow.value(port_of(node, lane)), @time_width)
   }
 
   (widest >> time_shift) < 1 << width

@@ -127,6 +127,7 @@ pub fn WaveSearch.search(
   time_width = map.quick_time_width()
   latest_safe = time_limit - 1 - (1 << time_width)
 
+  // A step's lane leads back to the node that it came from.
   proof ports_are_paired(map)
   @steps[0] = new_label(incident.junction, 0)
   var step_count = 1, wave_size = 1, work = 0, overshoot = Overshoot.new()
@@ -140,6 +141,8 @@ pub fn WaveSearch.search(
     invariant @is_sound(map.network) and are_valid(@tree, map.network, @steps, step_count)
     invariant has_tried(@tree, @queue, map.network, @steps, step_count)
     invariant are_reached(candidates, @tree, fleet, incident)
+
+    // The vehicles at each expanded node have been met.
     invariant are_met(candidates, @tree, @queue, fleet, incident, wanted)
     invariant is_far_enough(candidates, @tree, fleet, incident, wanted, cutoff.latest_useful)
 
@@ -170,10 +173,9 @@ pub fn WaveSearch.search(
       cutoff.call_roll(candidates, fleet, incident, @tree)
       @rank(edit candidates, wanted)
       cutoff.note_ranking(candidates, work)
+      prove are_met(candidates, @tree, @queue, fleet, incident, wanted)
 
       // A ranking that was put off may show that this wave isn't needed.
-      prove are_met(candidates, @tree, @queue, fleet, incident, wanted)
-      prove are_met(candidates, @tree, queue, fleet, incident, wanted)
       if @earliest > cutoff.latest_useful { break }
     }
 

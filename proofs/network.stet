@@ -78,7 +78,6 @@ proof fn road_unpacks(
   prove tail_of(arc, tail >> tail_width) == tail by bits
   prove low_bits(arc, node_width) == node_of(far) by bits
   prove (arc >> lane_shift) % lane_count == far % lane_count by bits
-  packed_time_fits(time, time_width, time_room)
   tail_splits(road >> 32, pack_time(time), time_room)
   time_unpacks(tail, time, time_width, time_room)
   prove low_bits(arc, 32) == (low_bits(road, 32) | u64(node_of(far))) by bits
