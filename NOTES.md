@@ -25,10 +25,11 @@ None.
 9. Setting a road's time changes no other road.
 10. Setting a road's time never opens or closes a road, or changes which way one may be driven.
 11. Earlier searches never make a later one stall, however my junctions are numbered. They choose its
-    hash, and the worst choice makes it take about three times as long as in a new workspace. The
-    clearing that these notes describe is the only other cost that they pass on.
+    hash, and the worst choice that's been found makes it take about three times as long as in a new
+    workspace. The clearing that these notes describe is the only other cost that they pass on.
 12. A very slow road, of 2^27 or more, costs next to nothing to a search that never comes to it, and
-    gives exact times to one that does.
+    gives exact times to one that does. A search comes to a road if it reaches either end, even as it
+    runs past the junctions that it needs.
 13. On any map, a search that needs n junctions reaches at most 36n + 3,026. A large junction counts
     several times in n, as it does for a short search. If it starts again with Dijkstra's search, that
     reaches at most 6n + 2 of its own. The figures come from three steps:
