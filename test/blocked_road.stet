@@ -5,63 +5,63 @@ import ../bench/shapes { grid }
 
 const side = 2000
 const blocked = u32.max_value()
+const search_count = 3000
 
-// The machine may stall in any search, but not in the same one of every round.
-const round_count = 3
+// The machine may stall in any search, but seldom in the same one of both rounds.
+const round_count = 2
 
 data Mismatch { problem: Text }
 
-fn timed_search(
-  edit workspace: Workspace,
-  edit best: Duration,
-  map: RoadMap,
-  fleet: Fleet,
-  incident: Incident,
-) -> List<(Int, Int)> {
+type Run { name: Text, map: RoadMap, workspace: Workspace, times: List<Duration> }
+
+fn Run.new(name: Str, take map: RoadMap) -> Run {
+  Run { name, map, workspace: Workspace.new(), times: List.filled(search_count, 24h) }
+}
+
+fn Run.search(edit self, fleet: Fleet, at: Size, incident: Incident) -> List<(Int, Int)> {
   start = Clock.monotonic()
-  offers = workspace.nearest(map, fleet, incident, 3)
-  best = min(best, Clock.monotonic() - start)
+  offers = @workspace.nearest(@map, fleet, incident, 3)
+  @times[at] = min(@times[at], Clock.monotonic() - start)
   offers.map(offer => (offer.vehicle, offer.time))
 }
 
-// The two maps take turns, so that they're timed under the same load.
-fn compare(name: Str, usual: RoadMap, slowed: RoadMap, fleet: Fleet, incidents: [Incident]) {
-  var usual_times = List.filled(incidents.size, 24h), slowed_times = copy usual_times
-  var first = Workspace.new(), second = Workspace.new()
-  for _ in 0..round_count {
-    for at, incident in incidents {
-      expected = timed_search(edit first, edit usual_times[at], usual, fleet, incident)
-      if timed_search(edit second, edit slowed_times[at], slowed, fleet, incident) != expected {
-        fail Mismatch { problem: "{name}: the offers differ at junction {incident.junction}" }
-      }
-    }
-  }
-
-  (before, after) = (total_ms(usual_times), total_ms(slowed_times))
-  Log.line("{name}: {after} ms, and {before} ms without it")
-  if 2 * after > 3 * before { fail Mismatch { problem: "{name}: over half as long again" } }
-}
-
-fn total_ms(times: [Duration]) -> Int { times.sum(time => time.micros()) / 1000 }
+fn Run.total_ms(self) -> Int { @times.sum(time => time.micros()) / 1000 }
 
 fn main() {
   var rng = random.new(1)
   var roads = grid(side, () => 5 + rng.below(56))
-  var usual = RoadMap.new(side * side, roads), fleet = Fleet.new(usual)
+  var map = RoadMap.new(side * side, roads), fleet = Fleet.new(map), slowed = List<Run>()
   for number in 0..2000 {
     fleet.put(Vehicle { number, junction: u32(rng.below(side * side)) })
   }
 
-  incidents = List.filled_by(3000, _ => Incident { junction: u32(rng.below(side * side)) })
-  usual.close(0)
+  incidents = List.filled_by(search_count, _ => Incident { junction: u32(rng.below(side * side)) })
 
-  var slowed = copy usual
-  slowed.set_time(0, blocked)
-  compare("a closed slow road", usual, slowed, fleet, incidents)
-  slowed.reopen(0)
-  compare("an open slow road", usual, slowed, fleet, incidents)
-
+  map.close(0)
+  var usual = Run.new("no slow road", map)
+  map.set_time(0, blocked)
+  slowed.push(Run.new("a closed slow road", map))
+  map.reopen(0)
+  slowed.push(Run.new("an open slow road", map))
   roads[0].time = blocked
-  slowed = RoadMap.new(side * side, roads)
-  compare("a road that was built slow", usual, slowed, fleet, incidents)
+  slowed.push(Run.new("a road that was built slow", RoadMap.new(side * side, roads)))
+
+  // The maps take turns, so that they're timed under the same load.
+  for _ in 0..round_count {
+    for at, incident in incidents {
+      expected = usual.search(fleet, at, incident)
+      for edit run in slowed {
+        if run.search(fleet, at, incident) != expected {
+          fail Mismatch { problem: "with {run.name}, the offers at {incident.junction} differ" }
+        }
+      }
+    }
+  }
+
+  for run in slowed {
+    Log.line("{run.name}: {run.total_ms()} ms, and {usual.total_ms()} ms without it")
+    if 2 * run.total_ms() > 3 * usual.total_ms() {
+      fail Mismatch { problem: "{run.name} made searches take over half as long again" }
+    }
+  }
 }

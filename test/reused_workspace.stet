@@ -7,33 +7,47 @@ const side = 200
 const middle = side * side / 2 + side / 2
 const search_count = 14_000
 
-// The machine may stall in any search, but not in the same one of every round.
-const most_rounds = 10
+// The machine may stall in any search, but not each time that it's repeated.
+const most_repeats = 10
 
 data Mismatch { problem: Text }
 
+data Scene { map: RoadMap, fleet: Fleet, incident: Incident, travel_time: Int }
+
+fn Scene.time_search(self, edit workspace: Workspace) -> Duration {
+  start = Clock.monotonic()
+  offers = workspace.nearest(@map, @fleet, @incident)
+  elapsed = Clock.monotonic() - start
+  if offers.map(offer => offer.time) != [@travel_time] {
+    fail Mismatch { problem: "the vehicle should be offered, with a time of {@travel_time}" }
+  }
+
+  elapsed
+}
+
 // One new workspace makes the same search again and again.
 fn check_run(map: RoadMap, numbers: [u32], hash_limit: Int, blocks: Int) {
-  var fleet = Fleet.new(map), times = List.filled(search_count, 24h)
+  var fleet = Fleet.new(map), workspace = Workspace.new(hash_limit)
   fleet.put(Vehicle { number: 1, junction: numbers[middle + blocks] })
-  for round in 1..=most_rounds {
-    var workspace = Workspace.new(hash_limit)
-    for edit time in times {
-      start = Clock.monotonic()
-      offers = workspace.nearest(map, fleet, Incident { junction: numbers[middle] })
-      time = min(time, Clock.monotonic() - start)
-      if offers.map(offer => offer.time) != [10 * blocks] {
-        fail Mismatch { problem: "the vehicle should be offered, with a time of {10 * blocks}" }
-      }
-    }
+  incident = Incident { junction: numbers[middle] }
+  scene = Scene { map, fleet, incident, travel_time: 10 * blocks }
+  typical = List.filled_by(101, _ => scene.time_search(edit workspace)).sorted()[50]
 
-    typical = times.sorted()[search_count / 2]
-    stalled = times.find_last_where(time => time > typical * 10) else return
-    if round == most_rounds {
-      fail Mismatch {
-        problem: "with a hash limit of {hash_limit}, search {stalled + 1} took {times[stalled]}, "
-          + "and a typical one took {typical}",
+  workspace = Workspace.new(hash_limit)
+  for search in 1..=search_count {
+    before = copy workspace
+    var time = scene.time_search(edit workspace), repeats = 0
+    while time > typical * 10 {
+      if repeats == most_repeats {
+        fail Mismatch {
+          problem: "with a hash limit of {hash_limit}, search {search} took {time}, "
+            + "and a typical one took {typical}",
+        }
       }
+
+      workspace = copy before
+      time = scene.time_search(edit workspace)
+      repeats += 1
     }
   }
 }
