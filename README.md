@@ -172,7 +172,7 @@ each of its roads, and that the array has a slot for each node. A bug there woul
 - Every hash limit gives a workspace of under 100 MB (routescratch.tests).
 - Setting times is quick: test/traffic.stet sets 100,000 on four million junctions in under a second,
   even if that repacks the map.
-- No search reaches more junctions than rule 13 in NOTES.md allows (overshoot.tests).
+- No search reaches more junctions than rule 9 in NOTES.md allows (overshoot.tests).
 - The waves don't reach far more junctions than Dijkstra's search would (waves.tests), or take far
   longer at a crowded depot (test/crowded_depot.stet).
 - What `last_spread` reports, which error a call fails with, and when Dijkstra's search takes over.
