@@ -1,6 +1,6 @@
 // Small cases worked out by hand, which use only what a caller can see.
 import routescratch {
-  Fleet, Incident, Offer, Road, RoadMap, Route, SearchError, Spread, Vehicle, Workspace,
+  Fleet, Incident, Offer, Road, RoadMap, Route, SearchError, Spread, Storage, Vehicle, Workspace,
 }
 
 const stretcher = 1
@@ -35,6 +35,10 @@ fn nearest(map: RoadMap, fleet: Fleet, count: Size, needs: u64 = 0) -> List<Offe
 }
 
 fn times(offers: [Offer]) -> List<(Int, Int)> { offers.map(offer => (offer.vehicle, offer.time)) }
+
+fn arrivals(offers: [Offer]) -> List<(Int, Int)> {
+  offers.map(offer => (offer.vehicle, offer.arrival()))
+}
 
 test "a longer way round wins if it's quicker, until it's closed" {
   var map = RoadMap.new(4, [road(0, 3, 10), road(0, 1, 2), road(1, 2, 2), road(2, 3, 2)])
@@ -134,4 +138,97 @@ test "an incident that's off the map, or a fleet from another map, is refused" {
     == "the incident is at junction 3, which isn't on the map"
   expect "{SearchError.fleet_is_for_another_map}"
     == "the fleet was made for a map with another number of junctions"
+}
+
+test "ties go to the lower number across the whole range of numbers" {
+  (smallest, largest) = (Int.min_value(), Int.max_value())
+  map = line(4, 10)
+  var fleet = Fleet.new(map), workspace = Workspace.new()
+  fleet.put(Vehicle { number: largest, junction: 0, delay: 20 })
+  fleet.put(Vehicle { number: 0, junction: 1, delay: 10 })
+  fleet.put(Vehicle { number: smallest, junction: 2 })
+  for count in [3, 1, 2] {
+    offers = workspace.nearest(map, fleet, Incident { junction: 0 }, count)
+    expect times(offers) == [(smallest, 20), (0, 10), (largest, 0)].first_items(count)
+    expect offers.all(offer => offer.arrival() == 20)
+  }
+}
+
+test "a search that's refused leaves the last spread as it was" {
+  map = line(4, 10)
+  var workspace = Workspace.new()
+  expect workspace.last_spread() == Spread { junctions_reached: 0, storage: :hashed }
+
+  whole_line = Spread { junctions_reached: 4, storage: :hashed }
+  _ = workspace.nearest(map, fleet_of(map, [(1, 3)]), Incident { junction: 0 })
+  expect workspace.last_spread() == whole_line
+
+  other = Fleet.new(line(5, 10))
+  expect workspace.nearest(map, other, Incident { junction: 4 }) fails :no_such_junction(4)
+  expect workspace.last_spread() == whole_line
+  expect workspace.nearest(map, other, Incident { junction: 0 }) fails :fleet_is_for_another_map
+  expect workspace.last_spread() == whole_line
+}
+
+test "a vehicle that's removed isn't offered, and comes back without its delay" {
+  map = line(4, 10)
+  incident = Incident { junction: 0 }
+  var fleet = Fleet.new(map), workspace = Workspace.new()
+  fleet.put(Vehicle { number: 1, junction: 1, delay: 5 })
+  fleet.put(Vehicle { number: 2, junction: 1, delay: 7 })
+  fleet.put(Vehicle { number: 3, junction: 2 })
+
+  fleet.remove(1)
+  expect arrivals(workspace.nearest(map, fleet, incident, 3)) == [(2, 17), (3, 20)]
+
+  fleet.remove(2)
+  fleet.put(Vehicle { number: 1, junction: 3 })
+  expect arrivals(workspace.nearest(map, fleet, incident, 3)) == [(3, 20), (1, 30)]
+}
+
+test "a copy of a map changes apart from the original, with the same fleet and workspace" {
+  map = line(4, 10)
+  fleet = fleet_of(map, [(1, 3)])
+  incident = Incident { junction: 0 }
+  var changed = copy map, workspace = Workspace.new()
+
+  changed.set_time(1, 4_294_967_295)
+  expect times(workspace.nearest(changed, fleet, incident)) == [(1, 4_294_967_315)]
+  expect times(workspace.nearest(map, fleet, incident)) == [(1, 30)]
+
+  changed.close(1)
+  expect workspace.nearest(changed, fleet, incident).is_empty()
+  offers = workspace.nearest(map, fleet, incident)
+  expect times(offers) == [(1, 30)] and offers[0].route.junctions == [3, 2, 1, 0]
+}
+
+test "a street of two one-way roads is closed and slowed in each direction apart" {
+  var map = RoadMap.new(2, [one_way(0, 1, 10), one_way(1, 0, 10)]), workspace = Workspace.new()
+  fleet = fleet_of(map, [(1, 0), (2, 1)])
+  map.close(0)
+  map.set_time(1, 25)
+
+  slowed = workspace.nearest(map, fleet, Incident { junction: 0 }, 2)
+  expect times(slowed) == [(1, 0), (2, 25)] and slowed[1].route.roads == [1]
+  expect times(workspace.nearest(map, fleet, Incident { junction: 1 }, 2)) == [(2, 0)]
+
+  map.reopen(0)
+  reopened = workspace.nearest(map, fleet, Incident { junction: 1 }, 2)
+  expect times(reopened) == [(2, 0), (1, 10)] and reopened[1].route.roads == [0]
+}
+
+test "with the largest hash limit, only a search past the ceiling moves to the array" {
+  set_time_limit(120s)
+  map = line(1_100_000, 10)
+  var workspace = Workspace.new(536_870_912)
+  cases: [(u32, Int, Storage); 3] = [
+    (1_000_000, 10_000_000, :hashed),
+    (1_099_999, 10_999_990, :direct),
+    (5, 50, :hashed),
+  ]
+  for (junction, time, storage) in cases {
+    fleet = fleet_of(map, [(1, junction)])
+    expect times(workspace.nearest(map, fleet, Incident { junction: 0 })) == [(1, time)]
+    expect workspace.last_spread().storage == storage
+  }
 }
