@@ -27,13 +27,16 @@ pub fn Cutoff.new(incident: Incident, wanted: Size) -> Cutoff {
   Cutoff { wanted, due_count: wanted, latest_useful: incident.deadline?.time else Int.max_value() }
 }
 
-// Whether it's time to rank the candidates. `work` counts expansions of a node, or their like.
-pub inline fn Cutoff.is_due(self, candidates: [Candidate], work: Int) -> Bool {
-  candidates.size >= @due_count and work >= @due_work
+// Whether it's time to rank the candidates. `work` counts expansions of a node, or their like. An
+// urgent ranking doesn't wait for more of that.
+pub inline fn Cutoff.is_due(
+  self,
+  candidates: [Candidate],
+  work: Int,
+  is_urgent: Bool = false,
+) -> Bool {
+  candidates.size >= @due_count and (is_urgent or work >= @due_work)
 }
-
-// Stops putting off the next ranking.
-pub fn Cutoff.hurry(edit self) { @due_work = 0 }
 
 // Call this just before `keep_best`, which forgets the vehicles that are beaten.
 pub fn Cutoff.call_roll(

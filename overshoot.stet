@@ -19,8 +19,11 @@ pub type Overshoot {
   needed: Size = 0,
   unconfirmed: Checkpoint = Checkpoint {},
   farthest_horizon: Int = 0,
-  // What `needed` was when the vehicles were last sure to have been ranked.
-  needed_when_ranked: Size = 0,
+  // Whether the search has to rank its vehicles as soon as it has new ones. While that's put off,
+  // it may be past the last one that's wanted, and so be counting nodes that aren't needed.
+  pub readonly is_ranking_urgent: Bool = false,
+  // What `needed` was when a ranking last became urgent.
+  needed_when_urgent: Size = 0,
 }
 
 pub fn Overshoot.new() -> Overshoot { Overshoot {} }
@@ -33,17 +36,18 @@ pub fn Overshoot.note_wave(edit self, earliest: Int, horizon: Int, reached: Size
   }
 
   @farthest_horizon = max(@farthest_horizon, horizon)
+
+  // The allowance that has been gained since then is only deserved if a ranking doesn't end the
+  // search.
+  if reached > allowance(@needed_when_urgent) {
+    @is_ranking_urgent = true
+    @needed_when_urgent = @needed
+  }
 }
+
+pub fn Overshoot.note_ranking(edit self) { @is_ranking_urgent = false }
 
 pub fn Overshoot.allows(self, reached: Size) -> Bool { reached <= allowance(@needed) }
-
-// Whether the search has to rank the vehicles that it has met before it goes on. While that's put
-// off, it may be past the last one that's wanted, and so be counting nodes that aren't needed.
-pub fn Overshoot.calls_for_ranking(edit self, reached: Size) -> Bool {
-  if reached <= allowance(@needed_when_ranked) { return false }
-  @needed_when_ranked = @needed
-  true
-}
 
 fn allowance(needed: Size) -> Int { nodes_to_start + nodes_per_needed * needed }
 
@@ -55,4 +59,19 @@ test "nodes are needed only once the least time has passed every horizon that le
   expect overshoot.needed == 1
   overshoot.note_wave(900, 920, 800)
   expect overshoot.needed == 500
+}
+
+test "a ranking is urgent from when the search outgrows its old allowance until one is made" {
+  var overshoot = Overshoot.new()
+  overshoot.note_wave(0, 10, 500)
+  overshoot.note_wave(10, 20, 1000)
+  expect not overshoot.is_ranking_urgent
+  overshoot.note_wave(20, 30, 1001)
+  overshoot.note_wave(30, 40, 1002)
+  expect overshoot.is_ranking_urgent
+  overshoot.note_ranking()
+  overshoot.note_wave(40, 50, 5000)
+  expect not overshoot.is_ranking_urgent
+  overshoot.note_wave(50, 60, 5001)
+  expect overshoot.is_ranking_urgent
 }

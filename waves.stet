@@ -165,14 +165,14 @@ pub fn WaveSearch.search(
 
     overshoot.note_wave(@earliest, horizon, @table.size)
     if not overshoot.allows(@table.size) { return none }
-    if overshoot.calls_for_ranking(@table.size) { cutoff.hurry() }
 
     @meet_vehicles(fleet, incident, edit candidates)
     prove are_met(candidates, @tree, @queue, fleet, incident, wanted)
-    if cutoff.is_due(candidates, work) {
+    if cutoff.is_due(candidates, work, overshoot.is_ranking_urgent) {
       cutoff.call_roll(candidates, fleet, incident, @tree)
       @rank(edit candidates, wanted)
       cutoff.note_ranking(candidates, work)
+      overshoot.note_ranking()
       prove are_met(candidates, @tree, @queue, fleet, incident, wanted)
 
       // A ranking that was put off may show that this wave isn't needed.
