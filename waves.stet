@@ -154,11 +154,12 @@ pub fn WaveSearch.search(
     // A thin wave costs more than any work that a wider one might waste.
     reach = if wave_size < thin_wave { 2 * width } else { width }
     horizon = min(@earliest + reach, latest_safe)
-    (least, taken) = @expand(map.network, fleet, horizon, time_width) else break
-    @earliest = time_in(least)
+    least = @take_wave(horizon) else break
     if @earliest > cutoff.latest_useful { break }
-    wave_size = taken else return none
+    if @comes_to_slow_road(map.network, time_width) { return none }
 
+    @expand(map.network, fleet, proof_only(queue))
+    wave_size = @wave.size
     work += work_per_wave + wave_size + @queue.capacity() / positions_per_work
     work += @occupied.sum(junction => fleet.count_available_at(junction)) / vehicles_per_work
     if @earliest > latest_safe or work > work_to_start + work_per_node * @table.size { return none }
@@ -229,56 +230,51 @@ fn typical_time(network: Network, node: Node) -> Int {
   min(max(times[0], times[2]), max(times[1], times[3]))
 }
 
-// Takes the next wave from the queue, and writes four steps for each of its nodes. It returns the
-// least label that the queue had and the size of the wave, or none if the queue was empty. The size
-// is none, and no steps are written, if the wave comes to a time that's wider than `time_width`.
-simd fn WaveSearch.expand(
-  edit self,
-  network: Network,
-  fleet: Fleet,
-  horizon: Int,
-  time_width: Int,
-) -> (Label, Size?)? {
-  proved require @is_sound(network) and network.is_paired() and network.nodes.size <= node_limit
-  proved require 0 <= time_width <= quick_width and horizon + (1 << time_width) < time_limit
-  proved require has_tried(@tree, @queue, network, [], 0)
-  claim @is_sound(network)
+// Moves every label up to the horizon from the queue to `wave`, which may be none of them. It
+// returns the least label that the queue had, or none if it was empty.
+simd fn WaveSearch.take_wave(edit self, horizon: Int) -> Label? {
+  proved require horizon < time_limit - 1
+  claim was_taken(@wave, old @queue, @queue)
+  claim every label in @wave { time_in(label) <= horizon }
   claim every label: Label {
-    if (old @queue).has(label) {
-      result is some((first, _)) and time_in(first) <= time_in(label)
-    }
-  }
-
-  claim every node: Node {
-    if expanded_at(@tree, old @queue, node) is some(time) {
-      expanded_at(@tree, @queue, node) == time
-    }
-  }
-
-  claim if result is some((_, some(size))) {
-    are_valid(@tree, network, @steps, lane_count * size)
-      and has_tried(@tree, @queue, network, @steps, lane_count * size)
-      and every node: Node {
-        expanded_at(@tree, @queue, node) == expanded_at(@tree, old @queue, node)
-          or is_noted(@occupied, fleet, node)
-      }
+    if (old @queue).has(label) { result is not none and @earliest <= time_in(label) }
   }
 
   simd512.enable()
   least = try @queue.take_below(new_label(0, horizon + 1), edit @wave)
-  if time_width < network.time_width
-      and not @wave.all(label => network.times_fit(node_in(label), time_width)) {
-    return (least, none)
+  @earliest = time_in(least)
+  least
+}
+
+// Whether the wave comes to an open road whose time is wider than `time_width`.
+inline fn WaveSearch.comes_to_slow_road(self, network: Network, time_width: Int) -> Bool {
+  time_width < network.time_width
+    and not @wave.all(label => network.times_fit(node_in(label), time_width))
+}
+
+// Writes four steps for each node of the wave, and lists the nodes that have vehicles. `queue` is
+// the one that the wave was taken from.
+simd fn WaveSearch.expand(edit self, network: Network, fleet: Fleet, queue: ProofOnly<WaveQueue>) {
+  proved require was_taken(@wave, queue, @queue) and has_tried(@tree, queue, network, [], 0)
+  proved require every label in @wave {
+    is_safe(network, label) and is_known(@tree, network, label)
   }
 
+  claim are_valid(@tree, network, @steps, lane_count * @wave.size)
+  claim has_tried(@tree, @queue, network, @steps, lane_count * @wave.size)
+  claim every node: Node {
+    expanded_at(@tree, @queue, node) == expanded_at(@tree, queue, node)
+      or (expanded_at(@tree, queue, node) is none and is_noted(@occupied, fleet, node))
+  }
+
+  simd512.enable()
   prove every node: Node {
-    expanded_at(@tree, @queue, node) == expanded_at(@tree, old @queue, node) or any label in @wave {
+    expanded_at(@tree, @queue, node) == expanded_at(@tree, queue, node) or any label in @wave {
       node_in(label) == node and expanded_at(@tree, @queue, node) == time_in(label)
     }
   }
 
   @write_steps(network, fleet)
-  (least, @wave.size)
 }
 
 inline fn WaveSearch.write_steps(edit self, network: Network, fleet: Fleet) {

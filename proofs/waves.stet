@@ -54,6 +54,13 @@ spec fn is_waiting(queue: WaveQueue, node: Node, time: Int) -> Bool {
   }
 }
 
+// Whether the wave has just the labels that have left the queue, and none has joined it.
+spec fn was_taken(wave: [Label], before: WaveQueue, now: WaveQueue) -> Bool {
+  (every label in wave { before.has(label) }) and every label: Label {
+    if now.has(label) { before.has(label) } else { wave.has(label) or not before.has(label) }
+  }
+}
+
 // Whether nodes have only become quicker, and those that did are waiting.
 spec fn WaveSearch.has_improved(self, tree: RouteTree, queue: WaveQueue) -> Bool {
   @tree.improves_on(tree) and every node: Node {
