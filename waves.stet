@@ -38,6 +38,7 @@ import ./scratch { TableLimit }
 import ./searches {
   Incident, Spread, add_candidates, is_answer, is_far_enough, is_suitable, none_is_missed,
 }
+import ./wave_horizon { Horizon }
 import ./wave_queue { WaveQueue }
 
 // Work is counted in expansions of a node, and these are rough rates for a wave's other costs.
@@ -48,9 +49,6 @@ const vehicles_per_work = 2
 // With more work than this for each node that's been reached, Dijkstra's search would be quicker.
 const work_per_node = 3
 const work_to_start = 1000
-
-// A wave of fewer nodes than this spends most of its time on overhead.
-const thin_wave = 4
 
 pub type WaveSearch {
   table: LabelTable,
@@ -123,15 +121,13 @@ pub fn WaveSearch.search(
 
   if map.network.nodes.size > node_limit { return none }
 
-  // Any time but a slow road's can be added to this without overflowing a label.
   time_width = map.quick_time_width()
-  latest_safe = time_limit - 1 - (1 << time_width)
 
   // A step's lane leads back to the node that it came from.
   proof ports_are_paired(map)
   @steps[0] = new_label(incident.junction, 0)
   var step_count = 1, wave_size = 1, work = 0, overshoot = Overshoot.new()
-  var width = typical_time(map.network, incident.junction)
+  var horizon = Horizon.new(map.network, incident.junction, 1 << time_width)
   var candidates = List<Candidate>(), cutoff = Cutoff.new(incident, wanted)
 
   // The queue as it was before the latest wave was taken.
@@ -151,10 +147,7 @@ pub fn WaveSearch.search(
     spec queue = @queue
     prove are_met(candidates, @tree, queue, fleet, incident, wanted)
 
-    // A thin wave costs more than any work that a wider one might waste.
-    reach = if wave_size < thin_wave { 2 * width } else { width }
-    horizon = min(@earliest + reach, latest_safe)
-    least = @take_wave(horizon) else break
+    least = @take_wave(horizon.time) else break
     if @earliest > cutoff.latest_useful { break }
     if @comes_to_slow_road(map.network, time_width) { return none }
 
@@ -162,9 +155,11 @@ pub fn WaveSearch.search(
     wave_size = @wave.size
     work += work_per_wave + wave_size + @queue.capacity() / positions_per_work
     work += @occupied.sum(junction => fleet.count_available_at(junction)) / vehicles_per_work
-    if @earliest > latest_safe or work > work_to_start + work_per_node * @table.size { return none }
+    if @earliest > horizon.latest_safe or work > work_to_start + work_per_node * @table.size {
+      return none
+    }
 
-    overshoot.note_wave(@earliest, horizon, @table.size)
+    overshoot.note_wave(@earliest, horizon.time, @table.size)
     if not overshoot.allows(@table.size) { return none }
 
     @meet_vehicles(fleet, incident, edit candidates)
@@ -180,11 +175,7 @@ pub fn WaveSearch.search(
       if @earliest > cutoff.latest_useful { break }
     }
 
-    // Roads are longer in some parts of a map, so the width is a running mean of nearby ones.
-    if wave_size > 0 {
-      width = (7 * width + typical_time(map.network, node_in(least))) / 8
-    }
-
+    horizon.advance(map.network, node_in(least), @earliest, wave_size)
     step_count = @keep_promising(wave_size)
   }
 
@@ -221,13 +212,6 @@ pub fn WaveSearch.finish(edit self) {
   claim @table.size == 0
 
   @table.reset()
-}
-
-// Returns the time of one of a node's two middling roads, so that an odd one out doesn't count.
-fn typical_time(network: Network, node: Node) -> Int {
-  var times = [u32(0); lane_count]
-  for lane in 0..lane_count { times[lane] = network.time(port_of(node, lane)) }
-  min(max(times[0], times[2]), max(times[1], times[3]))
 }
 
 // Moves every label up to the horizon from the queue to `wave`, which may be none of them. It
