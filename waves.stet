@@ -5,8 +5,10 @@
 // few are expanded too early, and are queued again when a quicker route turns up. The search goes
 // on until nothing in the queue is quick enough to matter, so the times are still exact.
 //
-// It gives up if it comes to an open road that's too slow for a label, if the times or the queue
-// outgrow their fields, or if the map's shape makes it waste too much work or spread too far ahead.
+// It gives up, and leaves the answer to Dijkstra's search, for any of these reasons:
+// - The map has more nodes than a label can number, or the queue more labels than it can hold.
+// - It comes to an open slow road, or to a time that could overflow a label (wave_horizon.stet).
+// - It has wasted too much work (wave_work.stet), or spread too far ahead (overshoot.stet).
 //
 // The order of the waves decides some ties between routes. So that order, and the point of giving
 // up, must depend only on the map, the fleet and the incident's junction. They mustn't depend on
@@ -40,15 +42,7 @@ import ./searches {
 }
 import ./wave_horizon { Horizon }
 import ./wave_queue { WaveQueue }
-
-// Work is counted in expansions of a node, and these are rough rates for a wave's other costs.
-const work_per_wave = 2
-const positions_per_work = 128
-const vehicles_per_work = 2
-
-// With more work than this for each node that's been reached, Dijkstra's search would be quicker.
-const work_per_node = 3
-const work_to_start = 1000
+import ./wave_work { is_too_much_work, work_of_wave }
 
 pub type WaveSearch {
   table: LabelTable,
@@ -106,6 +100,10 @@ fn WaveSearch.label_of(self, node: Node) -> Label {
 }
 
 // Returns the `wanted` first to arrive, or none if it gives up.
+//
+// Each pass has five stages. The 1st, 3rd and 5th decide tied routes, so they never read `cutoff`
+// or `candidates`. The 2nd and 4th may only end the search. Changing the stages' order would change
+// where some searches stop or give up, and so what `last_spread` reports.
 pub fn WaveSearch.search(
   edit self,
   map: RoadMap,
@@ -142,39 +140,35 @@ pub fn WaveSearch.search(
     invariant are_met(candidates, @tree, @queue, fleet, incident, wanted)
     invariant is_far_enough(candidates, @tree, fleet, incident, wanted, cutoff.latest_useful)
 
+    // 1. Queue the last wave's steps, and take the next wave.
     if not @queue.make_room(lane_count * wave_size) { return none }
     @improve(map, step_count)
     spec queue = @queue
     prove are_met(candidates, @tree, queue, fleet, incident, wanted)
-
     least = @take_wave(horizon.time) else break
-    if @earliest > cutoff.latest_useful { break }
-    if @comes_to_slow_road(map.network, time_width) { return none }
-
-    @expand(map.network, fleet, proof_only(queue))
     wave_size = @wave.size
-    work += work_per_wave + wave_size + @queue.capacity() / positions_per_work
-    work += @occupied.sum(junction => fleet.count_available_at(junction)) / vehicles_per_work
-    if @earliest > horizon.latest_safe or work > work_to_start + work_per_node * @table.size {
-      return none
-    }
 
+    // 2. Stop if it isn't needed. This comes first so that a search with its answer never gives up.
+    if @earliest > cutoff.latest_useful { break }
+
+    // 3. Expand it, or give up. Which reason is tested first makes no difference.
+    if @earliest > horizon.latest_safe { return none }
+    if @comes_to_slow_road(map.network, time_width) { return none }
+    @expand(map.network, fleet, proof_only(queue))
+    work += @work_of_latest_wave(fleet)
     overshoot.note_wave(@earliest, horizon.time, @table.size)
-    if not overshoot.allows(@table.size) { return none }
+    if is_too_much_work(work, @table.size) or not overshoot.allows(@table.size) { return none }
 
+    // 4. Meet its vehicles. A ranking that was put off may show that it wasn't needed after all.
     @meet_vehicles(fleet, incident, edit candidates)
     prove are_met(candidates, @tree, @queue, fleet, incident, wanted)
     if cutoff.is_due(candidates, work, overshoot.is_ranking_urgent) {
-      cutoff.call_roll(candidates, fleet, incident, @tree)
-      @rank(edit candidates, wanted)
-      cutoff.note_ranking(candidates, work)
+      @update_cutoff(edit cutoff, edit candidates, fleet, incident, work)
       overshoot.note_ranking()
-      prove are_met(candidates, @tree, @queue, fleet, incident, wanted)
-
-      // A ranking that was put off may show that this wave isn't needed.
       if @earliest > cutoff.latest_useful { break }
     }
 
+    // 5. Get ready for the next wave.
     horizon.advance(map.network, node_in(least), @earliest, wave_size)
     step_count = @keep_promising(wave_size)
   }
@@ -324,6 +318,12 @@ inline fn step_by(arc: Arc, fields: Arc, label: Label) -> Label {
   if (arc & open_bit) != 0 { (label & time_bits) +% (arc & fields) } else { label }
 }
 
+// Call this after `expand`, which lists the nodes that have vehicles.
+inline fn WaveSearch.work_of_latest_wave(self, fleet: Fleet) -> Int {
+  vehicles = @occupied.sum(junction => fleet.count_available_at(junction))
+  work_of_wave(@queue.capacity(), @wave.size, vehicles)
+}
+
 // Drops most of the steps that are no improvement, and returns how many are left.
 fn WaveSearch.keep_promising(edit self, wave_size: Size) -> Size {
   proved require @has_tree() and lane_count * wave_size <= @steps.size
@@ -404,6 +404,34 @@ fn WaveSearch.meet_vehicles(
   for junction in @occupied {
     add_candidates(edit candidates, fleet, incident, junction, time_in(@label_of(junction)))
   }
+}
+
+// Ranks the candidates, and has the cutoff work out from them how far the search still has to go.
+fn WaveSearch.update_cutoff(
+  self,
+  edit cutoff: Cutoff,
+  edit candidates: List<Candidate>,
+  fleet: Fleet,
+  incident: Incident,
+  work: Int,
+) {
+  spec wanted = old cutoff.wanted
+
+  proved require @has_tree() and cutoff.roll.is_sound(@tree, fleet, incident)
+  proved require are_reached(candidates, @tree, fleet, incident)
+  proved require are_met(candidates, @tree, @queue, fleet, incident, cutoff.wanted)
+  proved require is_far_enough(
+    candidates, @tree, fleet, incident, cutoff.wanted, cutoff.latest_useful,
+  )
+  claim cutoff.wanted == wanted and cutoff.roll.is_sound(@tree, fleet, incident)
+  claim cutoff.latest_useful <= old cutoff.latest_useful
+  claim are_reached(candidates, @tree, fleet, incident)
+  claim are_met(candidates, @tree, @queue, fleet, incident, wanted)
+  claim is_far_enough(candidates, @tree, fleet, incident, wanted, cutoff.latest_useful)
+
+  cutoff.call_roll(candidates, fleet, incident, @tree)
+  @rank(edit candidates, cutoff.wanted)
+  cutoff.note_ranking(candidates, work)
 }
 
 // Keeps the best candidates, in order. A junction that was expanded again has a quicker time now,
