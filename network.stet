@@ -8,6 +8,9 @@
 part proofs/network
 
 import ./packed { PackedNumbers, low_bits }
+import ./packed_time {
+  TimeRoom, TimeWidth, pack_time, quick_width, room_for, room_for_any_time, slow_bit, unpack_time,
+}
 
 pub type Node = u32
 
@@ -30,53 +33,36 @@ pub fn node_of(port: Port) -> Node { u32(port / lane_count) }
 //   bit 32          set if the way can be taken now
 //   bit 33          set if it's a road that may be driven this way, when it isn't closed
 //   bits 34 and 35  the far lane
-//   bits 36 to 63   the packed time and then the rest of the road's number, as far as they fit
+//   bits 36 to 62   the start of the tail, which is enough for a quick road's time
+//   bit 63          the tail's next bit, which is the slow bit on a map that has a slow road
+//
+// The tail is the packed time (packed_time.stet), in a room that's the same for the whole map, and
+// then the rest of the road's number. What doesn't fit here is in the network's `overflow`.
 pub type Arc = u64
 
 pub const open_bit: Arc = 1 << 32
 const drivable_bit: Arc = 1 << 33
 pub const lane_shift = 34
 pub const time_shift = lane_shift + lane_width
+
+// How many of the tail's bits are in the arc.
 const tail_width = 64 - time_shift
 
-// A road is slow if its time takes more bits than this. Such a time is packed with an extra bit
-// that says so, at the top of the arc, so that no other road's time needs a read of `overflow`.
-pub const quick_width = tail_width - 1
-const slow_bit: u64 = 1 << quick_width
+expect slow_bit == 1 << (tail_width - 1)
 
-// Any time can be packed in this many bits.
-const widest_room = 33
-
-type FieldWidth = Int where 0 <= it <= 32
-type RoomWidth = Int where 0 <= it <= widest_room
-
-fn pack_time(time: u32) -> u64 {
-  high = u64(time) >> quick_width
-  if high == 0 {
-    u64(time)
-  } else {
-    (high << tail_width) | slow_bit | low_bits(time, quick_width)
-  }
-}
-
-fn unpack_time(tail: u64, time_width: FieldWidth) -> u64 {
-  high = if (tail & slow_bit) == 0 { 0 } else { tail >> tail_width }
-  low_bits((high << quick_width) | low_bits(tail, quick_width), time_width)
-}
-
-fn packed_width(time_width: FieldWidth) -> RoomWidth { time_width + Int(time_width > quick_width) }
+type NodeWidth = Int where 0 <= it <= 32
 
 pub type Network {
   pub readonly nodes: List<[Arc; lane_count]>,
-  // For each port, the bits that didn't fit at the top of its arc.
+  // For each port, the bits of its tail that didn't fit in its arc.
   overflow: PackedNumbers,
-  pub readonly node_width: FieldWidth,
+  pub readonly node_width: NodeWidth,
   // Every time fits in this many bits.
-  pub readonly time_width: FieldWidth,
-  // A packed time has this many to grow into, before the rest of its road's number.
-  time_room: RoomWidth,
+  pub readonly time_width: TimeWidth,
+  // Every packed time is given this many, which may be more than it needs so far.
+  time_room: TimeRoom,
 }
-  claim packed_width(@time_width) <= @time_room
+  claim room_for(@time_width) <= @time_room
   claim every port: Port {
     port < lane_count * @nodes.size or @overflow.value(port) == 0
   }
@@ -129,7 +115,7 @@ pub fn Network.new(node_count: u32, road_count: u32, longest_time: u32) -> Netwo
   node_width = (max(node_count, 1) - 1).bit_width()
   time_width = longest_time.bit_width()
   rest_of_road = max(road_count.bit_width() - (32 - node_width), 0)
-  time_room = max(packed_width(time_width), tail_width - rest_of_road)
+  time_room = max(room_for(time_width), tail_width - rest_of_road)
   overflow_width = time_room + rest_of_road - tail_width
   Network {
     nodes: List.filled(node_count, [u64(0); lane_count]),
@@ -242,7 +228,7 @@ pub inline fn Network.time(self, port: Port) -> u32 {
 
 // Whether the time of each open way into the node is sure to fit in this many bits. That reads only
 // the node.
-pub inline fn Network.times_fit(self, node: Node, width: FieldWidth) -> Bool {
+pub inline fn Network.times_fit(self, node: Node, width: TimeWidth) -> Bool {
   require width <= quick_width
   claim if result { @has_times_within(node, width) }
 
@@ -261,7 +247,7 @@ pub inline fn Network.times_fit(self, node: Node, width: FieldWidth) -> Bool {
   (widest >> time_shift) < 1 << width
 }
 
-pub spec fn Network.has_times_within(self, node: Node, width: FieldWidth) -> Bool {
+pub spec fn Network.has_times_within(self, node: Node, width: TimeWidth) -> Bool {
   every lane: Lane {
     end = @end(port_of(node, lane))
     if end.is_open { end.time < 1 << width }
@@ -347,11 +333,11 @@ inline fn Network.set_end_time(edit self, port: Port, time: u32) {
 
 // Every time has to fit the new width. This takes constant time, except for the one call that first
 // outgrows `time_room`.
-pub fn Network.set_time_width(edit self, width: FieldWidth) {
+pub fn Network.set_time_width(edit self, width: TimeWidth) {
   claim @time_width == width and @nodes.size == old @nodes.size
   claim every port: Port { @end(port).is_resized((old self).end(port), width) }
 
-  if packed_width(width) > @time_room { @make_room_for_any_time() }
+  if room_for(width) > @time_room { @make_room_for_any_time() }
   spec roomy = self
   @time_width = width
   prove every port: Port { @end(port).is_resized(roomy.end(port), width) } by {
@@ -368,15 +354,15 @@ pub fn Network.set_time_width(edit self, width: FieldWidth) {
 
 // Moves the rest of every road's number up, past the longest possible time.
 fn Network.make_room_for_any_time(edit self) {
-  claim @time_room == widest_room and @nodes.size == old @nodes.size
+  claim @time_room == room_for_any_time and @nodes.size == old @nodes.size
   claim every port: Port { @end(port) == (old self).end(port) }
 
   port_count = lane_count * @nodes.size
-  var overflow = PackedNumbers.new(port_count, @overflow.width + widest_room - @time_room)
+  var overflow = PackedNumbers.new(port_count, @overflow.width + room_for_any_time - @time_room)
   for port in 0..port_count {
     invariant every at: Port {
       if at < port {
-        unpack(@arc_at(at), overflow.value(at), @node_width, @time_width, widest_room)
+        unpack(@arc_at(at), overflow.value(at), @node_width, @time_width, room_for_any_time)
           == (old self).end(at)
       } else {
         @arc_at(at) == (old self).arc_at(at) and overflow.value(at) == 0
@@ -396,18 +382,18 @@ fn Network.make_room_for_any_time(edit self) {
   }
 
   @overflow = overflow
-  @time_room = widest_room
+  @time_room = room_for_any_time
 }
 
-fn spread_out(tail: u64, time_room: RoomWidth) -> u64 {
-  ((tail >> time_room) << widest_room) | low_bits(tail, time_room)
+fn spread_out(tail: u64, time_room: TimeRoom) -> u64 {
+  ((tail >> time_room) << room_for_any_time) | low_bits(tail, time_room)
 }
 
 // The bits of the tail that don't fit are left for `overflow`.
 fn with_tail(arc: Arc, tail: u64) -> Arc { low_bits(arc, time_shift) | (tail <<% time_shift) }
 
 // Whether it's as open and drivable as before, and wholly the same if its time fits the new width.
-pub spec fn End.is_resized(self, before: End, width: FieldWidth) -> Bool {
+pub spec fn End.is_resized(self, before: End, width: TimeWidth) -> Bool {
   @is_open == before.is_open
     and @is_drivable == before.is_drivable
     and (self == before or not before.is_padded or before.time >= 1 << width)

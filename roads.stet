@@ -2,8 +2,9 @@
 
 part proofs/roads
 
-import ./network { End, Network, Node, Port, lane_count, node_of, port_of, quick_width }
+import ./network { End, Network, Node, Port, lane_count, node_of, port_of }
 import ./packed { PackedNumbers }
+import ./packed_time { max_time_width, quick_width }
 import ./ports { PortPlan, is_attached, is_sound_link }
 
 // With this many junctions, a route of the slowest possible roads still has a time that fits an
@@ -36,15 +37,19 @@ MapError is Shown {
   }
 }
 
+// How many roads have a time of each width, from 0 bits up.
+const width_count = max_time_width + 1
+type WidthCounts = [u32; width_count]
+
 pub type RoadMap {
   pub readonly junction_count: Size,
   internal readonly network: Network,
   total_roads: Size,
   // The port at each road's `to` end, where even a one-way road comes in.
   arrival_ports: PackedNumbers,
-  // How many roads have a time of each number of bits. The waves go less far the wider the widest
-  // is, so this lets them recover when a long jam clears.
-  width_counts: [u32; 33],
+  // The waves go less far the wider the widest time is, so this lets them recover when a long jam
+  // clears.
+  width_counts: WidthCounts,
   // The map as its caller described it, which is what claims are about.
   pub readonly roads: ProofOnly<List<Road>>,
   pub readonly closed: ProofOnly<SpecSet<Int>> = proof_only(SpecSet()),
@@ -95,7 +100,7 @@ pub fn RoadMap.new(junction_count: Int, roads: [Road]) -> RoadMap fails MapError
 
   if not 0 <= junction_count <= max_junctions { fail :bad_junction_count(junction_count) }
   if roads.size > max_roads { fail :too_many_roads(roads.size) }
-  var longest_time: u32 = 0, width_counts = [u32(0); 33]
+  var longest_time: u32 = 0, width_counts = [u32(0); width_count]
   for at, road in roads {
     invariant every k in 0..at {
       roads[k].time <= longest_time

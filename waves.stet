@@ -27,10 +27,11 @@ import ./labels {
 }
 import ./network {
   Arc, Lane, Network, Node, end_is_in_arc, lane_count, lane_shift, node_of, open_bit, port_of,
-  quick_width, time_shift,
+  time_shift,
 }
 import ./overshoot { Overshoot }
 import ./packed { Width, low_bits }
+import ./packed_time { quick_width }
 import ./ranking { Candidate, are_distinct, are_in_order, keep_best, outranks }
 import ./roads { RoadMap, ports_are_paired }
 import ./route_tree { RouteTree, Way }

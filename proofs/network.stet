@@ -8,16 +8,16 @@ pub spec fn Network.arc_at(self, port: Int) -> Arc {
 
 spec fn tail_of(arc: Arc, overflow: u64) -> u64 { (overflow <<% tail_width) | (arc >> time_shift) }
 
-spec fn road_of(arc: Arc, tail: u64, node_width: FieldWidth, time_room: RoomWidth) -> u64 {
+spec fn road_of(arc: Arc, tail: u64, node_width: NodeWidth, time_room: TimeRoom) -> u64 {
   (((tail >> time_room) <<% 32) | low_bits(arc, 32)) >> node_width
 }
 
 spec fn unpack(
   arc: Arc,
   overflow: u64,
-  node_width: FieldWidth,
-  time_width: FieldWidth,
-  time_room: RoomWidth,
+  node_width: NodeWidth,
+  time_width: TimeWidth,
+  time_room: TimeRoom,
 ) -> End {
   opaque
 
@@ -32,19 +32,19 @@ spec fn unpack(
   }
 }
 
-proof fn packed_time_fits(time: u32, time_width: FieldWidth, time_room: RoomWidth) {
-  require time < 1 << time_width, packed_width(time_width) <= time_room
+proof fn packed_time_fits(time: u32, time_width: TimeWidth, time_room: TimeRoom) {
+  require time < 1 << time_width, room_for(time_width) <= time_room
   claim (pack_time(time) >> time_room) == 0 by bits
 }
 
-proof fn time_unpacks(tail: u64, time: u32, time_width: FieldWidth, time_room: RoomWidth) {
-  require packed_width(time_width) <= time_room
+proof fn time_unpacks(tail: u64, time: u32, time_width: TimeWidth, time_room: TimeRoom) {
+  require room_for(time_width) <= time_room
   claim if time < 1 << time_width and low_bits(tail, time_room) == pack_time(time) {
     unpack_time(tail, time_width) == time
   } by bits
 }
 
-proof fn room_is_apart(tail: u64, packed: u64, time_room: RoomWidth) {
+proof fn room_is_apart(tail: u64, packed: u64, time_room: TimeRoom) {
   spec changed = tail ^ (low_bits(tail, time_room) ^ packed)
 
   require (packed >> time_room) == 0
@@ -58,17 +58,15 @@ proof fn road_unpacks(
   number: u32,
   time: u32,
   flags: Arc,
-  node_width: FieldWidth,
-  time_width: FieldWidth,
-  time_room: RoomWidth,
+  node_width: NodeWidth,
+  time_width: TimeWidth,
+  time_room: TimeRoom,
 ) {
   spec road = u64(number) <<% node_width
   spec tail = ((road >> 32) <<% time_room) | pack_time(time)
   spec arc = (tail <<% time_shift) | low_bits(road, 32) | arc_from(far) | flags
 
-  require node_of(far) < 1 << node_width,
-    time < 1 << time_width,
-    packed_width(time_width) <= time_room
+  require node_of(far) < 1 << node_width, time < 1 << time_width, room_for(time_width) <= time_room
   require (road >> 32) < 1 << (64 - time_room)
   require flags == 0 or flags == (open_bit | drivable_bit)
 
@@ -84,7 +82,7 @@ proof fn road_unpacks(
   number_rejoins(number, node_of(far), node_width)
 }
 
-proof fn tail_splits(rest: u64, packed: u64, time_room: RoomWidth) {
+proof fn tail_splits(rest: u64, packed: u64, time_room: TimeRoom) {
   spec tail = (rest <<% time_room) | packed
 
   require rest < 1 << (64 - time_room), (packed >> time_room) == 0
@@ -92,7 +90,7 @@ proof fn tail_splits(rest: u64, packed: u64, time_room: RoomWidth) {
   claim low_bits(tail, time_room) == packed and (tail >> time_room) == rest by bits
 }
 
-proof fn number_rejoins(number: u32, node: Node, node_width: FieldWidth) {
+proof fn number_rejoins(number: u32, node: Node, node_width: NodeWidth) {
   spec road = u64(number) <<% node_width
 
   require node < 1 << node_width
@@ -100,7 +98,7 @@ proof fn number_rejoins(number: u32, node: Node, node_width: FieldWidth) {
   claim ((((road >> 32) <<% 32) | (low_bits(road, 32) | u64(node))) >> node_width) == number by bits
 }
 
-proof fn quick_time_fits(arc: Arc, overflow: u64, width: FieldWidth) {
+proof fn quick_time_fits(arc: Arc, overflow: u64, width: TimeWidth) {
   spec time = unpack_time(tail_of(arc, overflow), width)
 
   claim if width <= quick_width or (arc >> time_shift) < slow_bit {
@@ -112,9 +110,9 @@ proof fn quick_time_fits(arc: Arc, overflow: u64, width: FieldWidth) {
 
 proof fn link_unpacks(
   far: Port,
-  node_width: FieldWidth,
-  time_width: FieldWidth,
-  time_room: RoomWidth,
+  node_width: NodeWidth,
+  time_width: TimeWidth,
+  time_room: TimeRoom,
 ) {
   spec arc = arc_from(far) | open_bit
 
@@ -126,9 +124,9 @@ proof fn link_unpacks(
 proof fn open_bit_is_apart(
   arc: Arc,
   overflow: u64,
-  node_width: FieldWidth,
-  time_width: FieldWidth,
-  time_room: RoomWidth,
+  node_width: NodeWidth,
+  time_width: TimeWidth,
+  time_room: TimeRoom,
 ) {
   spec end = unpack(arc, overflow, node_width, time_width, time_room)
 
@@ -140,7 +138,7 @@ proof fn open_bit_is_apart(
   same_fields(arc, arc & ~open_bit, node_width)
 }
 
-proof fn same_fields(a: Arc, b: Arc, node_width: FieldWidth) {
+proof fn same_fields(a: Arc, b: Arc, node_width: NodeWidth) {
   require (a | open_bit) == (b | open_bit)
   claim low_bits(a, node_width) == low_bits(b, node_width)
     and low_bits(a, 32) == low_bits(b, 32) by bits
@@ -152,9 +150,9 @@ proof fn time_is_apart(
   arc: Arc,
   overflow: u64,
   time: u32,
-  node_width: FieldWidth,
-  time_width: FieldWidth,
-  time_room: RoomWidth,
+  node_width: NodeWidth,
+  time_width: TimeWidth,
+  time_room: TimeRoom,
 ) {
   spec end = unpack(arc, overflow, node_width, time_width, time_room)
   spec tail = tail_of(arc, overflow)
@@ -162,7 +160,7 @@ proof fn time_is_apart(
   spec new_arc = arc ^ (change <<% time_shift)
   spec new_overflow = overflow ^ (change >> tail_width)
 
-  require time < 1 << time_width, packed_width(time_width) <= time_room, end.is_padded
+  require time < 1 << time_width, room_for(time_width) <= time_room, end.is_padded
 
   claim end.time == unpack_time(tail, time_width)
   claim unpack(new_arc, new_overflow, node_width, time_width, time_room) == end.timed(time)
@@ -177,14 +175,14 @@ proof fn time_is_apart(
 proof fn padding_is_apart(
   arc: Arc,
   overflow: u64,
-  new_width: FieldWidth,
-  node_width: FieldWidth,
-  time_width: FieldWidth,
-  time_room: RoomWidth,
+  new_width: TimeWidth,
+  node_width: NodeWidth,
+  time_width: TimeWidth,
+  time_room: TimeRoom,
 ) {
   spec tail = tail_of(arc, overflow)
 
-  require packed_width(new_width) <= time_room
+  require room_for(new_width) <= time_room
 
   claim unpack(arc, overflow, node_width, new_width, time_room)
     .is_resized(unpack(arc, overflow, node_width, time_width, time_room), new_width)
@@ -195,23 +193,28 @@ proof fn padding_is_apart(
 proof fn moved_road_unpacks(
   arc: Arc,
   overflow: u64,
-  node_width: FieldWidth,
-  time_width: FieldWidth,
-  time_room: RoomWidth,
+  node_width: NodeWidth,
+  time_width: TimeWidth,
+  time_room: TimeRoom,
 ) {
   spec tail = tail_of(arc, overflow)
-  spec moved = ((tail >> time_room) <<% widest_room) | low_bits(tail, time_room)
+  spec moved = ((tail >> time_room) <<% room_for_any_time) | low_bits(tail, time_room)
 
-  require packed_width(time_width) <= time_room, (tail >> time_room) < 1 << (64 - widest_room)
+  require room_for(time_width) <= time_room, (tail >> time_room) < 1 << (64 - room_for_any_time)
 
-  claim unpack(with_tail(arc, moved), moved >> tail_width, node_width, time_width, widest_room)
-    == unpack(arc, overflow, node_width, time_width, time_room)
+  claim unpack(
+    with_tail(arc, moved),
+    moved >> tail_width,
+    node_width,
+    time_width,
+    room_for_any_time,
+  ) == unpack(arc, overflow, node_width, time_width, time_room)
 
   prove unpack_time(moved, time_width) == unpack_time(tail, time_width) by bits
   same_head(arc, with_tail(arc, moved), node_width)
 }
 
-proof fn same_head(a: Arc, b: Arc, node_width: FieldWidth) {
+proof fn same_head(a: Arc, b: Arc, node_width: NodeWidth) {
   require low_bits(a, time_shift) == low_bits(b, time_shift)
   claim low_bits(a, node_width) == low_bits(b, node_width)
     and low_bits(a, 32) == low_bits(b, 32) by bits

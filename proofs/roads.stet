@@ -49,7 +49,7 @@ spec fn has_nothing_else(
   }
 }
 
-spec fn count_widths(counts: [u32; 33], roads: [Road]) -> Bool {
+spec fn count_widths(counts: WidthCounts, roads: [Road]) -> Bool {
   every width, count in counts { count == roads.count(road => road.time.bit_width() == width) }
 }
 
