@@ -222,36 +222,29 @@ pub inline fn Network.time(self, port: Port) -> u32 {
   // Nearly every time fits in its arc, which saves a read from another part of memory.
   in_arc = @arc(port) >> time_shift
   proof quick_time_fits(@arc_at(port), @overflow.value(port), @time_width)
-  if @time_width <= quick_width or in_arc < slow_bit { return u32(low_bits(in_arc, @time_width)) }
+  if not @has_slow_road() or in_arc < slow_bit { return u32(low_bits(in_arc, @time_width)) }
   u32(unpack_time(@tail(port), @time_width))
 }
 
-// Whether the time of each open way into the node is sure to fit in this many bits. That reads only
-// the node.
-pub inline fn Network.times_fit(self, node: Node, width: TimeWidth) -> Bool {
-  require width <= quick_width
-  claim if result { @has_times_within(node, width) }
+// Whether any road is slow, even a closed one.
+pub fn Network.has_slow_road(self) -> Bool { @time_width > quick_width }
+
+// Whether an open way into the node is by a slow road. That reads only the node.
+pub inline fn Network.has_slow_way_into(self, node: Node) -> Bool {
+  // On another map, the top of an arc may be part of a road's number.
+  proved require @has_slow_road()
+  claim result or every lane: Lane {
+    end = @end(port_of(node, lane))
+    if end.is_open { end.time < 1 << quick_width }
+  }
 
   arcs = @nodes[node]
-  var widest: Arc = 0
+  var open_arcs: Arc = 0
   for k in 0..lane_count {
-    widest |= if (arcs[k] & open_bit) != 0 { arcs[k] } else { 0 }
+    open_arcs |= if (arcs[k] & open_bit) != 0 { arcs[k] } else { 0 }
   }
 
-  prove every lane: Lane {
-    if (widest >> time_shift) < 1 << width and @end(port_of(node, lane)).is_open {
-      @end(port_of(node, lane)).time < 1 << width
-    }
-  }
-
-  (widest >> time_shift) < 1 << width
-}
-
-pub spec fn Network.has_times_within(self, node: Node, width: TimeWidth) -> Bool {
-  every lane: Lane {
-    end = @end(port_of(node, lane))
-    if end.is_open { end.time < 1 << width }
-  }
+  (open_arcs >> time_shift) >= slow_bit
 }
 
 // Returns the number of the road at a port that has one.

@@ -46,6 +46,15 @@ test "a time can grow and shrink by any number of bits, and nothing else changes
   }
 }
 
+test "a way into a node is slow just if it's open and takes 2^27 or more" {
+  time = each(u32(0), 0x7ff_ffff, 0x800_0000, 0x1000_0000, 0xffff_ffff)
+  var network = Network.new(2, 0x7fff_ffff, max(time, 0x800_0000))
+  network.add_road(port_of(0, 1), port_of(1, 3), 0x7fff_fffe, time, true)
+  expect network.has_slow_way_into(1) == (time >= 1 << 27) and not network.has_slow_way_into(0)
+  network.set_open(port_of(1, 3), false)
+  expect network.has_slow_road() and not network.has_slow_way_into(1)
+}
+
 test "reopening a one-way road doesn't open the wrong way" {
   var network = Network.new(2, 1, 9)
   network.add_road(0, 4, 0, 9, true)

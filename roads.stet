@@ -236,13 +236,24 @@ fn RoadMap.arrival_port(self, road: Int) -> Port fails MapError {
   Int(@arrival_ports.get(road))
 }
 
-// Returns how many bits the longest time takes, leaving out those of slow roads.
-internal fn RoadMap.quick_time_width(self) -> Int {
-  claim 0 <= result <= quick_width
+// Returns the least power of two that's more than the time of every quick road.
+internal fn RoadMap.quick_time_limit(self) -> Int {
+  claim 0 < result <= 1 << quick_width
+  claim every port: Port {
+    end = @network.end(port)
+    if end.is_open and end.time < 1 << quick_width { end.time < result }
+  }
 
   var width = min(@network.time_width, quick_width)
-  while width > 0 and @width_counts[width] == 0 { width -= 1 }
-  width
+  while width > 0 and @width_counts[width] == 0 {
+    invariant every road in @roads {
+      road.time.bit_width() <= width or road.time.bit_width() > quick_width
+    }
+
+    width -= 1
+  }
+
+  1 << width
 }
 
 internal fn RoadMap.is_annex(self, node: Node) -> Bool { node >= @junction_count }

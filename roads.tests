@@ -66,6 +66,17 @@ test "times read back as set, and take just the bits that the longest needs" (
   }
 }
 
+test "the limit of quick times follows the longest quick road, and leaves out a slow one" {
+  var map = small_map()
+  expect map.quick_time_limit() == 8 and not map.network.has_slow_road()
+  map.set_time(0, (1 << 27) - 1)
+  expect map.quick_time_limit() == 1 << 27 and not map.network.has_slow_road()
+  map.set_time(0, 1 << 27)
+  expect map.quick_time_limit() == 8 and map.network.has_slow_road()
+  map.set_time(1, 1 << 27)
+  expect map.quick_time_limit() == 1
+}
+
 test "a junction keeps all of its roads, however many annexes they take" {
   count = each(3..20)
   hubs: [u32; 3] = [1, 63, 64]

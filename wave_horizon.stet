@@ -12,7 +12,7 @@ const thin_wave = 4
 pub type Horizon {
   // The next wave is every queued node whose time is no later than this.
   pub readonly time: Int,
-  // The farthest that the waves can go. Any road's time but a slow one's can be added to this
+  // The farthest that the waves can go. Any quick road's time can be added to this
   // without overflowing a label.
   pub readonly latest_safe: Int,
   // The time of a typical road near the latest waves.
@@ -20,11 +20,11 @@ pub type Horizon {
 }
   claim @time <= @latest_safe
 
-// For a search from `goal`, on a map whose roads are all slow or take less than `road_limit`.
-pub fn Horizon.new(network: Network, goal: Node, road_limit: Int) -> Horizon {
-  claim result.latest_safe == time_limit - 1 - road_limit
+// For a search from `goal`, on a map whose quick roads each take less than `quick_time_limit`.
+pub fn Horizon.new(network: Network, goal: Node, quick_time_limit: Int) -> Horizon {
+  claim result.latest_safe == time_limit - 1 - quick_time_limit
 
-  latest_safe = time_limit - 1 - road_limit
+  latest_safe = time_limit - 1 - quick_time_limit
   span = typical_time(network, goal)
   Horizon { time: min(span_after(1, span), latest_safe), latest_safe, span }
 }

@@ -120,13 +120,11 @@ pub fn WaveSearch.search(
 
   if map.network.nodes.size > node_limit { return none }
 
-  time_width = map.quick_time_width()
-
   // A step's lane leads back to the node that it came from.
   proof ports_are_paired(map)
   @steps[0] = new_label(incident.junction, 0)
   var step_count = 1, wave_size = 1, work = 0, overshoot = Overshoot.new()
-  var horizon = Horizon.new(map.network, incident.junction, 1 << time_width)
+  var horizon = Horizon.new(map.network, incident.junction, map.quick_time_limit())
   var candidates = List<Candidate>(), cutoff = Cutoff.new(incident, wanted)
 
   // The queue as it was before the latest wave was taken.
@@ -154,7 +152,7 @@ pub fn WaveSearch.search(
 
     // 3. Expand it, or give up. Which reason is tested first makes no difference.
     if @earliest > horizon.latest_safe { return none }
-    if @comes_to_slow_road(map.network, time_width) { return none }
+    if @comes_to_slow_road(map.network) { return none }
     @expand(map.network, fleet, proof_only(queue))
     work += @work_of_latest_wave(fleet)
     overshoot.note_wave(@earliest, horizon.time, @table.size)
@@ -225,10 +223,15 @@ simd fn WaveSearch.take_wave(edit self, horizon: Int) -> Label? {
   least
 }
 
-// Whether the wave comes to an open road whose time is wider than `time_width`.
-inline fn WaveSearch.comes_to_slow_road(self, network: Network, time_width: Int) -> Bool {
-  time_width < network.time_width
-    and not @wave.all(label => network.times_fit(node_in(label), time_width))
+// Whether the wave would have to step along a slow road, whose time a label may not hold.
+inline fn WaveSearch.comes_to_slow_road(self, network: Network) -> Bool {
+  network.has_slow_road() and has_slow_way_into_any(network, @wave)
+}
+
+simd fn has_slow_way_into_any(network: Network, wave: [Label]) -> Bool {
+  proved require network.has_slow_road()
+
+  wave.any(label => network.has_slow_way_into(node_in(label)))
 }
 
 // Writes four steps for each node of the wave, and lists the nodes that have vehicles. `queue` is
@@ -279,7 +282,8 @@ inline fn WaveSearch.write_steps(edit self, network: Network, fleet: Fleet) {
   }
 }
 
-// A mask that leaves an arc's far node, far lane and quick time, without its road's number.
+// A mask that leaves an arc's far node, far lane and quick time, without its road's number. No wave
+// that comes to a slow road is expanded, so the slow bit is left out too.
 fn arc_fields(node_width: Width, time_width: Width) -> Arc {
   low_bits(u64.max_value(), node_width)
     | lane_bits
