@@ -10,11 +10,12 @@ import ./ranking { Candidate, are_distinct, are_in_order, keep_best, outranks, s
 import ./roads { RoadMap, open_port_is_drivable }
 import ./route_tree { RouteTree, Way }
 import ./routes { Signposts }
-import ./scratch { TableLimit, ScratchTable, unreached }
+import ./scratch { ScratchTable, unreached }
 import ./searches {
   Incident, Spread, accounts_for, add_candidates, is_answer, is_far_enough, is_suitable,
   none_is_missed,
 }
+import ./tables { TableLimit }
 
 pub type Dijkstra {
   scratch: ScratchTable,

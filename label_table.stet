@@ -1,9 +1,10 @@
 // The best label and the queue position of each node that a search by waves has reached.
 //
-// It works as scratch.stet's table does: a small hash table, and then an array with a slot for
-// every node. But a slot here is one word, which is the label stamped with the generation.
+// It's a hash table and then an array, as tables.stet describes. A slot is one word, which is the
+// label stamped with the generation. A probe tries a few slots in a row, and then follows a second
+// hash.
 //
-// That leaves the generation only nine bits, and a wrap has to clear every slot. So only a wide
+// The word leaves the generation only nine bits, and a wrap has to clear every slot. So only a wide
 // search advances the generation of the array, or of a hash table that its caller made large. After
 // a short one, just the slots that it used are erased.
 
@@ -16,7 +17,7 @@ import ./labels {
 }
 import ./network { Node }
 import ./rows { bits_where, is_marked, row_size }
-import ./scratch { TableLimit, Storage }
+import ./tables { Storage, TableLimit }
 
 pub type Position = u16
 

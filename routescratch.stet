@@ -10,8 +10,8 @@ import ./fleet as vehicles
 import ./ranking { Candidate }
 import ./roads
 import ./routes { RouteTracer, is_traceable }
-import ./scratch
 import ./searches { accounts_for, can_come, drop_late }
+import ./tables
 import ./waves { WaveSearch }
 
 pub type Junction = roads.Junction
@@ -26,7 +26,7 @@ pub type FleetError = vehicles.FleetError
 
 // The most junctions that a caller lets a search hash.
 pub type HashLimit = Int where 0 <= it <= 1 << 29
-pub type Storage = scratch.Storage
+pub type Storage = tables.Storage
 
 pub type Incident = searches.Incident
 pub type Deadline = searches.Deadline
@@ -76,7 +76,7 @@ pub type Workspace {
 // A search moves to the array when it may be about to reach more than `hash_limit` junctions, or
 // than 1,048,576 if that's less. The limit affects speed and memory, and never the answer.
 pub fn Workspace.new(hash_limit: HashLimit = default_hash_limit) -> Workspace {
-  limit = min(hash_limit, scratch.most_hashed)
+  limit = min(hash_limit, tables.most_hashed)
   Workspace { waves: WaveSearch.new(limit), dijkstra: Dijkstra.new(limit) }
 }
 

@@ -2,6 +2,7 @@
 // Workspace, to make its generation number wrap after only a few searches.
 import random { Rng }
 import sim
+import ./tables { TableLimit }
 import ./tests/model { World }
 
 // The same world, as the model and as the package see it.
@@ -54,7 +55,7 @@ fn Trial.check_deadlines(self, edit workspace: Workspace, incident: Incident, co
   }
 }
 
-fn wrapping_workspace(hash_limit: scratch.TableLimit, last_generation: u32) -> Workspace {
+fn wrapping_workspace(hash_limit: TableLimit, last_generation: u32) -> Workspace {
   Workspace {
     waves: WaveSearch.new(hash_limit, last_generation),
     dijkstra: Dijkstra.new(hash_limit, last_generation),

@@ -1,21 +1,13 @@
-// What one search knows about the junctions that it has reached.
+// What Dijkstra's search knows about the junctions that it has reached.
 //
-// A search starts in a small hash table with linear probing, which stays in the processor's cache.
-// If it outgrows that, it moves to an array with a slot for every junction. In both, a slot is in
-// use only if it's stamped with the current generation, so advancing the generation empties them.
+// It's a hash table with linear probing, and then an array, as tables.stet describes.
 //
 // Here and in frontier.stet, an annex counts as a junction.
 
 part proofs/scratch
 
 import ./roads { Junction }
-
-// A hash table is reserved in full before any map is known, so it needs a ceiling. At this one, a
-// workspace's two tables take 71 MB.
-pub const most_hashed = 1 << 20
-
-// The most junctions that a hash table may hold.
-pub type TableLimit = Int where 0 <= it <= most_hashed
+import ./tables { Storage, TableLimit }
 
 // The time of a junction from which no route is known yet. Every real time is less.
 pub const unreached = Int.max_value()
@@ -25,8 +17,6 @@ const never_used: u32 = 0
 
 // 2^64 divided by the golden ratio, which spreads evenly spaced junction numbers far apart.
 const hash_multiplier: u64 = 0x9e37_79b9_7f4a_7c15
-
-pub type Storage = hashed | direct
 
 // What the search has learned about one junction.
 pub data Label {

@@ -5,7 +5,7 @@ import ./ranking { Candidate, are_distinct, are_in_order, outranks }
 import ./roads { Junction, RoadMap }
 import ./route_tree { RouteTree, no_route_is_quicker }
 import ./routes { Route }
-import ./scratch { Storage }
+import ./tables { Storage }
 
 // The latest arrival that's of use, in the roads' unit.
 pub data Deadline { time: Int } where time >= 0

@@ -37,10 +37,10 @@ import ./roads { RoadMap, ports_are_paired }
 import ./route_tree { RouteTree, Way }
 import ./routes { Signposts }
 import ./rows { keep_marked, row_size }
-import ./scratch { TableLimit }
 import ./searches {
   Incident, Spread, add_candidates, is_answer, is_far_enough, is_suitable, none_is_missed,
 }
+import ./tables { TableLimit }
 import ./wave_horizon { Horizon }
 import ./wave_queue { WaveQueue }
 import ./wave_work { is_too_much_work, work_of_wave }
