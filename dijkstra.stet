@@ -3,14 +3,14 @@
 part proofs/dijkstra
 
 import ./cutoff { Cutoff }
+import ./dijkstra_queue { Entry, DijkstraQueue }
+import ./dijkstra_table { DijkstraTable, unreached }
 import ./fleet { Fleet }
-import ./frontier { Entry, Frontier }
 import ./network { Lane, Network, Node, Port, lane_count, node_of, port_of }
 import ./ranking { Candidate, are_distinct, are_in_order, keep_best, outranks, still_outranks }
 import ./roads { RoadMap, open_port_is_drivable }
 import ./route_tree { RouteTree, Way }
 import ./routes { Signposts }
-import ./scratch { ScratchTable, unreached }
 import ./searches {
   Incident, Spread, accounts_for, add_candidates, is_answer, is_far_enough, is_suitable,
   none_is_missed,
@@ -18,8 +18,8 @@ import ./searches {
 import ./tables { TableLimit }
 
 pub type Dijkstra {
-  scratch: ScratchTable,
-  frontier: Frontier,
+  table: DijkstraTable,
+  queue: DijkstraQueue,
   // Nodes that a link has reached. That takes no time, so they're settled without being queued.
   linked: List<Node> = [],
   annexes_reached: Int = 0,
@@ -30,11 +30,11 @@ pub type Dijkstra {
 
 // Tests pass a small `last_generation`, to make the number wrap soon.
 pub fn Dijkstra.new(hash_limit: TableLimit, last_generation: u32 = 0xffff_ffff) -> Dijkstra {
-  Dijkstra { scratch: ScratchTable.new(hash_limit, last_generation), frontier: Frontier.new() }
+  Dijkstra { table: DijkstraTable.new(hash_limit, last_generation), queue: DijkstraQueue.new() }
 }
 
 pub fn Dijkstra.spread(self) -> Spread {
-  Spread { junctions_reached: @scratch.size - @annexes_reached, storage: @scratch.storage }
+  Spread { junctions_reached: @table.size - @annexes_reached, storage: @table.storage }
 }
 
 // Runs Dijkstra's algorithm against the direction of travel. It returns the `wanted` first to
@@ -126,14 +126,14 @@ fn Dijkstra.start(edit self, map: RoadMap, goal: Node) {
   claim @is_sound(map.network, 0) and @tree.goal == goal and @linked.is_empty()
   claim every node: Node { not @settled.has(node) }
 
-  @scratch.reset()
-  @frontier.clear()
+  @table.reset()
+  @queue.clear()
   @linked.clear()
   @annexes_reached = 0
   @make_room(map, 1)
-  slot = @scratch.find_or_add(goal)
-  @scratch.set_route(slot, 0, 0)
-  @frontier.push(edit @scratch, Entry { time: 0, junction: goal, slot })
+  slot = @table.find_or_add(goal)
+  @table.set_route(slot, 0, 0)
+  @queue.push(edit @table, Entry { time: 0, junction: goal, slot })
   @tree = proof_only(RouteTree.empty(goal).with_way(goal, Way { time: 0, lane: 0 }))
   @settled = proof_only(SpecSet())
 }
@@ -160,7 +160,7 @@ inline fn Dijkstra.next_queued(
       }
   }
 
-  entry = try @frontier.pop(edit @scratch)
+  entry = try @queue.pop(edit @table)
   if entry.time > latest_useful { return none }
   @settled = proof_only(@settled.with_key(entry.junction))
   entry
@@ -218,39 +218,35 @@ inline fn Dijkstra.try_port(edit self, map: RoadMap, port: Port, now: Int) {
   far_end = map.network.far_end(port)
   junction = node_of(far_end)
   time = now + map.network.time(port)
-  index = @scratch.find_or_add(junction)
-  known = @scratch.label(index).time
-  prove known == @scratch.label_of(junction).time and @frontier.is_sound(@scratch)
+  index = @table.find_or_add(junction)
+  known = @table.label(index).time
+  prove known == @table.label_of(junction).time and @queue.is_sound(@table)
 
   // No time is negative, so this skips every junction that has already left the queue.
   if time >= known { return }
 
-  @scratch.set_route(index, time, u8(far_end % lane_count))
+  @table.set_route(index, time, u8(far_end % lane_count))
   @tree = proof_only(@tree.with_way(junction, Way { time, lane: far_end % lane_count }))
-  prove @tree.is_sound(map.network) and @has_tree() and @frontier.is_sound(@scratch)
+  prove @tree.is_sound(map.network) and @has_tree() and @queue.is_sound(@table)
   entry = Entry { time, junction, slot: index }
   if known != unreached {
-    @frontier.lower(edit @scratch, entry)
+    @queue.lower(edit @table, entry)
   } else {
     // By the time that this junction leaves the queue, its arcs will be in the cache.
     map.network.nodes.prefetch(junction)
     @annexes_reached += Int(map.is_annex(junction))
-    if map.network.is_link(port) {
-      @linked.push(junction)
-    } else {
-      @frontier.push(edit @scratch, entry)
-    }
+    if map.network.is_link(port) { @linked.push(junction) } else { @queue.push(edit @table, entry) }
   }
 }
 
 inline fn Dijkstra.make_room(edit self, map: RoadMap, more: Size) {
-  proved require @frontier.is_sound(@scratch)
-  claim @frontier.is_sound(@scratch) and identical(@frontier.times, old @frontier.times)
-  claim every node: Node { @scratch.label_of(node) == (old @scratch).label_of(node) }
+  proved require @queue.is_sound(@table)
+  claim @queue.is_sound(@table) and identical(@queue.times, old @queue.times)
+  claim every node: Node { @table.label_of(node) == (old @table).label_of(node) }
 
-  if @scratch.has_room(more) { return }
-  @scratch.move_to_direct(map.network.nodes.size)
-  @frontier.follow_move()
+  if @table.has_room(more) { return }
+  @table.move_to_direct(map.network.nodes.size)
+  @queue.follow_move()
 }
 
 pub Dijkstra is Signposts {
@@ -261,7 +257,7 @@ pub Dijkstra is Signposts {
   fn lane_out_of(self, node: Node) -> Lane {
     claim if @route_tree().ways.get(node) is some(way) { result == way.lane }
 
-    index = @scratch.find(node) else panic("a route passes only through settled nodes")
-    @scratch.label(index).lane
+    index = @table.find(node) else panic("a route passes only through settled nodes")
+    @table.label(index).lane
   }
 }

@@ -5,7 +5,7 @@ part of dijkstra
 // Whether the table has just the times and lanes of the tree.
 pub spec fn Dijkstra.has_tree(self) -> Bool {
   every node: Node {
-    label = @scratch.label_of(node)
+    label = @table.label_of(node)
     match @tree.ways.get(node) {
       some(way) => way.time == label.time and way.lane == label.lane and way.time < unreached
       none => label.time == unreached
@@ -16,20 +16,20 @@ pub spec fn Dijkstra.has_tree(self) -> Bool {
 spec fn Dijkstra.is_sound(self, network: Network, now: Int) -> Bool {
   now >= 0
     and @has_tree()
-    and @frontier.is_sound(@scratch)
+    and @queue.is_sound(@table)
     and @tree.is_sound(network)
     and @tree.reaches(@tree.goal, 0)
     and @linked.all_distinct(node => node)
     and (every node in @linked {
-      @tree.ways.get(node)?.time == now and not @settled.has(node) and not @frontier.times.has(node)
+      @tree.ways.get(node)?.time == now and not @settled.has(node) and not @queue.times.has(node)
     })
     and every node: Node { @is_in_its_place(node, now) }
 }
 
 // A node that has been reached is settled, queued or linked, and the settled ones are the nearest.
 spec fn Dijkstra.is_in_its_place(self, node: Node, now: Int) -> Bool {
-  way = @tree.ways.get(node) else return not @settled.has(node) and not @frontier.times.has(node)
-  match @frontier.times.get(node) {
+  way = @tree.ways.get(node) else return not @settled.has(node) and not @queue.times.has(node)
+  match @queue.times.get(node) {
     some(time) => time == way.time and time >= now and not @settled.has(node)
     none => way.time <= now and (@settled.has(node) or @linked.has(node))
   }

@@ -2,9 +2,9 @@
 //
 // It's a hash table with linear probing, and then an array, as tables.stet describes.
 //
-// Here and in frontier.stet, an annex counts as a junction.
+// Here and in dijkstra_queue.stet, an annex counts as a junction.
 
-part proofs/scratch
+part proofs/dijkstra_table
 
 import ./roads { Junction }
 import ./tables { Storage, TableLimit }
@@ -32,7 +32,7 @@ pub data Label {
 // searches touch.
 type Slot { label: Label = Label { time: 0 }, junction: Junction = 0, generation: u32 = never_used }
 
-pub type ScratchTable {
+pub type DijkstraTable {
   hash_limit: TableLimit,
   // Keeps the top bits of a hash, as many as it takes to number the hash table's slots.
   hash_shift: Int where 33 <= it <= 63,
@@ -63,13 +63,13 @@ pub type ScratchTable {
   }
 
 // Tests pass a small `last_generation`, to make the number wrap soon.
-pub fn ScratchTable.new(
+pub fn DijkstraTable.new(
   hash_limit: TableLimit,
   last_generation: u32 = 0xffff_ffff,
-) -> ScratchTable {
+) -> DijkstraTable {
   // The table stays at most half full, so probes are short and always end at an empty slot.
   bits = u64(max(2 * hash_limit - 1, 1)).bit_width()
-  ScratchTable {
+  DijkstraTable {
     hash_limit,
     hash_shift: 64 - bits,
     last_generation,
@@ -78,7 +78,7 @@ pub fn ScratchTable.new(
 }
 
 // Forgets every junction and goes back to hashing, in constant time unless the generation wraps.
-pub fn ScratchTable.reset(edit self) {
+pub fn DijkstraTable.reset(edit self) {
   claim @storage is :hashed and @size == 0
   claim every slot in @slots { slot.generation != @generation }
   claim every slot in @spare { slot.generation != @generation }
@@ -103,13 +103,13 @@ pub fn ScratchTable.reset(edit self) {
 }
 
 // Whether this many more junctions are sure to fit.
-pub fn ScratchTable.has_room(self, more: Size) -> Bool {
+pub fn DijkstraTable.has_room(self, more: Size) -> Bool {
   @storage is :direct or @size + more <= @hash_limit
 }
 
 // Moves to the array for the rest of this search. From then on, the index of a junction's slot is
 // the junction's number, and an index from before the move means nothing.
-pub fn ScratchTable.move_to_direct(edit self, junction_count: Size) {
+pub fn DijkstraTable.move_to_direct(edit self, junction_count: Size) {
   require @storage is :hashed
 
   // A move keeps every time, lane and queue position, and adds none.
@@ -140,10 +140,10 @@ pub fn ScratchTable.move_to_direct(edit self, junction_count: Size) {
   @indexes = proof_only(moved)
 }
 
-pub fn ScratchTable.label(self, index: u32) -> edit Label { @slots[index].label }
+pub fn DijkstraTable.label(self, index: u32) -> edit Label { @slots[index].label }
 
 // What the table has for a junction, whichever storage that's in.
-pub spec fn ScratchTable.label_of(self, junction: Junction) -> Label {
+pub spec fn DijkstraTable.label_of(self, junction: Junction) -> Label {
   opaque
 
   claim @indexes.has(junction) or result.time == unreached
@@ -156,14 +156,14 @@ pub spec fn ScratchTable.label_of(self, junction: Junction) -> Label {
 }
 
 // Whether nothing but queue positions has changed.
-pub spec fn ScratchTable.has_same_routes(self, before: ScratchTable) -> Bool {
+pub spec fn DijkstraTable.has_same_routes(self, before: DijkstraTable) -> Bool {
   identical(@indexes, before.indexes) and every junction: Junction {
     @label_of(junction).time == before.label_of(junction).time
       and @label_of(junction).lane == before.label_of(junction).lane
   }
 }
 
-pub inline fn ScratchTable.set_route(edit self, index: u32, time: Int, lane: u8) {
+pub inline fn DijkstraTable.set_route(edit self, index: u32, time: Int, lane: u8) {
   claim every junction: Junction {
     before = (old self).label_of(junction)
     @label_of(junction)
@@ -175,7 +175,7 @@ pub inline fn ScratchTable.set_route(edit self, index: u32, time: Int, lane: u8)
 }
 
 // Returns the index of a junction's slot, if this search has reached it.
-pub fn ScratchTable.find(self, junction: Junction) -> u32? {
+pub fn DijkstraTable.find(self, junction: Junction) -> u32? {
   claim result == @indexes.get(junction)
 
   index = @locate(junction)
@@ -183,7 +183,7 @@ pub fn ScratchTable.find(self, junction: Junction) -> u32? {
 }
 
 // Returns the index of a junction's slot, which starts as `unreached`. Ask `has_room` first.
-pub fn ScratchTable.find_or_add(edit self, junction: Junction) -> u32 {
+pub fn DijkstraTable.find_or_add(edit self, junction: Junction) -> u32 {
   claim @indexes.get(junction) == result
   claim every other: Junction {
     other == junction or @indexes.get(other) == (old @indexes).get(other)
@@ -202,7 +202,7 @@ pub fn ScratchTable.find_or_add(edit self, junction: Junction) -> u32 {
 }
 
 // Returns the slot that has the junction, or else the empty one where it belongs.
-fn ScratchTable.locate(self, junction: Junction) -> u32 {
+fn DijkstraTable.locate(self, junction: Junction) -> u32 {
   claim if @storage is :direct { result == junction } else { @is_place_for(result, junction) }
 
   if @storage is :direct { return junction }

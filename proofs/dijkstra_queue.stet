@@ -1,49 +1,49 @@
 // What it means for the heap to be in order, and to agree with the positions in the table.
 
-part of frontier
+part of dijkstra_queue
 
-pub spec fn Frontier.is_empty(self) -> Bool {
+pub spec fn DijkstraQueue.is_empty(self) -> Bool {
   @entries.size == 0 and every junction: Junction { not @times.has(junction) }
 }
 
-pub spec fn Frontier.is_sound(self, scratch: ScratchTable) -> Bool {
+pub spec fn DijkstraQueue.is_sound(self, table: DijkstraTable) -> Bool {
   opaque
 
-  (every at in 0..@entries.size { @is_recorded(scratch, at) })
+  (every at in 0..@entries.size { @is_recorded(table, at) })
     and (every junction: Junction {
-      if @times.has(junction) { @is_listed(scratch, junction) }
+      if @times.has(junction) { @is_listed(table, junction) }
     })
     and is_heap(@entries, -1)
 }
 
 // Whether it's sound, except that `entry` has no position yet, and what's at `gap` means nothing.
-spec fn Frontier.has_gap(self, scratch: ScratchTable, gap: Int, entry: Entry) -> Bool {
+spec fn DijkstraQueue.has_gap(self, table: DijkstraTable, gap: Int, entry: Entry) -> Bool {
   0 <= gap < @entries.size
-    and @is_queued(scratch, entry)
+    and @is_queued(table, entry)
     and (every at in 0..@entries.size {
-      at == gap or (@is_recorded(scratch, at) and @entries[at].junction != entry.junction)
+      at == gap or (@is_recorded(table, at) and @entries[at].junction != entry.junction)
     })
     and (every junction: Junction {
       if @times.has(junction) and junction != entry.junction {
-        @is_listed(scratch, junction) and scratch.label_of(junction).queue_position != gap
+        @is_listed(table, junction) and table.label_of(junction).queue_position != gap
       }
     })
     and is_heap(@entries, gap)
     and (gap == 0 or is_above_children(@entries, gap, @entries[parent_of(gap)].time))
 }
 
-spec fn Frontier.is_queued(self, scratch: ScratchTable, entry: Entry) -> Bool {
-  @times.get(entry.junction) == entry.time and scratch.indexes.get(entry.junction) == entry.slot
+spec fn DijkstraQueue.is_queued(self, table: DijkstraTable, entry: Entry) -> Bool {
+  @times.get(entry.junction) == entry.time and table.indexes.get(entry.junction) == entry.slot
 }
 
-spec fn Frontier.is_recorded(self, scratch: ScratchTable, at: Int) -> Bool {
+spec fn DijkstraQueue.is_recorded(self, table: DijkstraTable, at: Int) -> Bool {
   @entries.get(at) is some(entry)
-    and @is_queued(scratch, entry)
-    and scratch.label_of(entry.junction).queue_position == at
+    and @is_queued(table, entry)
+    and table.label_of(entry.junction).queue_position == at
 }
 
-spec fn Frontier.is_listed(self, scratch: ScratchTable, junction: Junction) -> Bool {
-  @entries.get(scratch.label_of(junction).queue_position)?.junction == junction
+spec fn DijkstraQueue.is_listed(self, table: DijkstraTable, junction: Junction) -> Bool {
+  @entries.get(table.label_of(junction).queue_position)?.junction == junction
 }
 
 spec fn parent_of(at: Int) -> Int { (at - 1) / arity }
@@ -61,7 +61,7 @@ spec fn is_above_children(entries: [Entry], parent: Int, time: Int) -> Bool {
   }
 }
 
-pub spec fn Frontier.has_followed(self, before: Frontier) -> Bool {
+pub spec fn DijkstraQueue.has_followed(self, before: DijkstraQueue) -> Bool {
   identical(@times, before.times)
     and @entries.size == before.entries.size
     and every at, entry in before.entries {

@@ -1,6 +1,6 @@
-// What the slots of a ScratchTable stand for, and why a probe finds the right one.
+// What the slots of a DijkstraTable stand for, and why a probe finds the right one.
 
-part of scratch
+part of dijkstra_table
 
 spec fn home_of(junction: Junction, shift: Int) -> Int {
   opaque
@@ -51,7 +51,7 @@ spec fn have_no_gaps(slots: [Slot], generation: u32, shift: Int) -> Bool {
 
 // Whether this is the junction's slot, or else it has none and this is the empty one where it
 // belongs.
-spec fn ScratchTable.is_place_for(self, index: Int, junction: Junction) -> Bool {
+spec fn DijkstraTable.is_place_for(self, index: Int, junction: Junction) -> Bool {
   if @indexes.get(junction) is some(at) { return at == index }
   0 <= index < @slots.size
     and @slots[index].generation != @generation
