@@ -1,4 +1,4 @@
-// The search that settles one junction at a time, in order of time.
+// The search that settles one node at a time, in order of time.
 
 part proofs/dijkstra
 
@@ -64,7 +64,7 @@ pub fn Dijkstra.search(
 
     entry = @next_queued(proof_only(map.network), proof_only(now), cutoff.latest_useful) else break
     spec now = entry.time
-    var node = entry.junction
+    var node = entry.node
     loop {
       invariant @is_sound(map.network, now) and @is_due(map.network, node, now)
       invariant are_met(candidates, @tree, @settled.without(node), fleet, incident, wanted)
@@ -133,7 +133,7 @@ fn Dijkstra.start(edit self, map: RoadMap, goal: Node) {
   @make_room(map, 1)
   slot = @table.find_or_add(goal)
   @table.set_route(slot, 0, 0)
-  @queue.push(edit @table, Entry { time: 0, junction: goal, slot })
+  @queue.push(edit @table, Entry { time: 0, node: goal, slot })
   @tree = proof_only(RouteTree.empty(goal).with_way(goal, Way { time: 0, lane: 0 }))
   @settled = proof_only(SpecSet())
 }
@@ -150,8 +150,8 @@ inline fn Dijkstra.next_queued(
   claim match result {
     some(entry) => @is_sound(network, entry.time)
       and entry.time <= latest_useful
-      and @is_due(network, entry.junction, entry.time)
-      and @has_settled(entry.junction, old @settled)
+      and @is_due(network, entry.node, entry.time)
+      and @has_settled(entry.node, old @settled)
     none => @tree.is_settled(network, latest_useful)
       and @has_tree()
       and identical(@settled, old @settled)
@@ -162,7 +162,7 @@ inline fn Dijkstra.next_queued(
 
   entry = try @queue.pop(edit @table)
   if entry.time > latest_useful { return none }
-  @settled = proof_only(@settled.with_key(entry.junction))
+  @settled = proof_only(@settled.with_key(entry.node))
   entry
 }
 
@@ -184,7 +184,7 @@ inline fn Dijkstra.next_linked(
   node
 }
 
-// Tries a route through a settled junction from each junction that leads into it.
+// Tries a route through a settled node from each node that leads into it.
 fn Dijkstra.expand(edit self, map: RoadMap, node: Node, now: Int) {
   // No route is this slow, since it has fewer roads than `max_junctions`.
   require now < unreached - u32.max_value()
@@ -216,26 +216,26 @@ inline fn Dijkstra.try_port(edit self, map: RoadMap, port: Port, now: Int) {
 
   proof open_port_is_drivable(map, port)
   far_end = map.network.far_end(port)
-  junction = node_of(far_end)
+  node = node_of(far_end)
   time = now + map.network.time(port)
-  index = @table.find_or_add(junction)
+  index = @table.find_or_add(node)
   known = @table.label(index).time
-  prove known == @table.label_of(junction).time and @queue.is_sound(@table)
+  prove known == @table.label_of(node).time and @queue.is_sound(@table)
 
-  // No time is negative, so this skips every junction that has already left the queue.
+  // No time is negative, so this skips every node that has already left the queue.
   if time >= known { return }
 
   @table.set_route(index, time, u8(far_end % lane_count))
-  @tree = proof_only(@tree.with_way(junction, Way { time, lane: far_end % lane_count }))
+  @tree = proof_only(@tree.with_way(node, Way { time, lane: far_end % lane_count }))
   prove @tree.is_sound(map.network) and @has_tree() and @queue.is_sound(@table)
-  entry = Entry { time, junction, slot: index }
+  entry = Entry { time, node, slot: index }
   if known != unreached {
     @queue.lower(edit @table, entry)
   } else {
-    // By the time that this junction leaves the queue, its arcs will be in the cache.
-    map.network.nodes.prefetch(junction)
-    @annexes_reached += Int(map.is_annex(junction))
-    if map.network.is_link(port) { @linked.push(junction) } else { @queue.push(edit @table, entry) }
+    // By the time that this node leaves the queue, its arcs will be in the cache.
+    map.network.nodes.prefetch(node)
+    @annexes_reached += Int(map.is_annex(node))
+    if map.network.is_link(port) { @linked.push(node) } else { @queue.push(edit @table, entry) }
   }
 }
 

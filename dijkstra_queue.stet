@@ -1,24 +1,24 @@
-// The queue of Dijkstra's search, which has the junctions whose times may still improve. It's a
+// The queue of Dijkstra's search, which has the nodes whose times may still improve. It's a
 // heap with the least time first.
 //
-// Each junction's slot records its position here, so a better route moves its entry and doesn't add
+// Each node's slot records its position here, so a better route moves its entry and doesn't add
 // another. An entry has its slot's index, so keeping those positions up to date needs no hashing.
 
 part proofs/dijkstra_queue
 
 import ./dijkstra_table { DijkstraTable }
-import ./roads { Junction }
+import ./network { Node }
 
 // With four children to an entry, the heap is half as deep as a binary one.
 const arity = 4
 
 // The time is a copy of the slot's, so that comparing entries reads only the heap.
-pub data Entry { time: Int, junction: Junction, slot: u32 }
+pub data Entry { time: Int, node: Node, slot: u32 }
 
 pub type DijkstraQueue {
   entries: List<Entry> = [],
-  // The time of each junction that's in the queue.
-  pub readonly times: ProofOnly<SpecMap<Junction, Int>> = proof_only(SpecMap()),
+  // The time of each node that's in the queue.
+  pub readonly times: ProofOnly<SpecMap<Node, Int>> = proof_only(SpecMap()),
 }
 
 pub fn DijkstraQueue.new() -> DijkstraQueue { DijkstraQueue {} }
@@ -30,26 +30,26 @@ pub fn DijkstraQueue.clear(edit self) {
   @times = proof_only(SpecMap())
 }
 
-// Adds a junction that isn't in the queue.
+// Adds a node that isn't in the queue.
 pub fn DijkstraQueue.push(edit self, edit table: DijkstraTable, entry: Entry) {
-  proved require @is_sound(table) and table.indexes.get(entry.junction) == entry.slot
-  proved require not @times.has(entry.junction)
+  proved require @is_sound(table) and table.indexes.get(entry.node) == entry.slot
+  proved require not @times.has(entry.node)
   claim @is_sound(table) and table.has_same_routes(old table)
-  claim identical(@times, (old @times).with_entry(entry.junction, entry.time))
+  claim identical(@times, (old @times).with_entry(entry.node, entry.time))
 
-  @times = proof_only(@times.with_entry(entry.junction, entry.time))
+  @times = proof_only(@times.with_entry(entry.node, entry.time))
   @entries.push(entry)
   @sift_up(edit table, @entries.size - 1, entry)
 }
 
-// Gives a lower time to a junction that's in the queue.
+// Gives a lower time to a node that's in the queue.
 pub fn DijkstraQueue.lower(edit self, edit table: DijkstraTable, entry: Entry) {
-  proved require @is_sound(table) and table.indexes.get(entry.junction) == entry.slot
-  proved require @times.get(entry.junction) is some(time) and entry.time <= time
+  proved require @is_sound(table) and table.indexes.get(entry.node) == entry.slot
+  proved require @times.get(entry.node) is some(time) and entry.time <= time
   claim @is_sound(table) and table.has_same_routes(old table)
-  claim identical(@times, (old @times).with_entry(entry.junction, entry.time))
+  claim identical(@times, (old @times).with_entry(entry.node, entry.time))
 
-  @times = proof_only(@times.with_entry(entry.junction, entry.time))
+  @times = proof_only(@times.with_entry(entry.node, entry.time))
   position = table.label(entry.slot).queue_position
   @sift_up(edit table, position, entry)
 }
@@ -58,28 +58,28 @@ pub fn DijkstraQueue.lower(edit self, edit table: DijkstraTable, entry: Entry) {
 pub fn DijkstraQueue.pop(edit self, edit table: DijkstraTable) -> Entry? {
   proved require @is_sound(table)
   claim @is_sound(table) and table.has_same_routes(old table)
-  claim every junction: Junction {
-    if (old @times).get(junction) is some(time) { result is some(least) and least.time <= time }
+  claim every node: Node {
+    if (old @times).get(node) is some(time) { result is some(least) and least.time <= time }
   }
 
   claim match result {
-    some(least) => (old @times).get(least.junction) == least.time
-      and identical(@times, (old @times).without(least.junction))
+    some(least) => (old @times).get(least.node) == least.time
+      and identical(@times, (old @times).without(least.node))
     none => identical(@times, old @times)
   }
 
   proof first_is_least(@entries)
   first = try @entries.first()
-  @times = proof_only(@times.without(first.junction))
+  @times = proof_only(@times.without(first.node))
   if @entries.pop() is some(last) and not @entries.is_empty() { @sift_down(edit table, last) }
   first
 }
 
-// Call this when the table has moved to its array, where a slot's index is its junction.
+// Call this when the table has moved to its array, where a slot's index is its node.
 pub fn DijkstraQueue.follow_move(edit self) {
   claim @has_followed(old self)
 
-  for edit entry in @entries { entry.slot = entry.junction }
+  for edit entry in @entries { entry.slot = entry.node }
 }
 
 // Fills the gap at `start` with the entry, after moving it up past any slower parents.
@@ -146,16 +146,12 @@ fn DijkstraQueue.quickest_from(self, first: Size) -> Size {
 }
 
 fn DijkstraQueue.place(edit self, edit table: DijkstraTable, position: Size, entry: Entry) {
-  proved require table.indexes.get(entry.junction) == entry.slot
+  proved require table.indexes.get(entry.node) == entry.slot
   claim @entries == (old @entries).with_item_at(position, entry)
     and table.has_same_routes(old table)
-  claim every junction: Junction {
-    table.label_of(junction).queue_position
-      == if junction == entry.junction {
-        position
-      } else {
-        (old table).label_of(junction).queue_position
-      }
+  claim every node: Node {
+    table.label_of(node).queue_position
+      == if node == entry.node { position } else { (old table).label_of(node).queue_position }
   }
 
   @entries[position] = entry

@@ -1,36 +1,34 @@
-// What Dijkstra's search knows about the junctions that it has reached.
+// What Dijkstra's search knows about the nodes that it has reached.
 //
 // It's a hash table with linear probing, and then an array, as tables.stet describes.
-//
-// Here and in dijkstra_queue.stet, an annex counts as a junction.
 
 part proofs/dijkstra_table
 
-import ./roads { Junction }
+import ./network { Node }
 import ./tables { Storage, TableLimit }
 
-// The time of a junction from which no route is known yet. Every real time is less.
+// The time of a node from which no route is known yet. Every real time is less.
 pub const unreached = Int.max_value()
 
 // No search has this generation, so it marks a slot as empty for all of them.
 const never_used: u32 = 0
 
-// 2^64 divided by the golden ratio, which spreads evenly spaced junction numbers far apart.
+// 2^64 divided by the golden ratio, which spreads evenly spaced node numbers far apart.
 const hash_multiplier: u64 = 0x9e37_79b9_7f4a_7c15
 
-// What the search has learned about one junction.
+// What the search has learned about one node.
 pub data Label {
-  // The time of the best route found so far, from this junction to the incident.
+  // The time of the best route found so far, from this node to the incident.
   time: Int,
   // The lane by which that route leaves.
   lane: u8 = 0,
-  // Only meaningful while the junction is in the queue.
+  // Only meaningful while the node is in the queue.
   queue_position: u32 = 0,
 }
 
 // An unused slot is all zeros, so the system only has to supply the pages of a large array that
 // searches touch.
-type Slot { label: Label = Label { time: 0 }, junction: Junction = 0, generation: u32 = never_used }
+type Slot { label: Label = Label { time: 0 }, node: Node = 0, generation: u32 = never_used }
 
 pub type DijkstraTable {
   hash_limit: TableLimit,
@@ -43,17 +41,17 @@ pub type DijkstraTable {
   slots: List<Slot>,
   spare: List<Slot> = [],
   generation: u32 = 1,
-  // How many junctions this search has reached.
+  // How many nodes this search has reached.
   pub readonly size: Size = 0,
-  // The slot of each of those junctions.
-  pub readonly indexes: ProofOnly<SpecMap<Junction, u32>> = proof_only(SpecMap()),
+  // The slot of each of those nodes.
+  pub readonly indexes: ProofOnly<SpecMap<Node, u32>> = proof_only(SpecMap()),
 }
   claim (if @storage is :hashed { @slots.size } else { @spare.size }) == 1 << (64 - @hash_shift)
   claim never_used < @generation <= @last_generation
   // No slot is stamped with a generation that's still to come.
   claim every slot in @slots { slot.generation <= @generation }
   claim every slot in @spare { slot.generation <= @generation }
-  // Each junction has one slot, which is where `locate` will look for it.
+  // Each node has one slot, which is where `locate` will look for it.
   claim are_indexed(@slots, @generation, @indexes)
   claim if @storage is :hashed {
     have_no_gaps(@slots, @generation, @hash_shift)
@@ -77,13 +75,13 @@ pub fn DijkstraTable.new(
   }
 }
 
-// Forgets every junction and goes back to hashing, in constant time unless the generation wraps.
+// Forgets every node and goes back to hashing, in constant time unless the generation wraps.
 pub fn DijkstraTable.reset(edit self) {
   claim @storage is :hashed and @size == 0
   claim every slot in @slots { slot.generation != @generation }
   claim every slot in @spare { slot.generation != @generation }
-  claim every junction: Junction { @find(junction) is none }
-  claim every junction: Junction { not @indexes.has(junction) }
+  claim every node: Node { @find(node) is none }
+  claim every node: Node { not @indexes.has(node) }
 
   if @storage is :direct {
     swap(edit @slots, edit @spare)
@@ -102,36 +100,36 @@ pub fn DijkstraTable.reset(edit self) {
   @indexes = proof_only(SpecMap())
 }
 
-// Whether this many more junctions are sure to fit.
+// Whether this many more nodes are sure to fit.
 pub fn DijkstraTable.has_room(self, more: Size) -> Bool {
   @storage is :direct or @size + more <= @hash_limit
 }
 
-// Moves to the array for the rest of this search. From then on, the index of a junction's slot is
-// the junction's number, and an index from before the move means nothing.
-pub fn DijkstraTable.move_to_direct(edit self, junction_count: Size) {
+// Moves to the array for the rest of this search. From then on, the index of a node's slot is
+// the node's number, and an index from before the move means nothing.
+pub fn DijkstraTable.move_to_direct(edit self, node_count: Size) {
   require @storage is :hashed
 
   // A move keeps every time, lane and queue position, and adds none.
-  claim every junction: Junction { @label_of(junction) == (old self).label_of(junction) }
-  claim every junction: Junction {
-    @indexes.get(junction) == if (old @indexes).has(junction) { junction } else { none }
+  claim every node: Node { @label_of(node) == (old self).label_of(node) }
+  claim every node: Node {
+    @indexes.get(node) == if (old @indexes).has(node) { node } else { none }
   }
 
-  if @spare.size < junction_count { @spare = List.filled(junction_count, Slot {}) }
-  spec var moved = SpecMap<Junction, u32>()
+  if @spare.size < node_count { @spare = List.filled(node_count, Slot {}) }
+  spec var moved = SpecMap<Node, u32>()
   for index, slot in @slots {
-    invariant every junction: Junction {
-      if @indexes.get(junction) is some(at) and at < index {
-        moved.get(junction) == junction and @spare[junction] == @slots[at]
+    invariant every node: Node {
+      if @indexes.get(node) is some(at) and at < index {
+        moved.get(node) == node and @spare[node] == @slots[at]
       } else {
-        not moved.has(junction)
+        not moved.has(node)
       }
     }
 
     if slot.generation == @generation {
-      @spare[slot.junction] = slot
-      spec moved = moved.with_entry(slot.junction, slot.junction)
+      @spare[slot.node] = slot
+      spec moved = moved.with_entry(slot.node, slot.node)
     }
   }
 
@@ -142,13 +140,13 @@ pub fn DijkstraTable.move_to_direct(edit self, junction_count: Size) {
 
 pub fn DijkstraTable.label(self, index: u32) -> edit Label { @slots[index].label }
 
-// What the table has for a junction, whichever storage that's in.
-pub spec fn DijkstraTable.label_of(self, junction: Junction) -> Label {
+// What the table has for a node, whichever storage that's in.
+pub spec fn DijkstraTable.label_of(self, node: Node) -> Label {
   opaque
 
-  claim @indexes.has(junction) or result.time == unreached
+  claim @indexes.has(node) or result.time == unreached
 
-  if @indexes.get(junction) is some(at) and at < @slots.size {
+  if @indexes.get(node) is some(at) and at < @slots.size {
     @slots[at].label
   } else {
     Label { time: unreached }
@@ -157,61 +155,61 @@ pub spec fn DijkstraTable.label_of(self, junction: Junction) -> Label {
 
 // Whether nothing but queue positions has changed.
 pub spec fn DijkstraTable.has_same_routes(self, before: DijkstraTable) -> Bool {
-  identical(@indexes, before.indexes) and every junction: Junction {
-    @label_of(junction).time == before.label_of(junction).time
-      and @label_of(junction).lane == before.label_of(junction).lane
+  identical(@indexes, before.indexes) and every node: Node {
+    @label_of(node).time == before.label_of(node).time
+      and @label_of(node).lane == before.label_of(node).lane
   }
 }
 
 pub inline fn DijkstraTable.set_route(edit self, index: u32, time: Int, lane: u8) {
-  claim every junction: Junction {
-    before = (old self).label_of(junction)
-    @label_of(junction)
-      == if @indexes.get(junction) == index { Label { ..before, time, lane } } else { before }
+  claim every node: Node {
+    before = (old self).label_of(node)
+    @label_of(node)
+      == if @indexes.get(node) == index { Label { ..before, time, lane } } else { before }
   }
 
   edit label = @label(index)
   (label.time, label.lane) = (time, lane)
 }
 
-// Returns the index of a junction's slot, if this search has reached it.
-pub fn DijkstraTable.find(self, junction: Junction) -> u32? {
-  claim result == @indexes.get(junction)
+// Returns the index of a node's slot, if this search has reached it.
+pub fn DijkstraTable.find(self, node: Node) -> u32? {
+  claim result == @indexes.get(node)
 
-  index = @locate(junction)
+  index = @locate(node)
   if @slots[index].generation == @generation { index } else { none }
 }
 
-// Returns the index of a junction's slot, which starts as `unreached`. Ask `has_room` first.
-pub fn DijkstraTable.find_or_add(edit self, junction: Junction) -> u32 {
-  claim @indexes.get(junction) == result
-  claim every other: Junction {
-    other == junction or @indexes.get(other) == (old @indexes).get(other)
+// Returns the index of a node's slot, which starts as `unreached`. Ask `has_room` first.
+pub fn DijkstraTable.find_or_add(edit self, node: Node) -> u32 {
+  claim @indexes.get(node) == result
+  claim every other: Node {
+    other == node or @indexes.get(other) == (old @indexes).get(other)
   }
 
-  claim every other: Junction { @label_of(other) == (old self).label_of(other) }
+  claim every other: Node { @label_of(other) == (old self).label_of(other) }
 
-  index = @locate(junction)
+  index = @locate(node)
   if @slots[index].generation != @generation {
-    @slots[index] = Slot { label: Label { time: unreached }, junction, generation: @generation }
+    @slots[index] = Slot { label: Label { time: unreached }, node, generation: @generation }
     @size += 1
-    @indexes = proof_only(@indexes.with_entry(junction, index))
+    @indexes = proof_only(@indexes.with_entry(node, index))
   }
 
   index
 }
 
-// Returns the slot that has the junction, or else the empty one where it belongs.
-fn DijkstraTable.locate(self, junction: Junction) -> u32 {
-  claim if @storage is :direct { result == junction } else { @is_place_for(result, junction) }
+// Returns the slot that has the node, or else the empty one where it belongs.
+fn DijkstraTable.locate(self, node: Node) -> u32 {
+  claim if @storage is :direct { result == node } else { @is_place_for(result, node) }
 
-  if @storage is :direct { return junction }
+  if @storage is :direct { return node }
 
-  var index = Int((u64(junction) *% hash_multiplier) >> @hash_shift)
-  spec home = home_of(junction, @hash_shift)
-  while @slots[index].generation == @generation and @slots[index].junction != junction {
+  var index = Int((u64(node) *% hash_multiplier) >> @hash_shift)
+  spec home = home_of(node, @hash_shift)
+  while @slots[index].generation == @generation and @slots[index].node != node {
     invariant every at, slot in @slots {
-      if is_passed(home, at, index) { slot.generation == @generation and slot.junction != junction }
+      if is_passed(home, at, index) { slot.generation == @generation and slot.node != node }
     }
 
     proof next_slot(u64(index), u64(@slots.size))

@@ -1,11 +1,11 @@
-fn DijkstraTable.time_of(self, junction: Junction) -> Int? { @label(try @find(junction)).time }
+fn DijkstraTable.time_of(self, node: Node) -> Int? { @label(try @find(node)).time }
 
-fn DijkstraTable.set_time(edit self, junction: Junction, time: Int) {
-  index = @find_or_add(junction)
+fn DijkstraTable.set_time(edit self, node: Node, time: Int) {
+  index = @find_or_add(node)
   @label(index).time = time
 }
 
-test "a junction starts as unreached, and keeps its slot" {
+test "a node starts as unreached, and keeps its slot" {
   var table = DijkstraTable.new(4)
   expect table.find(0) is none
   index = table.find_or_add(0)
@@ -13,13 +13,13 @@ test "a junction starts as unreached, and keeps its slot" {
   expect table.find_or_add(0) == index and table.find(0) == index and table.size == 1
 }
 
-test "junctions that collide in the last slot carry on from the first" {
-  var table = DijkstraTable.new(4), colliding = List<Junction>()
-  for junction in u32(0)..100 {
-    if table.locate(junction) == table.slots.size - 1 { colliding.push(junction) }
+test "nodes that collide in the last slot carry on from the first" {
+  var table = DijkstraTable.new(4), colliding = List<Node>()
+  for node in u32(0)..100 {
+    if table.locate(node) == table.slots.size - 1 { colliding.push(node) }
   }
 
-  expect colliding[..4].map(junction => table.find_or_add(junction)) == [7, 0, 1, 2]
+  expect colliding[..4].map(node => table.find_or_add(node)) == [7, 0, 1, 2]
   expect table.find(colliding[3]) == 2 and table.find(colliding[4]) is none
   expect table.has_room(0) and not table.has_room(1)
 }
@@ -60,7 +60,7 @@ test "the array is made on the first move, and is then reused without being clea
 }
 
 // No test can wait for four billion searches, so this one skips to the last of them.
-test "a junction from the first generation doesn't come back when the number wraps" {
+test "a node from the first generation doesn't come back when the number wraps" {
   var table = DijkstraTable.new(4)
   table.set_time(9, 50)
   if each(false, true) { table.move_to_direct(10) }
@@ -75,23 +75,23 @@ test "a junction from the first generation doesn't come back when the number wra
   expect table.find(each(0, 8, 9)) is none
 }
 
-type SmallJunction = u8 where it < 24
+type SmallNode = u8 where it < 24
 type SmallLimit = u8 where it <= 16
 type LastGeneration = u8 where 1 <= it <= 4
-type Step = set_time(SmallJunction, u8) | reset
+type Step = set_time(SmallNode, u8) | reset
 
 test "it agrees with a Map that's cleared" (
   limit: SmallLimit,
   last: LastGeneration,
   steps: List<Step>,
 ) {
-  var table = DijkstraTable.new(limit, last), model = Map<Junction, Int>()
+  var table = DijkstraTable.new(limit, last), model = Map<Node, Int>()
   for step in steps {
     match step {
-      :set_time(junction, time) => {
+      :set_time(node, time) => {
         if not table.has_room(1) { table.move_to_direct(24) }
-        table.set_time(junction, time)
-        model[junction] = time
+        table.set_time(node, time)
+        model[node] = time
       }
       :reset => {
         table.reset()
@@ -100,6 +100,6 @@ test "it agrees with a Map that's cleared" (
     }
 
     expect table.size == model.size
-    for junction in u32(0)..24 { expect table.time_of(junction) == model.get(junction) }
+    for node in u32(0)..24 { expect table.time_of(node) == model.get(node) }
   }
 }

@@ -3,15 +3,15 @@
 part of dijkstra_queue
 
 pub spec fn DijkstraQueue.is_empty(self) -> Bool {
-  @entries.size == 0 and every junction: Junction { not @times.has(junction) }
+  @entries.size == 0 and every node: Node { not @times.has(node) }
 }
 
 pub spec fn DijkstraQueue.is_sound(self, table: DijkstraTable) -> Bool {
   opaque
 
   (every at in 0..@entries.size { @is_recorded(table, at) })
-    and (every junction: Junction {
-      if @times.has(junction) { @is_listed(table, junction) }
+    and (every node: Node {
+      if @times.has(node) { @is_listed(table, node) }
     })
     and is_heap(@entries, -1)
 }
@@ -21,11 +21,11 @@ spec fn DijkstraQueue.has_gap(self, table: DijkstraTable, gap: Int, entry: Entry
   0 <= gap < @entries.size
     and @is_queued(table, entry)
     and (every at in 0..@entries.size {
-      at == gap or (@is_recorded(table, at) and @entries[at].junction != entry.junction)
+      at == gap or (@is_recorded(table, at) and @entries[at].node != entry.node)
     })
-    and (every junction: Junction {
-      if @times.has(junction) and junction != entry.junction {
-        @is_listed(table, junction) and table.label_of(junction).queue_position != gap
+    and (every node: Node {
+      if @times.has(node) and node != entry.node {
+        @is_listed(table, node) and table.label_of(node).queue_position != gap
       }
     })
     and is_heap(@entries, gap)
@@ -33,17 +33,17 @@ spec fn DijkstraQueue.has_gap(self, table: DijkstraTable, gap: Int, entry: Entry
 }
 
 spec fn DijkstraQueue.is_queued(self, table: DijkstraTable, entry: Entry) -> Bool {
-  @times.get(entry.junction) == entry.time and table.indexes.get(entry.junction) == entry.slot
+  @times.get(entry.node) == entry.time and table.indexes.get(entry.node) == entry.slot
 }
 
 spec fn DijkstraQueue.is_recorded(self, table: DijkstraTable, at: Int) -> Bool {
   @entries.get(at) is some(entry)
     and @is_queued(table, entry)
-    and table.label_of(entry.junction).queue_position == at
+    and table.label_of(entry.node).queue_position == at
 }
 
-spec fn DijkstraQueue.is_listed(self, table: DijkstraTable, junction: Junction) -> Bool {
-  @entries.get(table.label_of(junction).queue_position)?.junction == junction
+spec fn DijkstraQueue.is_listed(self, table: DijkstraTable, node: Node) -> Bool {
+  @entries.get(table.label_of(node).queue_position)?.node == node
 }
 
 spec fn parent_of(at: Int) -> Int { (at - 1) / arity }
@@ -64,9 +64,7 @@ spec fn is_above_children(entries: [Entry], parent: Int, time: Int) -> Bool {
 pub spec fn DijkstraQueue.has_followed(self, before: DijkstraQueue) -> Bool {
   identical(@times, before.times)
     and @entries.size == before.entries.size
-    and every at, entry in before.entries {
-      @entries[at] == Entry { ..entry, slot: entry.junction }
-    }
+    and every at, entry in before.entries { @entries[at] == Entry { ..entry, slot: entry.node } }
 }
 
 proof fn first_is_least(entries: [Entry]) {

@@ -2,12 +2,12 @@
 
 part of dijkstra_table
 
-spec fn home_of(junction: Junction, shift: Int) -> Int {
+spec fn home_of(node: Node, shift: Int) -> Int {
   opaque
 
   require 0 <= shift < 64
 
-  Int((u64(junction) *% hash_multiplier) >> shift)
+  Int((u64(node) *% hash_multiplier) >> shift)
 }
 
 // Whether a probe passes `at` on its way from `start` to `end`, which may be round the table's end.
@@ -20,20 +20,20 @@ proof fn next_slot(index: u64, size: u64) {
   claim ((index + 1) & (size - 1)) == if index + 1 == size { 0 } else { index + 1 } by bits
 }
 
-spec fn are_indexed(slots: [Slot], generation: u32, indexes: SpecMap<Junction, u32>) -> Bool {
+spec fn are_indexed(slots: [Slot], generation: u32, indexes: SpecMap<Node, u32>) -> Bool {
   (every at, slot in slots {
-    if slot.generation == generation { indexes.get(slot.junction) is some(index) and index == at }
+    if slot.generation == generation { indexes.get(slot.node) is some(index) and index == at }
   })
-    and every junction: Junction {
-      if indexes.get(junction) is some(at) {
-        at < slots.size and slots[at].generation == generation and slots[at].junction == junction
+    and every node: Node {
+      if indexes.get(node) is some(at) {
+        at < slots.size and slots[at].generation == generation and slots[at].node == node
       }
     }
 }
 
 spec fn are_direct(slots: [Slot], generation: u32) -> Bool {
   every at, slot in slots {
-    if slot.generation == generation { slot.junction == at }
+    if slot.generation == generation { slot.node == at }
   }
 }
 
@@ -42,20 +42,20 @@ spec fn have_no_gaps(slots: [Slot], generation: u32, shift: Int) -> Bool {
 
   every end, slot in slots {
     every at, other in slots {
-      if slot.generation == generation and is_passed(home_of(slot.junction, shift), at, end) {
+      if slot.generation == generation and is_passed(home_of(slot.node, shift), at, end) {
         other.generation == generation
       }
     }
   }
 }
 
-// Whether this is the junction's slot, or else it has none and this is the empty one where it
+// Whether this is the node's slot, or else it has none and this is the empty one where it
 // belongs.
-spec fn DijkstraTable.is_place_for(self, index: Int, junction: Junction) -> Bool {
-  if @indexes.get(junction) is some(at) { return at == index }
+spec fn DijkstraTable.is_place_for(self, index: Int, node: Node) -> Bool {
+  if @indexes.get(node) is some(at) { return at == index }
   0 <= index < @slots.size
     and @slots[index].generation != @generation
     and every at, slot in @slots {
-      if is_passed(home_of(junction, @hash_shift), at, index) { slot.generation == @generation }
+      if is_passed(home_of(node, @hash_shift), at, index) { slot.generation == @generation }
     }
 }
