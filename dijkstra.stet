@@ -3,7 +3,7 @@
 part proofs/dijkstra
 
 import ./cutoff { Cutoff }
-import ./dijkstra_queue { Entry, DijkstraQueue }
+import ./dijkstra_queue { QueueEntry, DijkstraQueue }
 import ./dijkstra_table { DijkstraTable, unreached }
 import ./fleet { Fleet }
 import ./network { Lane, Network, Node, Port, lane_count, node_of, port_of }
@@ -133,7 +133,7 @@ fn Dijkstra.start(edit self, map: RoadMap, goal: Node) {
   @make_room(map, 1)
   slot = @table.find_or_add(goal)
   @table.set_route(slot, 0, 0)
-  @queue.push(edit @table, Entry { time: 0, node: goal, slot })
+  @queue.push(edit @table, QueueEntry { time: 0, node: goal, slot })
   @tree = proof_only(RouteTree.empty(goal).with_way(goal, Way { time: 0, lane: 0 }))
   @settled = proof_only(SpecSet())
 }
@@ -144,7 +144,7 @@ inline fn Dijkstra.next_queued(
   network: ProofOnly<Network>,
   now: ProofOnly<Int>,
   latest_useful: Int,
-) -> Entry? {
+) -> QueueEntry? {
   proved require @is_sound(network, now) and @has_expanded_all(network, none)
   proved require @linked.is_empty() or now > latest_useful
   claim match result {
@@ -219,8 +219,8 @@ inline fn Dijkstra.try_port(edit self, map: RoadMap, port: Port, now: Int) {
   node = node_of(far_end)
   time = now + map.network.time(port)
   index = @table.find_or_add(node)
-  known = @table.label(index).time
-  prove known == @table.label_of(node).time and @queue.is_sound(@table)
+  known = @table.state(index).time
+  prove known == @table.state_of(node).time and @queue.is_sound(@table)
 
   // No time is negative, so this skips every node that has already left the queue.
   if time >= known { return }
@@ -228,7 +228,7 @@ inline fn Dijkstra.try_port(edit self, map: RoadMap, port: Port, now: Int) {
   @table.set_route(index, time, u8(far_end % lane_count))
   @tree = proof_only(@tree.with_way(node, Way { time, lane: far_end % lane_count }))
   prove @tree.is_sound(map.network) and @has_tree() and @queue.is_sound(@table)
-  entry = Entry { time, node, slot: index }
+  entry = QueueEntry { time, node, slot: index }
   if known != unreached {
     @queue.lower(edit @table, entry)
   } else {
@@ -242,7 +242,7 @@ inline fn Dijkstra.try_port(edit self, map: RoadMap, port: Port, now: Int) {
 inline fn Dijkstra.make_room(edit self, map: RoadMap, more: Size) {
   proved require @queue.is_sound(@table)
   claim @queue.is_sound(@table) and identical(@queue.times, old @queue.times)
-  claim every node: Node { @table.label_of(node) == (old @table).label_of(node) }
+  claim every node: Node { @table.state_of(node) == (old @table).state_of(node) }
 
   if @table.has_room(more) { return }
   @table.move_to_direct(map.network.nodes.size)
@@ -258,6 +258,6 @@ pub Dijkstra is Signposts {
     claim if @route_tree().ways.get(node) is some(way) { result == way.lane }
 
     index = @table.find(node) else panic("a route passes only through settled nodes")
-    @table.label(index).lane
+    @table.state(index).lane
   }
 }

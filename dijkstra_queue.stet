@@ -13,10 +13,10 @@ import ./network { Node }
 const arity = 4
 
 // The time is a copy of the slot's, so that comparing entries reads only the heap.
-pub data Entry { time: Int, node: Node, slot: u32 }
+pub data QueueEntry { time: Int, node: Node, slot: u32 }
 
 pub type DijkstraQueue {
-  entries: List<Entry> = [],
+  entries: List<QueueEntry> = [],
   // The time of each node that's in the queue.
   pub readonly times: ProofOnly<SpecMap<Node, Int>> = proof_only(SpecMap()),
 }
@@ -31,7 +31,7 @@ pub fn DijkstraQueue.clear(edit self) {
 }
 
 // Adds a node that isn't in the queue.
-pub fn DijkstraQueue.push(edit self, edit table: DijkstraTable, entry: Entry) {
+pub fn DijkstraQueue.push(edit self, edit table: DijkstraTable, entry: QueueEntry) {
   proved require @is_sound(table) and table.indexes.get(entry.node) == entry.slot
   proved require not @times.has(entry.node)
   claim @is_sound(table) and table.has_same_routes(old table)
@@ -43,19 +43,19 @@ pub fn DijkstraQueue.push(edit self, edit table: DijkstraTable, entry: Entry) {
 }
 
 // Gives a lower time to a node that's in the queue.
-pub fn DijkstraQueue.lower(edit self, edit table: DijkstraTable, entry: Entry) {
+pub fn DijkstraQueue.lower(edit self, edit table: DijkstraTable, entry: QueueEntry) {
   proved require @is_sound(table) and table.indexes.get(entry.node) == entry.slot
   proved require @times.get(entry.node) is some(time) and entry.time <= time
   claim @is_sound(table) and table.has_same_routes(old table)
   claim identical(@times, (old @times).with_entry(entry.node, entry.time))
 
   @times = proof_only(@times.with_entry(entry.node, entry.time))
-  position = table.label(entry.slot).queue_position
+  position = table.state(entry.slot).queue_position
   @sift_up(edit table, position, entry)
 }
 
 // Removes the entry with the least time.
-pub fn DijkstraQueue.pop(edit self, edit table: DijkstraTable) -> Entry? {
+pub fn DijkstraQueue.pop(edit self, edit table: DijkstraTable) -> QueueEntry? {
   proved require @is_sound(table)
   claim @is_sound(table) and table.has_same_routes(old table)
   claim every node: Node {
@@ -83,7 +83,7 @@ pub fn DijkstraQueue.follow_move(edit self) {
 }
 
 // Fills the gap at `start` with the entry, after moving it up past any slower parents.
-fn DijkstraQueue.sift_up(edit self, edit table: DijkstraTable, start: Size, entry: Entry) {
+fn DijkstraQueue.sift_up(edit self, edit table: DijkstraTable, start: Size, entry: QueueEntry) {
   proved require @has_gap(table, start, entry) and is_above_children(@entries, start, entry.time)
   claim @is_sound(table) and table.has_same_routes(old table)
 
@@ -101,7 +101,7 @@ fn DijkstraQueue.sift_up(edit self, edit table: DijkstraTable, start: Size, entr
 }
 
 // Fills the gap at the top with the entry, after moving it down past any quicker children.
-fn DijkstraQueue.sift_down(edit self, edit table: DijkstraTable, entry: Entry) {
+fn DijkstraQueue.sift_down(edit self, edit table: DijkstraTable, entry: QueueEntry) {
   proved require @has_gap(table, 0, entry)
   claim @is_sound(table) and table.has_same_routes(old table)
 
@@ -145,15 +145,15 @@ fn DijkstraQueue.quickest_from(self, first: Size) -> Size {
   best
 }
 
-fn DijkstraQueue.place(edit self, edit table: DijkstraTable, position: Size, entry: Entry) {
+fn DijkstraQueue.place(edit self, edit table: DijkstraTable, position: Size, entry: QueueEntry) {
   proved require table.indexes.get(entry.node) == entry.slot
   claim @entries == (old @entries).with_item_at(position, entry)
     and table.has_same_routes(old table)
   claim every node: Node {
-    table.label_of(node).queue_position
-      == if node == entry.node { position } else { (old table).label_of(node).queue_position }
+    table.state_of(node).queue_position
+      == if node == entry.node { position } else { (old table).state_of(node).queue_position }
   }
 
   @entries[position] = entry
-  table.label(entry.slot).queue_position = u32(position)
+  table.state(entry.slot).queue_position = u32(position)
 }

@@ -5,7 +5,7 @@ const node_count = 100
 fn expect_sound(queue: DijkstraQueue, table: DijkstraTable) {
   for position, entry in queue.entries {
     expect table.find(entry.node) == entry.slot
-    expect table.label(entry.slot).queue_position == position
+    expect table.state(entry.slot).queue_position == position
     if position > 0 {
       expect queue.entries[(position - 1) / arity].time <= entry.time
     }
@@ -14,7 +14,7 @@ fn expect_sound(queue: DijkstraQueue, table: DijkstraTable) {
 
 test "a cleared queue is empty" {
   var table = DijkstraTable.new(1), queue = DijkstraQueue.new()
-  entry = Entry { time: 5, node: 7, slot: table.find_or_add(7) }
+  entry = QueueEntry { time: 5, node: 7, slot: table.find_or_add(7) }
   queue.push(edit table, entry)
   queue.clear()
   expect queue.pop(edit table) is none
@@ -36,7 +36,7 @@ test "it gives the least time first, before and after the table moves" (seed: In
       if popped is some(entry) { expect model.swap_remove(entry.node) == entry.time }
     } else {
       node = u32(rng.below(node_count))
-      entry = Entry { time: rng.below(50), node, slot: table.find_or_add(node) }
+      entry = QueueEntry { time: rng.below(50), node, slot: table.find_or_add(node) }
       match model.get(node) {
         none => queue.push(edit table, entry)
         some(time) if entry.time < time => queue.lower(edit table, entry)

@@ -17,7 +17,7 @@ const never_used: u32 = 0
 const hash_multiplier: u64 = 0x9e37_79b9_7f4a_7c15
 
 // What the search has learned about one node.
-pub data Label {
+pub data NodeState {
   // The time of the best route found so far, from this node to the incident.
   time: Int,
   // The lane by which that route leaves.
@@ -28,7 +28,7 @@ pub data Label {
 
 // An unused slot is all zeros, so the system only has to supply the pages of a large array that
 // searches touch.
-type Slot { label: Label = Label { time: 0 }, node: Node = 0, generation: u32 = never_used }
+type Slot { state: NodeState = NodeState { time: 0 }, node: Node = 0, generation: u32 = never_used }
 
 pub type DijkstraTable {
   hash_limit: TableLimit,
@@ -111,7 +111,7 @@ pub fn DijkstraTable.move_to_direct(edit self, node_count: Size) {
   require @storage is :hashed
 
   // A move keeps every time, lane and queue position, and adds none.
-  claim every node: Node { @label_of(node) == (old self).label_of(node) }
+  claim every node: Node { @state_of(node) == (old self).state_of(node) }
   claim every node: Node {
     @indexes.get(node) == if (old @indexes).has(node) { node } else { none }
   }
@@ -138,38 +138,38 @@ pub fn DijkstraTable.move_to_direct(edit self, node_count: Size) {
   @indexes = proof_only(moved)
 }
 
-pub fn DijkstraTable.label(self, index: u32) -> edit Label { @slots[index].label }
+pub fn DijkstraTable.state(self, index: u32) -> edit NodeState { @slots[index].state }
 
 // What the table has for a node, whichever storage that's in.
-pub spec fn DijkstraTable.label_of(self, node: Node) -> Label {
+pub spec fn DijkstraTable.state_of(self, node: Node) -> NodeState {
   opaque
 
   claim @indexes.has(node) or result.time == unreached
 
   if @indexes.get(node) is some(at) and at < @slots.size {
-    @slots[at].label
+    @slots[at].state
   } else {
-    Label { time: unreached }
+    NodeState { time: unreached }
   }
 }
 
 // Whether nothing but queue positions has changed.
 pub spec fn DijkstraTable.has_same_routes(self, before: DijkstraTable) -> Bool {
   identical(@indexes, before.indexes) and every node: Node {
-    @label_of(node).time == before.label_of(node).time
-      and @label_of(node).lane == before.label_of(node).lane
+    @state_of(node).time == before.state_of(node).time
+      and @state_of(node).lane == before.state_of(node).lane
   }
 }
 
 pub inline fn DijkstraTable.set_route(edit self, index: u32, time: Int, lane: u8) {
   claim every node: Node {
-    before = (old self).label_of(node)
-    @label_of(node)
-      == if @indexes.get(node) == index { Label { ..before, time, lane } } else { before }
+    before = (old self).state_of(node)
+    @state_of(node)
+      == if @indexes.get(node) == index { NodeState { ..before, time, lane } } else { before }
   }
 
-  edit label = @label(index)
-  (label.time, label.lane) = (time, lane)
+  edit state = @state(index)
+  (state.time, state.lane) = (time, lane)
 }
 
 // Returns the index of a node's slot, if this search has reached it.
@@ -187,11 +187,11 @@ pub fn DijkstraTable.find_or_add(edit self, node: Node) -> u32 {
     other == node or @indexes.get(other) == (old @indexes).get(other)
   }
 
-  claim every other: Node { @label_of(other) == (old self).label_of(other) }
+  claim every other: Node { @state_of(other) == (old self).state_of(other) }
 
   index = @locate(node)
   if @slots[index].generation != @generation {
-    @slots[index] = Slot { label: Label { time: unreached }, node, generation: @generation }
+    @slots[index] = Slot { state: NodeState { time: unreached }, node, generation: @generation }
     @size += 1
     @indexes = proof_only(@indexes.with_entry(node, index))
   }

@@ -1,15 +1,15 @@
-fn DijkstraTable.time_of(self, node: Node) -> Int? { @label(try @find(node)).time }
+fn DijkstraTable.time_of(self, node: Node) -> Int? { @state(try @find(node)).time }
 
 fn DijkstraTable.set_time(edit self, node: Node, time: Int) {
   index = @find_or_add(node)
-  @label(index).time = time
+  @state(index).time = time
 }
 
 test "a node starts as unreached, and keeps its slot" {
   var table = DijkstraTable.new(4)
   expect table.find(0) is none
   index = table.find_or_add(0)
-  expect table.label(index).time == unreached
+  expect table.state(index).time == unreached
   expect table.find_or_add(0) == index and table.find(0) == index and table.size == 1
 }
 
@@ -37,12 +37,12 @@ test "a move to the array keeps this search's slots, and no others" {
   table.set_time(5, 40)
   table.reset()
   index = table.find_or_add(9)
-  edit label = table.label(index)
-  (label.time, label.lane, label.queue_position) = (50, 3, 7)
-  before = copy label
+  edit state = table.state(index)
+  (state.time, state.lane, state.queue_position) = (50, 3, 7)
+  before = copy state
 
   table.move_to_direct(10)
-  expect table.find(9) == 9 and table.label(9) == before and table.find(5) is none
+  expect table.find(9) == 9 and table.state(9) == before and table.find(5) is none
   expect table.size == 1 and table.has_room(1000)
 }
 

@@ -22,11 +22,11 @@ import ./tables { Storage, TableLimit }
 pub type Position = u16
 
 // What the table has for a node.
-pub data Entry { label: Label, position: Position }
-pub type Entries = SpecMap<Node, Entry>
+pub data TableEntry { label: Label, position: Position }
+pub type TableEntries = SpecMap<Node, TableEntry>
 
-pub spec fn Entry.of(word: u64, position: Position) -> Entry {
-  Entry { label: word & ~generation_bits, position }
+pub spec fn TableEntry.of(word: u64, position: Position) -> TableEntry {
+  TableEntry { label: word & ~generation_bits, position }
 }
 
 // No search has generation 0, so a slot of 0 is empty for all of them.
@@ -182,7 +182,7 @@ inline fn Slots.locate(self, label: Label) -> u64 {
 inline fn Slots.put(edit self, index: u64, label: Label, position: Position) {
   proved require @is_place_for(index, node_in(label))
   claim @words == (old @words).with_item_at(Int(index), stamped(label, @stamp))
-  claim @entry(node_in(label)) == Entry.of(label, position)
+  claim @entry(node_in(label)) == TableEntry.of(label, position)
   claim every node: Node {
     node == node_in(label) or @entry(node) == (old self).entry(node)
   }
@@ -231,7 +231,7 @@ pub type LabelTable {
   pub readonly size: Size = 0,
   collision_credit: Int = starting_credit,
   // What the table holds, whichever storage that's in.
-  pub readonly entries: ProofOnly<Entries> = proof_only(SpecMap()),
+  pub readonly entries: ProofOnly<TableEntries> = proof_only(SpecMap()),
 }
   claim every node: Node { @entries.get(node) == @slots.entry(node) }
   claim if @storage is :hashed {
@@ -362,11 +362,14 @@ pub inline fn LabelTable.find(self, node: Node) -> Label? {
 // Fills an empty slot that `locate` gave for this label. Call `make_room` before that.
 pub inline fn LabelTable.add(edit self, index: u64, label: Label, position: Position) {
   proved require @is_place_for(index, node_in(label))
-  claim identical(@entries, (old @entries).with_entry(node_in(label), Entry.of(label, position)))
+  claim identical(
+    @entries,
+    (old @entries).with_entry(node_in(label), TableEntry.of(label, position)),
+  )
 
   if @size < @to_erase.size { @to_erase[@size] = u32(index) }
   @slots.put(index, label, position)
-  @entries = proof_only(@entries.with_entry(node_in(label), Entry.of(label, position)))
+  @entries = proof_only(@entries.with_entry(node_in(label), TableEntry.of(label, position)))
   @size += 1
   if index != @slots.home(label) { @collision_credit -= 1 }
 }
@@ -374,10 +377,13 @@ pub inline fn LabelTable.add(edit self, index: u64, label: Label, position: Posi
 pub inline fn LabelTable.replace(edit self, index: u64, label: Label, position: Position) {
   proved require @is_place_for(index, node_in(label))
   proved require @entry_at(index) is not none
-  claim identical(@entries, (old @entries).with_entry(node_in(label), Entry.of(label, position)))
+  claim identical(
+    @entries,
+    (old @entries).with_entry(node_in(label), TableEntry.of(label, position)),
+  )
 
   @slots.put(index, label, position)
-  @entries = proof_only(@entries.with_entry(node_in(label), Entry.of(label, position)))
+  @entries = proof_only(@entries.with_entry(node_in(label), TableEntry.of(label, position)))
 }
 
 // Sets a bit for each label, unless its node's first slot has that very label or a quicker one.
@@ -420,7 +426,7 @@ inline fn is_promising(tried: u64, known: u64) -> Bool {
   is_unknown | ((tried <= (known | lane_bits)) & (tried != known))
 }
 
-pub spec fn is_no_improvement(entries: Entries, label: Label) -> Bool {
+pub spec fn is_no_improvement(entries: TableEntries, label: Label) -> Bool {
   opaque
 
   not is_unstamped(label)

@@ -20,7 +20,7 @@ part proofs/waves
 import cpu/simd512
 import ./cutoff { Cutoff }
 import ./fleet { Fleet }
-import ./label_table { Entries, LabelTable }
+import ./label_table { TableEntries, LabelTable }
 import ./labels {
   Label, generation_bits, is_unstamped, lane_bits, lane_in, new_label, node_in, node_limit,
   time_bits, time_in, time_limit,

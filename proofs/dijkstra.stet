@@ -5,10 +5,10 @@ part of dijkstra
 // Whether the table has just the times and lanes of the tree.
 pub spec fn Dijkstra.has_tree(self) -> Bool {
   every node: Node {
-    label = @table.label_of(node)
+    state = @table.state_of(node)
     match @tree.ways.get(node) {
-      some(way) => way.time == label.time and way.lane == label.lane and way.time < unreached
-      none => label.time == unreached
+      some(way) => way.time == state.time and way.lane == state.lane and way.time < unreached
+      none => state.time == unreached
     }
   }
 }

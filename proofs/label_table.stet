@@ -84,12 +84,12 @@ spec fn Slots.uses_only(self, used: [u32]) -> Bool {
   }
 }
 
-spec fn Slots.entry_at(self, index: Int) -> Entry? {
+spec fn Slots.entry_at(self, index: Int) -> TableEntry? {
   if not 0 <= index < @words.size or not @is_current(@words[index]) { return none }
-  Entry.of(@words[index], @positions[index])
+  TableEntry.of(@words[index], @positions[index])
 }
 
-spec fn Slots.entry(self, node: Node) -> Entry? {
+spec fn Slots.entry(self, node: Node) -> TableEntry? {
   opaque
   @entry_at(try @indexes.get(node))
 }
@@ -102,7 +102,7 @@ spec fn Slots.is_place_for(self, index: Int, node: Node) -> Bool {
     and comes_to(@words, @stamp, @multiplier, @shift, node, index)
 }
 
-pub spec fn LabelTable.entry_at(self, index: Int) -> Entry? {
+pub spec fn LabelTable.entry_at(self, index: Int) -> TableEntry? {
   opaque
   @slots.entry_at(index)
 }

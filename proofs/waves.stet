@@ -11,7 +11,7 @@ pub spec fn way_in(label: Label) -> Way { Way { time: time_in(label), lane: lane
 // Whether the table has just the times and lanes of the tree.
 pub spec fn WaveSearch.has_tree(self) -> Bool { match_tree(@table.entries, @tree) }
 
-spec fn match_tree(entries: Entries, tree: RouteTree) -> Bool {
+spec fn match_tree(entries: TableEntries, tree: RouteTree) -> Bool {
   every node: Node {
     match entries.get(node) {
       some(entry) => tree.ways.get(node) == way_in(entry.label)
