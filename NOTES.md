@@ -44,7 +44,7 @@ None.
    take no time from there.
    - It usually runs past what it needs by a few roads, and `last_spread` counts those junctions too.
      On any map, a search that needs n junctions reaches at most 36n + 3,026, where a large junction
-     counts in n as it does in rule 6. overshoot.stet explains the figures.
+     counts in n as it does in rule 6. wave_overshoot.stet explains the figures.
    - If it starts again with Dijkstra's search, that reaches at most 6n + 2 of its own, since it may
      expand 2n junctions before it ranks its vehicles. `last_spread` then describes only that one.
    - A slow road, of 2^27 or more, costs next to nothing to a search that never comes to it, and

@@ -166,13 +166,13 @@ each of its roads, and that the array has a slot for each node. A bug there woul
 - A short search doesn't pay for the size of the map. test/short_search.stet times 2,200 in a row on
   four million junctions, with a search of the whole map halfway through. NOTES.md has two exceptions.
 - Earlier searches don't make a later one stall. test/reused_workspace.stet times 14,000 in a row on a
-  shuffled grid, and label_table.tests counts probes with the worst hashes that they could leave.
+  shuffled grid, and wave_table.tests counts probes with the worst hashes that they could leave.
 - A very slow road doesn't slow the searches that never come to it (test/blocked_road.stet on four
   million junctions, and waves.tests).
 - Every hash limit gives a workspace of under 100 MB (routescratch.tests).
 - Setting times is quick: test/traffic.stet sets 100,000 on four million junctions in under a second,
   even if that repacks the map.
-- No search reaches more junctions than rule 9 in NOTES.md allows (overshoot.tests).
+- No search reaches more junctions than rule 9 in NOTES.md allows (wave_overshoot.tests).
 - The waves don't reach far more junctions than Dijkstra's search would (waves.tests), or take far
   longer at a crowded depot (test/crowded_depot.stet).
 - What `last_spread` reports, which error a call fails with, and when Dijkstra's search takes over.

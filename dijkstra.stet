@@ -3,7 +3,7 @@
 part proofs/dijkstra
 
 import ./cutoff { Cutoff }
-import ./dijkstra_queue { QueueEntry, DijkstraQueue }
+import ./dijkstra_queue { DijkstraQueue, QueueEntry }
 import ./dijkstra_table { DijkstraTable, unreached }
 import ./fleet { Fleet }
 import ./network { Lane, Network, Node, Port, lane_count, node_of, port_of }

@@ -3,8 +3,8 @@
 // A wave spans about one road's time past the least time in the queue. A longer span would expand
 // more nodes too early, and a shorter one would make more waves.
 
-import ./labels { time_limit }
 import ./network { Network, Node, lane_count, port_of }
+import ./wave_labels { time_limit }
 
 // A wave of fewer nodes than this spends most of its time on overhead.
 const thin_wave = 4

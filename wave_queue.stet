@@ -7,9 +7,9 @@
 part proofs/wave_queue
 
 import masks
-import ./label_table { Position }
-import ./labels { Label, generation_bits, is_unstamped, node_bits, node_in }
-import ./rows { Column, bits_where, row_size }
+import ./wave_labels { Label, generation_bits, is_unstamped, node_bits, node_in }
+import ./wave_rows { Column, bits_where, row_size }
+import ./wave_table { Position }
 
 // This is greater than every label, and has bits that none has.
 const vacant: Label = u64.max_value()

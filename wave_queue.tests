@@ -1,5 +1,5 @@
 import random
-import ./labels { new_label, node_in, node_limit }
+import ./wave_labels { new_label, node_in, node_limit }
 
 test "it holds one label for each position, and then refuses more" {
   var queue = WaveQueue.new()

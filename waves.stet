@@ -8,7 +8,7 @@
 // It gives up, and leaves the answer to Dijkstra's search, for any of these reasons:
 // - The map has more nodes than a label can number, or the queue more labels than it can hold.
 // - It comes to an open slow road, or to a time that could overflow a label (wave_horizon.stet).
-// - It has wasted too much work (wave_work.stet), or spread too far ahead (overshoot.stet).
+// - It has wasted too much work (wave_work.stet), or spread too far ahead (wave_overshoot.stet).
 //
 // The order of the waves decides some ties between routes. So that order, and the point of giving
 // up, must depend only on the map, the fleet and the incident's junction. They mustn't depend on
@@ -20,33 +20,33 @@ part proofs/waves
 import cpu/simd512
 import ./cutoff { Cutoff }
 import ./fleet { Fleet }
-import ./label_table { TableEntries, LabelTable }
-import ./labels {
-  Label, generation_bits, is_unstamped, lane_bits, lane_in, new_label, node_in, node_limit,
-  time_bits, time_in, time_limit,
-}
 import ./network {
   Arc, Lane, Network, Node, end_is_in_arc, lane_count, lane_shift, node_of, open_bit, port_of,
   time_shift,
 }
-import ./overshoot { Overshoot }
 import ./packed { Width, low_bits }
 import ./packed_time { quick_width }
 import ./ranking { Candidate, are_distinct, are_in_order, keep_best, outranks }
 import ./roads { RoadMap, ports_are_paired }
 import ./route_tree { RouteTree, Way }
 import ./routes { Signposts }
-import ./rows { keep_marked, row_size }
 import ./searches {
   Incident, Spread, add_candidates, is_answer, is_far_enough, is_suitable, none_is_missed,
 }
 import ./tables { TableLimit }
 import ./wave_horizon { Horizon }
+import ./wave_labels {
+  Label, generation_bits, is_unstamped, lane_bits, lane_in, new_label, node_in, node_limit,
+  time_bits, time_in, time_limit,
+}
+import ./wave_overshoot { Overshoot }
 import ./wave_queue { WaveQueue }
+import ./wave_rows { keep_marked, row_size }
+import ./wave_table { TableEntries, WaveTable }
 import ./wave_work { is_too_much_work, work_of_wave }
 
 pub type WaveSearch {
-  table: LabelTable,
+  table: WaveTable,
   queue: WaveQueue = WaveQueue.new(),
   // The labels that were last taken from the queue.
   wave: List<Label> = [],
@@ -65,9 +65,9 @@ pub type WaveSearch {
 // Tests pass a small `last_generation`, to make the number wrap soon.
 pub fn WaveSearch.new(
   hash_limit: TableLimit,
-  last_generation: label_table.Generation = label_table.max_generation,
+  last_generation: wave_table.Generation = wave_table.max_generation,
 ) -> WaveSearch {
-  WaveSearch { table: LabelTable.new(hash_limit, last_generation) }
+  WaveSearch { table: WaveTable.new(hash_limit, last_generation) }
 }
 
 pub fn WaveSearch.spread(self) -> Spread {

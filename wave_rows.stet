@@ -1,4 +1,5 @@
-// Helpers for vector code that works on rows of eight words, with one bit for each in a byte.
+// Helpers for the waves' vector code, which works on rows of eight words, with one bit for each in
+// a byte.
 
 import cpu/simd512
 

@@ -1,7 +1,8 @@
-// A route from a node to the incident, in one word, so that eight can be handled at once.
+// A label is how the waves hold a route from a node to the incident. It's one word, so that eight
+// can be handled at once.
 //
 //   bits 0 to 24    the node
-//   bits 25 to 33   0, except in a LabelTable, which keeps its generation there
+//   bits 25 to 33   0, except in a WaveTable, which keeps its generation there
 //   bits 34 and 35  the lane by which the route leaves the node
 //   bits 36 to 63   the route's time
 //

@@ -8,16 +8,16 @@
 // search advances the generation of the array, or of a hash table that its caller made large. After
 // a short one, just the slots that it used are erased.
 
-part proofs/label_table
+part proofs/wave_table
 
 import cpu/simd
 import cpu/simd512
-import ./labels {
+import ./network { Node }
+import ./tables { Storage, TableLimit }
+import ./wave_labels {
   Label, generation_bits, lane_bits, node_bits, node_in, node_limit, is_unstamped, time_in,
 }
-import ./network { Node }
-import ./rows { bits_where, is_marked, row_size }
-import ./tables { Storage, TableLimit }
+import ./wave_rows { bits_where, is_marked, row_size }
 
 pub type Position = u16
 
@@ -217,7 +217,7 @@ fn Slots.fill_from(edit self, hashed: Slots, edit used: List<u32>) {
   }
 }
 
-pub type LabelTable {
+pub type WaveTable {
   hash_limit: TableLimit,
   last_generation: Generation,
   pub readonly storage: Storage = :hashed,
@@ -242,20 +242,15 @@ pub type LabelTable {
   claim @size > @to_erase.size or @slots.uses_only(@to_erase[..@size])
 
 // Tests pass a small `last_generation`, to make the number wrap soon.
-pub fn LabelTable.new(
+pub fn WaveTable.new(
   hash_limit: TableLimit,
   last_generation: Generation = max_generation,
-) -> LabelTable {
-  LabelTable {
-    hash_limit,
-    last_generation,
-    slots: Slots.hashed(hash_limit),
-    spare: Slots.direct(1),
-  }
+) -> WaveTable {
+  WaveTable { hash_limit, last_generation, slots: Slots.hashed(hash_limit), spare: Slots.direct(1) }
 }
 
 // Forgets every node, and goes back to hashing.
-pub fn LabelTable.reset(edit self) {
+pub fn WaveTable.reset(edit self) {
   claim @storage is :hashed and @size == 0
   claim every node: Node { @find(node) is none }
   claim every node: Node { not @entries.has(node) }
@@ -284,7 +279,7 @@ pub fn LabelTable.reset(edit self) {
 // another may give it so many that it takes half as long again. So a multiplier is replaced unless
 // it collides a quarter as often as a random hash would. That's free while the table is empty, and
 // it only changes which slots are used.
-fn LabelTable.review_multiplier(edit self) {
+fn WaveTable.review_multiplier(edit self) {
   proved require @storage is :hashed and @slots.is_empty()
 
   hashed = min(@size, @hash_limit)
@@ -297,7 +292,7 @@ fn LabelTable.review_multiplier(edit self) {
 }
 
 // Moves to the array for the rest of this search, unless this many more nodes are sure to fit.
-pub fn LabelTable.make_room(edit self, more: Size, node_count: Size) {
+pub fn WaveTable.make_room(edit self, more: Size, node_count: Size) {
   // A move keeps every label and queue position, and adds none.
   claim every node: Node { @slots.entry(node) == (old @slots).entry(node) }
   claim identical(@entries, old @entries) and @size == old @size
@@ -314,7 +309,7 @@ pub fn LabelTable.make_room(edit self, more: Size, node_count: Size) {
   }
 }
 
-fn LabelTable.move_to_direct(edit self, node_count: Size) {
+fn WaveTable.move_to_direct(edit self, node_count: Size) {
   proved require @storage is :hashed
 
   if @spare.words.size < node_count { @spare = Slots.direct(node_count) }
@@ -326,33 +321,33 @@ fn LabelTable.move_to_direct(edit self, node_count: Size) {
 }
 
 // Returns the slot that has the label's node, or else the empty one where it belongs.
-pub inline fn LabelTable.locate(self, label: Label) -> u64 {
+pub inline fn WaveTable.locate(self, label: Label) -> u64 {
   claim @is_place_for(result, node_in(label))
   claim @entries.get(node_in(label)) == @entry_at(result)
 
   @slots.locate(label)
 }
 
-pub inline fn LabelTable.is_used(self, index: u64) -> Bool {
+pub inline fn WaveTable.is_used(self, index: u64) -> Bool {
   claim result == (@entry_at(index) is not none)
 
   @slots.is_current(@slots.words[index])
 }
 
-pub inline fn LabelTable.label(self, index: u64) -> Label {
+pub inline fn WaveTable.label(self, index: u64) -> Label {
   claim if @entry_at(index) is some(entry) { result == entry.label }
 
   @slots.words[index] & ~generation_bits
 }
 
 // Returns where the node was last queued. It may have left the queue since then.
-pub inline fn LabelTable.position(self, index: u64) -> Position {
+pub inline fn WaveTable.position(self, index: u64) -> Position {
   claim if @entry_at(index) is some(entry) { result == entry.position }
 
   @slots.positions[index]
 }
 
-pub inline fn LabelTable.find(self, node: Node) -> Label? {
+pub inline fn WaveTable.find(self, node: Node) -> Label? {
   claim result == @entries.get(node_in(node))?.label
 
   index = @locate(node)
@@ -360,7 +355,7 @@ pub inline fn LabelTable.find(self, node: Node) -> Label? {
 }
 
 // Fills an empty slot that `locate` gave for this label. Call `make_room` before that.
-pub inline fn LabelTable.add(edit self, index: u64, label: Label, position: Position) {
+pub inline fn WaveTable.add(edit self, index: u64, label: Label, position: Position) {
   proved require @is_place_for(index, node_in(label))
   claim identical(
     @entries,
@@ -374,7 +369,7 @@ pub inline fn LabelTable.add(edit self, index: u64, label: Label, position: Posi
   if index != @slots.home(label) { @collision_credit -= 1 }
 }
 
-pub inline fn LabelTable.replace(edit self, index: u64, label: Label, position: Position) {
+pub inline fn WaveTable.replace(edit self, index: u64, label: Label, position: Position) {
   proved require @is_place_for(index, node_in(label))
   proved require @entry_at(index) is not none
   claim identical(
@@ -388,7 +383,7 @@ pub inline fn LabelTable.replace(edit self, index: u64, label: Label, position: 
 
 // Sets a bit for each label, unless its node's first slot has that very label or a quicker one.
 // That rules out most labels without a branch, and the rest are left for `locate`.
-pub simd fn LabelTable.mark_promising(self, labels: [Label], edit marks: [u8]) {
+pub simd fn WaveTable.mark_promising(self, labels: [Label], edit marks: [u8]) {
   require labels.size == row_size * marks.size
   claim every at, label in labels { is_marked(marks, at) or is_no_improvement(@entries, label) }
 
@@ -403,7 +398,7 @@ pub simd fn LabelTable.mark_promising(self, labels: [Label], edit marks: [u8]) {
   }
 }
 
-inline fn LabelTable.mark_row(self, labels: [Label], start: Size) -> u8 {
+inline fn WaveTable.mark_row(self, labels: [Label], start: Size) -> u8 {
   proved require start + row_size <= labels.size
   claim every at in start..start + row_size {
     has_bit(result, at - start) or is_no_improvement(@entries, labels[at])

@@ -1,9 +1,9 @@
 // No search may reach more junctions than NOTES.md allows, whatever the map's shape.
 import random
-import ./routescratch { Deadline, Fleet, Incident, Offer, Road, RoadMap, Vehicle, Workspace }
 import ./dijkstra { Dijkstra }
-import ./waves { WaveSearch }
+import ./routescratch { Deadline, Fleet, Incident, Offer, Road, RoadMap, Vehicle, Workspace }
 import ./tests/model { World }
+import ./waves { WaveSearch }
 
 fn road(from: Int, to: Int, time: Int) -> Road {
   Road { from: u32(from), to: u32(to), time: u32(time) }

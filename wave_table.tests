@@ -1,16 +1,16 @@
 import random { Rng }
-import ./labels { new_label, time_in }
+import ./wave_labels { new_label, time_in }
 
 const node_count = 24
 
-fn LabelTable.put(edit self, label: Label, position: Position = 0) {
+fn WaveTable.put(edit self, label: Label, position: Position = 0) {
   @make_room(1, node_count)
   index = @locate(label)
   if @is_used(index) { @replace(index, label, position) } else { @add(index, label, position) }
 }
 
 test "nodes that collide in the last slot carry on from the first" {
-  var table = LabelTable.new(4)
+  var table = WaveTable.new(4)
   colliding = List.filled_by(100, node => u64(node)).filter(node => table.locate(node) == 7)
   for node in colliding[..4] { table.put(node) }
   expect colliding[..4].map(node => table.locate(node)) == [7, 0, 1, 2]
@@ -19,7 +19,7 @@ test "nodes that collide in the last slot carry on from the first" {
 }
 
 test "a reset empties both storages without writing to them" {
-  var table = LabelTable.new(1)
+  var table = WaveTable.new(1)
   table.put(new_label(9, 50))
   table.put(new_label(8, 60))
   (array, hashed) = (copy table.slots.words, copy table.spare.words)
@@ -34,7 +34,7 @@ test "a reset empties both storages without writing to them" {
 const large_node_count = 8 * slots_per_short_node
 
 test "after a short search, a reset erases only the array's used slots" {
-  var table = LabelTable.new(1)
+  var table = WaveTable.new(1)
   table.put(new_label(9, 50))
   table.make_room(1, large_node_count)
   table.put(new_label(8, 60))
@@ -55,7 +55,7 @@ test "after a short search, a reset erases only the array's used slots" {
 }
 
 test "searches of one node don't clear a hash table that has room for a whole map" {
-  var table = LabelTable.new(1_000_000)
+  var table = WaveTable.new(1_000_000)
   marker = new_label(3, 70)
   table.slots.words[3] = marker
   for _ in 0..max_generation + 2 {
@@ -67,7 +67,7 @@ test "searches of one node don't clear a hash table that has room for a whole ma
 }
 
 // Resets the table, and says whether that cleared a storage of over half a megabyte.
-fn LabelTable.reset_clears_much(edit self) -> Bool {
+fn WaveTable.reset_clears_much(edit self) -> Bool {
   marked = Int(@slots.mark_if_large()) + Int(@spare.mark_if_large())
   @reset()
   Int(@slots.words.has(lane_bits)) + Int(@spare.words.has(lane_bits)) < marked
@@ -83,7 +83,7 @@ fn Slots.mark_if_large(edit self) -> Bool {
 
 test "a short search clears nothing large and leaves nothing, whatever the hash limit" (seed: Int) {
   var rng = random.new(seed)
-  var table = LabelTable.new((1 << rng.below(19)) + rng.below(3) - 1, 1 + rng.below(2))
+  var table = WaveTable.new((1 << rng.below(19)) + rng.below(3) - 1, 1 + rng.below(2))
   map_size = 1 << 17
   for _ in 0..4 {
     nodes = Set.of(List.filled_by(1 << rng.below(12), _ => u32(rng.below(map_size))))
@@ -99,7 +99,7 @@ test "a short search clears nothing large and leaves nothing, whatever the hash 
 }
 
 test "nothing is left in the array by short and wide searches in turn" {
-  var table = LabelTable.new(each(0, 4), each(1, 2, 3))
+  var table = WaveTable.new(each(0, 4), each(1, 2, 3))
   for size in [7, 9, 8, 9, 9, 8, 20, 1, 9, 8] {
     for node in u32(0)..u32(size) {
       table.make_room(1, large_node_count)
@@ -114,7 +114,7 @@ test "nothing is left in the array by short and wide searches in turn" {
 }
 
 test "a node doesn't come back when the generation wraps" {
-  var table = LabelTable.new(each(0, 4))
+  var table = WaveTable.new(each(0, 4))
   table.put(new_label(9, 50))
   for _ in 0..2 * max_generation + 2 {
     table.reset()
@@ -125,7 +125,7 @@ test "a node doesn't come back when the generation wraps" {
 }
 
 test "searches that stay in the hash table never clear the array" {
-  var table = LabelTable.new(1)
+  var table = WaveTable.new(1)
   table.put(new_label(9, 50))
   table.put(new_label(8, 60))
   table.slots.words[3] = new_label(3, 70)
@@ -141,7 +141,7 @@ test "searches that stay in the hash table never clear the array" {
 }
 
 test "a label is ruled out if it's known already or slower, and not if it ties by another lane" {
-  var table = LabelTable.new(each(0, 4)), marks = [u8(0)]
+  var table = WaveTable.new(each(0, 4)), marks = [u8(0)]
   known = new_label(9, 50)
   table.put(known)
   (quicker, slower) = (new_label(9, 49), new_label(9, 51))
@@ -153,7 +153,7 @@ test "a label is ruled out if it's known already or slower, and not if it ties b
 }
 
 test "a multiplier is kept while it suits the numbering, and replaced if it doesn't" {
-  var table = LabelTable.new(1024)
+  var table = WaveTable.new(1024)
   for node in 0..1000 { table.put(u64(node)) }
   table.reset()
   expect table.slots.multiplier == first_multiplier
@@ -200,7 +200,7 @@ test "nodes are found in a few tries each, with any multiplier and any numbering
 ) {
   var rng = random.new(seed)
   limit = 64 << rng.below(6)
-  var table = LabelTable.new(limit)
+  var table = WaveTable.new(limit)
   table.slots.multiplier = random_multiplier(edit rng)
   nodes = numbering.nodes(edit rng, limit)
   for node in nodes { table.put(u64(node)) }
@@ -219,7 +219,7 @@ test "it agrees with a Map that's cleared" (
   is_crowded: Bool,
   steps: List<Step>,
 ) {
-  var table = LabelTable.new(limit, last), model = Map<Node, (Int, Position)>()
+  var table = WaveTable.new(limit, last), model = Map<Node, (Int, Position)>()
 
   // This one gives every node the same home.
   if is_crowded { table.slots.multiplier = 1 }

@@ -1,6 +1,6 @@
-// What the slots of a LabelTable stand for, and why a probe finds the right one.
+// What the slots of a WaveTable stand for, and why a probe finds the right one.
 
-part of label_table
+part of wave_table
 
 spec fn home_of(node: Node, size: Int, multiplier: u32, shift: Int) -> Int {
   opaque
@@ -102,12 +102,12 @@ spec fn Slots.is_place_for(self, index: Int, node: Node) -> Bool {
     and comes_to(@words, @stamp, @multiplier, @shift, node, index)
 }
 
-pub spec fn LabelTable.entry_at(self, index: Int) -> TableEntry? {
+pub spec fn WaveTable.entry_at(self, index: Int) -> TableEntry? {
   opaque
   @slots.entry_at(index)
 }
 
-pub spec fn LabelTable.is_place_for(self, index: Int, node: Node) -> Bool {
+pub spec fn WaveTable.is_place_for(self, index: Int, node: Node) -> Bool {
   opaque
   @slots.is_place_for(index, node)
 }
@@ -117,7 +117,7 @@ proof fn home_in_array(node: Node, size: u64) {
   claim home_of(node, size, 1, 0) == node
 }
 
-proof fn rules_out_fairly(table: LabelTable, label: Label, index: u64) {
+proof fn rules_out_fairly(table: WaveTable, label: Label, index: u64) {
   spec stamp = table.slots.stamp
 
   require index < table.slots.words.size
