@@ -2,6 +2,7 @@
 // Workspace, to make its generation number wrap after only a few searches.
 import random { Rng }
 import sim
+import ./support/maps { slowest_loop }
 import ./tables { TableLimit }
 import ./tests/model { World }
 
@@ -61,9 +62,6 @@ fn wrapping_workspace(hash_limit: TableLimit, last_generation: u32) -> Workspace
     dijkstra: Dijkstra.new(hash_limit, last_generation),
   }
 }
-
-// No route takes this road, but its time doesn't fit a label, so a search from there is Dijkstra's.
-fn slowest_loop(at: Int) -> Road { Road { from: u32(at), to: u32(at), time: 0xffff_ffff } }
 
 // Short times make many ties, and the longest make totals that overflow a u32.
 fn random_time_limit(edit rng: Rng) -> Int { [2, 4, 100, 1 << 32][rng.below(4)] }

@@ -2,12 +2,9 @@
 import random
 import ./dijkstra { Dijkstra }
 import ./routescratch { Deadline, Fleet, Incident, Offer, Road, RoadMap, Vehicle, Workspace }
+import ./support/maps { road, slowest_loop }
 import ./tests/model { World }
 import ./waves { WaveSearch }
-
-fn road(from: Int, to: Int, time: Int) -> Road {
-  Road { from: u32(from), to: u32(to), time: u32(time) }
-}
 
 // Returns the offers, and how many junctions they needed.
 fn search_within_bound(world: World, incident: Incident, count: Size) -> (List<Offer>, Int) {
@@ -87,11 +84,11 @@ test "a search keeps to its bound in any tree, with any crowd, count and deadlin
     roads.push(road(if at == 0 { 0 } else { roads.size }, roads.size + 1, pace))
   }
 
-  // A loop widens the waves, or with the longest time, leaves the search to Dijkstra's.
+  // A loop widens the waves, or with the longest time, makes them give up if they come to it.
   last = roads.size
   for at in first..=last {
     if rng.chance(0.1) {
-      roads.push(road(at, at, [1_000_000, 0xffff_ffff][rng.below(2)]))
+      roads.push([road(at, at, 1_000_000), slowest_loop(at)][rng.below(2)])
     }
   }
 

@@ -7,6 +7,7 @@ import ./dijkstra { Dijkstra }
 import ./fleet { Vehicle }
 import ./roads { Road }
 import ./searches { Deadline, drop_late }
+import ./support/maps { road }
 
 // Returns whether the search by waves finished. It has to do the same with any hash limit.
 fn expect_agreement(map: RoadMap, fleet: Fleet, incident: Incident, wanted: Size) -> Bool {
@@ -42,10 +43,6 @@ fn search_across(junction_count: Size, roads: [Road]) -> Bool {
   var fleet = Fleet.new(map)
   fleet.put(Vehicle { number: 1, junction: u32(junction_count - 1) })
   expect_agreement(map, fleet, Incident { junction: 0 }, 1)
-}
-
-fn road(from: Int, to: Int, time: Int) -> Road {
-  Road { from: u32(from), to: u32(to), time: u32(time) }
 }
 
 test "it finishes, and agrees with Dijkstra's search, on towns with main roads" (seed: Int) {

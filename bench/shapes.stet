@@ -2,6 +2,7 @@
 import random { Rng }
 import routescratch { Road, RoadMap }
 import ./city { City }
+import ../support/maps { road }
 
 pub type Shape =
   | line
@@ -28,7 +29,8 @@ pub fn Shape.city(self, edit rng: Rng, side: Size) -> City {
     })
     :tangle =>
       List.filled_by(8 * size, _ => road(rng.below(size), rng.below(size), rng.below(1000)))
-    :shuffled_numbers => shuffled(edit rng, size, grid(side, () => 5 + rng.below(56)))
+    :shuffled_numbers =>
+      renumbered(grid(side, () => 5 + rng.below(56)), random_numbering(edit rng, size))
     :equal_times => grid(side, () => 30)
     :zero_times => grid(side, () => 0)
     :huge_times => grid(side, () => rng.below(1 << 32))
@@ -36,10 +38,6 @@ pub fn Shape.city(self, edit rng: Rng, side: Size) -> City {
   }
 
   City { map: RoadMap.new(size, roads), roads }
-}
-
-fn road(from: Int, to: Int, time: Int) -> Road {
-  Road { from: u32(from), to: u32(to), time: u32(time) }
 }
 
 pub fn grid(side: Size, next_time: fn() -> Int) -> List<Road> {
@@ -52,8 +50,13 @@ pub fn grid(side: Size, next_time: fn() -> Int) -> List<Road> {
   roads
 }
 
-fn shuffled(edit rng: Rng, junction_count: Size, roads: [Road]) -> List<Road> {
+// Returns a new number for each junction, in no order.
+pub fn random_numbering(edit rng: Rng, junction_count: Size) -> List<u32> {
   var numbers = List.filled_by(junction_count, at => u32(at))
   rng.shuffle(edit numbers)
+  numbers
+}
+
+pub fn renumbered(roads: [Road], numbers: [u32]) -> List<Road> {
   roads.map(street => Road { ..street, from: numbers[street.from], to: numbers[street.to] })
 }

@@ -3,20 +3,14 @@ import random { Rng }
 import routescratch { Incident, Road, RoadMap, Vehicle, Workspace }
 import ../bench/city { City, incubator }
 import ../bench/shapes { Shape }
+import ../support/maps { one_way, slowest_loop }
 
 const side = 300
 const turn_count = 1024
 const depot = side * side + 2 * turn_count
 const junction_count = depot + 2 * turn_count
 
-// No route takes this road, but its time doesn't fit a label, so a search from there is Dijkstra's.
-const slowest_loop = Road { from: 0, to: 0, time: 0xffff_ffff }
-
 data TooSlow { problem: Text }
-
-fn one_way(from: Int, to: Int, time: Int) -> Road {
-  Road { from: u32(from), to: u32(to), time: u32(time), is_one_way: true }
-}
 
 // A quick road runs into a grid's last junction. The depot can join it at any turn, through a tree
 // of roads that take no time, and each turn gives a quicker route than the one nearer the grid.
@@ -69,7 +63,7 @@ fn crowd(edit rng: Rng, size: Size, junctions: Size, equipped: Size) -> List<Veh
 fn main() {
   var rng = random.new(1)
   roads = roads_from_depot()
-  plain_roads = roads + [slowest_loop]
+  plain_roads = roads + [slowest_loop(0)]
   for (size, junctions) in [(20_000, 1), (200_000, 1), (200_000, 3)] {
     for (equipped, count) in [(1, 1), (size, 1), (size, 500)] {
       vehicles = crowd(edit rng, size, junctions, equipped)

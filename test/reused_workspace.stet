@@ -1,7 +1,7 @@
 // Checks that no search of a long run stalls, on a grid whose junctions are numbered in no order.
 import random
-import routescratch { Fleet, Incident, Road, RoadMap, Vehicle, Workspace }
-import ../bench/shapes { grid }
+import routescratch { Fleet, Incident, RoadMap, Vehicle, Workspace }
+import ../bench/shapes { grid, random_numbering, renumbered }
 
 const side = 200
 const middle = side * side / 2 + side / 2
@@ -53,12 +53,9 @@ fn check_run(map: RoadMap, numbers: [u32], hash_limit: Int, blocks: Int) {
 }
 
 fn main() {
-  var rng = random.new(1), numbers = List.filled_by(side * side, at => u32(at))
-  rng.shuffle(edit numbers)
-  map = RoadMap.new(side * side, grid(side, () => 10).map(road => {
-    Road { ..road, from: numbers[road.from], to: numbers[road.to] }
-  }))
-
+  var rng = random.new(1)
+  numbers = random_numbering(edit rng, side * side)
+  map = RoadMap.new(side * side, renumbered(grid(side, () => 10), numbers))
   check_run(map, numbers, 4096, 40)
   check_run(map, numbers, 8192, 55)
 }

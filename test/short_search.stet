@@ -1,5 +1,6 @@
 // Checks that a short search doesn't pay for the size of the map, whatever came before it.
-import routescratch { Fleet, Incident, Road, RoadMap, Vehicle, Workspace, default_hash_limit }
+import routescratch { Fleet, Incident, RoadMap, Vehicle, Workspace, default_hash_limit }
+import ../support/maps { line }
 
 const junction_count = 4_000_000
 
@@ -15,10 +16,7 @@ data Scene { map: RoadMap, fleet: Fleet }
 
 // A line of junctions, with one vehicle near its start.
 fn Scene.new(road_time: u32) -> Scene {
-  map = RoadMap.new(junction_count, List.filled_by(junction_count - 1, at => {
-    Road { from: u32(at), to: u32(at + 1), time: road_time }
-  }))
-
+  map = line(junction_count, road_time)
   var fleet = Fleet.new(map)
   fleet.put(Vehicle { number: 1, junction: 50 })
   Scene { map, fleet }

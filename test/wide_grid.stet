@@ -1,5 +1,7 @@
 // Checks that neither a cut-off vehicle nor a long delay makes a search cover a large map.
-import routescratch { Deadline, Fleet, Incident, Road, RoadMap, Vehicle, Workspace }
+import routescratch { Deadline, Fleet, Incident, RoadMap, Vehicle, Workspace }
+import ../bench/shapes { grid }
+import ../support/maps { slowest_loop }
 
 const side = 2000
 const middle = side * side / 2 + side / 2
@@ -7,20 +9,7 @@ const middle = side * side / 2 + side / 2
 // This junction has no roads.
 const island = side * side
 
-// No route takes this road, but its time doesn't fit a label, so a search from there is Dijkstra's.
-const slowest_loop = Road { from: middle, to: middle, time: 0xffff_ffff }
-
 data Mismatch { problem: Text }
-
-fn grid() -> List<Road> {
-  var roads = List<Road>()
-  for from in u32(0)..side * side {
-    if from % side + 1 < side { roads.push(Road { from, to: from + 1, time: 10 }) }
-    if from / side + 1 < side { roads.push(Road { from, to: from + side, time: 10 }) }
-  }
-
-  roads
-}
 
 // Asks for three, with just this vehicle in the fleet. `expected` has travel times and arrivals.
 fn check_search(
@@ -43,7 +32,8 @@ fn check_search(
 }
 
 fn main() {
-  for roads in [grid(), grid() + [slowest_loop]] {
+  streets = grid(side, () => 10)
+  for roads in [streets, streets + [slowest_loop(middle)]] {
     map = RoadMap.new(island + 1, roads)
     check_search(map, Vehicle { number: 1, junction: island }, Deadline.new(200), [], 20_000)
 

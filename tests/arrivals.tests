@@ -2,9 +2,7 @@
 import routescratch {
   Deadline, DeadlineError, Fleet, Incident, Offer, Road, RoadMap, Vehicle, Workspace,
 }
-
-// No route takes this road, but its time doesn't fit a label, so its map gets Dijkstra's search.
-const slowest_loop = Road { from: 0, to: 0, time: 0xffff_ffff }
+import ../support/maps { slowest_loop }
 
 data Scene { map: RoadMap, fleet: Fleet }
 
@@ -17,7 +15,7 @@ fn town() -> Scene {
     Road { from: 2, to: 3, time: 40 },
   ]
 
-  if each(false, true) { roads.push(slowest_loop) }
+  if each(false, true) { roads.push(slowest_loop(0)) }
   map = RoadMap.new(4, roads)
   var fleet = Fleet.new(map)
   fleet.put(Vehicle { number: 7, junction: 0 })

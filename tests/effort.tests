@@ -2,6 +2,7 @@
 import random
 import routescratch { Deadline, Fleet, Incident, Road, RoadMap, Vehicle, Workspace }
 import ../bench/shapes { Shape }
+import ../support/maps { slowest_loop }
 
 test "a search along a quick road doesn't cover a city that's far beyond its vehicle" {
   var rng = random.new(1)
@@ -32,9 +33,7 @@ const island = side * side
 fn grid() -> RoadMap {
   var rng = random.new(1)
   var roads = Shape.equal_times.city(edit rng, side).roads.map(road => Road { ..road, time: 10 })
-  if each(false, true) {
-    roads.push(Road { from: middle, to: middle, time: 0xffff_ffff })
-  }
+  if each(false, true) { roads.push(slowest_loop(middle)) }
 
   RoadMap.new(island + 1, roads)
 }
@@ -112,7 +111,7 @@ test "a near deadline keeps a search short, even when a suitable vehicle is cut 
 test "a search doesn't try all of the roads at a large junction just past the last arrival" {
   var roads = List.filled_by(5, at => Road { from: u32(at), to: u32(at + 1), time: 10 })
   for to in u32(6)..20_000 { roads.push(Road { from: 5, to, time: 10 }) }
-  if each(false, true) { roads.push(Road { from: 0, to: 0, time: 0xffff_ffff }) }
+  if each(false, true) { roads.push(slowest_loop(0)) }
   map = RoadMap.new(20_000, roads)
 
   // The last two replace the first two, before it's time to rank them all again.

@@ -1,19 +1,11 @@
 // Small cases worked out by hand, which use only what a caller can see.
 import routescratch {
-  Fleet, Incident, Offer, Road, RoadMap, Route, SearchError, Spread, Storage, Vehicle, Workspace,
+  Fleet, Incident, Offer, RoadMap, Route, SearchError, Spread, Storage, Vehicle, Workspace,
 }
+import ../support/maps { line, one_way, road }
 
 const stretcher = 1
 const incubator = 2
-
-fn road(from: u32, to: u32, time: u32) -> Road { Road { from, to, time } }
-
-fn one_way(from: u32, to: u32, time: u32) -> Road { Road { from, to, time, is_one_way: true } }
-
-// Junctions 0, 1, 2 and so on, with a road of this time from each to the next.
-fn line(size: Size, time: u32) -> RoadMap {
-  RoadMap.new(size, List.filled_by(size - 1, at => road(u32(at), u32(at + 1), time)))
-}
 
 // Each pair is a vehicle's number and its junction.
 fn fleet_of(map: RoadMap, places: [(Int, u32)]) -> Fleet {
