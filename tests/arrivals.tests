@@ -2,37 +2,21 @@
 import routescratch {
   Deadline, DeadlineError, Fleet, Incident, Offer, Road, RoadMap, Vehicle, Workspace,
 }
+import ./town { summary, town_fleet, town_map }
 import ../support/maps { slowest_loop }
 
 data Scene { map: RoadMap, fleet: Fleet }
 
 // A test that calls this runs once with each search.
 fn town() -> Scene {
-  var roads: List<Road> = [
-    Road { from: 0, to: 1, time: 60 },
-    Road { from: 1, to: 2, time: 30, is_one_way: true },
-    Road { from: 0, to: 2, time: 100 },
-    Road { from: 2, to: 3, time: 40 },
-  ]
-
-  if each(false, true) { roads.push(slowest_loop(0)) }
-  map = RoadMap.new(4, roads)
-  var fleet = Fleet.new(map)
-  fleet.put(Vehicle { number: 7, junction: 0 })
-  fleet.put(Vehicle { number: 8, junction: 1, delay: 90 })
-  fleet.put(Vehicle { number: 9, junction: 3, delay: 60 })
-  Scene { map, fleet }
+  map = town_map(if each(false, true) { [slowest_loop(0)] } else { [] })
+  Scene { fleet: town_fleet(map), map }
 }
 
 // The incident is at junction 2.
 fn Scene.offers(self, count: Size, deadline: Deadline? = none) -> List<Offer> {
   var workspace = Workspace.new(64)
   workspace.nearest(@map, @fleet, Incident { junction: 2, deadline }, count)
-}
-
-// Gives each offer's vehicle, travel time and arrival.
-fn summary(offers: [Offer]) -> List<(Int, Int, Int)> {
-  offers.map(offer => (offer.vehicle, offer.time, offer.arrival()))
 }
 
 test "the farthest vehicle is offered first if it arrives first" {

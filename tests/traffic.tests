@@ -1,23 +1,13 @@
 // Cases in which a road's time changes, worked out by hand.
 import routescratch { Deadline, Fleet, Incident, Offer, Road, RoadMap, Vehicle, Workspace }
+import ./town { summary, town_fleet, town_map }
 
 data Scene { map: RoadMap, fleet: Fleet, workspace: Workspace }
 
 // Its workspace has already searched the map with the first times.
 fn town(more_roads: [Road] = []) -> Scene {
-  var roads: List<Road> = [
-    Road { from: 0, to: 1, time: 60 },
-    Road { from: 1, to: 2, time: 30, is_one_way: true },
-    Road { from: 0, to: 2, time: 100 },
-    Road { from: 2, to: 3, time: 40 },
-  ]
-
-  roads.extend(more_roads)
-  map = RoadMap.new(4, roads)
-  var scene = Scene { fleet: Fleet.new(map), map, workspace: Workspace.new(each(0, 64)) }
-  scene.fleet.put(Vehicle { number: 7, junction: 0 })
-  scene.fleet.put(Vehicle { number: 8, junction: 1, delay: 90 })
-  scene.fleet.put(Vehicle { number: 9, junction: 3, delay: 60 })
+  map = town_map(more_roads)
+  var scene = Scene { fleet: town_fleet(map), map, workspace: Workspace.new(each(0, 64)) }
   expect summary(scene.offers()) == [(7, 90, 90), (9, 40, 100), (8, 30, 120)]
   scene
 }
@@ -28,11 +18,6 @@ fn Scene.offers(edit self, junction: u32 = 2, deadline: Deadline? = none) -> Lis
 
 fn Scene.times(self) -> List<u32> {
   List.filled_by(@map.road_count(), road => @map.time_of(road))
-}
-
-// Gives each offer's vehicle, travel time and arrival.
-fn summary(offers: [Offer]) -> List<(Int, Int, Int)> {
-  offers.map(offer => (offer.vehicle, offer.time, offer.arrival()))
 }
 
 test "a route goes around a jam, and back through it once it clears" {
