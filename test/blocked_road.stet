@@ -2,6 +2,7 @@
 import random
 import routescratch { Fleet, Incident, Road, RoadMap, Vehicle, Workspace }
 import ../bench/shapes { grid }
+import ../support/problems { Mismatch, TooSlow }
 
 const side = 2000
 const blocked = u32.max_value()
@@ -9,8 +10,6 @@ const search_count = 3000
 
 // The machine may stall in any search, but seldom in the same one of both rounds.
 const round_count = 2
-
-data Mismatch { problem: Text }
 
 type Run { name: Text, map: RoadMap, workspace: Workspace, times: List<Duration> }
 
@@ -61,7 +60,7 @@ fn main() {
   for run in slowed {
     Log.line("{run.name}: {run.total_ms()} ms, and {usual.total_ms()} ms without it")
     if 2 * run.total_ms() > 3 * usual.total_ms() {
-      fail Mismatch { problem: "{run.name} made searches take over half as long again" }
+      fail TooSlow { problem: "{run.name} made searches take over half as long again" }
     }
   }
 }

@@ -4,13 +4,12 @@ import routescratch { Incident, Road, RoadMap, Vehicle, Workspace }
 import ../bench/city { City, incubator }
 import ../bench/shapes { Shape }
 import ../support/maps { one_way, slowest_loop }
+import ../support/problems { TooSlow }
 
 const side = 300
 const turn_count = 1024
 const depot = side * side + 2 * turn_count
 const junction_count = depot + 2 * turn_count
-
-data TooSlow { problem: Text }
 
 // A quick road runs into a grid's last junction. The depot can join it at any turn, through a tree
 // of roads that take no time, and each turn gives a quicker route than the one nearer the grid.

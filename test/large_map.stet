@@ -5,8 +5,7 @@ import ../bench/city { City, add_delays, incubator }
 import ../bench/plain { PlainSearch }
 import ../bench/region { Region }
 import ../bench/shapes { Shape }
-
-data Mismatch { problem: Text }
+import ../support/problems { Mismatch }
 
 fn check_route(city: City, vehicles: [Vehicle], incident: Incident, offer: Offer) {
   var junctions: List<u32> = [vehicles[offer.vehicle].junction], at = junctions[0], time = 0

@@ -1,9 +1,8 @@
 // Searches maps on each side of 2^25 nodes, past which a node's number doesn't fit in a label.
 import routescratch { Fleet, Incident, Offer, Road, RoadMap, Route, Vehicle, Workspace }
+import ../support/problems { Mismatch }
 
 const node_limit = 1 << 25
-
-data Mismatch { problem: Text }
 
 // The last junction has a road to each of the first few, with a vehicle at every end. A node whose
 // number lost its top bit would be taken for one of those.

@@ -2,6 +2,7 @@
 import random
 import routescratch { Fleet, Incident, RoadMap, Vehicle, Workspace }
 import ../bench/shapes { grid, random_numbering, renumbered }
+import ../support/problems { Mismatch, TooSlow }
 
 const side = 200
 const middle = side * side / 2 + side / 2
@@ -9,8 +10,6 @@ const search_count = 14_000
 
 // The machine may stall in any search, but not each time that it's repeated.
 const most_repeats = 10
-
-data Mismatch { problem: Text }
 
 data Scene { map: RoadMap, fleet: Fleet, incident: Incident, travel_time: Int }
 
@@ -39,7 +38,7 @@ fn check_run(map: RoadMap, numbers: [u32], hash_limit: Int, blocks: Int) {
     var time = scene.time_search(edit workspace), repeats = 0
     while time > typical * 10 {
       if repeats == most_repeats {
-        fail Mismatch {
+        fail TooSlow {
           problem: "with a hash limit of {hash_limit}, search {search} took {time}, "
             + "and a typical one took {typical}",
         }

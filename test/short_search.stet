@@ -1,6 +1,7 @@
 // Checks that a short search doesn't pay for the size of the map, whatever came before it.
 import routescratch { Fleet, Incident, RoadMap, Vehicle, Workspace, default_hash_limit }
 import ../support/maps { line }
+import ../support/problems { TooSlow }
 
 const junction_count = 4_000_000
 
@@ -9,8 +10,6 @@ const search_count = 1100
 
 // The machine may stall in any search, but not in the same one of every round.
 const round_count = 5
-
-data TooSlow { problem: Text }
 
 data Scene { map: RoadMap, fleet: Fleet }
 

@@ -2,14 +2,13 @@
 import random { Rng }
 import routescratch { Road, RoadMap }
 import ../bench/shapes { grid }
+import ../support/problems { Mismatch, TooSlow }
 
 const side = 2000
 const change_count = 100_000
 
 // The machine may stall in any round, but not in all of them.
 const round_count = 3
-
-data Mismatch { problem: Text }
 
 // Sets different roads, all over a new map, to times from 8 to `longest`. It returns how long that
 // took.
@@ -42,8 +41,6 @@ fn main() {
     var best = 24h
     for _ in 0..round_count { best = min(best, time_update(edit rng, roads, longest)) }
     Log.line("{change_count} times of up to {longest}: {best}")
-    if best >= 1s {
-      fail Mismatch { problem: "the update took a second or more" }
-    }
+    if best >= 1s { fail TooSlow { problem: "the update took a second or more" } }
   }
 }

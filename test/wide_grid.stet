@@ -2,14 +2,13 @@
 import routescratch { Deadline, Fleet, Incident, RoadMap, Vehicle, Workspace }
 import ../bench/shapes { grid }
 import ../support/maps { slowest_loop }
+import ../support/problems { Mismatch, TooSlow }
 
 const side = 2000
 const middle = side * side / 2 + side / 2
 
 // This junction has no roads.
 const island = side * side
-
-data Mismatch { problem: Text }
 
 // Asks for three, with just this vehicle in the fleet. `expected` has travel times and arrivals.
 fn check_search(
@@ -23,11 +22,13 @@ fn check_search(
   fleet.put(vehicle)
   offers = workspace.nearest(map, fleet, Incident { junction: middle, deadline }, 3)
   times = offers.map(offer => (offer.time, offer.arrival()))
+  if times != expected {
+    fail Mismatch { problem: "a search for {vehicle} gave {times}" }
+  }
+
   reached = workspace.last_spread().junctions_reached
-  if times != expected or reached >= spread_limit {
-    fail Mismatch {
-      problem: "a search for {vehicle} gave {times}, and reached {reached} junctions",
-    }
+  if reached >= spread_limit {
+    fail TooSlow { problem: "a search for {vehicle} reached {reached} junctions" }
   }
 }
 
