@@ -3,20 +3,25 @@ import routescratch {
   Deadline, DeadlineError, Fleet, Incident, Offer, Road, RoadMap, Vehicle, Workspace,
 }
 import ./town { summary, town_fleet, town_map }
-import ../support/maps { slowest_loop }
+import ../support/algorithms { Algorithm, algorithm_for, roads_to_force }
 
-data Scene { map: RoadMap, fleet: Fleet }
+const incident_junction = 2
+
+// Every search of a scene has to use its algorithm.
+data Scene { map: RoadMap, fleet: Fleet, algorithm: Algorithm }
 
 // A test that calls this runs once with each search.
 fn town() -> Scene {
-  map = town_map(if each(false, true) { [slowest_loop(0)] } else { [] })
-  Scene { fleet: town_fleet(map), map }
+  algorithm = each(Algorithm.all)
+  map = town_map(roads_to_force(algorithm, incident_junction))
+  Scene { fleet: town_fleet(map), map, algorithm }
 }
 
-// The incident is at junction 2.
 fn Scene.offers(self, count: Size, deadline: Deadline? = none) -> List<Offer> {
+  incident = Incident { junction: incident_junction, deadline }
+  expect algorithm_for(@map, @fleet, incident, count) == @algorithm
   var workspace = Workspace.new(64)
-  workspace.nearest(@map, @fleet, Incident { junction: 2, deadline }, count)
+  workspace.nearest(@map, @fleet, incident, count)
 }
 
 test "the farthest vehicle is offered first if it arrives first" {
@@ -78,7 +83,7 @@ test "the longest delay can be added to a route of the longest roads" {
     Road { from: 0, to: 1, time: longest },
     Road { from: 1, to: 2, time: longest },
   ])
-  var scene = Scene { fleet: Fleet.new(map), map }
+  var scene = Scene { fleet: Fleet.new(map), map, algorithm: :dijkstra }
   scene.fleet.put(Vehicle { number: 1, junction: 0, delay: longest })
   expect summary(scene.offers(1)) == [(1, 8_589_934_590, 12_884_901_885)]
   expect scene.offers(1, Deadline.new(12_884_901_885)) == scene.offers(1)
