@@ -2,6 +2,7 @@
 // Workspace, to make its generation number wrap after only a few searches.
 import random { Rng }
 import sim
+import ./support/algorithms { Algorithm, algorithm_for, roads_to_force }
 import ./support/maps { slowest_loop }
 import ./tables { TableLimit }
 import ./tests/model { World }
@@ -43,6 +44,15 @@ fn Trial.check_search(self, edit workspace: Workspace, incident: Incident, count
 
   var unused = Workspace.new(64)
   expect unused.nearest(@map, @fleet, incident, count) == offers
+
+  // Other tests rely on `algorithm_for` to say what a workspace did.
+  algorithm = algorithm_for(@map, @fleet, incident, count)
+  expect (algorithm == :dijkstra) == (unused.dijkstra.spread().junctions_reached > 0)
+  if @has_open_slowest_loop(incident.junction) { expect algorithm != :waves }
+}
+
+fn Trial.has_open_slowest_loop(self, junction: Junction) -> Bool {
+  @world.roads.find(slowest_loop(junction)) is some(road) and not @world.closed.has(road)
 }
 
 // Tries deadlines on each side of every arrival.
@@ -136,7 +146,7 @@ test "a route passes a junction once, even if it has many roads that take no tim
 
 test "it agrees with the model on every map of three junctions with times of 0 or 1" {
   var workspace = wrapping_workspace(each(0, 2, 3), 2)
-  has_slowest_loop = each(false, true)
+  algorithm = each(Algorithm.all)
   pairs: [(u32, u32); 6] = [(0, 1), (0, 2), (1, 0), (1, 2), (2, 0), (2, 1)]
 
   // Each of the code's digits in base 3 is a one-way road's time, or 2 if there's no such road.
@@ -149,12 +159,13 @@ test "it agrees with the model on every map of three junctions with times of 0 o
       }
     }
 
-    if has_slowest_loop { streets.push(slowest_loop(0)) }
-    var trial = Trial.new(3, streets)
+    var trial = Trial.new(3, streets + roads_to_force(algorithm, 0))
     trial.put(Vehicle { number: 2, junction: 1 })
     trial.put(Vehicle { number: 1, junction: 2 })
     for count in 1..=2 {
-      trial.check_search(edit workspace, Incident { junction: 0 }, count)
+      incident = Incident { junction: 0 }
+      expect algorithm_for(trial.map, trial.fleet, incident, count) == algorithm
+      trial.check_search(edit workspace, incident, count)
     }
   }
 }

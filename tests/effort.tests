@@ -1,8 +1,8 @@
 // A search should do little more than its answer needs.
 import random
 import routescratch { Deadline, Fleet, Incident, Road, RoadMap, Vehicle, Workspace }
-import ../bench/shapes { Shape }
-import ../support/maps { slowest_loop }
+import ../bench/shapes { Shape, grid }
+import ../support/algorithms { Algorithm, algorithm_for, roads_to_force }
 
 test "a search along a quick road doesn't cover a city that's far beyond its vehicle" {
   var rng = random.new(1)
@@ -28,55 +28,60 @@ const middle = side * side / 2
 // This junction has no roads.
 const island = side * side
 
-// A grid of roads that each take 10. A test that calls this runs once with each search, since the
-// loop's time doesn't fit a label.
-fn grid() -> RoadMap {
-  var rng = random.new(1)
-  var roads = Shape.equal_times.city(edit rng, side).roads.map(road => Road { ..road, time: 10 })
-  if each(false, true) { roads.push(slowest_loop(middle)) }
+// Every search of a scene has to use its algorithm.
+data Scene { map: RoadMap, algorithm: Algorithm }
 
-  RoadMap.new(island + 1, roads)
+// A grid of roads that each take 10. A test that calls this runs once with each search.
+fn grid_scene() -> Scene {
+  algorithm = each(Algorithm.all)
+  map = RoadMap.new(island + 1, grid(side, () => 10) + roads_to_force(algorithm, middle))
+  Scene { map, algorithm }
 }
 
 // Returns the offers' vehicles, and expects the search to reach no more than the junctions that are
 // within this many roads of the middle.
-fn search_within(
+fn Scene.search_within(
+  self,
   roads: Int,
-  map: RoadMap,
   fleet: Fleet,
   count: Size,
   deadline: Deadline? = none,
 ) -> List<Int> {
+  incident = Incident { junction: middle, deadline }
+  expect algorithm_for(@map, fleet, incident, count) == @algorithm
   var workspace = Workspace.new()
-  offers = workspace.nearest(map, fleet, Incident { junction: middle, deadline }, count)
+  offers = workspace.nearest(@map, fleet, incident, count)
   expect workspace.last_spread().junctions_reached <= 2 * roads * (roads + 1) + 1
   offers.map(offer => offer.vehicle)
 }
 
 test "a search stops at the last arrival, when a sooner vehicle replaces one that it met first" {
-  map = grid()
-  var fleet = Fleet.new(map)
+  scene = grid_scene()
+  var fleet = Fleet.new(scene.map)
   fleet.put(Vehicle { number: 1, junction: middle, delay: 1_000_000 })
   fleet.put(Vehicle { number: 2, junction: middle + 5, delay: 30 })
   fleet.put(Vehicle { number: 3, junction: island })
-  expect search_within(9, map, fleet, 1) == [2]
+  expect scene.search_within(9, fleet, 1) == [2]
 }
 
 test "a search stops soon, even if a great many vehicles replace as many others" {
-  map = grid()
-  var fleet = Fleet.new(map)
-  for number in 0..5000 {
+  var scene = grid_scene(), fleet = Fleet.new(scene.map)
+  count = each(500, 5000)
+
+  // The larger crowd is too much work for the waves, so they give up when they meet it.
+  if count == 5000 { scene.algorithm = :dijkstra }
+  for number in 0..count {
     fleet.put(Vehicle { number, junction: middle + 5 })
-    fleet.put(Vehicle { number: 5000 + number, junction: middle + 4, delay: 1_000_000 })
+    fleet.put(Vehicle { number: count + number, junction: middle + 4, delay: 1_000_000 })
   }
 
   fleet.put(Vehicle { number: -1, junction: island })
-  expect search_within(9, map, fleet, 5000) == List.filled_by(5000, number => number)
+  expect scene.search_within(9, fleet, count) == List.filled_by(count, number => number)
 }
 
 test "a search doesn't wait out the delays once it has met every suitable vehicle" {
-  map = grid()
-  var fleet = Fleet.new(map)
+  scene = grid_scene()
+  var fleet = Fleet.new(scene.map)
   for number in 1..=8 {
     delay = if number == 8 { each(u32(0), 1_000_000) } else { 1_000_000 }
     fleet.put(Vehicle { number, junction: u32(middle + 9 - number), delay })
@@ -84,7 +89,7 @@ test "a search doesn't wait out the delays once it has met every suitable vehicl
 
   fleet.put(Vehicle { number: 9, junction: island, is_busy: true })
   count = each(2, 7, 8, 9)
-  expect search_within(9, map, fleet, count) == [8, 7, 6, 5, 4, 3, 2, 1].first_items(count)
+  expect scene.search_within(9, fleet, count) == [8, 7, 6, 5, 4, 3, 2, 1].first_items(count)
 }
 
 test "a search stops at a delayed vehicle's shortest travel time, and not the first that it finds" {
@@ -101,18 +106,18 @@ test "a search stops at a delayed vehicle's shortest travel time, and not the fi
 }
 
 test "a near deadline keeps a search short, even when a suitable vehicle is cut off" {
-  map = grid()
-  var fleet = Fleet.new(map)
+  scene = grid_scene()
+  var fleet = Fleet.new(scene.map)
   fleet.put(Vehicle { number: 1, junction: island })
   fleet.put(Vehicle { number: 2, junction: middle + 1, delay: 1_000_000 })
-  expect search_within(21, map, fleet, each(1, 2), Deadline.new(200)).is_empty()
+  expect scene.search_within(21, fleet, each(1, 2), Deadline.new(200)).is_empty()
 }
 
 test "a search doesn't try all of the roads at a large junction just past the last arrival" {
   var roads = List.filled_by(5, at => Road { from: u32(at), to: u32(at + 1), time: 10 })
   for to in u32(6)..20_000 { roads.push(Road { from: 5, to, time: 10 }) }
-  if each(false, true) { roads.push(slowest_loop(0)) }
-  map = RoadMap.new(20_000, roads)
+  algorithm = each(Algorithm.all)
+  map = RoadMap.new(20_000, roads + roads_to_force(algorithm, 0))
 
   // The last two replace the first two, before it's time to rank them all again.
   var fleet = Fleet.new(map), workspace = Workspace.new()
@@ -122,7 +127,9 @@ test "a search doesn't try all of the roads at a large junction just past the la
   }
 
   fleet.put(Vehicle { number: 4, junction: 19_999 })
-  offers = workspace.nearest(map, fleet, Incident { junction: 0 }, 2)
+  incident = Incident { junction: 0 }
+  expect algorithm_for(map, fleet, incident, 2) == algorithm
+  offers = workspace.nearest(map, fleet, incident, 2)
   expect offers.map(offer => offer.vehicle) == [2, 3]
   expect workspace.last_spread().junctions_reached < 100
 }

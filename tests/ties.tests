@@ -2,8 +2,10 @@
 import random
 import routescratch { Deadline, Incident, Road, RoadMap, Workspace }
 import ../bench/city { City, add_delays }
+import ../support/algorithms { algorithm_for }
 
-test "a route depends on no hash limit, count, deadline or earlier search" (seed: Int) {
+// Returns whether the waves found the first vehicle, and gave up before they had found them all.
+fn check_ties(seed: Int) -> Bool {
   var rng = random.new(seed)
 
   // With the larger unit, times outgrow a label partway through the longer searches.
@@ -31,4 +33,15 @@ test "a route depends on no hash limit, count, deadline or earlier search" (seed
     expect crowded.nearest(city.map, fleet, urgent, count)
       == expected.first_items(count).filter(offer => offer.arrival() <= time)
   }
+
+  algorithm_for(city.map, fleet, incident, 1) == :waves
+    and algorithm_for(city.map, fleet, incident, 30) == :dijkstra
+}
+
+test "a route depends on no hash limit, count, deadline or earlier search" (seed: Int) {
+  _ = check_ties(seed)
+}
+
+test "some of those searches start again with Dijkstra's when they're asked for more vehicles" {
+  expect List.filled_by(20, check_ties).has(true)
 }
