@@ -1,5 +1,6 @@
 // Lets a test choose one of the two searches, and check that it got it, which a caller can't see.
 import ./maps { slowest_loop }
+import ./problems { Mismatch }
 import ../routescratch { Fleet, Incident, Road, RoadMap }
 import ../waves { WaveSearch }
 
@@ -22,4 +23,17 @@ pub fn algorithm_for(map: RoadMap, fleet: Fleet, incident: Incident, count: Size
 
   var search = WaveSearch.new(64)
   if search.search(map, fleet, incident, wanted) is none { :dijkstra } else { :waves }
+}
+
+// For scripts, which fail where a test would use `expect`.
+pub fn check_algorithm(
+  expected: Algorithm,
+  map: RoadMap,
+  fleet: Fleet,
+  incident: Incident,
+  count: Size = 1,
+) {
+  if algorithm_for(map, fleet, incident, count) != expected {
+    fail Mismatch { problem: "the search at junction {incident.junction} should use {expected}" }
+  }
 }

@@ -1,8 +1,9 @@
 // Checks that a search doesn't go through a depot's vehicles for each quicker route that it finds.
 import random { Rng }
-import routescratch { Incident, Road, RoadMap, Vehicle, Workspace }
+import routescratch { Fleet, Incident, Road, RoadMap, Vehicle, Workspace }
 import ../bench/city { City, incubator }
 import ../bench/shapes { Shape }
+import ../support/algorithms { check_algorithm }
 import ../support/maps { one_way, slowest_loop }
 import ../support/problems { TooSlow }
 
@@ -10,6 +11,7 @@ const side = 300
 const turn_count = 1024
 const depot = side * side + 2 * turn_count
 const junction_count = depot + 2 * turn_count
+const incident = Incident { junction: 0, needs: incubator }
 
 // A quick road runs into a grid's last junction. The depot can join it at any turn, through a tree
 // of roads that take no time, and each turn gives a quicker route than the one nearer the grid.
@@ -33,13 +35,11 @@ fn roads_from_depot() -> List<Road> {
 }
 
 // The machine may stall, so this is the best of a few searches.
-fn time_search(roads: [Road], vehicles: [Vehicle], count: Size) -> Duration {
-  city = City { map: RoadMap.new(junction_count, roads), roads }
-  fleet = city.fleet_of(vehicles)
+fn time_search(map: RoadMap, fleet: Fleet, count: Size) -> Duration {
   var workspace = Workspace.new(), best = 24h
   for _ in 0..3 {
     start = Clock.monotonic()
-    offers = workspace.nearest(city.map, fleet, Incident { junction: 0, needs: incubator }, count)
+    offers = workspace.nearest(map, fleet, incident, count)
     best = min(best, Clock.monotonic() - start)
     if offers.size != count { panic("every vehicle can reach the grid") }
   }
@@ -62,12 +62,14 @@ fn crowd(edit rng: Rng, size: Size, junctions: Size, equipped: Size) -> List<Veh
 fn main() {
   var rng = random.new(1)
   roads = roads_from_depot()
-  plain_roads = roads + [slowest_loop(0)]
+  city = City { map: RoadMap.new(junction_count, roads), roads }
+  plain_map = RoadMap.new(junction_count, roads + [slowest_loop(incident.junction)])
   for (size, junctions) in [(20_000, 1), (200_000, 1), (200_000, 3)] {
     for (equipped, count) in [(1, 1), (size, 1), (size, 500)] {
-      vehicles = crowd(edit rng, size, junctions, equipped)
-      time = time_search(roads, vehicles, count)
-      plain_time = time_search(plain_roads, vehicles, count)
+      fleet = city.fleet_of(crowd(edit rng, size, junctions, equipped))
+      check_algorithm(:dijkstra, plain_map, fleet, incident, count)
+      time = time_search(city.map, fleet, count)
+      plain_time = time_search(plain_map, fleet, count)
       if time > plain_time * 10 {
         fail TooSlow {
           problem: "finding {count} of {equipped} suitable vehicles among {size} took {time}, "

@@ -5,7 +5,11 @@ import ../bench/city { City, add_delays, incubator }
 import ../bench/plain { PlainSearch }
 import ../bench/region { Region }
 import ../bench/shapes { Shape }
+import ../support/algorithms { Algorithm, algorithm_for }
 import ../support/problems { Mismatch }
+
+// What some searches ended with.
+data Endings { storages: Set<Storage> = Set(), algorithms: Set<Algorithm> = Set() }
 
 fn check_route(city: City, vehicles: [Vehicle], incident: Incident, offer: Offer) {
   var junctions: List<u32> = [vehicles[offer.vehicle].junction], at = junctions[0], time = 0
@@ -26,17 +30,16 @@ fn check_route(city: City, vehicles: [Vehicle], incident: Incident, offer: Offer
   }
 }
 
-// Each round is a fleet's size, a number of searches, and how many vehicles each asks for. It
-// returns the storages that the searches ended in. With a `delay_limit`, the vehicles have delays,
-// and every other incident has a deadline.
+// Each round is a fleet's size, a number of searches, and how many vehicles each asks for. With a
+// `delay_limit`, the vehicles have delays, and every other incident has a deadline.
 fn check_city(
   edit rng: Rng,
   edit workspace: Workspace,
   city: City,
   rounds: [(Int, Int, Int)],
   delay_limit: Int? = none,
-) -> Set<Storage> {
-  var plain = PlainSearch.new(city), storages = Set<Storage>()
+) -> Endings {
+  var plain = PlainSearch.new(city), endings = Endings {}
   for (fleet_size, searches, count) in rounds {
     var vehicles = city.random_vehicles(edit rng, fleet_size)
     if delay_limit is some(limit) { add_delays(edit rng, edit vehicles, limit) }
@@ -55,11 +58,14 @@ fn check_city(
       }
 
       for offer in offers { check_route(city, vehicles, incident, offer) }
-      storages.add(workspace.last_spread().storage)
+      endings.storages.add(workspace.last_spread().storage)
+      if algorithm_for(city.map, fleet, incident, count) is some(algorithm) {
+        endings.algorithms.add(algorithm)
+      }
     }
   }
 
-  storages
+  endings
 }
 
 // Gives a third of the roads, always the same ones, new times below the limit.
@@ -77,8 +83,7 @@ fn main() {
   // The last of these asks for every vehicle, so it crosses nearly the whole map.
   rounds = [(20_000, 1000, 3), (200, 20, 3), (200, 1, 200)]
   grid = City.new(edit rng, 2000)
-  storages = check_city(edit rng, edit workspace, grid, rounds)
-  if storages.size != 2 {
+  if check_city(edit rng, edit workspace, grid, rounds).storages.size != 2 {
     fail Mismatch { problem: "only one kind of storage was tried" }
   }
 
@@ -96,10 +101,15 @@ fn main() {
     _ = check_city(edit rng, edit workspace, towns, [(1200, 50, 3), (200, 1, 200)])
   }
 
-  // These are large enough to make it give up for each of its reasons, including a full queue.
+  // The waves give up on most of these, for a slow road, too much work or too wide a spread.
   for shape in Shape.all {
     city = shape.city(edit rng, 300)
-    _ = check_city(edit rng, edit workspace, city, [(300, 12, 3), (50, 1, 50)])
+    endings = check_city(edit rng, edit workspace, city, [(300, 12, 3), (50, 1, 50)])
+    suits_waves = shape is :shuffled_numbers | :equal_times | :zero_times
+    if endings.algorithms.has(:dijkstra) == suits_waves {
+      fail Mismatch { problem: "the searches of {shape} used {endings.algorithms.keys()}" }
+    }
+
     for delay_limit in [1000, 1 << 32] {
       _ = check_city(edit rng, edit workspace, city, [(300, 6, 3), (50, 2, 30)], delay_limit)
     }

@@ -1,5 +1,6 @@
 // Checks that a short search doesn't pay for the size of the map, whatever came before it.
 import routescratch { Fleet, Incident, RoadMap, Vehicle, Workspace, default_hash_limit }
+import ../support/algorithms { Algorithm, check_algorithm }
 import ../support/maps { line }
 import ../support/problems { TooSlow }
 
@@ -59,10 +60,15 @@ fn time_to_fill_an_array() -> Duration {
 fn main() {
   fill_time = time_to_fill_an_array()
 
-  // The search by waves crosses the whole map with the first time, and leaves the second to
-  // Dijkstra's.
-  for road_time in [u32(50), u32.max_value()] {
+  for (algorithm, road_time) in [
+    (Algorithm.waves, u32(50)),
+    (Algorithm.dijkstra, u32.max_value()),
+  ] {
     scene = Scene.new(road_time)
+    for junction in [u32(0), junction_count - 1] {
+      check_algorithm(algorithm, scene.map, scene.fleet, Incident { junction })
+    }
+
     for hash_limit in [16, default_hash_limit] {
       for search, time in scene.time_short_searches(hash_limit) {
         // The first search waits for the system to supply a few pages, which may be 2 MB each.

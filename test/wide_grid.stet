@@ -1,7 +1,7 @@
 // Checks that neither a cut-off vehicle nor a long delay makes a search cover a large map.
 import routescratch { Deadline, Fleet, Incident, RoadMap, Vehicle, Workspace }
 import ../bench/shapes { grid }
-import ../support/maps { slowest_loop }
+import ../support/algorithms { Algorithm, check_algorithm, roads_to_force }
 import ../support/problems { Mismatch, TooSlow }
 
 const side = 2000
@@ -12,6 +12,7 @@ const island = side * side
 
 // Asks for three, with just this vehicle in the fleet. `expected` has travel times and arrivals.
 fn check_search(
+  algorithm: Algorithm,
   map: RoadMap,
   vehicle: Vehicle,
   deadline: Deadline?,
@@ -20,7 +21,9 @@ fn check_search(
 ) {
   var fleet = Fleet.new(map), workspace = Workspace.new()
   fleet.put(vehicle)
-  offers = workspace.nearest(map, fleet, Incident { junction: middle, deadline }, 3)
+  incident = Incident { junction: middle, deadline }
+  check_algorithm(algorithm, map, fleet, incident, 3)
+  offers = workspace.nearest(map, fleet, incident, 3)
   times = offers.map(offer => (offer.time, offer.arrival()))
   if times != expected {
     fail Mismatch { problem: "a search for {vehicle} gave {times}" }
@@ -33,12 +36,12 @@ fn check_search(
 }
 
 fn main() {
-  streets = grid(side, () => 10)
-  for roads in [streets, streets + [slowest_loop(middle)]] {
-    map = RoadMap.new(island + 1, roads)
-    check_search(map, Vehicle { number: 1, junction: island }, Deadline.new(200), [], 20_000)
+  for algorithm in Algorithm.all {
+    map = RoadMap.new(island + 1, grid(side, () => 10) + roads_to_force(algorithm, middle))
+    cut_off = Vehicle { number: 1, junction: island }
+    check_search(algorithm, map, cut_off, Deadline.new(200), [], 20_000)
 
     on_call = Vehicle { number: 1, junction: middle + 1, delay: 1_000_000 }
-    check_search(map, on_call, none, [(10, 1_000_010)], 5000)
+    check_search(algorithm, map, on_call, none, [(10, 1_000_010)], 5000)
   }
 }
