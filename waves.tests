@@ -108,6 +108,21 @@ test "it gives up if it keeps scanning a long queue for a few nodes" {
   expect not search_across(4001, spine + teeth)
 }
 
+test "it gives up when its queue is full" {
+  // A tree that branches at every other junction grows slowly enough to pass the other limits.
+  var roads = List<Road>()
+  for fork in 0..1 << 17 {
+    roads.push(road(2 * fork, 2 * fork + 1, 10))
+    if fork > 0 { roads.push(road(2 * ((fork - 1) / 2) + 1, 2 * fork, 10)) }
+  }
+
+  map = RoadMap.new(1 << 18, roads)
+  var fleet = Fleet.new(map), search = WaveSearch.new(64)
+  fleet.put(Vehicle { number: 1, junction: (1 << 18) - 1 })
+  expect search.search(map, fleet, Incident { junction: 0 }, 1) is none
+  expect search.queue.capacity() == 65_536
+}
+
 test "it takes over again once the last road that was too slow for it has cleared" {
   slowest = u32.max_value()
   var map = RoadMap.new(3, [road(0, 1, 5), road(1, 2, each(5, Int(slowest)))])
