@@ -1,4 +1,5 @@
-// The search that settles one node at a time, in order of time.
+// Dijkstra's search, which settles one node at a time, in order of time. It works on any map, and
+// starts again from the incident when the waves give up.
 
 part proofs/dijkstra
 

@@ -47,8 +47,8 @@ pub type RoadMap {
   total_roads: Size,
   // The port at each road's `to` end, where even a one-way road comes in.
   arrival_ports: PackedNumbers,
-  // The waves go less far the wider the widest time is, so this lets them recover when a long jam
-  // clears.
+  // The waves go less far the wider the widest quick time is, so this lets them recover when a long
+  // jam clears.
   width_counts: WidthCounts,
   // The map as its caller described it, which is what claims are about.
   pub readonly roads: ProofOnly<List<Road>>,

@@ -86,7 +86,8 @@ fn random_trial(edit rng: Rng) -> Trial {
     is_one_way: rng.chance(0.4),
   })
 
-  // With a loop at every junction, every search is Dijkstra's. With one, some searches come to it.
+  // With a loop at every junction, a search is Dijkstra's unless its loop is later closed or sped
+  // up. With one, some searches come to it.
   loop_count = [0, 0, 1, junction_count][rng.below(4)]
   streets.append(List.filled_by(loop_count, slowest_loop))
   var trial = Trial.new(junction_count, streets)

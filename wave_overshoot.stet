@@ -1,12 +1,13 @@
 // Tells when a search by waves has reached far more nodes than its answer is known to need.
 //
-// A wave's width is a guess. If it's much too wide, the waves spread through nodes that are farther
+// A wave's span is a guess. If it's much too long, the waves spread through nodes that are farther
 // than any vehicle that's wanted. Only once the queue's least time has passed a wave's horizon is
 // it certain that Dijkstra's search would have expanded that wave too.
 //
-// That gives the bound in NOTES.md. A node has four ports, so expanding n nodes that are joined up
-// reaches at most 3n + 2. If the answer needs n nodes, `needed` is at most that, since it includes
-// their neighbors. So the allowance is at most 12n + 1,008, and one more wave reaches 36n + 3,026.
+// That gives the bound in rule 9 of NOTES.md. A node has four ports, so expanding n nodes that are
+// joined up reaches at most 3n + 2. If the answer needs n nodes, `needed` is at most that, since it
+// includes their neighbors. So the allowance is at most 12n + 1,008, and one more wave reaches
+// 36n + 3,026.
 
 // A search may reach this many nodes, and this many more for each that's known to be needed.
 const nodes_to_start = 1000
@@ -20,7 +21,7 @@ pub type Overshoot {
   unconfirmed: Checkpoint = Checkpoint {},
   farthest_horizon: Int = 0,
   // Whether the search has to rank its vehicles as soon as it has new ones. While that's put off,
-  // it may be past the last one that's wanted, and so be counting nodes that aren't needed.
+  // it may be past the last one that's wanted.
   pub readonly is_ranking_urgent: Bool = false,
   // What `needed` was when a ranking last became urgent.
   needed_when_urgent: Size = 0,
@@ -37,8 +38,8 @@ pub fn Overshoot.note_wave(edit self, earliest: Int, horizon: Int, reached: Size
 
   @farthest_horizon = max(@farthest_horizon, horizon)
 
-  // The allowance that has been gained since then is only deserved if a ranking doesn't end the
-  // search.
+  // Nodes that were counted while a ranking was put off may not be needed, so the search has to
+  // rank before it uses the allowance that they gave it.
   if reached > allowance(@needed_when_urgent) {
     @is_ranking_urgent = true
     @needed_when_urgent = @needed

@@ -139,7 +139,9 @@ pub fn WaveSearch.search(
     invariant are_met(candidates, @tree, @queue, fleet, incident, wanted)
     invariant is_far_enough(candidates, @tree, fleet, incident, wanted, cutoff.latest_useful)
 
-    // 1. Queue the last wave's steps, and take the next wave.
+    // 1. Queue the last wave's steps, and take the next wave. The queue's size counts as work, so
+    //    it
+    // gets room for every step that was written, and not just for `step_count`.
     if not @queue.make_room(lane_count * wave_size) { return none }
     @improve(map, step_count)
     spec queue = @queue
@@ -147,10 +149,11 @@ pub fn WaveSearch.search(
     least = @take_wave(horizon.time) else break
     wave_size = @wave.size
 
-    // 2. Stop if it isn't needed. This comes first so that a search with its answer never gives up.
+    // 2. Stop if it isn't needed, before it can make the search give up.
     if @earliest > cutoff.latest_useful { break }
 
-    // 3. Expand it, or give up. Which reason is tested first makes no difference.
+    // 3. Expand it, or give up. The reasons may be tested in any order, but only a wave that passes
+    // the first two is safe to expand.
     if @earliest > horizon.latest_safe { return none }
     if @comes_to_slow_road(map.network) { return none }
     @expand(map.network, fleet, proof_only(queue))

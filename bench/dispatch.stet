@@ -1,5 +1,11 @@
-// Times the run of a dispatch simulator that TICKET.md describes. The answers go to standard output
-// as checksums, so that two builds can be compared, and the times go to standard error.
+// Times a dispatch simulator's run, on a region of four million junctions with 20,000 vehicles.
+//
+// Each of 100,000 incidents asks for one to five vehicles. The first is sent, and the one that has
+// been busy for longest is freed. Between incidents three vehicles move, and now and then a road
+// closes or reopens. About one road in 100 is closed at any time.
+//
+// The answers go to standard output as checksums, so that two builds can be compared, and the times
+// go to standard error.
 import random { Rng }
 import routescratch { Fleet, Offer, RoadMap, Workspace }
 import ./region { Region }

@@ -1,5 +1,9 @@
-// Makes up a region of towns and open country, with its vehicles and incidents, as TICKET.md
-// describes them. Junctions lie on a square grid, and times are in milliseconds.
+// Makes up a region of towns and open country, with its vehicles and incidents.
+//
+// Junctions lie on a square grid, and times are in milliseconds. A block takes 2 to 10 seconds on a
+// main road, 8 to 45 on a town's street and 20 to 120 in the country. A few rural links of 3 to 10
+// minutes join junctions up to 60 rows and columns apart. One road in 10 is one-way. Most vehicles
+// and incidents are in the towns.
 import random { Rng }
 import routescratch { Equipment, Incident, Junction, Road, Vehicle }
 

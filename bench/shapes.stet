@@ -1,4 +1,5 @@
-// Maps that are nothing like the ticket's, to show that the search isn't fitted to that one.
+// Makes up maps of extreme shapes and times, to show that the search isn't fitted to ordinary road
+// maps such as region.stet's. Every road is two-way and open.
 import random { Rng }
 import routescratch { Road, RoadMap }
 import ./city { City }
