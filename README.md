@@ -169,7 +169,7 @@ each of its roads, and that the array has a slot for each node. A bug there woul
   shuffled grid, and wave_table.tests counts probes with the worst hashes that they could leave.
 - A very slow road doesn't slow the searches that never come to it (test/blocked_road.stet on four
   million junctions, and waves.tests).
-- Every hash limit gives a workspace of under 100 MB (routescratch.tests).
+- Every hash limit gives a workspace of under 72 MB (routescratch.tests).
 - Setting times is quick: test/traffic.stet sets 100,000 on four million junctions in under a second,
   even if that repacks the map.
 - No search reaches more junctions than rule 9 in NOTES.md allows (wave_overshoot.tests).

@@ -183,6 +183,6 @@ test "the largest hash limit gives a working workspace, in under 4 GB" {
   expect offers == [Offer { vehicle: 1, time: 10, route: Route { junctions: [1, 0], roads: [0] } }]
 }
 
-test "every hash limit gives a workspace of under 100 MB" (hash_limit: HashLimit) {
-  expect sim.bytes_allocated(() => { _ = Workspace.new(hash_limit) }) < 100_000_000
+test "every hash limit gives a workspace of under 72 MB" (hash_limit: HashLimit) {
+  expect sim.bytes_allocated(() => { _ = Workspace.new(hash_limit) }) < 72_000_000
 }

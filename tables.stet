@@ -9,7 +9,7 @@
 pub type Storage = hashed | direct
 
 // A hash table is reserved in full before any map is known, so it needs a ceiling. At this one, a
-// workspace's two tables take 71 MB.
+// workspace's two tables take just under 72 MB.
 pub const most_hashed = 1 << 20
 
 // The most nodes that a hash table may hold.
