@@ -16,7 +16,7 @@ pub type Horizon {
   // without overflowing a label.
   pub readonly latest_safe: Int,
   // The time of a typical road near the latest waves.
-  span: Int,
+  span: u32,
 }
   claim @time <= @latest_safe
 
@@ -39,17 +39,20 @@ pub inline fn Horizon.advance(
   wave_size: Size,
 ) {
   // Roads are longer in some parts of a map, so the span is a running mean of nearby ones.
-  if wave_size > 0 { @span = (7 * @span + typical_time(network, first)) / 8 }
+  if wave_size > 0 {
+    @span = u32((7 * Int(@span) + typical_time(network, first)) / 8)
+  }
+
   @time = min(earliest + span_after(wave_size, @span), @latest_safe)
 }
 
 // A thin wave costs more than any work that a wider one might waste.
-fn span_after(wave_size: Size, span: Int) -> Int {
-  if wave_size < thin_wave { 2 * span } else { span }
+fn span_after(wave_size: Size, span: u32) -> Int {
+  if wave_size < thin_wave { 2 * Int(span) } else { span }
 }
 
 // Returns the time of one of a node's two middling roads, so that an odd one out doesn't count.
-fn typical_time(network: Network, node: Node) -> Int {
+fn typical_time(network: Network, node: Node) -> u32 {
   var times = [u32(0); lane_count]
   for lane in 0..lane_count { times[lane] = network.time(port_of(node, lane)) }
   min(max(times[0], times[2]), max(times[1], times[3]))

@@ -13,7 +13,7 @@ const work_per_node = 3
 
 // The work of a wave that scanned this many positions of the queue, expanded this many nodes, and
 // has this many vehicles to look at.
-pub fn work_of_wave(positions: Size, nodes: Size, vehicles: Int) -> Int {
+pub fn work_of_wave(positions: Size, nodes: Size, vehicles: Size) -> Int {
   work_per_wave + nodes + positions / positions_per_work + vehicles / vehicles_per_work
 }
 
