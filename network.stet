@@ -222,7 +222,7 @@ pub inline fn Network.time(self, port: Port) -> u32 {
   // Nearly every time fits in its arc, which saves a read from another part of memory.
   in_arc = @arc(port) >> time_shift
   proof quick_time_fits(@arc_at(port), @overflow.value(port), @time_width)
-  if not @has_slow_road() or in_arc < slow_bit { return u32(low_bits(in_arc, @time_width)) }
+  if @time_width <= quick_width or in_arc < slow_bit { return u32(low_bits(in_arc, @time_width)) }
   u32(unpack_time(@tail(port), @time_width))
 }
 
