@@ -58,7 +58,6 @@ None.
 - A map may have several roads between two junctions, and roads from a junction to itself.
 - Vehicles and incidents are always at junctions, and turning costs nothing.
 - A vehicle's number is any Int, and any number of vehicles may wait at one junction.
-- Moving a vehicle, or making it busy or free, keeps its delay. Replacing it doesn't.
 - A deadline is the only limit on travel time.
 - A search moves to the array before it tries roads that could take it past the hash limit, so it may
   move a little early. A junction with over four roads takes more than one slot.
