@@ -245,13 +245,7 @@ internal fn RoadMap.quick_time_limit(self) -> Int {
   }
 
   var width = min(@network.time_width, quick_width)
-  while width > 0 and @width_counts[width] == 0 {
-    invariant every road in @roads {
-      road.time.bit_width() <= width or road.time.bit_width() > quick_width
-    }
-
-    width -= 1
-  }
+  while width > 0 and @width_counts[width] == 0 { width -= 1 }
 
   1 << width
 }

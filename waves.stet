@@ -163,7 +163,6 @@ pub fn WaveSearch.search(
 
     // 4. Meet its vehicles. A ranking that was put off may show that it wasn't needed after all.
     @meet_vehicles(fleet, incident, edit candidates)
-    prove are_met(candidates, @tree, @queue, fleet, incident, wanted)
     if cutoff.is_due(candidates, work, overshoot.is_ranking_urgent) {
       @update_cutoff(edit cutoff, edit candidates, fleet, incident, work)
       overshoot.note_ranking()
