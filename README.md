@@ -114,7 +114,7 @@ ns each. With delays, a search counts again whenever the number that it has met 
 The package has two ways to search. It first tries *waves*, each of which takes many junctions at
 about the same distance and tries their roads together. Where that doesn't suit the map, it starts
 again with *Dijkstra's search*, which takes one junction at a time and is three to four times slower
-on a road map. A search that starts again pays for its waves too, so one that does so late takes
+on a road map. A search that starts again pays for its waves too, so one that does so late can take
 about a third longer than Dijkstra's search would alone. It starts again in these cases:
 - It comes to an open *slow road*, whose time is 2^27 or more, or it gets near a travel time of 2^28.
   In milliseconds, those are 37 and 74 hours. Searches that don't come to a slow road stay quick, but
