@@ -89,7 +89,7 @@ run. Without AVX-512, searches take about a quarter longer. To repeat them, run
 `stet build bench/NAME.stet -o tmp/bench` and then `tmp/bench`.
 
 bench/dispatch.stet is a simulator's run, with four million junctions, 20,000 moving vehicles and
-100,000 incidents. It takes 9 to 11 s, of which 0.3 s builds the map.
+100,000 incidents. It takes about 8 to 11 s, of which 0.3 s builds the map.
 
 bench/main.stet finds the three nearest vehicles on a grid of four million junctions.
 
